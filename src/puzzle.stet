@@ -1,0 +1,125 @@
+// Reads a puzzle file: a drawing of the goal and then one for each scramble, with blank lines
+// between them.
+import ./board { Board, Place, Position, Tile }
+
+pub data Puzzle { board: Board, scrambles: List<Scramble> }
+pub data Scramble { line: Int, position: Position }
+
+pub data Mistake { line: Int, problem: Problem }
+
+pub type Problem =
+  | no_goal
+  | no_scramble
+  | not_a_cell(word: Text)
+  | no_gap
+  | repeated(number: Int)
+  | cut_off(number: Int)
+  | different_walls
+  | unknown_tile(number: Int)
+
+pub fn Problem.message(self) -> Text {
+  match self {
+    :no_goal => "there's no drawing"
+    :no_scramble => "the goal has no scramble after it. Leave a blank line between drawings"
+    :not_a_cell(word) => "\"{word}\" isn't a cell. Write a number from 1 up, # or ."
+    :no_gap => "this drawing has no gap. Write it as ."
+    :repeated(number) => if number == gap_number {
+      "this drawing has a second gap"
+    } else {
+      "tile {number} is drawn twice"
+    }
+    :cut_off(number) => "walls cut tile {number} off from the gap"
+    :different_walls => "this scramble isn't the same shape as the goal"
+    :unknown_tile(number) => "tile {number} isn't in the goal"
+  }
+}
+
+const gap_number = 0
+
+// A drawing's open cells, in reading order.
+data Drawing { line: Int, cells: List<DrawnCell> = [] }
+data DrawnCell { line: Int, place: Place, number: Int }
+
+pub fn read(text: Str) -> Puzzle {
+  drawings = read_drawings(text)
+  goal = drawings.first() else fail Mistake { line: 1, problem: :no_goal }
+  board = goal.to_board()
+  if drawings.size == 1 { fail Mistake { line: goal.line, problem: :no_scramble } }
+
+  homes = tiles_by_number(board)
+  Puzzle { scrambles: drawings[1..].map(drawing => drawing.to_scramble(board, homes)), board }
+}
+
+fn tiles_by_number(board: Board) -> Map<Int, Tile> {
+  Map.of(board.goal(), tile => (board.numbers[tile], tile))
+}
+
+fn read_drawings(text: Str) -> List<Drawing> {
+  var drawings = List<Drawing>(), row = 0
+  for index, whole_line in text.trim_prefix("\u{feff}").lines() {
+    if whole_line.is_blank() { row = 0 }
+    (content, _) = whole_line.cut_text("//")
+    if content.is_blank() { continue }
+
+    line = index + 1
+    if row == 0 { drawings.push(Drawing { line }) }
+    for column, word in content.words().list() {
+      if word == "#" { continue }
+      number = read_number(word) else fail Mistake { line, problem: :not_a_cell(word) }
+      drawings[drawings.size - 1].cells.push(DrawnCell {
+        line,
+        place: Place { row, column },
+        number,
+      })
+    }
+
+    row += 1
+  }
+
+  drawings
+}
+
+fn read_number(word: Str) -> Int? {
+  if word == "." { return gap_number }
+  number = try Int.of(try word.parse_digits(10))
+  if number == gap_number { none } else { number }
+}
+
+// Checks that nothing is drawn twice, and returns the gap's cell.
+fn Drawing.find_only_gap(self) -> Size {
+  var seen = Set<Int>()
+  for cell in @cells {
+    if seen.has(cell.number) {
+      fail Mistake { line: cell.line, problem: :repeated(cell.number) }
+    }
+
+    seen.add(cell.number)
+  }
+
+  @cells.find_where(cell => cell.number == gap_number)
+    else fail Mistake { line: @line, problem: :no_gap }
+}
+
+fn Drawing.to_board(self) -> Board {
+  gap = @find_only_gap()
+  board = Board.new(@cells.map(cell => cell.place), @cells.map(cell => cell.number), gap)
+  if board.find_distances(gap).find_where(distance => distance is none) is some(at) {
+    fail Mistake { line: @cells[at].line, problem: :cut_off(@cells[at].number) }
+  }
+
+  board
+}
+
+fn Drawing.to_scramble(self, board: Board, homes: Map<Int, Tile>) -> Scramble {
+  _ = @find_only_gap()
+  if @cells.map(cell => cell.place) != board.places {
+    fail Mistake { line: @line, problem: :different_walls }
+  }
+
+  position = @cells.map(cell => {
+    homes.get(cell.number)
+      else fail Mistake { line: cell.line, problem: :unknown_tile(cell.number) }
+  })
+
+  Scramble { line: @line, position }
+}

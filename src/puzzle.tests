@@ -1,0 +1,46 @@
+test "it reads a goal and its scrambles" {
+  puzzle = read("7 20 #\n3 4 .\n\n7 . #\n3 20 4\n\n\n7 20 #\n3 . 4")
+  expect puzzle.board.numbers == [7, 20, 3, 4, 0] and puzzle.board.gap == 4
+  expect puzzle.scrambles == [
+    Scramble { line: 4, position: [0, 4, 2, 1, 3] },
+    Scramble { line: 8, position: [0, 1, 2, 4, 3] },
+  ]
+}
+
+test "comments, spacing and walls at the end of a row don't matter" {
+  puzzle = read("\u{feff}// goal\r\n 1  2 # // top\r\n// between\r\n3\t4 .\r\n  \r\n1 2\n3 . 4 #\n")
+  expect puzzle.board.places[2] == Place { row: 1, column: 0 }
+  expect puzzle.scrambles == [Scramble { line: 6, position: [0, 1, 2, 4, 3] }]
+}
+
+fn mistake_in(text: Str) -> Text {
+  _ = read(text) catch mistake { return "{mistake.line}: {mistake.problem.message()}" }
+  "none"
+}
+
+test "a mistake is reported with its line" {
+  expect mistake_in("// empty\n") == "1: there's no drawing"
+  expect mistake_in("\n1 .\n")
+    == "2: the goal has no scramble after it. Leave a blank line between drawings"
+  expect mistake_in("1 2\n3 4") == "1: this drawing has no gap. Write it as ."
+  expect mistake_in("1 .\n. 1") == "2: this drawing has a second gap"
+  expect mistake_in("1 .\n# #\n# 2") == "3: walls cut tile 2 off from the gap"
+  expect mistake_in("1 2 .\n\n1 1 .") == "3: tile 1 is drawn twice"
+  expect mistake_in("1 2 .\n\n1 3 .") == "3: tile 3 isn't in the goal"
+  expect mistake_in("1 2 .\n\n1 2\n.") == "3: this scramble isn't the same shape as the goal"
+  expect mistake_in("1 2 .\n\n1 .") == "3: this scramble isn't the same shape as the goal"
+}
+
+test "a cell is a wall, the gap or a number from 1 up" {
+  word = each("x", "0", "-1", "+1", "##", "1.", "9223372036854775808")
+  expect mistake_in("1 .\n2 {word}")
+    == "2: \"{word}\" isn't a cell. Write a number from 1 up, # or ."
+}
+
+test "a damaged file is refused, or else each scramble has every tile once" (at: u8, byte: u8?) {
+  var text = copy "1 2 #\n3 4 . // goal\n\n1 . #\n3 2 4\n".bytes
+  index = Int(at) % text.size
+  if byte is some(other) { text[index] = other } else { _ = text.remove(index) }
+  puzzle = read(text.utf8_lossy()) catch _ { return }
+  expect puzzle.scrambles.all(scramble => scramble.position.sorted() == puzzle.board.goal())
+}
