@@ -1,0 +1,63 @@
+// The plain model that the tests compare with, and the boards that they try.
+import random
+import ./board { Board, Place, Position, Tile }
+import ./puzzle
+
+// Returns the board for a drawing that has a slash between its rows.
+pub fn board_of(drawing: Str) -> Board {
+  rows = drawing.replace("/", "\n")
+  puzzle.read("{rows}\n\n{rows}").board
+}
+
+// Returns a board in one piece within a 4 by 4 grid, with its gap anywhere.
+pub fn random_board(seed: Int, cell_count: Int) -> Board {
+  var rng = random.new(seed)
+  var places: List<Place> = [Place { row: rng.below(4), column: rng.below(4) }]
+  while places.size < cell_count {
+    place = Place { row: rng.below(4), column: rng.below(4) }
+    if places.any(other => are_adjacent(place, other)) { places.push_unique(place) }
+  }
+
+  places.sort_by(place => (place.row, place.column))
+  gap = rng.below(cell_count)
+  Board.new(places, List.filled_by(cell_count, cell => if cell == gap { 0 } else { cell + 1 }), gap)
+}
+
+pub fn are_adjacent(a: Place, b: Place) -> Bool {
+  (a.row == b.row and (a.column + 1 == b.column or b.column + 1 == a.column))
+    or (a.column == b.column and (a.row + 1 == b.row or b.row + 1 == a.row))
+}
+
+// Returns each tile that can move, and the position after it has.
+pub fn moves_from(board: Board, position: Position) -> List<(Tile, Position)> {
+  gap = position.find(board.gap) else panic("there's a gap")
+  var moves = List<(Tile, Position)>()
+  for cell, place in board.places {
+    if not are_adjacent(place, board.places[gap]) { continue }
+    var next = copy position
+    next.swap(cell, gap)
+    moves.push((position[cell], next))
+  }
+
+  moves
+}
+
+// Returns the par of every position that can be solved, nearest first.
+pub fn true_pars(board: Board) -> Map<Position, Int> {
+  var pars = Map.of_pairs([(board.goal(), 0)]), queue = Deque<(Position, Int)>()
+  queue.push_back((board.goal(), 0))
+  while queue.pop_front() is some((position, par)) {
+    for (_, next) in moves_from(board, position) {
+      if pars.has(next) { continue }
+      pars[next] = par + 1
+      queue.push_back((next, par + 1))
+    }
+  }
+
+  pars
+}
+
+test "the model gives the known numbers for the 2 by 3 puzzle" {
+  pars = true_pars(board_of("1 2 3/4 5 ."))
+  expect pars.size == 360 and pars.values().max() == 21
+}
