@@ -33,7 +33,7 @@ pub fn find_obstacle(board: Board, scramble: Position) -> Obstacle? {
   for room, own_loops in loops.group_by(cells => rooms[cells[0]]) {
     if own_loops is [only] {
       if not is_rotated(position, only) { return :out_of_turn(room) }
-    } else if is_odd(position, board.goal().filter(cell => rooms[cell] == room)) {
+    } else if is_odd(copy position, board.goal().filter(cell => rooms[cell] == room)) {
       return :odd_swap(room)
     }
   }
