@@ -1,0 +1,45 @@
+import ./model { board_of, random_board }
+
+fn Shapes.footprint(self, shape: Shape) -> List<Cell> { @cells_of(shape).map(cell => Cell(cell)) }
+
+test "it counts footprints, up to the most that can be numbered" {
+  expect count_footprints(25, 6) == 177_100
+  expect count_footprints(9, 8) == 9
+  expect count_footprints(2, 3) == 0
+  expect count_footprints(100, 8) is none
+  expect count_footprints(1 << 50, 8) is none
+}
+
+test "a tile in a corridor has the gap on one side or the other" {
+  board = board_of("1 2 3 .")
+  shapes = Shapes.new(board, 1)
+  expect shapes.count == 6
+  expect shapes.find(board, [1], 2) == shapes.find(board, [1], 3)
+  expect shapes.find(board, [1], 0) != shapes.find(board, [1], 2)
+}
+
+type Small = Int where 1 <= it <= 4
+type Spare = Int where 1 <= it <= 7
+
+test "each move leads to the shape that it makes" (seed: Int, size: Small, spare: Spare) {
+  board = random_board(seed, size + spare)
+  shapes = Shapes.new(board, size)
+  held = shapes.cells.size + shapes.moves.size + shapes.first_shapes.size + shapes.binomials.size
+  expect 4 * held == bytes_for(board.cell_count(), size, shapes.first_shapes.size, shapes.count)
+
+  for shape in 0..shapes.count {
+    cells = shapes.footprint(shape)
+    for at, move in shapes.moves_of(shape) {
+      (slot, direction) = (at / direction_count, at % direction_count)
+      if board.neighbors[cells[slot]][direction] is some(gap)
+          and not cells.has(gap)
+          and shapes.find(board, cells, gap) == shape {
+        after = cells.map(cell => if cell == cells[slot] { gap } else { cell }).sorted()
+        expect move.is_possible() and move.shape() == shapes.find(board, after, cells[slot])
+        expect shapes.footprint(move.shape()) == after and after[move.slot()] == gap
+      } else {
+        expect not move.is_possible()
+      }
+    }
+  }
+}
