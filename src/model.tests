@@ -23,6 +23,17 @@ pub fn random_board(seed: Int, cell_count: Int) -> Board {
   Board.new(places, List.filled_by(cell_count, cell => if cell == gap { 0 } else { cell + 1 }), gap)
 }
 
+// Deals the tiles at random into groups of up to 8.
+pub fn random_grouping(seed: Int, board: Board) -> List<List<Tile>> {
+  var rng = random.new(seed), tiles = board.tiles(), groups = List<List<Tile>>()
+  rng.shuffle(edit tiles)
+  while not tiles.is_empty() {
+    groups.push(tiles.split_off(tiles.size - 1 - rng.below(min(tiles.size, 8))).sorted())
+  }
+
+  groups
+}
+
 pub fn are_adjacent(a: Place, b: Place) -> Bool {
   (a.row == b.row and (a.column + 1 == b.column or b.column + 1 == a.column))
     or (a.column == b.column and (a.row + 1 == b.row or b.row + 1 == a.row))
@@ -42,11 +53,11 @@ pub fn moves_from(board: Board, position: Position) -> List<(Tile, Position)> {
   moves
 }
 
-// Returns the par of every position that can be solved, nearest first.
-pub fn true_pars(board: Board) -> Map<Position, Int> {
+// Returns the par of every position that can be solved in up to `max_par` moves, nearest first.
+pub fn true_pars(board: Board, max_par: Int = Int.max_value()) -> Map<Position, Int> {
   var pars = Map.of_pairs([(board.goal(), 0)]), queue = Deque<(Position, Int)>()
   queue.push_back((board.goal(), 0))
-  while queue.pop_front() is some((position, par)) {
+  while queue.pop_front() is some((position, par)) and par < max_par {
     for (_, next) in moves_from(board, position) {
       if pars.has(next) { continue }
       pars[next] = par + 1

@@ -1,0 +1,44 @@
+import ./entries
+import ./model { board_of, moves_from, random_board, random_grouping, true_pars }
+
+// Checks all that the search takes for granted. Returns how many positions had a capped entry.
+fn expect_sound(board: Board, grouping: Grouping, pars: Map<Position, Int>) -> Int {
+  tables = Tables.new(board, grouping)
+  var capped = 0
+  for position, par in pars {
+    estimate = tables.estimate(board, position)
+    expect estimate <= par
+    expect (estimate == 0) == (par == 0)
+    for (_, next) in moves_from(board, position) {
+      expect (tables.estimate(board, next) - estimate).abs() == 1
+    }
+
+    if tables.databases.any(each => each.detours(each.stance_in(board, position)) == entries.cap) {
+      capped += 1
+    }
+  }
+
+  capped
+}
+
+type CellCount = Int where 1 <= it <= 7
+
+test "the estimate never exceeds the moves that are left" (seed: Int, cells: CellCount) {
+  board = random_board(seed, cells)
+  _ = expect_sound(board, random_grouping(seed, board), true_pars(board))
+}
+
+test "nor does it when entries are capped" {
+  board = board_of("1 2 3 4/5 # 6 7/8 9 . #")
+  pars = true_pars(board, max_par: 70)
+  expect expect_sound(board, [[0, 1, 2, 3, 4, 5, 7], [6, 8]], pars) > 1000
+}
+
+test "two tiles that have to pass each other cost more together than apart" {
+  board = board_of("1 2 3/4 5 6/7 8 .")
+  position: Position = [1, 0, 2, 3, 4, 5, 7, 6, 8]
+  apart = Tables.new(board, [[0], [1], [2], [3], [4], [5], [6], [7]])
+  together = Tables.new(board, [[0, 1], [2], [3], [4], [5], [6, 7]])
+  expect apart.estimate(board, position) == 4
+  expect together.estimate(board, position) >= 8
+}
