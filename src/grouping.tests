@@ -1,0 +1,29 @@
+import ./model { board_of, random_board }
+
+fn numbers_in_patches(drawing: Str, full_size: GroupSize) -> List<List<Int>> {
+  board = board_of(drawing)
+  groups = patches(board, sizes_for(board.tiles().size, full_size))
+  groups.map(group => group.map(tile => board.numbers[tile]))
+}
+
+test "the 15-puzzle gets its usual groupings" {
+  square = "1 2 3 4/5 6 7 8/9 10 11 12/13 14 15 ."
+  expect numbers_in_patches(square, 4)
+    == [[1, 2, 5, 6], [3, 4, 7, 8], [9, 10, 13, 14], [11, 12, 15]]
+  expect numbers_in_patches(square, 6) == [[1, 2, 3, 5, 6, 7], [9, 10, 11, 13, 14, 15], [4, 8, 12]]
+}
+
+test "a patch doesn't reach across a wall" {
+  expect numbers_in_patches("1 # 2/3 # 4/5 . 6", 3) == [[1, 3, 5], [2, 4, 6]]
+}
+
+type CellCount = Int where 1 <= it <= 16
+
+test "each tile is in exactly one patch" (seed: Int, cells: CellCount, full_size: GroupSize) {
+  board = random_board(seed, cells)
+  sizes = sizes_for(cells - 1, full_size)
+  groups = patches(board, sizes)
+  expect groups.flatten().sorted() == board.tiles()
+  expect groups.map(group => GroupSize(group.size)) == sizes
+  expect groups.all(group => group.is_sorted())
+}
