@@ -181,8 +181,9 @@ fn gather(index: Index, last: Level, shape: Shape, edit found: [u64]) {
   }
 }
 
-// The steps home for each member, from each slot of one shape.
-data SlotWalks { size: GroupSize, steps: [[u32; max_group_size]; max_group_size] }
+// The steps home for each member, from each slot of one shape. Rows past the group's size are 0, so
+// that the loop that adds them up has a fixed length.
+type SlotWalks = [[u32; max_group_size]; max_group_size]
 
 inline fn walks_from(cells: [u32], walks: [u32]) -> SlotWalks {
   var steps = [[u32(0); max_group_size]; max_group_size]
@@ -190,7 +191,7 @@ inline fn walks_from(cells: [u32], walks: [u32]) -> SlotWalks {
     for member in 0..cells.size { steps[member][slot] = walks[Int(cell) * cells.size + member] }
   }
 
-  SlotWalks { size: cells.size, steps }
+  steps
 }
 
 // Fills in the entries for the orders that are found for the first time, and takes the others out
@@ -205,15 +206,16 @@ fn keep_new(
 ) -> Bool {
   var has_any = false
   for word in 0..found.size {
-    var kept: u64 = 0
+    // About half are new, so they're picked out first, in a loop with no branch to mispredict.
+    var new: u64 = 0, kept: u64 = 0
     each_bit(found[word], bit => {
-      order = word * word_bits + bit
-      if entries.get(packed, first_entry + order) != entries.cap { return }
-      var walk = 0
-      for member in 0..walks.size {
-        walk += walks.steps[member][all.slot_of(Order(order), member)]
-      }
+      new |= u64(entries.get(packed, first_entry + word * word_bits + bit) == entries.cap) << bit
+    })
 
+    each_bit(new, bit => {
+      order = Order(word * word_bits + bit)
+      var walk = 0
+      for member in 0..max_group_size { walk += walks[member][all.slot_of(order, member)] }
       detours = entries.for_moves(moves, walk)
       entries.set(edit packed, first_entry + order, detours)
       kept |= u64(detours < entries.cap) << bit
