@@ -1,0 +1,78 @@
+// Works out how much memory a grouping takes, before any of it is allocated.
+import ./board { Board }
+import ./database
+import ./grouping
+import ./orders { GroupSize, max_group_size }
+import ./shapes
+import ./tables { Grouping }
+
+// `bytes` is the most that the tables take at once, which is while they're being built.
+pub type Plan { pub readonly groups: Grouping, pub readonly bytes: Int }
+
+pub type Misfit = needs_at_least(bytes: Int) | too_many_shapes(size: Int)
+
+pub fn Plan.new(board: Board, take groups: Grouping, limit: Int) -> Plan {
+  claim if succeeds { result.bytes <= limit }
+
+  bytes = bytes_needed(board, groups.map(group => GroupSize(group.size)), limit)
+  Plan { groups, bytes }
+}
+
+// Returns a plan for each size of group that fits, from the smallest up. It fails if none does.
+pub fn all_that_fit(board: Board, limit: Int) -> List<Plan> {
+  claim if succeeds {
+    result.size > 0 and every plan in result { plan.bytes <= limit }
+  }
+
+  var plans: List<Plan> = [for_size(board, 1, limit)]
+  for full_size in 2..=min(max_group_size, board.tiles().size) {
+    plan = for_size(board, full_size, limit) catch _ { break }
+    plans.push(plan)
+  }
+
+  plans
+}
+
+fn for_size(board: Board, full_size: GroupSize, limit: Int) -> Plan {
+  claim if succeeds { result.bytes <= limit }
+
+  sizes = grouping.sizes_for(board.tiles().size, full_size)
+  bytes = bytes_needed(board, sizes, limit)
+  Plan { groups: grouping.patches(board, sizes), bytes }
+}
+
+fn bytes_needed(board: Board, sizes: [GroupSize], limit: Int) -> Int {
+  claim if succeeds { result <= limit }
+
+  // Counting shapes takes time, so it first tries the footprints, each of which has at least one.
+  at_least = total_bytes(board, sizes, size => count_footprints(board, size))
+  if at_least > limit { fail Misfit.needs_at_least(at_least) }
+
+  bytes = total_bytes(board, sizes, size => count_shapes(board, size))
+  if bytes > limit { fail Misfit.needs_at_least(bytes) }
+  bytes
+}
+
+// Groups of one size share an index, and one database is built at a time.
+fn total_bytes(board: Board, sizes: [GroupSize], count: fn(GroupSize) -> Size fails Misfit) -> Int {
+  var kept = 0, scratch = 0
+  for size in Set.of(sizes) {
+    (cells, shape_count) = (board.cell_count(), count(size))
+    kept += orders.bytes_for(size)
+    kept += shapes.bytes_for(cells, size, count_footprints(board, size), shape_count)
+    kept += sizes.count(each => each == size) * database.bytes_for(cells, size, shape_count)
+    scratch = max(scratch, database.scratch_bytes_for(size, shape_count))
+  }
+
+  kept + scratch
+}
+
+fn count_footprints(board: Board, size: GroupSize) -> Size {
+  shapes.count_footprints(board.cell_count(), size) else fail Misfit.too_many_shapes(size)
+}
+
+fn count_shapes(board: Board, size: GroupSize) -> Size {
+  count = shapes.count(board, size)
+  if count > shapes.max_count { fail Misfit.too_many_shapes(size) }
+  count
+}
