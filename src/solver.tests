@@ -1,0 +1,26 @@
+import random
+import ./model { random_board, random_grouping, true_pars }
+
+type CellCount = Int where 1 <= it <= 7
+type Meager = Int where 1 <= it <= 60
+
+test "whatever the allowance, the verdict is true" (
+  seed: Int,
+  cells: CellCount,
+  allowance: Meager,
+) {
+  board = random_board(seed, cells)
+  tables = Tables.new(board, random_grouping(seed, board))
+  pars = true_pars(board)
+  var rng = random.new(seed), scramble = board.goal()
+  for _ in 0..30 {
+    rng.shuffle(edit scramble)
+    answer = solve(board, tables, scramble, allowance)
+    expect answer.visited <= allowance
+    match answer.verdict {
+      :solved(moves) => expect pars.get(scramble) == moves.size
+      :ran_out(at_least) => expect pars.get(scramble) is some(par) and at_least <= par
+      :impossible(_) => expect not pars.has(scramble)
+    }
+  }
+}
