@@ -1,7 +1,46 @@
 // Divides the tiles into groups.
 import ./board { Board, Tile }
-import ./orders { GroupSize }
+import ./orders { GroupSize, max_group_size }
 import ./tables { Grouping }
+
+pub type Mistake = not_a_tile(word: Text) | repeated(number: Int) | left_out(number: Int) | bad_size
+
+pub fn Mistake.message(self) -> Text {
+  match self {
+    :not_a_tile(word) => "\"{word}\" isn't one of the tiles"
+    :repeated(number) => "tile {number} is listed twice"
+    :left_out(number) => "tile {number} isn't in any group"
+    :bad_size => "a group has from 1 to {max_group_size} tiles"
+  }
+}
+
+// Reads the designer's own grouping, such as "1 2 3 / 4 5".
+pub fn read(board: Board, text: Str) -> Grouping {
+  var groups = Grouping(), listed = Set<Tile>()
+  for part in text.split('/') {
+    var group = List<Tile>()
+    for word in part.words() {
+      tile = find_tile(board, word) else fail Mistake.not_a_tile(word)
+      if listed.has(tile) { fail Mistake.repeated(board.numbers[tile]) }
+      listed.add(tile)
+      group.push(tile)
+    }
+
+    if GroupSize.of(group.size) is none { fail Mistake.bad_size }
+    groups.push(group.sorted())
+  }
+
+  for tile in board.tiles() {
+    if not listed.has(tile) { fail Mistake.left_out(board.numbers[tile]) }
+  }
+
+  groups
+}
+
+fn find_tile(board: Board, word: Str) -> Tile? {
+  tile = try board.numbers.find(try Int.of(try word.parse_digits(10)))
+  if tile == board.gap { none } else { tile }
+}
 
 // Returns the sizes of as many full groups as there can be, and then of one for the other tiles.
 pub fn sizes_for(tile_count: Size, full_size: GroupSize) -> List<GroupSize> {

@@ -27,3 +27,12 @@ test "each tile is in exactly one patch" (seed: Int, cells: CellCount, full_size
   expect groups.map(group => GroupSize(group.size)) == sizes
   expect groups.all(group => group.is_sorted())
 }
+
+test "a designer's grouping has to have each tile once" {
+  board = board_of("10 2 3/4 5 6/7 8 9/# 1 .")
+  expect read(board, " 3 10/2  4 5 6 7 8 9 1") == [[0, 2], [1, 3, 4, 5, 6, 7, 8, 9]]
+  expect read(board, "1 2 3 4 5 / 6 7 8 9") fails :left_out(10)
+  expect read(board, "1 2 3 4 5 / 5 6 7 8 9 10") fails :repeated(5)
+  expect read(board, each("0", "11", ".", "1,2")) fails :not_a_tile(_)
+  expect read(board, each("", "1 // 2", "1 2 3 4 5 6 7 8 9 / 10")) fails :bad_size
+}

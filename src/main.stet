@@ -5,6 +5,8 @@ import cli
 import io
 import settings { SizeBase }
 import system
+import ./board { Board }
+import ./grouping
 import ./plan { Plan }
 import ./puzzle { Puzzle }
 import ./search { Allowance }
@@ -17,10 +19,14 @@ data Options {
   file: cli.FileOrDash,  // a drawing of the goal and then of each scramble, or - for standard input
   memory: Text = "512M",  // the most that the tables may take
   allowance: Allowance = 1_000_000_000,  // the most positions to visit for one scramble
+  groups: Text?,  // divide the tiles this way, as in "1 2 3 / 4 5"
 }
 
 Options is cli.Cli {
-  file as "FILE", memory as "-m --memory SIZE", allowance as "-a --allowance N"
+  file as "FILE",
+  memory as "-m --memory SIZE",
+  allowance as "-a --allowance N",
+  groups as "-g --groups GROUPS"
 }
 
 // Something's wrong with the file or the options.
@@ -55,11 +61,25 @@ fn run(options: Options) -> Exit {
   limit = SizeBase.binary.parse_size(options.memory)
     else fail Refusal { message: "--memory has to be a size, such as 64M or 2G" }
   input = read_puzzle(options.file)
-  plans = plan.all_that_fit(input.board, limit) catch misfit {
-    fail Refusal { message: wording.for_misfit(misfit) }
+  plans: List<Plan> = if options.groups is some(text) {
+    [own_plan(input.board, text, limit)]
+  } else {
+    automatic_plans(input.board, limit)
   }
 
   solve_all(input, plans[plans.size - 1], options.allowance)
+}
+
+fn automatic_plans(board: Board, limit: Int) -> List<Plan> {
+  plan.all_that_fit(board, limit) catch e { fail Refusal { message: wording.for_misfit(e) } }
+}
+
+fn own_plan(board: Board, text: Str, limit: Int) -> Plan {
+  groups = grouping.read(board, text) catch e {
+    fail Refusal { message: "--groups: {e.message()}" }
+  }
+
+  Plan.new(board, groups, limit) catch e { fail Refusal { message: wording.for_misfit(e) } }
 }
 
 fn read_puzzle(file: cli.FileOrDash) -> Puzzle {

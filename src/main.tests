@@ -76,3 +76,13 @@ test "a reader that goes away ends the tool with 141" with scenarios {
     expect process.wait_for_exit(1m) == 141
   })
 }
+
+test "the designer can choose the groups" with scenarios {
+  with_tool(() => {
+    result = run_command("in --groups '4 1 / 2 3 5'")
+    expect result.stdout.starts_with("Groups: 1 4 / 2 3 5\n") and result.stdout.contains("par 21,")
+    expect run_command("in -g '1 2 3 4'") == refusal("--groups: tile 5 isn't in any group")
+    expect run_command("in -g '1 2 3 4 5' -m 7K")
+      == refusal("the tables need at least 7.8 KiB, which is over --memory")
+  })
+}
