@@ -1,6 +1,7 @@
 // slides FILE
 //
-// Reads a board and its scrambles, and prints a shortest solution for each.
+// Reads a board and its scrambles, and prints a shortest solution for each. It can also compare
+// ways of grouping the tiles.
 import cli
 import io
 import settings { SizeBase }
@@ -10,7 +11,7 @@ import ./grouping
 import ./plan { Plan }
 import ./puzzle { Puzzle }
 import ./search { Allowance }
-import ./solver { Verdict }
+import ./solver { Answer }
 import ./tables { Tables }
 import ./wording
 
@@ -19,14 +20,16 @@ data Options {
   file: cli.FileOrDash,  // a drawing of the goal and then of each scramble, or - for standard input
   memory: Text = "512M",  // the most that the tables may take
   allowance: Allowance = 1_000_000_000,  // the most positions to visit for one scramble
-  groups: Text?,  // divide the tiles this way, as in "1 2 3 / 4 5"
-}
+  groups: List<Text>,  // divide the tiles this way, as in "1 2 3 / 4 5"
+  compare: Bool,  // try each size of group that fits, and each --groups, and show what they cost
+} where compare or groups.size <= 1, "more than one --groups needs --compare"
 
 Options is cli.Cli {
   file as "FILE",
   memory as "-m --memory SIZE",
   allowance as "-a --allowance N",
-  groups as "-g --groups GROUPS"
+  groups as "-g --groups GROUPS",
+  compare as "-c --compare"
 }
 
 // Something's wrong with the file or the options.
@@ -61,12 +64,12 @@ fn run(options: Options) -> Exit {
   limit = SizeBase.binary.parse_size(options.memory)
     else fail Refusal { message: "--memory has to be a size, such as 64M or 2G" }
   input = read_puzzle(options.file)
-  plans: List<Plan> = if options.groups is some(text) {
-    [own_plan(input.board, text, limit)]
-  } else {
-    automatic_plans(input.board, limit)
+  own_plans = options.groups.map(text => own_plan(input.board, text, limit))
+  if options.compare {
+    return compare(input, automatic_plans(input.board, limit) + own_plans, options.allowance)
   }
 
+  plans = if own_plans.is_empty() { automatic_plans(input.board, limit) } else { own_plans }
   solve_all(input, plans[plans.size - 1], options.allowance)
 }
 
@@ -93,19 +96,40 @@ fn solve_all(input: Puzzle, chosen: Plan, allowance: Allowance) -> Exit {
   print("Groups: {wording.for_groups(input.board, chosen.groups)}")
   print("Memory: {wording.for_bytes(chosen.bytes)}\n")
   tables = Tables.new(input.board, chosen.groups)
-  var verdicts = List<Verdict>()
+  var answers = List<Answer>()
   for at, scramble in input.scrambles {
     answer = solver.solve(input.board, tables, scramble.position, allowance)
     print(wording.for_answer(input.board, at + 1, scramble, answer))
-    verdicts.push(answer.verdict)
+    answers.push(answer)
   }
 
-  exit_for(verdicts)
+  exit_for(answers)
 }
 
-fn exit_for(verdicts: [Verdict]) -> Exit {
-  if verdicts.any(verdict => verdict is :ran_out(_)) { return :ran_out }
-  if verdicts.any(verdict => verdict is :impossible(_)) { :impossible } else { :all_solved }
+fn compare(input: Puzzle, plans: [Plan], allowance: Allowance) -> Exit {
+  print(wording.comparison_heading())
+  var trials = List<List<Answer>>()
+  for tried in plans {
+    // One plan's tables are dropped before the next are built, so each has the whole limit.
+    tables = Tables.new(input.board, tried.groups)
+    answers =
+      input.scrambles.map(each => solver.solve(input.board, tables, each.position, allowance))
+    print(wording.comparison_row(input.board, tried, answers))
+    trials.push(answers)
+  }
+
+  print("\nThe best search for each scramble:")
+  best = List.filled_by(input.scrambles.size, at => solver.best_of(trials.map(trial => trial[at])))
+  for at, scramble in input.scrambles {
+    print(wording.for_answer(input.board, at + 1, scramble, best[at]))
+  }
+
+  exit_for(best)
+}
+
+fn exit_for(answers: [Answer]) -> Exit {
+  if answers.any(answer => answer.verdict is :ran_out(_)) { return :ran_out }
+  if answers.any(answer => answer.verdict is :impossible(_)) { :impossible } else { :all_solved }
 }
 
 // The next line may be minutes away, so this one isn't left in a buffer.

@@ -86,3 +86,24 @@ test "the designer can choose the groups" with scenarios {
       == refusal("the tables need at least 7.8 KiB, which is over --memory")
   })
 }
+
+test "it compares the groupings that fit, and the designer's own" with scenarios {
+  with_tool(() => {
+    expect run_command("in --compare -a 500 -m 2K -g '1 4 / 2 5 / 3'") == CommandResult {
+      stdout: """
+            Memory          Visited  Ran out  Groups
+             429 B              500        1  1 / 2 / 3 / 4 / 5
+           1.6 KiB              500        1  1 2 / 4 5 / 3
+           1.6 KiB              329        0  1 4 / 2 5 / 3
+
+        The best search for each scramble:
+        Scramble 1 (line 4): par 21, after 329 positions
+          slide 3 2 1 4 5 1 2 3 1 5 4 2 5 1 3 5 2 4 1 2 5
+
+        """,
+    }
+
+    expect run_command("in -g 1 -g 2")
+      == refusal("more than one --groups needs --compare (see --help)")
+  })
+}

@@ -28,3 +28,14 @@ pub fn solve(board: Board, tables: Tables, scramble: Position, allowance: Allowa
 
   Answer { verdict, visited: report.visited }
 }
+
+// Of several answers for one scramble, returns the quickest that settled it, or else the one that
+// got furthest.
+pub fn best_of(answers: [Answer]) -> Answer {
+  best = answers.min_by(answer => match answer.verdict {
+    :solved(_) | :impossible(_) => (0, answer.visited)
+    :ran_out(at_least) => (1, -at_least)
+  })
+
+  best else panic("there's an answer")
+}

@@ -24,3 +24,12 @@ test "whatever the allowance, the verdict is true" (
     }
   }
 }
+
+test "the best answer is the quickest solution, or else the highest bound" {
+  slow = Answer { verdict: :solved([1]), visited: 9 }
+  quick = Answer { verdict: :solved([1]), visited: 7 }
+  near = Answer { verdict: :ran_out(10), visited: 5 }
+  far = Answer { verdict: :ran_out(12), visited: 5 }
+  expect best_of([far, slow, quick, near]) == quick
+  expect best_of([near, far, near]) == far
+}

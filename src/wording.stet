@@ -1,6 +1,6 @@
 // The text that the command prints.
 import ./board { Board, Tile }
-import ./plan { Misfit }
+import ./plan { Misfit, Plan }
 import ./puzzle { Scramble }
 import ./solver { Answer }
 import ./tables { Grouping }
@@ -16,6 +16,22 @@ pub fn for_answer(board: Board, number: Int, scramble: Scramble, answer: Answer)
   }
 
   "Scramble {number} (line {scramble.line}): {verdict}"
+}
+
+pub fn comparison_heading() -> Text { columns("Memory", "Visited", "Ran out", "Groups") }
+
+pub fn comparison_row(board: Board, tried: Plan, answers: [Answer]) -> Text {
+  columns(
+    for_bytes(tried.bytes),
+    answers.sum(answer => answer.visited).with_commas(),
+    "{answers.count(answer => answer.verdict is :ran_out(_))}",
+    for_groups(board, tried.groups),
+  )
+}
+
+// The widths are fixed, so that each row can be printed as soon as it's known.
+fn columns(memory: Str, visited: Str, ran_out: Str, groups: Str) -> Text {
+  "{memory.pad_start(10)}  {visited.pad_start(15)}  {ran_out.pad_start(7)}  {groups}"
 }
 
 pub fn for_groups(board: Board, groups: Grouping) -> Text {
