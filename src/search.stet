@@ -3,7 +3,10 @@
 // Each pass tries every line of play whose moves so far, plus the estimate of the rest, stay within
 // the limit. The estimate is never too high, so a pass that finds nothing proves that no solution
 // is that short. Every move changes the estimate by exactly one, so the limit rises by two.
-import ./board { Board, Cell, Position, Tile, opposite }
+//
+// A pass is shared among a crew of searchers. They work in rounds, on all cores, and between rounds
+// they hand untried moves to new searchers. Nothing depends on timing or on the number of cores.
+import ./board { Board, Cell, Position, Tile, direction_count, opposite }
 import ./database { Stance }
 import ./entries { Detours }
 import ./tables { Tables }
@@ -16,17 +19,56 @@ pub type Ending = found(List<Tile>) | ran_out(at_least: Size)
 
 pub data Report { ending: Ending, visited: Int }
 
-// The scramble has to be solvable, or else the databases say nothing about it.
-pub fn shortest(board: Board, tables: Tables, scramble: Position, allowance: Allowance) -> Report {
-  var search = Search.new(board, tables, scramble, allowance)
-  estimate = tables.estimate(board, scramble)
-  var limit = estimate
-  loop {
-    match search.pass(board, tables, estimate, limit) {
-      :at_goal => return Report { ending: :found(search.moves()), visited: search.visited }
-      :out_of_allowance => return Report { ending: :ran_out(limit), visited: search.visited }
-      :nothing_found => limit += 2
+const crew_size = 32
+
+// The scramble has to be solvable, or else the databases say nothing about it. Each searcher may
+// visit `turn_size` positions in a round.
+pub fn shortest(
+  board: Board,
+  tables: Tables,
+  scramble: Position,
+  allowance: Allowance,
+  turn_size: Int = 20_000,
+) -> Report {
+  require turn_size >= direction_count
+
+  start = Searcher.new(board, tables, scramble)
+  if start.estimate == 0 { return Report { ending: :found([]), visited: 1 } }
+
+  var limit = start.estimate, crew: List<Searcher> = [start], visited = 1
+  while visited < allowance {
+    left = allowance - visited
+    crew.parallel_each((at, edit searcher) => {
+      // It works on a copy, since the crew's small lists share cache lines, which cores fight over.
+      var own = copy searcher
+      own.take_turn(board, tables, limit, (left - at * turn_size).clamp(0, turn_size))
+      searcher = own
+    })
+
+    visited += crew.sum(searcher => searcher.visited)
+    if crew.first_where(searcher => searcher.estimate == 0) is some(winner) {
+      return Report { ending: :found(winner.steps.map(step => step.tile)), visited }
     }
+
+    crew.retain(searcher => not searcher.is_done)
+    share_work(tables, edit crew)
+    if crew.is_empty() {
+      limit += 2
+      crew.push(start)
+    }
+  }
+
+  Report { ending: :ran_out(limit), visited }
+}
+
+// Fills the crew, using the untried moves that are nearest the start, as they have the most work.
+fn share_work(tables: Tables, edit crew: List<Searcher>) {
+  while crew.size < crew_size {
+    donor = crew.find_min_by(searcher => searcher.candidates.first()?.depth else Int.max_value())
+      else return
+    if crew[donor].candidates.is_empty() { return }
+    recruit = crew[donor].split(tables)
+    crew.push(recruit)
   }
 }
 
@@ -40,94 +82,101 @@ data Candidate { depth: Size, from: Cell, estimate: Int, standing: Standing }
 data Step { tile: Tile, to: Cell, group: Size, standing_before: Standing }
 
 // It keeps its own stacks, since a solution on a long, thin board can be deeper than a thread's.
-type Search {
+// Between turns, it stands at a position whose moves it has yet to estimate.
+type Searcher {
   position: Position,  // What it has on the gap's cell is stale.
   gap: Cell,
+  last_gap: Cell,
+  estimate: Int,
   standings: List<Standing>,  // By group.
   steps: List<Step> = [],
   candidates: List<Candidate> = [],
-  visited: Int = 1,
-  allowance: Allowance,
+  visited: Int = 0,  // In its latest turn.
+  is_done: Bool = false,
 }
 
-type PassEnding = at_goal | nothing_found | out_of_allowance
-
-fn Search.new(board: Board, tables: Tables, scramble: Position, allowance: Allowance) -> Search {
-  Search {
+fn Searcher.new(board: Board, tables: Tables, scramble: Position) -> Searcher {
+  gap = scramble.find(board.gap) else panic("a position has a gap")
+  Searcher {
     position: scramble,
-    gap: scramble.find(board.gap) else panic("a position has a gap"),
+    gap,
+    last_gap: gap,
+    estimate: tables.estimate(board, scramble),
     standings: tables.databases.map(each => {
       stance = each.stance_in(board, scramble)
       Standing { stance, detours: each.detours(stance) }
     }),
-    allowance,
   }
 }
 
-fn Search.moves(self) -> List<Tile> { @steps.map(step => step.tile) }
+// Gives its earliest untried move to a new searcher.
+fn Searcher.split(edit self, tables: Tables) -> Searcher {
+  candidate = @candidates.remove(0)
+  var recruit = Searcher { ..self, candidates: [] }
+  recruit.make_move(tables, candidate)
+  recruit
+}
 
-// A pass that finds nothing ends where it began.
-fn Search.pass(edit self, board: Board, tables: Tables, at_start: Int, limit: Int) -> PassEnding {
-  var estimate = at_start, last_gap = @gap
-  while estimate != 0 {
-    if not @add_candidates(board, tables, estimate, limit, last_gap) { return :out_of_allowance }
+// Searches until it reaches the goal, has nothing left to try, or has visited `quota` positions.
+fn Searcher.take_turn(edit self, board: Board, tables: Tables, limit: Int, quota: Int) {
+  @visited = 0
+  while @estimate != 0 and @add_candidates(board, tables, limit, quota) {
     candidate = @candidates.pop() else {
-      @take_back_to(0)
-      return :nothing_found
+      @is_done = true
+      return
     }
 
-    @take_back_to(candidate.depth)
-    last_gap = @gap
     @make_move(tables, candidate)
-    estimate = candidate.estimate
   }
-
-  :at_goal
 }
 
-// Estimates each move but the one that would undo the last. Returns false if the allowance ran out.
-inline fn Search.add_candidates(
+// Estimates each move but the one that would undo the last. If the quota runs out first, it adds
+// none of them and returns false.
+inline fn Searcher.add_candidates(
   edit self,
   board: Board,
   tables: Tables,
-  estimate: Int,
   limit: Int,
-  last_gap: Cell,
+  quota: Int,
 ) -> Bool {
-  depth = @steps.size
+  (depth, earlier_candidates) = (@steps.size, @candidates.size)
   for direction, neighbor in board.neighbors[@gap] {
     from = neighbor else continue
-    if from == last_gap { continue }
-    if @visited >= @allowance { return false }
-    @visited += 1
+    if from == @last_gap { continue }
+    if @visited >= quota {
+      @candidates.truncate(earlier_candidates)
+      return false
+    }
 
+    @visited += 1
     seat = tables.seats[@position[from]]
     group = tables.databases[seat.group]
     before = @standings[seat.group]
     stance = group.after_move(before.stance, seat.member, opposite(direction))
     detours = group.detours(stance)
-    estimate_after = estimate
+    estimate = @estimate
       + entries.to_moves(detours, group.walk(seat.member, @gap))
       - entries.to_moves(before.detours, group.walk(seat.member, from))
-    if depth + 1 + estimate_after <= limit {
-      standing = Standing { stance, detours }
-      @candidates.push(Candidate { depth, from, estimate: estimate_after, standing })
+    if depth + 1 + estimate <= limit {
+      @candidates.push(Candidate { depth, from, estimate, standing: Standing { stance, detours } })
     }
   }
 
   true
 }
 
-inline fn Search.make_move(edit self, tables: Tables, move: Candidate) {
+// Goes back to where the candidate was found, and makes it.
+inline fn Searcher.make_move(edit self, tables: Tables, move: Candidate) {
+  @take_back_to(move.depth)
   tile = @position[move.from]
   group = tables.seats[tile].group
   @steps.push(Step { tile, to: @gap, group, standing_before: @standings[group] })
   @standings[group] = move.standing
   @position[@gap] = tile
-  @gap = move.from
+  (@last_gap, @gap, @estimate) = (@gap, move.from, move.estimate)
 }
 
-inline fn Search.take_back_to(edit self, depth: Size) {
+inline fn Searcher.take_back_to(edit self, depth: Size) {
   while @steps.size > depth and @steps.pop() is some(step) {
     @standings[step.group] = step.standing_before
     @position[@gap] = step.tile

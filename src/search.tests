@@ -1,3 +1,4 @@
+import random
 import ./model { board_of, random_board, random_grouping, true_pars }
 
 const plenty = 1_000_000_000
@@ -44,4 +45,25 @@ test "the goal takes no moves and one visit" {
   board = board_of("1 2/3 .")
   expect shortest(board, Tables.new(board, [[0, 1, 2]]), board.goal(), 1)
     == Report { ending: :found([]), visited: 1 }
+}
+
+type TurnSize = Int where 4 <= it <= 30
+
+// Short turns make even a small search share its work, and stop in the middle of a position.
+test "a crew misses nothing, whatever its allowance" (seed: Int, turn_size: TurnSize) {
+  board = board_of("1 2 3/4 5 6/# 7 .")
+  tables = Tables.new(board, [[0, 1], [2], [3, 4], [5], [6]])
+  pars = true_pars(board)
+  var rng = random.new(seed)
+  for scramble in rng.sample(pars.keys(), 10) {
+    allowance = if rng.chance(0.5) { plenty } else { 1 + rng.below(2000) }
+    report = shortest(board, tables, scramble, allowance, turn_size)
+    par = pars.get(scramble) else panic("it's one of the keys")
+    expect report.visited <= allowance
+    match report.ending {
+      :found(moves) => expect moves.size == par and board.replays_to_goal(scramble, moves)
+      :ran_out(at_least) =>
+        expect at_least <= par and report.visited == allowance and allowance < plenty
+    }
+  }
 }

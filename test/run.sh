@@ -42,6 +42,10 @@ expect_text 'Scramble 1 (line 6): par 57,'
 expect_text 'Scramble 2 (line 11): par 55,'
 expect_text 'Scramble 3 (line 16): par 59,'
 
+# The output doesn't depend on the number of cores.
+expect_exit 0 korf --memory 20M
+STET_CORES=1 "$PROGRAM" korf --memory 20M | diff - out
+
 expect_exit 3 korf --memory 1M --allowance 1000
 expect_text 'ran out of allowance after 1,000 positions'
 
