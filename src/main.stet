@@ -11,6 +11,7 @@ import ./grouping
 import ./plan { Plan }
 import ./puzzle { Puzzle }
 import ./search { Allowance }
+import ./shortcut
 import ./solver { Answer }
 import ./tables { Tables }
 import ./wording
@@ -70,6 +71,11 @@ fn run(options: Options) -> Exit {
   }
 
   plans = if own_plans.is_empty() { automatic_plans(input.board, limit) } else { own_plans }
+  if shortcut.try_smaller_plans(input, plans, options.allowance) is some(settled) {
+    print(wording.for_plan(input.board, settled.plan))
+    return print_answers(input, settled.answers)
+  }
+
   solve_all(input, plans[plans.size - 1], options.allowance)
 }
 
@@ -92,9 +98,9 @@ fn read_puzzle(file: cli.FileOrDash) -> Puzzle {
   }
 }
 
+// Prints each answer as soon as it's known.
 fn solve_all(input: Puzzle, chosen: Plan, allowance: Allowance) -> Exit {
-  print("Groups: {wording.for_groups(input.board, chosen.groups)}")
-  print("Memory: {wording.for_bytes(chosen.bytes)}\n")
+  print(wording.for_plan(input.board, chosen))
   tables = Tables.new(input.board, chosen.groups)
   var answers = List<Answer>()
   for at, scramble in input.scrambles {
@@ -120,11 +126,15 @@ fn compare(input: Puzzle, plans: [Plan], allowance: Allowance) -> Exit {
 
   print("\nThe best search for each scramble:")
   best = List.filled_by(input.scrambles.size, at => solver.best_of(trials.map(trial => trial[at])))
+  print_answers(input, best)
+}
+
+fn print_answers(input: Puzzle, answers: [Answer]) -> Exit {
   for at, scramble in input.scrambles {
-    print(wording.for_answer(input.board, at + 1, scramble, best[at]))
+    print(wording.for_answer(input.board, at + 1, scramble, answers[at]))
   }
 
-  exit_for(best)
+  exit_for(answers)
 }
 
 fn exit_for(answers: [Answer]) -> Exit {

@@ -5,6 +5,10 @@ import ./puzzle { Scramble }
 import ./solver { Answer }
 import ./tables { Grouping }
 
+pub fn for_plan(board: Board, chosen: Plan) -> Text {
+  "Groups: {for_groups(board, chosen.groups)}\nMemory: {for_bytes(chosen.bytes)}\n"
+}
+
 pub fn for_answer(board: Board, number: Int, scramble: Scramble, answer: Answer) -> Text {
   visited =
     "{answer.visited.with_commas()} {if answer.visited == 1 { "position" } else { "positions" }}"
@@ -34,7 +38,7 @@ fn columns(memory: Str, visited: Str, ran_out: Str, groups: Str) -> Text {
   "{memory.pad_start(10)}  {visited.pad_start(15)}  {ran_out.pad_start(7)}  {groups}"
 }
 
-pub fn for_groups(board: Board, groups: Grouping) -> Text {
+fn for_groups(board: Board, groups: Grouping) -> Text {
   groups.map(group => for_tiles(board, group)).join(" / ")
 }
 
@@ -43,7 +47,7 @@ fn for_tiles(board: Board, tiles: [Tile]) -> Text {
 }
 
 // It rounds up, so a limit of the size that's shown is enough.
-pub fn for_bytes(bytes: Int) -> Text {
+fn for_bytes(bytes: Int) -> Text {
   for (unit, name) in [(1 << 30, "GiB"), (1 << 20, "MiB"), (1 << 10, "KiB")] {
     if bytes < unit { continue }
     tenths = bytes / unit * 10 + (bytes % unit * 10).ceil_div(unit)
