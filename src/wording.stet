@@ -10,8 +10,7 @@ pub fn for_plan(board: Board, chosen: Plan) -> Text {
 }
 
 pub fn for_answer(board: Board, number: Int, scramble: Scramble, answer: Answer) -> Text {
-  visited =
-    "{answer.visited.with_commas()} {if answer.visited == 1 { "position" } else { "positions" }}"
+  visited = answer.visited.with_noun("position")
   verdict = match answer.verdict {
     :solved(moves) if moves.is_empty() => "par 0, since it's the goal"
     :solved(moves) => "par {moves.size}, after {visited}\n  slide {for_tiles(board, moves)}"
