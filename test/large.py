@@ -1,0 +1,73 @@
+#!/usr/bin/env python3
+"""Runs the built program on large boards, and replays what it prints by rules of its own."""
+import os
+import random
+import re
+import subprocess
+
+
+def neighbors(position, place):
+    row, column = place
+    around = [(row - 1, column), (row + 1, column), (row, column - 1), (row, column + 1)]
+    return [other for other in around if other in position]
+
+
+def goal_for(places):
+    return {place: str(at + 1) for at, place in enumerate(places[:-1])} | {places[-1]: "."}
+
+
+def gap_in(position):
+    return next(place for place, tile in position.items() if tile == ".")
+
+
+def scrambled(goal, steps):
+    rng, position, gap, last = random.Random(1), dict(goal), gap_in(goal), None
+    for _ in range(steps):
+        source = rng.choice([place for place in neighbors(position, gap) if place != last])
+        position[gap], position[source] = position[source], "."
+        gap, last = source, gap
+    return position
+
+
+def drawing(position):
+    height, width = (max(place[axis] for place in position) + 1 for axis in (0, 1))
+    rows = ([position.get((row, column), "#") for column in range(width)] for row in range(height))
+    return "".join(" ".join(row) + "\n" for row in rows)
+
+
+def par_after(steps, places, *options):
+    """Scrambles a board, checks that the printed solution reaches the goal, and returns the par."""
+    goal = goal_for(places)
+    position = scrambled(goal, steps)
+    output = subprocess.run(
+        [os.environ["PROGRAM"], "-", *options],
+        input=drawing(goal) + "\n" + drawing(position),
+        stdout=subprocess.PIPE,
+        text=True,
+        check=True,
+    ).stdout
+    par, moves = re.search(r"par (\d+), .*\n  slide (.*)", output).groups()
+    gap = gap_in(position)
+    for tile in moves.split():
+        [source] = [place for place in neighbors(position, gap) if position[place] == tile]
+        position[gap], position[source], gap = tile, ".", source
+    assert position == goal
+    assert int(par) == len(moves.split()) <= steps
+    return int(par)
+
+
+def grid(height, width):
+    return [(row, column) for row in range(height) for column in range(width)]
+
+
+# The 24-puzzle, with the largest tables that the default limit allows, and with smaller ones.
+square = grid(5, 5)
+six_each = "1 2 3 6 7 8 / 11 12 16 17 21 22 / 4 5 9 10 14 15 / 13 18 19 20 23 24"
+assert par_after(80, square, "--groups", six_each) == par_after(80, square, "--memory", "32M")
+
+# Far more cells than a word has bits.
+par_after(40, grid(20, 20))
+
+# On a ring there's no way to cut a scramble short, so this solution is 100,000 moves deep.
+ring = [(row, column) for row, column in grid(3, 250) if row != 1 or column in (0, 249)]
+assert par_after(100_000, ring) == 100_000
