@@ -49,6 +49,9 @@ pub fn sizes_for(tile_count: Size, full_size: GroupSize) -> List<GroupSize> {
   })
 }
 
+// It makes an attempt from each tile of a small board, but stops when they've placed this many.
+const max_attempt_tiles = 1024
+
 // Makes groups of these sizes. A database only learns how its own tiles get in each other's way,
 // so each group is a patch of tiles whose homes are close together.
 pub fn patches(board: Board, sizes: [GroupSize]) -> Grouping {
@@ -57,17 +60,27 @@ pub fn patches(board: Board, sizes: [GroupSize]) -> Grouping {
   if sizes.all(size => size == 1) { return board.tiles().map(tile => [tile]) }
 
   distances = board.goal().map(cell => board.distances(cell))
-  var groups = grow_patches(board, distances, sizes)
-  while trade_tiles(distances, edit groups) {}
-  groups.map(group => group.sorted())
+  seeds = board.tiles().sorted_by(tile => -distances[board.gap][tile])
+  attempts = seeds.first_items(max_attempt_tiles.ceil_div(seeds.size)).map(seed => {
+    var groups = grow_patches(board, distances, sizes, seed)
+    while trade_tiles(distances, edit groups) {}
+    groups
+  })
+
+  tightest = attempts.min_by(groups => {
+    groups.sum(group => group.sum(tile => spread(distances[tile], group)))
+  })
+
+  (tightest else panic("there's a tile")).map(group => group.sorted())
 }
 
-// Starts each patch as far from the gap as it can, so that what's left stays in one piece.
-fn grow_patches(board: Board, distances: [List<Size>], sizes: [GroupSize]) -> Grouping {
-  var free = board.tiles(), groups = Grouping()
+// Starts the first patch at `seed`, and each of the others as far from the gap as it can, so that
+// what's left stays in one piece.
+fn grow_patches(board: Board, distances: [List<Size>], sizes: [GroupSize], seed: Tile) -> Grouping {
+  var free = board.tiles().filter(tile => tile != seed), groups = Grouping()
   for size in sizes {
-    var group = List<Tile>()
-    for _ in 0..size {
+    var group: List<Tile> = if groups.is_empty() { [seed] } else { [] }
+    while group.size < size {
       best = free.find_min_by(tile => (spread(distances[tile], group), -distances[board.gap][tile]))
       group.push(free.remove(best else panic("the sizes add up to the tiles")))
     }

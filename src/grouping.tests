@@ -36,3 +36,8 @@ test "a designer's grouping has to have each tile once" {
   expect read(board, each("0", "11", ".", "1,2")) fails :not_a_tile(_)
   expect read(board, each("", "1 // 2", "1 2 3 4 5 6 7 8 9 / 10")) fails :bad_size
 }
+
+test "it finds tight patches around a pillar, which starting in the far corner misses" {
+  expect numbers_in_patches("# 1 2 3 #/4 5 6 7 8/9 10 # 11 12/13 14 15 16 .", 4)
+    == [[4, 5, 9, 10], [1, 2, 3, 6], [13, 14, 15, 16], [7, 8, 11, 12]]
+}
