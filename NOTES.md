@@ -11,3 +11,13 @@
 4. A search that runs out of allowance says so. A scramble is only called impossible if it is.
 5. The tables are built within the memory limit.
 6. The same file and options give the same output, on any number of cores.
+
+## Other rules
+- A move slides one tile by one cell. Pushing a row of three tiles is three moves.
+- Tiles have different whole numbers from 1 up, in any order. A row that's shorter than the others ends in walls.
+- A file with any mistake is refused whole, with the line of the mistake.
+- Without `--groups`, it uses the largest groups that fit. But before it builds tables of 8 MiB or more, it gives the next smaller ones a brief trial, and keeps them if they settle every scramble. A trial that fails isn't shown, and doesn't use up any allowance.
+- A `--groups` that doesn't fit the memory limit is refused, even in a comparison. Each grouping in a comparison has the whole limit, and the whole allowance for each scramble.
+- A position is visited each time that a search estimates it, in any pass and on any core. The allowance affects how the last of the work is shared out, so a long search may need a little more of it than the count that it printed.
+- `--memory` counts in powers of 1,024, and sizes that are printed are rounded up.
+- A group with more than about 500 million sets of cells and gap regions is refused under any limit, since they're numbered in 29 bits.
