@@ -10,6 +10,7 @@ import ./board { Board }
 import ./grouping
 import ./plan { Plan }
 import ./puzzle { Puzzle }
+import ./routes { Routes }
 import ./search { Allowance }
 import ./shortcut
 import ./solver { Answer }
@@ -66,17 +67,23 @@ fn run(options: Options) -> Exit {
     else fail Refusal { message: "--memory has to be a size, such as 64M or 2G" }
   input = read_puzzle(options.file)
   own_plans = options.groups.map(text => own_plan(input.board, text, limit))
+  routes = Routes.new(input.board)
   if options.compare {
-    return compare(input, automatic_plans(input.board, limit) + own_plans, options.allowance)
+    return compare(
+      input,
+      routes,
+      automatic_plans(input.board, limit) + own_plans,
+      options.allowance,
+    )
   }
 
   plans = if own_plans.is_empty() { automatic_plans(input.board, limit) } else { own_plans }
-  if shortcut.try_smaller_plans(input, plans, options.allowance) is some(settled) {
+  if shortcut.try_smaller_plans(input, routes, plans, options.allowance) is some(settled) {
     print(wording.for_plan(input.board, settled.plan))
     return print_answers(input, settled.answers)
   }
 
-  solve_all(input, plans[plans.size - 1], options.allowance)
+  solve_all(input, routes, plans[plans.size - 1], options.allowance)
 }
 
 fn automatic_plans(board: Board, limit: Int) -> List<Plan> {
@@ -99,12 +106,12 @@ fn read_puzzle(file: cli.FileOrDash) -> Puzzle {
 }
 
 // Prints each answer as soon as it's known.
-fn solve_all(input: Puzzle, chosen: Plan, allowance: Allowance) -> Exit {
+fn solve_all(input: Puzzle, routes: Routes, chosen: Plan, allowance: Allowance) -> Exit {
   print(wording.for_plan(input.board, chosen))
   tables = Tables.new(input.board, chosen.groups)
   var answers = List<Answer>()
   for at, scramble in input.scrambles {
-    answer = solver.solve(input.board, tables, scramble.position, allowance)
+    answer = solver.solve(input.board, routes, tables, scramble.position, allowance)
     print(wording.for_answer(input.board, at + 1, scramble, answer))
     answers.push(answer)
   }
@@ -112,14 +119,15 @@ fn solve_all(input: Puzzle, chosen: Plan, allowance: Allowance) -> Exit {
   exit_for(answers)
 }
 
-fn compare(input: Puzzle, plans: [Plan], allowance: Allowance) -> Exit {
+fn compare(input: Puzzle, routes: Routes, plans: [Plan], allowance: Allowance) -> Exit {
   print(wording.comparison_heading())
   var trials = List<List<Answer>>()
   for tried in plans {
     // One plan's tables are dropped before the next are built, so each has the whole limit.
     tables = Tables.new(input.board, tried.groups)
-    answers =
-      input.scrambles.map(each => solver.solve(input.board, tables, each.position, allowance))
+    answers = input.scrambles.map(
+      each => solver.solve(input.board, routes, tables, each.position, allowance)
+    )
     print(wording.comparison_row(input.board, tried, answers))
     trials.push(answers)
   }

@@ -93,12 +93,12 @@ test "it compares the groupings that fit, and the designer's own" with scenarios
       stdout: """
             Memory          Visited  Ran out  Groups
              429 B              500        1  1 / 2 / 3 / 4 / 5
-           1.6 KiB              500        1  1 2 / 4 5 / 3
-           1.6 KiB              329        0  1 4 / 2 5 / 3
+           1.6 KiB              383        0  1 2 / 4 5 / 3
+           1.6 KiB              268        0  1 4 / 2 5 / 3
 
         The best search for each scramble:
-        Scramble 1 (line 4): par 21, after 329 positions
-          slide 3 2 1 4 5 1 2 3 1 5 4 2 5 1 3 5 2 4 1 2 5
+        Scramble 1 (line 4): par 21, after 268 positions
+          slide 5 4 1 2 4 5 3 4 2 1 5 2 4 3 2 5 1 4 5 2 3
 
         """,
     }

@@ -3,6 +3,9 @@ import random
 import ./board { Board, Place, Position, Tile }
 import ./puzzle
 
+// Enough for the routes of a small board to bar many repeats.
+pub const light_effort = 2000
+
 // Returns the board for a drawing that has a slash between its rows.
 pub fn board_of(drawing: Str) -> Board {
   rows = drawing.replace("/", "\n")

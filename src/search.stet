@@ -9,6 +9,7 @@
 import ./board { Board, Cell, Position, Tile, direction_count, opposite }
 import ./database { Stance }
 import ./entries { Detours }
+import ./routes { Routes, State }
 import ./tables { Tables }
 
 // How many positions a search may visit. It visits one each time that it makes an estimate.
@@ -25,6 +26,7 @@ const crew_size = 32
 // visit `turn_size` positions in a round.
 pub fn shortest(
   board: Board,
+  routes: Routes,
   tables: Tables,
   scramble: Position,
   allowance: Allowance,
@@ -41,7 +43,7 @@ pub fn shortest(
     crew.parallel_each((at, edit searcher) => {
       // It works on a copy, since the crew's small lists share cache lines, which cores fight over.
       var own = copy searcher
-      own.take_turn(board, tables, limit, (left - at * turn_size).clamp(0, turn_size))
+      own.take_turn(board, routes, tables, limit, (left - at * turn_size).clamp(0, turn_size))
       searcher = own
     })
 
@@ -76,7 +78,7 @@ fn share_work(tables: Tables, edit crew: List<Searcher>) {
 data Standing { stance: Stance, detours: Detours }
 
 // A move that's within the limit, and that hasn't been made yet.
-data Candidate { depth: Size, from: Cell, estimate: Int, standing: Standing }
+data Candidate { depth: Size, from: Cell, route: State, estimate: Int, standing: Standing }
 
 // A move on the current line of play, with what's needed to take it back.
 data Step { tile: Tile, to: Cell, group: Size, standing_before: Standing }
@@ -86,7 +88,7 @@ data Step { tile: Tile, to: Cell, group: Size, standing_before: Standing }
 type Searcher {
   position: Position,  // What it has on the gap's cell is stale.
   gap: Cell,
-  last_gap: Cell,
+  route: State,
   estimate: Int,
   standings: List<Standing>,  // By group.
   steps: List<Step> = [],
@@ -100,7 +102,7 @@ fn Searcher.new(board: Board, tables: Tables, scramble: Position) -> Searcher {
   Searcher {
     position: scramble,
     gap,
-    last_gap: gap,
+    route: gap,
     estimate: tables.estimate(board, scramble),
     standings: tables.databases.map(each => {
       stance = each.stance_in(board, scramble)
@@ -118,9 +120,16 @@ fn Searcher.split(edit self, tables: Tables) -> Searcher {
 }
 
 // Searches until it reaches the goal, has nothing left to try, or has visited `quota` positions.
-fn Searcher.take_turn(edit self, board: Board, tables: Tables, limit: Int, quota: Int) {
+fn Searcher.take_turn(
+  edit self,
+  board: Board,
+  routes: Routes,
+  tables: Tables,
+  limit: Int,
+  quota: Int,
+) {
   @visited = 0
-  while @estimate != 0 and @add_candidates(board, tables, limit, quota) {
+  while @estimate != 0 and @add_candidates(board, routes, tables, limit, quota) {
     candidate = @candidates.pop() else {
       @is_done = true
       return
@@ -130,19 +139,22 @@ fn Searcher.take_turn(edit self, board: Board, tables: Tables, limit: Int, quota
   }
 }
 
-// Estimates each move but the one that would undo the last. If the quota runs out first, it adds
-// none of them and returns false.
+// Estimates each move that the routes allow. If the quota runs out first, it adds none of them and
+// returns false.
 inline fn Searcher.add_candidates(
   edit self,
   board: Board,
+  routes: Routes,
   tables: Tables,
   limit: Int,
   quota: Int,
 ) -> Bool {
   (depth, earlier_candidates) = (@steps.size, @candidates.size)
-  for direction, neighbor in board.neighbors[@gap] {
+
+  // The routes favor the first directions, so those go on top.
+  for direction, neighbor in reverse board.neighbors[@gap] {
     from = neighbor else continue
-    if from == @last_gap { continue }
+    route = routes.after_move(@route, direction) else continue
     if @visited >= quota {
       @candidates.truncate(earlier_candidates)
       return false
@@ -158,7 +170,13 @@ inline fn Searcher.add_candidates(
       + entries.to_moves(detours, group.walk(seat.member, @gap))
       - entries.to_moves(before.detours, group.walk(seat.member, from))
     if depth + 1 + estimate <= limit {
-      @candidates.push(Candidate { depth, from, estimate, standing: Standing { stance, detours } })
+      @candidates.push(Candidate {
+        depth,
+        from,
+        route,
+        estimate,
+        standing: Standing { stance, detours },
+      })
     }
   }
 
@@ -173,7 +191,7 @@ inline fn Searcher.make_move(edit self, tables: Tables, move: Candidate) {
   @steps.push(Step { tile, to: @gap, group, standing_before: @standings[group] })
   @standings[group] = move.standing
   @position[@gap] = tile
-  (@last_gap, @gap, @estimate) = (@gap, move.from, move.estimate)
+  (@route, @gap, @estimate) = (move.route, move.from, move.estimate)
 }
 
 inline fn Searcher.take_back_to(edit self, depth: Size) {

@@ -1,6 +1,7 @@
 // Saves building the largest tables for scrambles that smaller ones settle quickly.
 import ./plan { Plan }
 import ./puzzle { Puzzle }
+import ./routes { Routes }
 import ./search { Allowance }
 import ./solver { Answer }
 import ./tables { Tables }
@@ -16,11 +17,16 @@ pub data Settled { plan: Plan, answers: List<Answer> }
 
 // Tries each plan but the last, from the smallest up, and returns the first that settles every
 // scramble in much less time than the next would take to build.
-pub fn try_smaller_plans(input: Puzzle, plans: [Plan], allowance: Allowance) -> Settled? {
+pub fn try_smaller_plans(
+  input: Puzzle,
+  routes: Routes,
+  plans: [Plan],
+  allowance: Allowance,
+) -> Settled? {
   for next in 1..plans.size {
     if plans[next].bytes < large_bytes { continue }
     budget = plans[next].bytes / bytes_per_visit
-    if settle_all(input, plans[next - 1], allowance, budget) is some(answers) {
+    if settle_all(input, routes, plans[next - 1], allowance, budget) is some(answers) {
       return Settled { plan: plans[next - 1], answers }
     }
   }
@@ -28,12 +34,18 @@ pub fn try_smaller_plans(input: Puzzle, plans: [Plan], allowance: Allowance) -> 
   none
 }
 
-fn settle_all(input: Puzzle, tried: Plan, allowance: Allowance, budget: Int) -> List<Answer>? {
+fn settle_all(
+  input: Puzzle,
+  routes: Routes,
+  tried: Plan,
+  allowance: Allowance,
+  budget: Int,
+) -> List<Answer>? {
   tables = Tables.new(input.board, tried.groups)
   var answers = List<Answer>(), left = budget
   for scramble in input.scrambles {
     share = try Allowance.of(min(allowance, left))
-    answer = solver.solve(input.board, tables, scramble.position, share)
+    answer = solver.solve(input.board, routes, tables, scramble.position, share)
     if answer.verdict is :ran_out(_) { return none }
     left -= answer.visited
     answers.push(answer)

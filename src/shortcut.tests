@@ -1,3 +1,5 @@
+import ./model { light_effort }
+
 const goal = "1 2 3 4\n5 6 7 8\n9 10 11 12\n13 14 15 .\n\n"
 const easy = "1 2 3 4\n5 6 7 8\n9 10 . 11\n13 14 15 12\n\n"
 const hard = ". 12 9 13\n15 11 10 14\n3 7 2 5\n4 8 6 1\n\n"
@@ -5,7 +7,8 @@ const hard = ". 12 9 13\n15 11 10 14\n3 7 2 5\n4 8 6 1\n\n"
 // The plans go up to groups of 6, which are the first that count as large.
 fn try_on(text: Str, allowance: Allowance) -> Settled? {
   input = puzzle.read(text)
-  try_smaller_plans(input, plan.all_that_fit(input.board, 20 << 20), allowance)
+  routes = Routes.new(input.board, light_effort)
+  try_smaller_plans(input, routes, plan.all_that_fit(input.board, 20 << 20), allowance)
 }
 
 test "easy scrambles are settled before the large tables are built" {

@@ -1,5 +1,6 @@
 // Gives the verdict on one scramble.
 import ./board { Board, Position, Tile }
+import ./routes { Routes }
 import ./search { Allowance }
 import ./solvable { Obstacle, find_obstacle }
 import ./tables { Tables }
@@ -8,7 +9,13 @@ pub type Verdict = solved(List<Tile>) | ran_out(at_least: Size) | impossible(Obs
 
 pub data Answer { verdict: Verdict, visited: Int }
 
-pub fn solve(board: Board, tables: Tables, scramble: Position, allowance: Allowance) -> Answer {
+pub fn solve(
+  board: Board,
+  routes: Routes,
+  tables: Tables,
+  scramble: Position,
+  allowance: Allowance,
+) -> Answer {
   // Every solution replays to the goal. This holds because it's checked below.
   claim if result.verdict is :solved(moves) { board.replays_to_goal(scramble, moves) }
 
@@ -19,7 +26,7 @@ pub fn solve(board: Board, tables: Tables, scramble: Position, allowance: Allowa
     return Answer { verdict: :impossible(obstacle), visited: 0 }
   }
 
-  report = search.shortest(board, tables, scramble, allowance)
+  report = search.shortest(board, routes, tables, scramble, allowance)
   verdict: Verdict = match report.ending {
     :found(moves) if board.replays_to_goal(scramble, moves) => :solved(moves)
     :found(_) => panic("the search's solution doesn't replay to the goal")

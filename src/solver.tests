@@ -1,5 +1,5 @@
 import random
-import ./model { random_board, random_grouping, true_pars }
+import ./model { light_effort, random_board, random_grouping, true_pars }
 
 type CellCount = Int where 1 <= it <= 7
 type Meager = Int where 1 <= it <= 60
@@ -11,11 +11,12 @@ test "whatever the allowance, the verdict is true" (
 ) {
   board = random_board(seed, cells)
   tables = Tables.new(board, random_grouping(seed, board))
+  routes = Routes.new(board, light_effort)
   pars = true_pars(board)
   var rng = random.new(seed), scramble = board.goal()
   for _ in 0..30 {
     rng.shuffle(edit scramble)
-    answer = solve(board, tables, scramble, allowance)
+    answer = solve(board, routes, tables, scramble, allowance)
     expect answer.visited <= allowance
     match answer.verdict {
       :solved(moves) => expect pars.get(scramble) == moves.size
