@@ -1,4 +1,5 @@
 import random
+import sim
 import ./model { are_adjacent, board_of, random_board }
 
 // The plain version. It maps the cells of the members and then the gap to the moves that the
@@ -41,17 +42,23 @@ fn position_with(board: Board, tiles: [Tile], cells: [Cell]) -> Position {
   position
 }
 
+fn filled(board: Board, members: [Tile], index: Index) -> List<u32> {
+  var words = List.filled(words_for(members.size, index.shapes.count), u32(0))
+  fill(board, members, index, edit words)
+  words
+}
+
 // Returns how many estimates were too low because of the cap.
 fn expect_same_as_plain(board: Board, members: List<Tile>) -> Int {
-  database = Database.new(board, members, Frozen.of(Index.new(board, members.size)))
-  distances = members.map(home => board.distances(home))
-  var capped = 0
+  index = Index.new(board, members.size)
+  words = filled(board, members, index)
+  database = Database { members, index, words }
+  var capped = 0, floors = Map<Shape, Int>()
   for cells, moves in plain_table(board, members) {
-    position = position_with(board, members + [board.gap], cells)
-    estimate = database.estimate(database.stance_in(board, position))
-    walk = List.filled_by(members.size, member => distances[member][cells[member]]).sum()
-    expect estimate == min(moves, walk + 30)
-    if estimate < moves { capped += 1 }
+    standing = database.standing_in(board, position_with(board, members + [board.gap], cells))
+    floor = floors.get_or_insert(standing.stance.shape, moves)  // The nearest come first.
+    expect standing.moves == if members.size < 4 { moves } else { min(moves, floor + 30) }
+    if standing.moves < moves { capped += 1 }
   }
 
   capped
@@ -66,7 +73,18 @@ test "every entry agrees with the plain version" (seed: Int, size: Small, spare:
   _ = expect_same_as_plain(board, rng.sample(board.tiles(), size).sorted())
 }
 
+type Few = Int where 1 <= it <= 3
+
+test "so does every entry of a group that's swept" (seed: Int, is_five: Bool, spare: Few) {
+  size = 4 + Int(is_five)
+  board = random_board(seed, size + spare)
+  var rng = random.new(seed)
+  _ = expect_same_as_plain(board, rng.sample(board.tiles(), size).sorted())
+}
+
 test "so they do when there are many words of orders, or many batches of shapes" {
+  _ = expect_same_as_plain(board_of("1 2 3/4 5 6/7 . #"), [0, 1, 3, 4, 5, 6])
+  _ = expect_same_as_plain(board_of("1 2 3 4/5 6 7 8/9 10 . #"), [0, 3, 5, 8])
   _ = expect_same_as_plain(board_of("1 2 3 4/5 6 7 ."), [0, 1, 2, 3, 4, 5, 6])
   _ = expect_same_as_plain(board_of("1 2 3 4/5 6 7 8/9 10 11 12/13 14 15 ."), [0, 5, 14])
 }
@@ -78,17 +96,26 @@ test "so they do on a tight board, where some are capped" {
 
 test "a group of all the tiles gives the 8-puzzle's hardest position its 31 moves" {
   board = board_of("1 2 3/4 5 6/7 8 .")
-  database = Database.new(board, board.tiles(), Frozen.of(Index.new(board, 8)))
-  expect database.estimate(database.stance_in(board, [7, 5, 6, 1, 4, 3, 2, 8, 0])) == 31
+  (members, index) = (board.tiles(), Index.new(board, 8))
+  words = filled(board, members, index)
+  database = Database { members, index, words }
+  expect database.standing_in(board, [7, 5, 6, 1, 4, 3, 2, 8, 0]).moves == 31
+}
+
+test "a small group's moves can be far more than an entry holds" {
+  row = List.filled_by(39, at => "{at + 1} ").join("")
+  _ = expect_same_as_plain(board_of("{row}."), [0, 1])
 }
 
 test "it takes the memory that it says" {
   size = each(1..=5)
   board = board_of("1 2 3 4/5 # 6 7/8 9 10 .")
-  index = Frozen.of(Index.new(board, size))
-  database = Database.new(board, board.tiles()[..size], index)
-  level = Level.new(index.value)
-  expect bytes_for(11, size, index.shapes.count) == 4 * database.walks.size + database.packed.size
-  expect scratch_bytes_for(size, index.shapes.count)
-    == 8 * (2 * level.orders.size + 3 * level.shapes.size)
+  (members, index) = (board.tiles(), Index.new(board, size))
+  var words = List.filled(words_for(size, index.shapes.count), u32(0))
+  expect words.size * 8 - index.shapes.count * index.orders.count is 0..8
+  allocated = sim.bytes_allocated(() => fill(board, members[..size], index, edit words))
+
+  // Finding the goal takes a little, and the floors have a queue that's gone before the sweeps.
+  extra = allocated - scratch_bytes_for(size, index.shapes.count)
+  expect 0 <= extra < 500 + if size < 4 { 0 } else { 4 * index.shapes.count }
 }

@@ -3,6 +3,14 @@
 // The tiles of a group are its *members*. The cells that they cover, in reading order, are its
 // *slots*. An order says which slot each member has. A move along a row leaves it alone, and a move
 // between rows may take one tile past some others.
+//
+// The numbers are chosen so that a move can be made on many orders at once. Orders that only differ
+// in how the first four members are arranged among their slots form a *family* of 24, and a move
+// takes a whole family to another. Within one, those four are two couples. An order's *third* says
+// which of the four slots is coupled with the first, and its lowest three bits say which couple has
+// the first slot, and whether each couple is reversed.
+import arrays
+import parallel
 
 // The orders of 8 tiles are the most that can be numbered in 16 bits.
 pub const max_group_size = 8
@@ -12,8 +20,9 @@ pub type Member = Int where 0 <= it < max_group_size
 pub type Slot = Int where 0 <= it < max_group_size
 pub type Order = u16
 
-// Each member is in the slot of the same number.
-pub const in_order: Order = 0
+// A smaller group has no families.
+pub const family_members = 4
+pub const family_size = 24
 
 const slot_bits = 3
 
@@ -30,14 +39,16 @@ pub fn bytes_for(size: GroupSize) -> Size { count_for(size) * (4 + 2 * size * si
 
 pub fn Orders.new(size: GroupSize) -> Orders {
   count = count_for(size)
-  packed_slots = List.filled_by(count, order => unrank(order, size))
-  after_moves = List.filled_by(size * size * count, at => {
-    (from, to) = (at / count / size, at / count % size)
-    var slots = [0; max_group_size]
-    for member in 0..size {
-      slots[member] = slot_after(unpack(packed_slots[at % count], member), from, to)
-    }
+  var packed_slots = List.filled(count, u32(0))
+  for number in 0..count {
+    packed = arrangement(number, size)
+    packed_slots[rank(unpack_all(packed)[..size])] = packed
+  }
 
+  after_moves = parallel.filled_by(size * size * count, at => {
+    (from, to) = (at / count / size, at / count % size)
+    slots =
+      arrays.map(unpack_all(packed_slots[at % count]), slot => Int(slot_after(slot, from, to)))
     rank(slots[..size])
   })
 
@@ -56,24 +67,46 @@ pub inline fn Orders.after_move(self, from: Slot, to: Slot) -> [Order] {
 
 // Returns the number of an order, given each member's slot.
 pub fn rank(slots: [Int]) -> Order {
-  var order = 0, taken: u32 = 0
-  for member, slot in slots {
+  if slots.size < family_members { return Order(rank_choice(slots, slots.size)) }
+
+  [a, b, c, d, ..] = slots else panic("it has four members")
+  (first_slot, is_second_first) = (min(min(a, b), min(c, d)), min(c, d) < min(a, b))
+  partner = (if is_second_first { c + d } else { a + b }) - first_slot
+  third = Int(a < partner) + Int(b < partner) + Int(c < partner) + Int(d < partner) - 1
+  family = rank_choice(slots[family_members..], slots.size)
+  family_count = count_for(slots.size) / family_size
+  Order(
+    8 * (third * family_count + family) + 4 * Int(is_second_first) + 2 * Int(c > d) + Int(a > b)
+  )
+}
+
+// Numbers the ways to choose some of the slots in turn.
+inline fn rank_choice(chosen: [Int], slot_count: Int) -> Int {
+  var number = 0, taken: u32 = 0
+  for turn, slot in chosen {
     bit = u32(1) << slot
-    order = order * (slots.size - member) + slot - (taken & (bit - 1)).count_ones()
+    number = number * (slot_count - turn) + slot - (taken & (bit - 1)).count_ones()
     taken |= bit
   }
 
-  Order(order)
+  number
 }
 
-fn unrank(order: Size, size: GroupSize) -> u32 {
+// Returns a different packed order for each number.
+fn arrangement(number: Size, size: GroupSize) -> u32 {
   var free = List.filled_by(size, slot => u32(slot)), packed: u32 = 0, weight = count_for(size)
   for member in 0..size {
     weight /= free.size
-    packed |= free.remove(order / weight % free.size) << (slot_bits * member)
+    packed |= free.remove(number / weight % free.size) << (slot_bits * member)
   }
 
   packed
+}
+
+inline fn unpack_all(packed: u32) -> [Int; max_group_size] {
+  var slots = [0; max_group_size]
+  for member in 0..max_group_size { slots[member] = unpack(packed, member) }
+  slots
 }
 
 inline fn unpack(packed: u32, member: Member) -> Slot { (packed >> (slot_bits * member)) & 7 }

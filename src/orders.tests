@@ -9,7 +9,7 @@ fn Orders.members_by_slot(self, order: Order) -> List<Int> {
 test "every order has its own number" {
   size = each(1..=max_group_size)
   orders = Orders.new(size)
-  expect orders.members_by_slot(in_order).is_sorted()
+  expect orders.members_by_slot(rank(List.filled_by(size, slot => slot))).is_sorted()
   expect orders.bytes_held() == bytes_for(size)
   for order in 0..orders.count {
     expect not orders.members_by_slot(Order(order)).has(-1)

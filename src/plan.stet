@@ -60,7 +60,7 @@ fn total_bytes(board: Board, sizes: [GroupSize], count: fn(GroupSize) -> Size fa
     (cells, shape_count) = (board.cell_count(), count(size))
     kept += orders.bytes_for(size)
     kept += shapes.bytes_for(cells, size, count_footprints(board, size), shape_count)
-    kept += sizes.count(each => each == size) * database.bytes_for(cells, size, shape_count)
+    kept += sizes.count(each => each == size) * 4 * database.words_for(size, shape_count)
     scratch = max(scratch, database.scratch_bytes_for(size, shape_count))
   }
 

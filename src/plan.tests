@@ -17,7 +17,7 @@ test "a grouping fits a limit of its own size, but not one byte less" {
 }
 
 test "it fails if even single tiles don't fit" {
-  expect all_that_fit(board_of(square), 1000) fails :needs_at_least(_)
+  expect all_that_fit(board_of(square), 600) fails :needs_at_least(_)
 }
 
 test "a board with no tiles needs nothing" {

@@ -7,8 +7,7 @@
 // A pass is shared among a crew of searchers. They work in rounds, on all cores, and between rounds
 // they hand untried moves to new searchers. Nothing depends on timing or on the number of cores.
 import ./board { Board, Cell, Position, Tile, direction_count, opposite }
-import ./database { Stance }
-import ./entries { Detours }
+import ./database { Standing }
 import ./routes { Routes, State }
 import ./tables { Tables }
 
@@ -74,9 +73,6 @@ fn share_work(tables: Tables, edit crew: List<Searcher>) {
   }
 }
 
-// A group's stance, and its entry.
-data Standing { stance: Stance, detours: Detours }
-
 // A move that's within the limit, and that hasn't been made yet.
 data Candidate { depth: Size, from: Cell, route: State, estimate: Int, standing: Standing }
 
@@ -99,15 +95,13 @@ type Searcher {
 
 fn Searcher.new(board: Board, tables: Tables, scramble: Position) -> Searcher {
   gap = scramble.find(board.gap) else panic("a position has a gap")
+  standings = tables.standings(board, scramble)
   Searcher {
     position: scramble,
     gap,
     route: gap,
-    estimate: tables.estimate(board, scramble),
-    standings: tables.databases.map(each => {
-      stance = each.stance_in(board, scramble)
-      Standing { stance, detours: each.detours(stance) }
-    }),
+    estimate: standings.sum(standing => standing.moves),
+    standings,
   }
 }
 
@@ -162,21 +156,11 @@ inline fn Searcher.add_candidates(
 
     @visited += 1
     seat = tables.seats[@position[from]]
-    group = tables.databases[seat.group]
     before = @standings[seat.group]
-    stance = group.after_move(before.stance, seat.member, opposite(direction))
-    detours = group.detours(stance)
-    estimate = @estimate
-      + entries.to_moves(detours, group.walk(seat.member, @gap))
-      - entries.to_moves(before.detours, group.walk(seat.member, from))
+    standing = tables.database(seat.group).after_move(before, seat.member, opposite(direction))
+    estimate = @estimate + standing.moves - before.moves
     if depth + 1 + estimate <= limit {
-      @candidates.push(Candidate {
-        depth,
-        from,
-        route,
-        estimate,
-        standing: Standing { stance, detours },
-      })
+      @candidates.push(Candidate { depth, from, route, estimate, standing })
     }
   }
 

@@ -4,6 +4,10 @@
 // *regions*. Moves of other tiles aren't counted against the group, so the gap roams its region for
 // free, but it can only leave by moving one of the group. A *shape* is a footprint, together with
 // the region that has the gap. All groups of one size share a map.
+//
+// If the board were checkered, each move would take a tile to the other color. So it takes a shape
+// that covers an even number of dark cells to one that covers an odd number, or back. The *even*
+// shapes are numbered first.
 import ./board { Board, Cell, direction_count, opposite }
 import ./orders { GroupSize, Slot, max_group_size }
 
@@ -24,8 +28,9 @@ pub inline fn Move.shape(self) -> Shape { @bits / max_group_size }
 pub inline fn Move.slot(self) -> Slot { @bits % max_group_size }
 
 pub type Shapes {
-  size: GroupSize,
+  pub readonly size: GroupSize,
   pub readonly count: Size,
+  pub readonly even_count: Size,
   cells: List<u32>,         // By shape and slot.
   moves: List<Move>,        // By shape, slot and direction.
   first_shapes: List<u32>,  // By footprint. Its other regions' shapes follow the first.
@@ -45,10 +50,19 @@ pub fn count_footprints(cell_count: Size, size: Size) -> Size? {
 }
 
 // Returns how many shapes a group has. It visits them all, but doesn't store them.
-pub fn count(board: Board, size: GroupSize) -> Size {
-  var regions = Regions.new(board), total = 0
-  each_footprint(board, size, footprint => { total += regions.label(board, footprint) })
-  total
+pub fn count(board: Board, size: GroupSize) -> Size { count_by_parity(board, size).sum() }
+
+fn count_by_parity(board: Board, size: GroupSize) -> [Int; 2] {
+  var regions = Regions.new(board), totals = [0, 0]
+  each_footprint(board, size, footprint => {
+    totals[parity_of(board, footprint)] += regions.label(board, footprint)
+  })
+
+  totals
+}
+
+fn parity_of(board: Board, footprint: [Cell]) -> Int {
+  footprint.sum(cell => board.places[cell].row + board.places[cell].column) % 2
 }
 
 pub fn bytes_for(cell_count: Size, size: GroupSize, footprint_count: Size, count: Size) -> Size {
@@ -58,11 +72,13 @@ pub fn bytes_for(cell_count: Size, size: GroupSize, footprint_count: Size, count
 pub fn Shapes.new(board: Board, size: GroupSize) -> Shapes {
   require size < board.cell_count()
 
-  total = count(board, size)
+  [even_count, odd_count] = count_by_parity(board, size)
+  total = even_count + odd_count
   footprint_count = count_footprints(board.cell_count(), size) else panic("too many footprints")
   var shapes = Shapes {
     size,
     count: total,
+    even_count,
     cells: List.filled(total * size, 0),
     moves: List.filled(total * size * direction_count, no_move),
     first_shapes: List.filled(footprint_count, 0),
@@ -77,13 +93,17 @@ pub fn Shapes.new(board: Board, size: GroupSize) -> Shapes {
 }
 
 // Returns the cells that a shape covers, by slot.
-pub inline fn Shapes.cells_of(self, shape: Shape) -> [u32] {
+inline fn Shapes.cells_of(self, shape: Shape) -> [u32] {
   @cells[shape * @size..(shape + 1) * @size]
 }
 
-// Returns a shape's moves, by slot and direction.
-pub inline fn Shapes.moves_of(self, shape: Shape) -> [Move] {
-  @moves[@move_index(shape, 0, 0)..@move_index(shape + 1, 0, 0)]
+pub inline fn Shapes.is_odd(self, shape: Shape) -> Bool { shape >= @even_count }
+
+// Visits each of a shape's moves, with the slot that the tile leaves.
+pub inline fn Shapes.each_move(self, shape: Shape, visit: fn(Slot, Move)) {
+  for at, move in @moves[@move_index(shape, 0, 0)..@move_index(shape + 1, 0, 0)] {
+    if move.is_possible() { visit(at / direction_count, move) }
+  }
 }
 
 pub inline fn Shapes.move_of(self, shape: Shape, slot: Slot, direction: Int) -> Move {
@@ -111,9 +131,10 @@ fn Shapes.first_shape(self, footprint: [Cell]) -> Shape {
 
 // Records each shape's cells and which moves it has. Those don't lead anywhere yet.
 fn Shapes.list_all(edit self, board: Board) {
-  var regions = Regions.new(board), number = 0, first = 0
+  var regions = Regions.new(board), number = 0, next_shapes = [0, @even_count]
   each_footprint(board, @size, footprint => {
     region_count = regions.label(board, footprint)
+    first = next_shapes[parity_of(board, footprint)]
     @first_shapes[number] = u32(first)
     for slot, cell in footprint {
       for shape in first..first + region_count { @cells[shape * @size + slot] = u32(cell) }
@@ -125,7 +146,7 @@ fn Shapes.list_all(edit self, board: Board) {
     }
 
     number += 1
-    first += region_count
+    next_shapes[parity_of(board, footprint)] += region_count
   })
 }
 

@@ -29,14 +29,16 @@ test "each move leads to the shape that it makes" (seed: Int, size: Small, spare
 
   for shape in 0..shapes.count {
     cells = shapes.footprint(shape)
-    for at, move in shapes.moves_of(shape) {
+    for at in 0..size * direction_count {
       (slot, direction) = (at / direction_count, at % direction_count)
+      move = shapes.move_of(shape, slot, direction)
       if board.neighbors[cells[slot]][direction] is some(gap)
           and not cells.has(gap)
           and shapes.find(board, cells, gap) == shape {
         after = cells.map(cell => if cell == cells[slot] { gap } else { cell }).sorted()
         expect move.is_possible() and move.shape() == shapes.find(board, after, cells[slot])
         expect shapes.footprint(move.shape()) == after and after[move.slot()] == gap
+        expect shapes.is_odd(move.shape()) != shapes.is_odd(shape)
       } else {
         expect not move.is_possible()
       }

@@ -1,10 +1,11 @@
-import ./entries
+import ./sweep { max_over_floor }
 import ./model { board_of, moves_from, random_board, random_grouping, true_pars }
 
-// Checks all that the search takes for granted. Returns how many positions had a capped entry.
+// Checks all that the search takes for granted. Returns how many positions had a capped first
+// group.
 fn expect_sound(board: Board, grouping: Grouping, pars: Map<Position, Int>) -> Int {
   tables = Tables.new(board, grouping)
-  var capped = 0
+  var capped = 0, floors = Map<Int, Int>()
   for position, par in pars {
     estimate = tables.estimate(board, position)
     expect estimate <= par
@@ -13,8 +14,10 @@ fn expect_sound(board: Board, grouping: Grouping, pars: Map<Position, Int>) -> I
       expect (tables.estimate(board, next) - estimate).abs() == 1
     }
 
-    if tables.databases.any(each => each.detours(each.stance_in(board, position)) == entries.cap) {
-      capped += 1
+    if tables.standings(board, position) is [first, ..] {
+      edit floor = floors.get_or_insert(first.stance.shape, first.moves)
+      floor = min(floor, first.moves)
+      if first.moves == floor + max_over_floor { capped += 1 }
     }
   }
 
