@@ -3,15 +3,11 @@
 import ./board { Board, Cell, Position, Tile }
 import ./entries
 import ./orders { GroupSize, Member, Order, Orders, family_members }
-import ./shapes { Shape, Shapes }
+import ./shapes { Links, Shape }
 import ./sweep
 
 // What all the databases for groups of one size have in common.
-pub data Index { shapes: Shapes, orders: Orders }
-
-pub fn Index.new(board: Board, size: GroupSize) -> Index {
-  Index { shapes: Shapes.new(board, size), orders: Orders.new(size) }
-}
+pub data Index { links: Links, orders: read Orders }
 
 // Where a group's tiles and the gap stand. Each stance has an entry.
 pub data Stance { shape: Shape, order: Order }
@@ -21,7 +17,7 @@ pub data Standing { stance: Stance, moves: Size }
 
 pub data Database {
   members: [Tile],
-  index: read Index,
+  index: Index,
   words: [u32],  // The entries, by shape and order.
 }
 
@@ -42,7 +38,7 @@ pub fn fill(board: Board, members: [Tile], index: Index, edit words: [u32]) {
 
   goal = index.stance_in(board, members, board.goal())
   if members.size >= family_members {
-    sweep.fill(index.shapes, index.orders, goal.shape, goal.order, edit words)
+    sweep.fill(index.links, index.orders, goal.shape, goal.order, edit words)
   } else {
     fill_one_by_one(index, goal, edit words)
   }
@@ -62,7 +58,7 @@ pub inline fn Database.after_move(
 ) -> Standing {
   (shape, order) = (before.stance.shape, before.stance.order)
   slot = @index.orders.slot_of(order, member)
-  move = @index.shapes.move_of(shape, slot, direction)
+  move = @index.links.move_of(shape, slot, direction)
   stance = Stance { shape: move.shape(), order: @index.orders.after_move(slot, move.slot())[order] }
   Standing { stance, moves: entries.after_move(before.moves, @entry(stance)) }
 }
@@ -74,10 +70,10 @@ inline fn Database.entry(self, stance: Stance) -> entries.Entry {
 // An entry only gives the moves modulo 32, so this counts the moves that lower it. That leads to
 // the goal, or else to a capped stance of the goal's shape, and an entry gives either one in full.
 fn Database.moves_from(self, board: Board, start: Stance) -> Size {
-  goal = @index.shapes.find(board, @members, board.gap)
+  goal = @index.links.shapes.find(board, @members, board.gap)
   var stance = start, steps = 0
   loop {
-    is_odd = @index.shapes.is_odd(stance.shape) != @index.shapes.is_odd(goal)
+    is_odd = @index.links.shapes.is_odd(stance.shape) != @index.links.shapes.is_odd(goal)
     remainder = 2 * @entry(stance) + Int(is_odd)
     var lower: Stance? = none
     @index.each_neighbor(stance, next => {
@@ -95,7 +91,7 @@ fn Index.stance_in(self, board: Board, members: [Tile], position: Position) -> S
   gap = position.find(board.gap) else panic("a position has a gap")
   footprint: List<Cell> = cells.sorted()
   Stance {
-    shape: @shapes.find(board, footprint, gap),
+    shape: @links.shapes.find(board, footprint, gap),
     order: orders.rank(cells.map(cell => footprint.partition_point(other => other < cell))),
   }
 }
@@ -105,7 +101,7 @@ inline fn Index.number_of(self, stance: Stance) -> Size {
 }
 
 inline fn Index.each_neighbor(self, stance: Stance, visit: fn(Stance)) {
-  @shapes.each_move(stance.shape, (slot, move) => {
+  @links.each_move(stance.shape, (slot, move) => {
     visit(Stance {
       shape: move.shape(),
       order: @orders.after_move(slot, move.slot())[stance.order],
@@ -116,7 +112,7 @@ inline fn Index.each_neighbor(self, stance: Stance, visit: fn(Stance)) {
 // A breadth-first search from the goal, for a group that has too few orders to take many at once.
 // Its entries aren't capped.
 fn fill_one_by_one(index: Index, goal: Stance, edit words: [u32]) {
-  stance_count = index.shapes.count * index.orders.count
+  stance_count = index.links.shapes.count * index.orders.count
   var queue = List.filled(stance_count, u32(0)), is_reached = List.filled(stance_count, false)
   var done = 0, end = 1, moves = 0
 

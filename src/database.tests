@@ -1,6 +1,7 @@
 import random
 import sim
 import ./model { are_adjacent, board_of, random_board }
+import ./shapes { Shapes }
 
 // The plain version. It maps the cells of the members and then the gap to the moves that the
 // members need. Other tiles' moves are free, so they go to the front of the queue.
@@ -42,17 +43,27 @@ fn position_with(board: Board, tiles: [Tile], cells: [Cell]) -> Position {
   position
 }
 
-fn filled(board: Board, members: [Tile], index: Index) -> List<u32> {
-  var words = List.filled(words_for(members.size, index.shapes.count), u32(0))
-  fill(board, members, index, edit words)
-  words
+fn with_index<R: Owned>(board: Board, size: GroupSize, use: fn(Index, edit [u32]) -> R) -> R {
+  (map, all) = (Shapes.new(board, size), Orders.new(size))
+  var moves = List.filled(map.count * map.moves_each(), u32(0))
+  var words = List.filled(words_for(size, map.count), u32(0))
+  map.link(board, edit moves)
+  use(Index { links: Links { shapes: map, moves }, orders: all }, edit words)
+}
+
+fn with_database<R: Owned>(board: Board, members: [Tile], use: fn(Database) -> R) -> R {
+  with_index(board, members.size, (index, edit words) => {
+    fill(board, members, index, edit words)
+    use(Database { members, index, words })
+  })
 }
 
 // Returns how many estimates were too low because of the cap.
 fn expect_same_as_plain(board: Board, members: List<Tile>) -> Int {
-  index = Index.new(board, members.size)
-  words = filled(board, members, index)
-  database = Database { members, index, words }
+  with_database(board, members, database => count_capped(board, members, database))
+}
+
+fn count_capped(board: Board, members: List<Tile>, database: Database) -> Int {
   var capped = 0, floors = Map<Shape, Int>()
   for cells, moves in plain_table(board, members) {
     standing = database.standing_in(board, position_with(board, members + [board.gap], cells))
@@ -96,10 +107,8 @@ test "so they do on a tight board, where some are capped" {
 
 test "a group of all the tiles gives the 8-puzzle's hardest position its 31 moves" {
   board = board_of("1 2 3/4 5 6/7 8 .")
-  (members, index) = (board.tiles(), Index.new(board, 8))
-  words = filled(board, members, index)
-  database = Database { members, index, words }
-  expect database.standing_in(board, [7, 5, 6, 1, 4, 3, 2, 8, 0]).moves == 31
+  hardest: Position = [7, 5, 6, 1, 4, 3, 2, 8, 0]
+  expect with_database(board, board.tiles(), all => all.standing_in(board, hardest).moves) == 31
 }
 
 test "a small group's moves can be far more than an entry holds" {
@@ -110,12 +119,13 @@ test "a small group's moves can be far more than an entry holds" {
 test "it takes the memory that it says" {
   size = each(1..=5)
   board = board_of("1 2 3 4/5 # 6 7/8 9 10 .")
-  (members, index) = (board.tiles(), Index.new(board, size))
-  var words = List.filled(words_for(size, index.shapes.count), u32(0))
-  expect words.size * 8 - index.shapes.count * index.orders.count is 0..8
-  allocated = sim.bytes_allocated(() => fill(board, members[..size], index, edit words))
+  with_index(board, size, (index, edit words) => {
+    (members, shape_count) = (board.tiles(), index.links.shapes.count)
+    expect words.size * 8 - shape_count * index.orders.count is 0..8
+    allocated = sim.bytes_allocated(() => fill(board, members[..size], index, edit words))
 
-  // Finding the goal takes a little, and the floors have a queue that's gone before the sweeps.
-  extra = allocated - scratch_bytes_for(size, index.shapes.count)
-  expect 0 <= extra < 500 + if size < 4 { 0 } else { 4 * index.shapes.count }
+    // Finding the goal takes a little, and the floors have a queue that's gone before the sweeps.
+    extra = allocated - scratch_bytes_for(size, shape_count)
+    expect 0 <= extra < 500 + if size < 4 { 0 } else { 4 * shape_count }
+  })
 }

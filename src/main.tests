@@ -64,7 +64,7 @@ test "a bad file or option exits with 2" with scenarios {
       == refusal("line 5: tile 6 isn't in the goal")
     expect run_command("in -m lots") == refusal("--memory has to be a size, such as 64M or 2G")
     expect run_command("in -m 100")
-      == refusal("the tables need at least 224 B, which is over --memory")
+      == refusal("the tables need at least 416 B, which is over --memory")
     expect run_command("in -a 0").exit_code == 2
   })
 }
@@ -92,9 +92,9 @@ test "it compares the groupings that fit, and the designer's own" with scenarios
     expect run_command("in --compare -a 500 -m 2K -g '1 4 / 2 5 / 3'") == CommandResult {
       stdout: """
             Memory          Visited  Ran out  Groups
-             224 B              500        1  1 / 2 / 3 / 4 / 5
-           1.4 KiB              383        0  1 2 / 4 5 / 3
-           1.4 KiB              268        0  1 4 / 2 5 / 3
+             416 B              500        1  1 / 2 / 3 / 4 / 5
+           1.7 KiB              383        0  1 2 / 4 5 / 3
+           1.7 KiB              268        0  1 4 / 2 5 / 3
 
         The best search for each scramble:
         Scramble 1 (line 4): par 21, after 268 positions

@@ -1,6 +1,7 @@
 // Works out how much memory a grouping takes, before any of it is allocated.
 import ./board { Board }
 import ./database
+import ./footprints
 import ./grouping
 import ./orders { GroupSize, max_group_size }
 import ./shapes
@@ -68,11 +69,11 @@ fn total_bytes(board: Board, sizes: [GroupSize], count: fn(GroupSize) -> Size fa
 }
 
 fn count_footprints(board: Board, size: GroupSize) -> Size {
-  shapes.count_footprints(board.cell_count(), size) else fail Misfit.too_many_shapes(size)
+  footprints.count_for(board.cell_count(), size) else fail Misfit.too_many_shapes(size)
 }
 
 fn count_shapes(board: Board, size: GroupSize) -> Size {
   count = shapes.count(board, size)
-  if count > shapes.max_count { fail Misfit.too_many_shapes(size) }
+  if count > footprints.max_count { fail Misfit.too_many_shapes(size) }
   count
 }

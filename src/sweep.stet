@@ -14,7 +14,7 @@ import cpu/simd512
 import ./entries
 import ./orders { GroupSize, Order, Orders, Slot, family_size }
 import ./rows { Row, gather, lane_count, load, row_of, store }
-import ./shapes { Shape, Shapes }
+import ./shapes { Links, Shape }
 
 pub const max_over_floor = 30
 
@@ -31,11 +31,12 @@ pub fn scratch_bytes_for(size: GroupSize, shape_count: Size) -> Size {
 // The words that a shape's bits take. It's a whole number of rows.
 fn width_for(order_count: Size) -> Size { (order_count / family_size).round_up(lane_count) }
 
-pub fn fill(map: Shapes, all: Orders, goal: Shape, goal_order: Order, edit words: [u32]) {
+pub fn fill(links: Links, all: Orders, goal: Shape, goal_order: Order, edit words: [u32]) {
+  map = links.shapes
   (families, width) = (all.count / family_size, width_for(all.count))
   (networks, shape_words) = (find_networks(all, map.size), all.count / entries.per_word)
   var floors = List.filled(map.count, retired)
-  highest_floor = find_floors(map, goal, edit floors)
+  highest_floor = find_floors(links, goal, edit floors)
   var reached = List.filled(map.count * width, u32(0))
   (family, bit) = bit_for(goal_order, families)
   reached[goal * width + family] = u32(1) << bit
@@ -46,7 +47,7 @@ pub fn fill(map: Shapes, all: Orders, goal: Shape, goal_order: Order, edit words
     split = map.even_count * width
     with_sides(edit reached[..split], edit reached[split..], is_odd, (edit ours, theirs) => {
       sweep = Sweep {
-        map,
+        links,
         networks,
         theirs,
         their_first: map.even_count - first,
@@ -74,14 +75,15 @@ inline fn with_sides(edit even: [u32], edit odd: [u32], is_odd: Bool, use: fn(ed
 }
 
 // Returns the highest.
-fn find_floors(map: Shapes, goal: Shape, edit floors: [u32]) -> Int {
-  var queue = List.filled(map.count + 1, u32(goal)), done = 0, end = 1
+fn find_floors(links: Links, goal: Shape, edit floors: [u32]) -> Int {
+  var queue = List.filled(floors.size + 1, u32(goal)), done = 0, end = 1
   floors[goal] = 0
   while done < end {
     shape = queue[done]
+    links.prefetch(queue[min(done + 8, end)])
     done += 1
     floor = floors[shape] + 1
-    map.each_move(shape, (_, move) => {
+    links.each_move(shape, (_, move) => {
       queue[end] = u32(move.shape())
       end += Int(floors[move.shape()] == retired)
       floors[move.shape()] = min(floors[move.shape()], floor)
@@ -173,7 +175,7 @@ inline fn Network.rearrange(self, families: Row) -> Row {
 }
 
 data Sweep {
-  map: read Shapes,
+  links: Links,
   networks: [Network],
   theirs: [u32],  // What the shapes of the other parity have reached.
   their_first: Size,
@@ -201,7 +203,10 @@ simd fn Sweep.advance(
       own_words.fill(u32(entries.for_moves(floor)) * entries.low_bits)
     }
 
-    @map.each_move(first + at, (slot, move) => @collect(move.shape(), slot, move.slot(), edit own))
+    @links.each_move(
+      first + at,
+      (slot, move) => @collect(move.shape(), slot, move.slot(), edit own),
+    )
     is_full = count_unreached(own[..@families], edit own_words)
     if is_full or @moves + 2 == floor + max_over_floor { floor = retired }
   }
@@ -213,7 +218,7 @@ inline fn Sweep.collect(self, neighbor: Shape, from: Slot, to: Slot, edit own: [
   (source, row_count) = (@theirs[start..start + @width], @width / lane_count)
   for row in 0..row_count {
     at = row * lane_count
-    network = @networks[(from * @map.size + to) * row_count + row]
+    network = @networks[(from * @links.shapes.size + to) * row_count + row]
     found = if from == to {
       load(source, at)
     } else {

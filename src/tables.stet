@@ -2,7 +2,8 @@
 // which is why their estimates can be added.
 import ./board { Board, Position, Tile }
 import ./database { Database, Index, Standing }
-import ./orders { Member }
+import ./orders { Member, Orders }
+import ./shapes { Links, Shapes }
 
 // Each group's tiles are in order, and each tile is in exactly one group.
 pub type Grouping = List<List<Tile>>
@@ -10,46 +11,65 @@ pub type Grouping = List<List<Tile>>
 // Which database has a tile.
 pub data Seat { group: Size, member: Member }
 
-pub data Group { members: List<Tile>, index: Frozen<Index>, first_word: Size, end_word: Size }
+// What the groups of one size share, and where its moves are.
+pub data Kind { shapes: Shapes, orders: Orders, first_move: Size, end_move: Size }
 
+pub data Group { members: List<Tile>, kind: Size, first_word: Size, end_word: Size }
+
+// All the moves are in one list, and so are all the entries, so that one instruction can read from
+// several groups.
 pub type Tables {
+  pub readonly kinds: List<Kind>,
   pub readonly groups: List<Group>,
   pub readonly seats: List<Seat>,  // By tile. The gap's means nothing.
-  pub readonly words: List<u32>,   // Each group's entries in turn.
+  pub readonly moves: List<u32>,
+  pub readonly words: List<u32>,
 }
 
 pub fn Tables.new(board: Board, grouping: Grouping) -> Tables {
   // A tile in two groups would have its moves counted twice, and one in none needn't get home.
   require grouping.flatten().sorted() == board.tiles()
 
-  var indexes = Map<Int, Frozen<Index>>(), groups = List<Group>(), word_count = 0
+  sizes = Set.of(grouping.map(members => members.size)).keys()
+  var kinds = List<Kind>(), move_count = 0
+  for size in sizes {
+    (map, first_move) = (Shapes.new(board, size), move_count)
+    move_count += map.count * map.moves_each()
+    kinds.push(Kind { shapes: map, orders: Orders.new(size), first_move, end_move: move_count })
+  }
+
+  var moves = List.filled(move_count, u32(0))
+  for kind in kinds {
+    kind.shapes.link(board, edit moves[kind.first_move..kind.end_move])
+  }
+
+  var groups = List<Group>(), word_count = 0
   var seats = List.filled(board.cell_count(), Seat { group: 0, member: 0 })
   for group, members in grouping {
-    index = indexes.get_or_insert_by(members.size, () => Frozen.of(Index.new(board, members.size)))
-    first_word = word_count
-    word_count += database.words_for(members.size, index.shapes.count)
-    groups.push(Group { members, index, first_word, end_word: word_count })
+    (kind, first_word) = (sizes.find(members.size) else panic("it has every size"), word_count)
+    word_count += database.words_for(members.size, kinds[kind].shapes.count)
+    groups.push(Group { members, kind, first_word, end_word: word_count })
     for member, tile in members { seats[tile] = Seat { group, member } }
   }
 
   var words = List.filled(word_count, u32(0))
   for group in groups {
-    database.fill(
-      board,
-      group.members,
-      group.index.value,
-      edit words[group.first_word..group.end_word],
-    )
+    index = kinds[group.kind].index(moves)
+    database.fill(board, group.members, index, edit words[group.first_word..group.end_word])
   }
 
-  Tables { groups, seats, words }
+  Tables { kinds, groups, seats, moves, words }
+}
+
+inline fn Kind.index(self, moves: [u32]) -> Index {
+  Index { links: Links { shapes: @shapes, moves: moves[@first_move..@end_move] }, orders: @orders }
 }
 
 pub inline fn Tables.database(self, group: Size) -> Database {
   own = @groups[group]
   Database {
     members: own.members,
-    index: own.index.value,
+    index: @kinds[own.kind].index(@moves),
     words: @words[own.first_word..own.end_word],
   }
 }
