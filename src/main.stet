@@ -11,7 +11,7 @@ import ./grouping
 import ./plan { Plan }
 import ./puzzle { Puzzle }
 import ./routes { Routes }
-import ./search { Allowance }
+import ./search { Allowance, Guide }
 import ./shortcut
 import ./solver { Answer }
 import ./tables { Tables }
@@ -109,9 +109,10 @@ fn read_puzzle(file: cli.FileOrDash) -> Puzzle {
 fn solve_all(input: Puzzle, routes: Routes, chosen: Plan, allowance: Allowance) -> Exit {
   print(wording.for_plan(input.board, chosen))
   tables = Tables.new(input.board, chosen.groups)
+  guide = Guide.new(input.board, routes, tables)
   var answers = List<Answer>()
   for at, scramble in input.scrambles {
-    answer = solver.solve(input.board, routes, tables, scramble.position, allowance)
+    answer = solver.solve(guide, scramble.position, allowance)
     print(wording.for_answer(input.board, at + 1, scramble, answer))
     answers.push(answer)
   }
@@ -125,9 +126,8 @@ fn compare(input: Puzzle, routes: Routes, plans: [Plan], allowance: Allowance) -
   for tried in plans {
     // One plan's tables are dropped before the next are built, so each has the whole limit.
     tables = Tables.new(input.board, tried.groups)
-    answers = input.scrambles.map(
-      each => solver.solve(input.board, routes, tables, each.position, allowance)
-    )
+    guide = Guide.new(input.board, routes, tables)
+    answers = input.scrambles.map(each => solver.solve(guide, each.position, allowance))
     print(wording.comparison_row(input.board, tried, answers))
     trials.push(answers)
   }

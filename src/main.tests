@@ -18,7 +18,7 @@ test "it prints a par and a solution for each scramble" with scenarios {
     expect run_command("-", input: goal + "1 . 2\n4 5 3\n\n" + goal) == CommandResult {
       stdout: """
         Groups: 1 2 3 4 5
-        Memory: 18.8 KiB
+        Memory: 26.2 KiB
 
         Scramble 1 (line 4): par 2, after 5 positions
           slide 2 3
@@ -64,7 +64,7 @@ test "a bad file or option exits with 2" with scenarios {
       == refusal("line 5: tile 6 isn't in the goal")
     expect run_command("in -m lots") == refusal("--memory has to be a size, such as 64M or 2G")
     expect run_command("in -m 100")
-      == refusal("the tables need at least 416 B, which is over --memory")
+      == refusal("the tables need at least 418 B, which is over --memory")
     expect run_command("in -a 0").exit_code == 2
   })
 }
@@ -83,7 +83,7 @@ test "the designer can choose the groups" with scenarios {
     expect result.stdout.starts_with("Groups: 1 4 / 2 3 5\n") and result.stdout.contains("par 21,")
     expect run_command("in -g '1 2 3 4'") == refusal("--groups: tile 5 isn't in any group")
     expect run_command("in -g '1 2 3 4 5' -m 7K")
-      == refusal("the tables need at least 18.8 KiB, which is over --memory")
+      == refusal("the tables need at least 26.2 KiB, which is over --memory")
   })
 }
 
@@ -92,12 +92,12 @@ test "it compares the groupings that fit, and the designer's own" with scenarios
     expect run_command("in --compare -a 500 -m 2K -g '1 4 / 2 5 / 3'") == CommandResult {
       stdout: """
             Memory          Visited  Ran out  Groups
-             416 B              500        1  1 / 2 / 3 / 4 / 5
-           1.7 KiB              383        0  1 2 / 4 5 / 3
-           1.7 KiB              268        0  1 4 / 2 5 / 3
+             418 B              500        1  1 / 2 / 3 / 4 / 5
+           1.7 KiB              500        1  1 2 / 4 5 / 3
+           1.7 KiB              427        0  1 4 / 2 5 / 3
 
         The best search for each scramble:
-        Scramble 1 (line 4): par 21, after 268 positions
+        Scramble 1 (line 4): par 21, after 427 positions
           slide 5 4 1 2 4 5 3 4 2 1 5 2 4 3 2 5 1 4 5 2 3
 
         """,

@@ -15,7 +15,9 @@ pub type State = Size
 
 const barred = u32.max_value()
 
-pub type Routes { after: List<[u32; direction_count]> }  // By state and direction.
+pub type Routes { junctions: List<Junction> }  // By state.
+
+data Junction { gap: u32, after: [u32; direction_count] }
 
 // It looks for repeats among this many positions. Twice as many would save a tenth of the visits.
 pub const usual_effort = 1 << 18
@@ -40,14 +42,16 @@ pub fn Routes.new(board: Board, effort: Size = usual_effort) -> Routes {
   }
 
   shortest_first = link(board, edit trie)
-  Routes { after: needed_states(trie, shortest_first) }
+  Routes { junctions: needed_states(trie, shortest_first) }
 }
 
-pub fn Routes.state_count(self) -> Size { @after.size }
+pub fn Routes.state_count(self) -> Size { @junctions.size }
+
+pub fn Routes.gap_in(self, state: State) -> Cell { @junctions[state].gap }
 
 // Returns none if the gap can't go that way, or needn't.
 pub inline fn Routes.after_move(self, state: State, direction: Int) -> State? {
-  next = @after[state][direction]
+  next = @junctions[state].after[direction]
   if next == barred { none } else { State(next) }
 }
 
@@ -170,19 +174,19 @@ fn mark_needed(edit trie: [Node], last: u32) {
 }
 
 // Makes a state for each root and each needed node. Any other node acts as its suffix does.
-fn needed_states(trie: [Node], shortest_first: [u32]) -> List<[u32; direction_count]> {
-  var state_of = List.filled(trie.size, u32(0)), states = List<[u32; direction_count]>()
+fn needed_states(trie: [Node], shortest_first: [u32]) -> List<Junction> {
+  var state_of = List.filled(trie.size, u32(0)), states = List<Junction>()
   for at in shortest_first {
     if trie[at].suffix is some(suffix) and not trie[at].is_needed {
       state_of[at] = state_of[suffix]
     } else {
       state_of[at] = u32(states.size)
-      states.push(trie[at].after)
+      states.push(Junction { gap: u32(trie[at].cell), after: trie[at].after })
     }
   }
 
-  for edit after in states {
-    for edit next in after {
+  for edit junction in states {
+    for edit next in junction.after {
       if next != barred { next = state_of[next] }
     }
   }

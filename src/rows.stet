@@ -24,3 +24,24 @@ pub inline fn store(edit numbers: [u32], at: Size, row: Row) {
 }
 
 pub inline fn gather(numbers: [u32], at: Row) -> Row { row_of(lane => numbers[at[lane]]) }
+
+// Returns the lanes of `row` that `at` names.
+pub inline fn pick(row: Row, at: Row) -> Row { row_of(lane => row[Int(at[lane] & 15)]) }
+
+// For each byte, the places of the bits that are set, at four bits each.
+const set_bits: List<u32> = List.filled_by(256, byte => {
+  var places: u32 = 0
+  for bit in reverse 0..8 {
+    if (byte >> bit) & 1 == 1 { places = (places << 4) | u32(bit) }
+  }
+
+  places
+})
+
+// Returns the lanes that a mask has, followed by others. Pick them to pack those lanes together.
+pub inline fn lanes_in(mask: u16) -> Row {
+  (low, high) = (u8.wrap(mask), u8.wrap(mask >> 8))
+  places = u64(set_bits[low]) | (u64(set_bits[high] | 0x8888_8888) <<% (4 * low.count_ones()))
+  (first, second) = (u32.wrap(places), u32.wrap(places >> 32))
+  row_of(lane => (if lane < 8 { first } else { second }) >> (4 * (lane & 7)))
+}

@@ -1,17 +1,26 @@
 import random
-import ./model { board_of, light_effort, random_board, random_grouping, true_pars }
+import ./model { board_of, light_effort, moves_from, random_board, random_grouping, true_pars }
 
 const plenty = 1_000_000_000
 
+type Width = narrow | wide
+
+fn with_guide(board: Board, grouping: tables.Grouping, width: Width, use: fn(Guide)) {
+  (allowed, built) = (Routes.new(board, light_effort), Tables.new(board, grouping))
+  var guide = Guide.new(board, allowed, built)
+  expect guide.layout is not none
+  if width == :narrow { guide.layout = none }
+  use(guide)
+}
+
 // Tries about 40 of the positions, from the nearest to the farthest.
-fn expect_shortest(board: Board, tables: Tables, pars: Map<Position, Int>) {
-  (routes, positions) = (Routes.new(board, light_effort), pars.keys())
+fn expect_shortest(guide: Guide, pars: Map<Position, Int>) {
+  positions = pars.keys()
   for back in 0..positions.size by positions.size.ceil_div(40) {
     scramble = positions[positions.size - 1 - back]
-    :found(moves) =
-      shortest(board, routes, tables, scramble, plenty).ending else panic("it ran out")
+    :found(moves) = shortest(guide, scramble, plenty).ending else panic("it ran out")
     expect moves.size == pars.get(scramble)
-    expect board.replays_to_goal(scramble, moves)
+    expect guide.board.replays_to_goal(scramble, moves)
   }
 }
 
@@ -19,54 +28,131 @@ type CellCount = Int where 1 <= it <= 8
 
 test "its solutions are as short as the model's" (seed: Int, cells: CellCount) {
   board = random_board(seed, cells)
-  expect_shortest(board, Tables.new(board, random_grouping(seed, board)), true_pars(board))
+  pars = true_pars(board)
+  for width in Width.all {
+    with_guide(board, random_grouping(seed, board), width, guide => expect_shortest(guide, pars))
+  }
 }
 
 test "they're still as short when entries are capped" {
   board = board_of("1 2 3 4/5 # 6 7/8 9 . #")
-  tables = Tables.new(board, [[0, 1, 2, 3, 4, 5, 7], [6, 8]])
-  expect_shortest(board, tables, true_pars(board, max_par: 70))
+  with_guide(board, [[0, 1, 2, 3, 4, 5, 7], [6, 8]], each(Width.all), guide => {
+    expect_shortest(guide, true_pars(board, max_par: 70))
+  })
 }
 
 test "with any allowance, it finds the par or gives a true lower bound" {
-  board = board_of("1 2 3/4 5 .")
-  tables = Tables.new(board, [[0, 1], [2], [3, 4]])
-  routes = Routes.new(board, light_effort)
-  hardest: Position = [3, 4, 5, 0, 1, 2]
-  full = shortest(board, routes, tables, hardest, plenty)
-  expect full.ending is :found(moves) and moves.size == 21
-  expect shortest(board, routes, tables, hardest, full.visited) == full
-  for allowance in 1..full.visited {
-    report = shortest(board, routes, tables, hardest, allowance)
-    expect report.visited == allowance
-    expect report.ending is :ran_out(at_least) and at_least <= 21
-  }
+  with_guide(board_of("1 2 3/4 5 ."), [[0, 1], [2], [3, 4]], each(Width.all), guide => {
+    hardest: Position = [3, 4, 5, 0, 1, 2]
+    full = shortest(guide, hardest, plenty)
+    expect full.ending is :found(moves) and moves.size == 21
+    expect shortest(guide, hardest, full.visited) == full
+    for allowance in 1..full.visited {
+      report = shortest(guide, hardest, allowance)
+      expect report.visited == allowance
+      match report.ending {
+        :ran_out(at_least) => expect at_least <= 21
+
+        // A wide searcher's last batch has other moves too, and may be cut short of those.
+        :found(moves) => expect moves.size == 21 and guide.layout is not none
+      }
+    }
+  })
 }
 
 test "the goal takes no moves and one visit" {
-  board = board_of("1 2/3 .")
-  expect shortest(board, Routes.new(board), Tables.new(board, [[0, 1, 2]]), board.goal(), 1)
-    == Report { ending: :found([]), visited: 1 }
+  with_guide(board_of("1 2/3 ."), [[0, 1, 2]], each(Width.all), guide => {
+    expect shortest(guide, guide.board.goal(), 1) == Report { ending: :found([]), visited: 1 }
+  })
 }
 
 type TurnSize = Int where 4 <= it <= 30
 
 // Short turns make even a small search share its work, and stop in the middle of a position.
-test "a crew misses nothing, whatever its allowance" (seed: Int, turn_size: TurnSize) {
+test "a crew misses nothing, whatever its allowance" (
+  seed: Int,
+  turn_size: TurnSize,
+  width: Width,
+) {
   board = board_of("1 2 3/4 5 6/# 7 .")
-  tables = Tables.new(board, [[0, 1], [2], [3, 4], [5], [6]])
-  routes = Routes.new(board, light_effort)
   pars = true_pars(board)
-  var rng = random.new(seed)
-  for scramble in rng.sample(pars.keys(), 10) {
-    allowance = if rng.chance(0.5) { plenty } else { 1 + rng.below(2000) }
-    report = shortest(board, routes, tables, scramble, allowance, turn_size)
-    par = pars.get(scramble) else panic("it's one of the keys")
-    expect report.visited <= allowance
-    match report.ending {
-      :found(moves) => expect moves.size == par and board.replays_to_goal(scramble, moves)
-      :ran_out(at_least) =>
-        expect at_least <= par and report.visited == allowance and allowance < plenty
+  with_guide(board, [[0, 1], [2], [3, 4], [5], [6]], width, guide => {
+    var rng = random.new(seed)
+    for scramble in rng.sample(pars.keys(), 10) {
+      allowance = if rng.chance(0.5) { plenty } else { 1 + rng.below(2000) }
+      report = shortest(guide, scramble, allowance, turn_size)
+      par = pars.get(scramble) else panic("it's one of the keys")
+      expect report.visited <= allowance
+      match report.ending {
+        :found(moves) => expect moves.size == par and board.replays_to_goal(scramble, moves)
+        :ran_out(at_least) =>
+          expect at_least <= par and report.visited == allowance and allowance < plenty
+      }
     }
+  })
+}
+
+fn scrambled(board: Board, seed: Int, move_count: Int) -> Position {
+  var rng = random.new(seed), position = board.goal(), last = board.gap
+  for _ in 0..move_count {
+    moves = moves_from(board, position)
+    onward = moves.filter(((tile, _)) => tile != last)
+    (last, position) = rng.choice(onward) else moves[0]
   }
+
+  position
+}
+
+// Returns how many positions each pass visits that finds nothing, and then the par.
+fn passes(guide: Guide, scramble: Position, turn_size: Int) -> List<Int> {
+  start = Start.new(guide.board, guide.tables, scramble)
+  var counts = List<Int>(), limit = start.estimate()
+  while limit > 0 {
+    var visited = 0
+    if guide.run_pass(start, limit, edit visited, plenty, turn_size) is :found(moves) {
+      expect guide.board.replays_to_goal(scramble, moves)
+      return counts + [moves.size]
+    }
+
+    counts.push(visited)
+    limit += 2
+  }
+
+  counts
+}
+
+fn expect_widths_agree(board: Board, grouping: tables.Grouping, scrambles: [Position]) {
+  with_guide(board, grouping, :wide, guide => {
+    plain = Guide { ..guide, layout: none }
+    for scramble in scrambles {
+      expect passes(guide, scramble, 700) == passes(plain, scramble, 50_000)
+    }
+  })
+}
+
+type Roomy = Int where 4 <= it <= 16
+type Small = Int where 1 <= it <= 3
+
+test "a wide searcher visits just what a narrow one does" (seed: Int, cells: Roomy, size: Small) {
+  board = random_board(seed, cells)
+  var rng = random.new(seed), tiles = board.tiles()
+  rng.shuffle(edit tiles)
+  grouping = tiles.chunks(size).map(group => group.sorted())
+  expect_widths_agree(board, grouping, [scrambled(board, seed, 24)])
+}
+
+test "so it does in passes of many batches, and with a solution that's longer than a trail" {
+  board = board_of("# 1 2 3 #/4 5 6 7 8/9 10 # 11 12/13 14 15 16 .")
+  grouping: tables.Grouping = [[0, 1, 2, 5], [3, 4, 8, 9], [6, 7, 10], [11, 15], [12, 13, 14]]
+  expect_widths_agree(board, grouping, [1, 2, 3].map(seed => scrambled(board, seed, 60)))
+}
+
+test "a par that's too long for a wide searcher is left to a narrow one" {
+  board = board_of(
+    "1 2 3 4 5 6 7 8 9 10 11 12/13 # # # # # # # # # # 14/15 16 17 18 19 20 21 22 23 24 25 ."
+  )
+  with_guide(board, board.tiles().chunks(2).map(group => copy group), :wide, guide => {
+    move_count = each(254, 255, 256)
+    expect passes(guide, scrambled(board, 1, move_count), 50_000).last() == move_count
+  })
 }

@@ -2,7 +2,7 @@
 import ./plan { Plan }
 import ./puzzle { Puzzle }
 import ./routes { Routes }
-import ./search { Allowance }
+import ./search { Allowance, Guide }
 import ./solver { Answer }
 import ./tables { Tables }
 
@@ -42,10 +42,11 @@ fn settle_all(
   budget: Int,
 ) -> List<Answer>? {
   tables = Tables.new(input.board, tried.groups)
+  guide = Guide.new(input.board, routes, tables)
   var answers = List<Answer>(), left = budget
   for scramble in input.scrambles {
     share = try Allowance.of(min(allowance, left))
-    answer = solver.solve(input.board, routes, tables, scramble.position, share)
+    answer = solver.solve(guide, scramble.position, share)
     if answer.verdict is :ran_out(_) { return none }
     left -= answer.visited
     answers.push(answer)

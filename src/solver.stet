@@ -1,34 +1,26 @@
 // Gives the verdict on one scramble.
-import ./board { Board, Position, Tile }
-import ./routes { Routes }
-import ./search { Allowance }
+import ./board { Position, Tile }
+import ./search { Allowance, Guide }
 import ./solvable { Obstacle, find_obstacle }
-import ./tables { Tables }
 
 pub type Verdict = solved(List<Tile>) | ran_out(at_least: Size) | impossible(Obstacle)
 
 pub data Answer { verdict: Verdict, visited: Int }
 
-pub fn solve(
-  board: Board,
-  routes: Routes,
-  tables: Tables,
-  scramble: Position,
-  allowance: Allowance,
-) -> Answer {
+pub fn solve(guide: Guide, scramble: Position, allowance: Allowance) -> Answer {
   // Every solution replays to the goal. This holds because it's checked below.
-  claim if result.verdict is :solved(moves) { board.replays_to_goal(scramble, moves) }
+  claim if result.verdict is :solved(moves) { guide.board.replays_to_goal(scramble, moves) }
 
   // Whether a scramble is called impossible doesn't depend on the tables or the allowance.
-  claim (result.verdict is :impossible(_)) == (find_obstacle(board, scramble) is not none)
+  claim (result.verdict is :impossible(_)) == (find_obstacle(guide.board, scramble) is not none)
 
-  if find_obstacle(board, scramble) is some(obstacle) {
+  if find_obstacle(guide.board, scramble) is some(obstacle) {
     return Answer { verdict: :impossible(obstacle), visited: 0 }
   }
 
-  report = search.shortest(board, routes, tables, scramble, allowance)
+  report = search.shortest(guide, scramble, allowance)
   verdict: Verdict = match report.ending {
-    :found(moves) if board.replays_to_goal(scramble, moves) => :solved(moves)
+    :found(moves) if guide.board.replays_to_goal(scramble, moves) => :solved(moves)
     :found(_) => panic("the search's solution doesn't replay to the goal")
     :ran_out(at_least) => :ran_out(at_least)
   }

@@ -1,5 +1,7 @@
 import random
 import ./model { light_effort, random_board, random_grouping, true_pars }
+import ./routes { Routes }
+import ./tables { Tables }
 
 type CellCount = Int where 1 <= it <= 7
 type Meager = Int where 1 <= it <= 60
@@ -12,11 +14,12 @@ test "whatever the allowance, the verdict is true" (
   board = random_board(seed, cells)
   tables = Tables.new(board, random_grouping(seed, board))
   routes = Routes.new(board, light_effort)
+  guide = Guide.new(board, routes, tables)
   pars = true_pars(board)
   var rng = random.new(seed), scramble = board.goal()
   for _ in 0..30 {
     rng.shuffle(edit scramble)
-    answer = solve(board, routes, tables, scramble, allowance)
+    answer = solve(guide, scramble, allowance)
     expect answer.visited <= allowance
     match answer.verdict {
       :solved(moves) => expect pars.get(scramble) == moves.size

@@ -1,0 +1,162 @@
+// How a wide searcher packs a position, and a move to try from it, into a few 32-bit *columns*.
+//
+//     control  From the lowest bit: 16 for the move, which is an index into `edges`, and 8 for the
+//              estimate.
+//     trail    8 for the moves that the limit leaves, and 24 for the choices that led here.
+//     planes   A bit for each cell in each. Together they give the group of the cell's tile.
+//     stances  A field for each group: 2 bits for its moves modulo 4, its order and its shape.
+import ./board { Board, direction_count, opposite }
+import ./orders { max_group_size }
+import ./routes { Routes }
+import ./rows { Row, lane_count }
+import ./start { Start }
+import ./tables { Tables }
+
+pub const control_column = 0
+pub const trail_column = 1
+
+pub const edge_bits = 16
+pub const edge_mask: u32 = 0xffff
+pub const max_limit = 254
+
+// An edge is a move that the routes allow. Its low bits are the first edge after it, or 0 if
+// there's none. Above those are the cell of the tile that slides, the gap's cell and the tile's
+// direction.
+pub const from_shift = 16
+pub const gap_shift = 21
+pub const direction_shift = 26
+
+// The next edge is another move from the same position.
+pub const has_sibling: u32 = 1 << 31
+
+const max_cells = 32
+
+// Each of these has a lane for each group.
+pub data Fields {
+  column: Row = rows.zeros,
+  shift: Row = rows.zeros,
+  mask: Row = rows.zeros,
+  shape_shift: Row = rows.zeros,
+  order_mask: Row = rows.zeros,
+  order_count: Row = rows.zeros,
+  moves_each: Row = rows.zeros,
+  first_move: Row = rows.zeros,
+  first_turn: Row = rows.zeros,
+  first_word: Row = rows.zeros,
+}
+
+pub type Layout {
+  pub readonly first_edges: List<u32>,  // By the state of the routes.
+  pub readonly edges: List<u32>,
+
+  // What becomes of an order: by the size of group, the slot that's left, the slot that's entered
+  // (in strides of 8), and the order.
+  pub readonly turns: List<u32>,
+  pub readonly fields: Fields,
+  pub readonly plane_count: Size,
+  pub readonly stance_count: Size,
+}
+
+// Returns the size of the part that grows with the groups.
+pub fn bytes_for(size: orders.GroupSize) -> Size {
+  4 * size * max_group_size * orders.count_for(size)
+}
+
+// Returns none if the board or the tables are too large. Otherwise every index into the tables fits
+// in 32 bits, so a wide searcher's sums and products never wrap.
+pub fn find(board: Board, allowed: Routes, tables: Tables) -> Layout? {
+  if board.cell_count() > max_cells or tables.groups.size > lane_count { return none }
+  if max(tables.moves.size, tables.words.size) > u32.max_value() { return none }
+
+  var turns = List<u32>(), first_turns = List<u32>()
+  for kind in tables.kinds {
+    first_turns.push(u32(turns.size))
+    add_turns(kind, edit turns)
+  }
+
+  var fields = Fields {}, used_bits = List<Int>()
+  for at, group in tables.groups {
+    kind = tables.kinds[group.kind]
+    order_bits = u32(kind.orders.count - 1).bit_width()
+    bits = 2 + order_bits + u32(kind.shapes.count - 1).bit_width()
+    if bits > 32 { return none }
+
+    column = used_bits.find_where(used => used + bits <= 32) else used_bits.size
+    used_bits.grow_to(column + 1, 0)
+    fields.column[at] = u32(column)
+    fields.shift[at] = u32(used_bits[column])
+    used_bits[column] += bits
+
+    fields.mask[at] = u32.max_value() >> (32 - bits)
+    fields.shape_shift[at] = u32(2 + order_bits)
+    fields.order_mask[at] = (u32(1) << order_bits) - 1
+    fields.order_count[at] = u32(kind.orders.count)
+    fields.moves_each[at] = u32(kind.shapes.moves_each())
+    fields.first_move[at] = u32(kind.first_move)
+    fields.first_turn[at] = first_turns[group.kind]
+    fields.first_word[at] = u32(group.first_word)
+  }
+
+  (first_edges, edges) = try find_edges(board, allowed)
+  plane_count = u32(max(tables.groups.size - 1, 0)).bit_width()
+  Layout { first_edges, edges, turns, fields, plane_count, stance_count: used_bits.size }
+}
+
+fn add_turns(kind: tables.Kind, edit turns: List<u32>) {
+  for from in 0..kind.shapes.size {
+    for to in 0..kind.shapes.size {
+      for order in kind.orders.after_move(from, to) { turns.push(order) }
+    }
+
+    turns.grow_by((max_group_size - kind.shapes.size) * kind.orders.count, 0)
+  }
+}
+
+fn find_edges(board: Board, allowed: Routes) -> (List<u32>, List<u32>)? {
+  var first_edges = List<u32>(), edges: List<u32> = [0], afters: List<Int> = [0]
+  for state in 0..allowed.state_count() {
+    (gap, first) = (allowed.gap_in(state), edges.size)
+    for direction, neighbor in board.neighbors[gap] {
+      after = allowed.after_move(state, direction) else continue
+      from = neighbor else panic("the routes bar walls")
+      if edges.size > first { edges[edges.size - 1] |= has_sibling }
+      afters.push(after)
+      edges.push(
+        u32((from << from_shift) | (gap << gap_shift) | (opposite(direction) << direction_shift))
+      )
+    }
+
+    first_edges.push(if edges.size > first { u32(first) } else { 0 })
+  }
+
+  if edges.size > edge_mask { return none }
+  for at in 1..edges.size { edges[at] |= first_edges[afters[at]] }
+  (first_edges, edges)
+}
+
+pub inline fn Layout.first_plane(self) -> Size { trail_column + 1 }
+pub inline fn Layout.first_stance(self) -> Size { @first_plane() + @plane_count }
+pub inline fn Layout.column_count(self) -> Size { @first_stance() + @stance_count }
+
+// Returns the columns for the first move from a position.
+pub fn Layout.pack(self, tables: Tables, start: Start, limit: Int) -> List<u32> {
+  require start.estimate() <= limit <= max_limit
+
+  var columns = List.filled(@column_count(), u32(0))
+  columns[control_column] = @first_edges[start.route] | u32(start.estimate() << edge_bits)
+  columns[trail_column] = u32((1 << 8) | limit)
+  for cell, tile in start.position {
+    if cell == start.gap { continue }
+    for plane in 0..@plane_count {
+      columns[@first_plane() + plane] |= u32((tables.seats[tile].group >> plane) & 1) << cell
+    }
+  }
+
+  for group, standing in start.standings {
+    shape = u32(standing.stance.shape) << @fields.shape_shift[group]
+    field = shape | (u32(standing.stance.order) << 2) | u32(standing.moves % 4)
+    columns[@first_stance() + @fields.column[group]] |= field << @fields.shift[group]
+  }
+
+  columns
+}
