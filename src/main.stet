@@ -80,7 +80,8 @@ fn run(options: Options) -> Exit {
   plans = if own_plans.is_empty() { automatic_plans(input.board, limit) } else { own_plans }
   if shortcut.try_smaller_plans(input, routes, plans, options.allowance) is some(settled) {
     print(wording.for_plan(input.board, settled.plan))
-    return print_answers(input, settled.answers)
+    print_answers(input, 0, settled.answers)
+    return exit_for(settled.answers)
   }
 
   solve_all(input, routes, plans[plans.size - 1], options.allowance)
@@ -105,17 +106,14 @@ fn read_puzzle(file: cli.FileOrDash) -> Puzzle {
   }
 }
 
-// Prints each answer as soon as it's known.
+// Prints the answers as they come.
 fn solve_all(input: Puzzle, routes: Routes, chosen: Plan, allowance: Allowance) -> Exit {
   print(wording.for_plan(input.board, chosen))
   tables = Tables.new(input.board, chosen.groups)
   guide = Guide.new(input.board, routes, tables)
-  var answers = List<Answer>()
-  for at, scramble in input.scrambles {
-    answer = solver.solve(guide, scramble.position, allowance)
-    print(wording.for_answer(input.board, at + 1, scramble, answer))
-    answers.push(answer)
-  }
+  answers = solver.solve_in_turn(guide, input.scrambles, allowance, (first, lot) => {
+    print_answers(input, first, lot)
+  })
 
   exit_for(answers)
 }
@@ -127,22 +125,24 @@ fn compare(input: Puzzle, routes: Routes, plans: [Plan], allowance: Allowance) -
     // One plan's tables are dropped before the next are built, so each has the whole limit.
     tables = Tables.new(input.board, tried.groups)
     guide = Guide.new(input.board, routes, tables)
-    answers = input.scrambles.map(each => solver.solve(guide, each.position, allowance))
+    answers = solver.solve_all(guide, input.scrambles, allowance)
     print(wording.comparison_row(input.board, tried, answers))
     trials.push(answers)
   }
 
   print("\nThe best search for each scramble:")
   best = List.filled_by(input.scrambles.size, at => solver.best_of(trials.map(trial => trial[at])))
-  print_answers(input, best)
+  print_answers(input, 0, best)
+  exit_for(best)
 }
 
-fn print_answers(input: Puzzle, answers: [Answer]) -> Exit {
-  for at, scramble in input.scrambles {
-    print(wording.for_answer(input.board, at + 1, scramble, answers[at]))
-  }
+// The answers are for the scrambles from `first` on.
+fn print_answers(input: Puzzle, first: Size, answers: [Answer]) {
+  lines = List.filled_by(answers.size, at => {
+    wording.for_answer(input.board, first + at + 1, input.scrambles[first + at], answers[at])
+  })
 
-  exit_for(answers)
+  print(lines.join("\n"))
 }
 
 fn exit_for(answers: [Answer]) -> Exit {

@@ -1,6 +1,6 @@
 // Saves building the largest tables for scrambles that smaller ones settle quickly.
 import ./plan { Plan }
-import ./puzzle { Puzzle }
+import ./puzzle { Puzzle, Scramble }
 import ./routes { Routes }
 import ./search { Allowance, Guide }
 import ./solver { Answer }
@@ -9,14 +9,18 @@ import ./tables { Tables }
 // Tables below this size are built in a blink, so there's nothing to save.
 const large_bytes = 8 << 20
 
-// Building a byte of tables takes at least as long as visiting a position. So with this budget, a
-// trial that fails adds little to the wait.
-const bytes_per_visit = 4
+// Visiting a position takes about as long as building this much of the tables.
+const bytes_per_visit = 3
+
+// A few scrambles are tried first, with this part of an even share of the budget each. The hardest
+// of a pack take most of its time, so it's only worth going on if half of those are settled.
+const sample_size = 32
+const sample_share = 12
 
 pub data Settled { plan: Plan, answers: List<Answer> }
 
 // Tries each plan but the last, from the smallest up, and returns the first that settles every
-// scramble in much less time than the next would take to build.
+// scramble in less time than the next would take to build.
 pub fn try_smaller_plans(
   input: Puzzle,
   routes: Routes,
@@ -43,14 +47,30 @@ fn settle_all(
 ) -> List<Answer>? {
   tables = Tables.new(input.board, tried.groups)
   guide = Guide.new(input.board, routes, tables)
-  var answers = List<Answer>(), left = budget
-  for scramble in input.scrambles {
-    share = try Allowance.of(min(allowance, left))
-    answer = solver.solve(guide, scramble.position, share)
-    if answer.verdict is :ran_out(_) { return none }
-    left -= answer.visited
-    answers.push(answer)
-  }
+  if not looks_easy(guide, input.scrambles, allowance, budget) { return none }
 
-  answers
+  // Each round shares out what's left among the scrambles that need more.
+  var answers = List<Answer?>.filled(input.scrambles.size, none), left = budget, last_share = 0
+  loop {
+    open = List.filled_by(answers.size, at => at).filter(at => answers[at] is none)
+    if open.is_empty() { return answers.filter_map(answer => answer) }
+
+    share = min(allowance, left / open.size)
+    if share <= 2 * last_share { return none }
+    for at, answer in solver.solve_all(guide, open.map(at => input.scrambles[at]), share) {
+      left -= answer.visited
+      if answer.verdict is not :ran_out(_) { answers[open[at]] = answer }
+    }
+
+    last_share = share
+  }
+}
+
+fn looks_easy(guide: Guide, scrambles: [Scramble], allowance: Allowance, budget: Int) -> Bool {
+  count = min(scrambles.size, sample_size)
+  sample = List.filled_by(count, at => scrambles[at * scrambles.size / count])
+  share = (budget / scrambles.size / sample_share).clamp(1, allowance)
+  answers = solver.solve_all(guide, sample, share)
+  answers.count(answer => answer.verdict is :ran_out(_))
+    <= answers.count(answer => answer.verdict is :solved(_))
 }

@@ -22,3 +22,17 @@ test "one hard scramble is enough to need them" {
 }
 
 test "a trial keeps to the allowance too" { expect try_on(goal + easy, 2) is none }
+
+test "a pack that's mostly hard is given up after a sample" {
+  expect try_on(goal + hard + easy + hard, 1_000_000_000) is none
+}
+
+test "a scramble can use the budget that easier ones leave" {
+  middling = "5 1 7 3\n9 2 11 4\n13 6 15 8\n10 14 12 .\n\n"
+  input = puzzle.read(goal + goal.repeat(9) + middling)
+  (allowed, singles) =
+    (Routes.new(input.board, light_effort), plan.all_that_fit(input.board, 1 << 20))
+  needed = settle_all(input, allowed, singles[0], 1_000_000, 1_000_000)?.last()?.visited
+    else panic("it's enough")
+  expect settle_all(input, allowed, singles[0], 1_000_000, 3 * needed)?.last()?.visited == needed
+}

@@ -1,5 +1,7 @@
-// Gives the verdict on one scramble.
+// Gives the verdict on each scramble.
+import parallel
 import ./board { Position, Tile }
+import ./puzzle { Scramble }
 import ./search { Allowance, Guide }
 import ./solvable { Obstacle, find_obstacle }
 
@@ -26,6 +28,34 @@ pub fn solve(guide: Guide, scramble: Position, allowance: Allowance) -> Answer {
   }
 
   Answer { verdict, visited: report.visited }
+}
+
+// Solves the scrambles side by side. A core that has none left joins the crew of another.
+pub fn solve_all(guide: Guide, scrambles: [Scramble], allowance: Allowance) -> List<Answer> {
+  parallel.map(scrambles, scramble => solve(guide, scramble.position, allowance))
+}
+
+// About a second's work.
+const visits_per_lot = 300_000_000
+
+// The same, but in lots, so that `report` gets the first answers long before the last of a hard
+// pack.
+pub fn solve_in_turn<E>(
+  guide: Guide,
+  scrambles: [Scramble],
+  allowance: Allowance,
+  report: fn(Size, [Answer]) fails E,
+) -> List<Answer> {
+  var answers = List<Answer>(), lot_size = 8
+  while answers.size < scrambles.size {
+    lot = solve_all(guide, scrambles[answers.size..].first_items(lot_size), allowance)
+    report(answers.size, lot)
+    average = lot.sum(answer => answer.visited) / lot.size
+    lot_size = (visits_per_lot / (average + 1)).clamp(1, 16 * lot.size)
+    answers.append(lot)
+  }
+
+  answers
 }
 
 // Of several answers for one scramble, returns the quickest that settled it, or else the one that

@@ -1,5 +1,5 @@
 import random
-import ./model { light_effort, random_board, random_grouping, true_pars }
+import ./model { board_of, light_effort, random_board, random_grouping, true_pars }
 import ./routes { Routes }
 import ./tables { Tables }
 
@@ -36,4 +36,19 @@ test "the best answer is the quickest solution, or else the highest bound" {
   far = Answer { verdict: :ran_out(12), visited: 5 }
   expect best_of([far, slow, quick, near]) == quick
   expect best_of([near, far, near]) == far
+}
+
+test "a pack's answers are those of its scrambles alone, and come in order" {
+  board = board_of("1 2 3/4 5 .")
+  (routes, tables) = (Routes.new(board), Tables.new(board, [[0, 1], [2], [3, 4]]))
+  guide = Guide.new(board, routes, tables)
+  scrambles = true_pars(board).keys().map(position => Scramble { line: 1, position })
+  var reported = List<Answer>()
+  answers = solve_in_turn(guide, scrambles[..150], 100, (first, lot) => {
+    expect first == reported.size
+    reported.extend(lot)
+  })
+
+  expect answers == reported
+  expect answers == scrambles[..150].map(scramble => solve(guide, scramble.position, 100))
 }
