@@ -14,6 +14,7 @@ import ./tables { Tables }
 
 pub const control_column = 0
 pub const trail_column = 1
+pub const first_plane = 2
 
 pub const edge_bits = 16
 pub const edge_mask: u32 = 0xffff
@@ -45,6 +46,14 @@ pub data Fields {
   first_word: Row = rows.zeros,
 }
 
+// A searcher's code is made for a number of columns, so a layout takes the first form with room.
+pub table Form   | planes: Size | stances: Size {
+  three_groups   | 2            | 3
+  four_groups    | 2            | 4
+  eight_groups   | 3            | 5
+  sixteen_groups | 4            | 7
+}
+
 pub type Layout {
   pub readonly first_edges: List<u32>,  // By the state of the routes.
   pub readonly edges: List<u32>,
@@ -53,8 +62,7 @@ pub type Layout {
   // (in strides of 8), and the order.
   pub readonly turns: List<u32>,
   pub readonly fields: Fields,
-  pub readonly plane_count: Size,
-  pub readonly stance_count: Size,
+  pub readonly form: Form,
 }
 
 // Returns the size of the part that grows with the groups.
@@ -98,8 +106,10 @@ pub fn find(board: Board, allowed: Routes, tables: Tables) -> Layout? {
   }
 
   (first_edges, edges) = try find_edges(board, allowed)
-  plane_count = u32(max(tables.groups.size - 1, 0)).bit_width()
-  Layout { first_edges, edges, turns, fields, plane_count, stance_count: used_bits.size }
+  form = try Form.all.first_where(
+    each => tables.groups.size <= 1 << each.planes and used_bits.size <= each.stances
+  )
+  Layout { first_edges, edges, turns, fields, form }
 }
 
 fn add_turns(kind: tables.Kind, edit turns: List<u32>) {
@@ -134,28 +144,25 @@ fn find_edges(board: Board, allowed: Routes) -> (List<u32>, List<u32>)? {
   (first_edges, edges)
 }
 
-pub inline fn Layout.first_plane(self) -> Size { trail_column + 1 }
-pub inline fn Layout.first_stance(self) -> Size { @first_plane() + @plane_count }
-pub inline fn Layout.column_count(self) -> Size { @first_stance() + @stance_count }
-
 // Returns the columns for the first move from a position.
 pub fn Layout.pack(self, tables: Tables, start: Start, limit: Int) -> List<u32> {
   require start.estimate() <= limit <= max_limit
 
-  var columns = List.filled(@column_count(), u32(0))
+  first_stance = first_plane + @form.planes
+  var columns = List.filled(first_stance + @form.stances, u32(0))
   columns[control_column] = @first_edges[start.route] | u32(start.estimate() << edge_bits)
   columns[trail_column] = u32((1 << 8) | limit)
   for cell, tile in start.position {
     if cell == start.gap { continue }
-    for plane in 0..@plane_count {
-      columns[@first_plane() + plane] |= u32((tables.seats[tile].group >> plane) & 1) << cell
+    for plane in 0..@form.planes {
+      columns[first_plane + plane] |= u32((tables.seats[tile].group >> plane) & 1) << cell
     }
   }
 
   for group, standing in start.standings {
     shape = u32(standing.stance.shape) << @fields.shape_shift[group]
     field = shape | (u32(standing.stance.order) << 2) | u32(standing.moves % 4)
-    columns[@first_stance() + @fields.column[group]] |= field << @fields.shift[group]
+    columns[first_stance + @fields.column[group]] |= field << @fields.shift[group]
   }
 
   columns

@@ -1,0 +1,140 @@
+// Looks up a batch of moves in the tables, as Database.after_move does for one.
+//
+// Each stage goes through the whole batch, so that its reads don't wait for each other. The layout
+// makes sure that none of the arithmetic wraps, apart from a step of minus one.
+import ./batch { Column, Effects, RowCount, Rows, no_rows }
+import ./layout { Layout, first_plane }
+import ./rows { Row, gather, lane_count, load, pick, row_of }
+import ./tables { Tables }
+
+// What each stage leaves for the next.
+pub data Stages {
+  groups: Rows = no_rows,
+  slots: Rows = no_rows,
+  before: Rows = no_rows,   // The group's field.
+  after: Rows = no_rows,    // The same after the move, but without the group's moves.
+  indexes: Rows = no_rows,  // What has to be read next.
+  found: Rows = no_rows,    // What was read last.
+}
+
+pub inline fn Stages.estimate<planes, stances>(
+  edit self,
+  packing: Layout,
+  tables: Tables,
+  columns: [Column],
+  row_count: RowCount,
+  edit effects: Effects,
+) {
+  for row in 0..row_count {
+    @find_move<planes, stances>(packing, columns, row, edit effects)
+  }
+
+  for row in 0..row_count { @found[row] = gather(tables.moves, @indexes[row]) }
+  for row in 0..row_count { @find_stance(packing, row) }
+  for row in 0..row_count {
+    (indexes, first) = (@indexes[row], pick(packing.fields.first_word, @groups[row]))
+    @found[row] = gather(tables.words, row_of(lane => first[lane] +% (indexes[lane] >> 3)))
+  }
+
+  edit flips = effects.flips[first_plane + planes..first_plane + planes + stances]
+  for row in 0..row_count {
+    effects.steps[row] = @read_entry<stances>(packing, row, edit flips)
+  }
+}
+
+type RowNumber = Int where 0 <= it < batch.max_rows
+
+inline fn bits_at(row: Row, shift: Int) -> Row {
+  row_of(lane => u32(1) << Int((row[lane] >> shift) & 31))
+}
+
+// Finds the group and the slot of each tile that slides, and so which of the group's moves it is.
+inline fn Stages.find_move<planes, stances>(
+  edit self,
+  packing: Layout,
+  columns: [Column],
+  row: RowNumber,
+  edit effects: Effects,
+) {
+  (at, edges) = (row * lane_count, effects.edges[row])
+  (from, gap) = (bits_at(edges, layout.from_shift), bits_at(edges, layout.gap_shift))
+
+  // The group's tiles on earlier cells are those that agree with this tile in every plane.
+  var groups = rows.zeros, earlier = row_of(lane => (from[lane] -% 1) & ~gap[lane])
+  for plane in 0..planes {
+    cells = load(columns[first_plane + plane], at)
+    is_set = row_of(lane => if cells[lane] & from[lane] != 0 { u32.max_value() } else { 0 })
+    groups = row_of(lane => groups[lane] | (is_set[lane] & (u32(1) << plane)))
+    earlier = row_of(lane => earlier[lane] & ~(cells[lane] ^ is_set[lane]))
+    effects.flips[first_plane + plane][row] =
+      row_of(lane => is_set[lane] & (from[lane] | gap[lane]))
+  }
+
+  own_columns = pick(packing.fields.column, groups)
+  var words = load(columns[first_plane + planes], at)
+  for stance in 1..stances {
+    other = load(columns[first_plane + planes + stance], at)
+    words = row_of(lane => if own_columns[lane] == u32(stance) { other[lane] } else { words[lane] })
+  }
+
+  (shifts, field_masks) = (pick(packing.fields.shift, groups), pick(packing.fields.mask, groups))
+  fields = row_of(lane => (words[lane] >> Int(shifts[lane] & 31)) & field_masks[lane])
+  slots = row_of(lane => u32(earlier[lane].count_ones()))
+  shape_shifts = pick(packing.fields.shape_shift, groups)
+  (each, first) = (pick(packing.fields.moves_each, groups), pick(packing.fields.first_move, groups))
+  @indexes[row] = row_of(lane => {
+    shape = fields[lane] >> Int(shape_shifts[lane] & 31)
+    direction = (edges[lane] >> layout.direction_shift) & 3
+    first[lane] +% shape *% each[lane] +% (slots[lane] <<% 2) +% direction
+  })
+
+  (@groups[row], @before[row], @slots[row]) = (groups, fields, slots)
+}
+
+// Finds each group's new shape and order, and so which entry it needs.
+inline fn Stages.find_stance(edit self, packing: Layout, row: RowNumber) {
+  (groups, fields, moves, slots) = (@groups[row], @before[row], @found[row], @slots[row])
+  (counts, first) =
+    (pick(packing.fields.order_count, groups), pick(packing.fields.first_turn, groups))
+  order_masks = pick(packing.fields.order_mask, groups)
+  orders = gather(packing.turns, row_of(lane => {
+    (from, to) = (slots[lane], moves[lane] & 7)
+
+    // Most moves leave the order alone, and those all read the same part of the list.
+    turn = if from == to { 0 } else { (from <<% 3) | to }
+    first[lane] +% turn *% counts[lane] +% ((fields[lane] >> 2) & order_masks[lane])
+  }))
+
+  shape_shifts = pick(packing.fields.shape_shift, groups)
+  @indexes[row] = row_of(lane => (moves[lane] >> 3) *% counts[lane] +% orders[lane])
+  @after[row] =
+    row_of(lane => ((moves[lane] >> 3) <<% Int(shape_shifts[lane] & 31)) | (orders[lane] <<% 2))
+}
+
+// Finds whether each estimate rises or falls, as entries.after_move does but modulo 4, and returns
+// what that adds to the control column.
+inline fn Stages.read_entry<stances>(
+  self,
+  packing: Layout,
+  row: RowNumber,
+  edit flips: [Rows],
+) -> Row {
+  (indexes, before, after, words) = (@indexes[row], @before[row], @after[row], @found[row])
+  steps = row_of(lane => {
+    entry = words[lane] >> Int((indexes[lane] <<% 2) & 31)
+    if (entry ^ ((before[lane] +% 1) >> 1)) & 1 == 0 { u32(1) } else { u32.max_value() }
+  })
+
+  (own_columns, shifts) =
+    (pick(packing.fields.column, @groups[row]), pick(packing.fields.shift, @groups[row]))
+  changes = row_of(lane => {
+    ((after[lane] | ((before[lane] +% steps[lane]) & 3)) ^ before[lane]) <<% Int(shifts[lane] & 31)
+  })
+
+  for stance in 0..stances {
+    flips[stance][row] =
+      row_of(lane => if own_columns[lane] == u32(stance) { changes[lane] } else { 0 })
+  }
+
+  row_of(lane => steps[lane] <<% layout.edge_bits)
+}
