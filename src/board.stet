@@ -14,6 +14,9 @@ pub data Place { row: Size, column: Size }
 // Directions are 0 to 3: up, left, right and down.
 pub const direction_count = 4
 
+// Down and right.
+pub const steps: [(Int, Int); direction_count] = [(-1, 0), (0, -1), (0, 1), (1, 0)]
+
 pub type Board {
   pub readonly places: List<Place>,
   pub readonly numbers: List<Int>,  // What the designer wrote on each tile. The gap has 0.
@@ -31,7 +34,7 @@ pub fn Board.new(take places: List<Place>, take numbers: List<Int>, gap: Tile) -
 
   var neighbors = List<[Cell?; direction_count]>.filled(places.size, [none; direction_count])
   for cell, place in places {
-    for direction, (down, right) in [(-1, 0), (0, -1), (0, 1), (1, 0)] {
+    for direction, (down, right) in steps {
       neighbors[cell][direction] = cell_at.get((place.row + down, place.column + right))
     }
   }

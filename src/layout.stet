@@ -1,15 +1,18 @@
 // How a wide searcher packs a position, and a move to try from it, into a few 32-bit *columns*.
 //
-//     control  From the lowest bit: 16 for the move, which is an index into `edges`, and 8 for the
-//              estimate.
+//     control  From the lowest bit: 16 for the move, which is an index into `edges`, and 8 for
+//              each view's estimate.
 //     trail    8 for the moves that the limit leaves, and 24 for the choices that led here.
 //     planes   A bit for each cell in each. Together they give the group of the cell's tile.
 //     stances  A field for each group: 2 bits for its moves modulo 4, its order and its shape.
-import ./board { Board, direction_count, opposite }
+//
+// If there's a mirror, the position's image is a second *view*, with planes and stances of its own.
+import ./board { Board, Cell, direction_count, opposite }
+import ./mirror { Mirror }
 import ./orders { max_group_size }
 import ./routes { Routes }
 import ./rows { Row, lane_count }
-import ./start { Start }
+import ./start { Start, View }
 import ./tables { Tables }
 
 pub const control_column = 0
@@ -54,8 +57,25 @@ pub table Form   | planes: Size | stances: Size {
   sixteen_groups | 4            | 7
 }
 
+// What a view makes of an edge's cells and direction.
+pub data Geometry {
+  cell_bits: [u32; max_cells] = [0; max_cells],
+  directions: Row = rows.zeros,  // The four are repeated, so that higher bits don't matter.
+}
+
+fn Geometry.new(cells: [Cell], directions: [Int]) -> Geometry {
+  var geometry = Geometry {
+    directions: rows.row_of(lane => u32(directions[lane % direction_count])),
+  }
+
+  for cell, image in cells { geometry.cell_bits[cell] = u32(1) << image }
+  geometry
+}
+
 pub type Layout {
-  pub readonly first_edges: List<u32>,  // By the state of the routes.
+  pub readonly mirror: Mirror?,
+  pub readonly geometries: List<Geometry>,  // By view.
+  pub readonly first_edges: List<u32>,      // By the state of the routes.
   pub readonly edges: List<u32>,
 
   // What becomes of an order: by the size of group, the slot that's left, the slot that's entered
@@ -109,7 +129,10 @@ pub fn find(board: Board, allowed: Routes, tables: Tables) -> Layout? {
   form = try Form.all.first_where(
     each => tables.groups.size <= 1 << each.planes and used_bits.size <= each.stances
   )
-  Layout { first_edges, edges, turns, fields, form }
+  glass = mirror.find(board, tables.groups.map(group => group.members))
+  var geometries: List<Geometry> = [Geometry.new(board.goal(), [0, 1, 2, 3])]
+  if glass is some(own) { geometries.push(Geometry.new(own.cells, own.directions)) }
+  Layout { mirror: glass, geometries, first_edges, edges, turns, fields, form }
 }
 
 fn add_turns(kind: tables.Kind, edit turns: List<u32>) {
@@ -148,21 +171,33 @@ fn find_edges(board: Board, allowed: Routes) -> (List<u32>, List<u32>)? {
 pub fn Layout.pack(self, tables: Tables, start: Start, limit: Int) -> List<u32> {
   require start.estimate() <= limit <= max_limit
 
-  first_stance = first_plane + @form.planes
-  var columns = List.filled(first_stance + @form.stances, u32(0))
-  columns[control_column] = @first_edges[start.route] | u32(start.estimate() << edge_bits)
-  columns[trail_column] = u32((1 << 8) | limit)
-  for cell, tile in start.position {
-    if cell == start.gap { continue }
-    for plane in 0..@form.planes {
-      columns[first_plane + plane] |= u32((tables.seats[tile].group >> plane) & 1) << cell
-    }
+  var columns: List<u32> = [@first_edges[start.route], u32((1 << 8) | limit)]
+  for at, view in start.views {
+    columns[control_column] |= u32(view.estimate() << (edge_bits + 8 * at))
+    columns.append(@planes_for(tables, view))
+    columns.append(@stances_for(view))
   }
 
-  for group, standing in start.standings {
+  columns
+}
+
+fn Layout.planes_for(self, tables: Tables, view: View) -> List<u32> {
+  List.filled_by(@form.planes, plane => {
+    var bits: u32 = 0
+    for cell, tile in view.position {
+      if cell != view.gap { bits |= u32((tables.seats[tile].group >> plane) & 1) << cell }
+    }
+
+    bits
+  })
+}
+
+fn Layout.stances_for(self, view: View) -> List<u32> {
+  var columns = List.filled(@form.stances, u32(0))
+  for group, standing in view.standings {
     shape = u32(standing.stance.shape) << @fields.shape_shift[group]
     field = shape | (u32(standing.stance.order) << 2) | u32(standing.moves % 4)
-    columns[first_stance + @fields.column[group]] |= field << @fields.shift[group]
+    columns[@fields.column[group]] |= field << @fields.shift[group]
   }
 
   columns

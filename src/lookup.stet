@@ -3,7 +3,7 @@
 // Each stage goes through the whole batch, so that its reads don't wait for each other. The layout
 // makes sure that none of the arithmetic wraps, apart from a step of minus one.
 import ./batch { Column, Effects, RowCount, Rows, no_rows }
-import ./layout { Layout, first_plane }
+import ./layout { Geometry, Layout, first_plane }
 import ./rows { Row, gather, lane_count, load, pick, row_of }
 import ./tables { Tables }
 
@@ -17,16 +17,28 @@ pub data Stages {
   found: Rows = no_rows,    // What was read last.
 }
 
+// Fills in what the moves do to one view.
 pub inline fn Stages.estimate<planes, stances>(
   edit self,
   packing: Layout,
   tables: Tables,
-  columns: [Column],
+  view: Int,
+  all_columns: [Column],
   row_count: RowCount,
   edit effects: Effects,
 ) {
+  first_column = first_plane + view * (planes + stances)
+  columns = all_columns[first_column..first_column + planes + stances]
+  edit flips = effects.flips[first_column..first_column + planes + stances]
   for row in 0..row_count {
-    @find_move<planes, stances>(packing, columns, row, edit effects)
+    @find_move<planes, stances>(
+      packing,
+      packing.geometries[view],
+      columns,
+      row,
+      effects.edges[row],
+      edit flips,
+    )
   }
 
   for row in 0..row_count { @found[row] = gather(tables.moves, @indexes[row]) }
@@ -36,44 +48,45 @@ pub inline fn Stages.estimate<planes, stances>(
     @found[row] = gather(tables.words, row_of(lane => first[lane] +% (indexes[lane] >> 3)))
   }
 
-  edit flips = effects.flips[first_plane + planes..first_plane + planes + stances]
   for row in 0..row_count {
-    effects.steps[row] = @read_entry<stances>(packing, row, edit flips)
+    steps = @read_entry<stances>(packing, row, edit flips[planes..])
+    earlier = if view == 0 { rows.zeros } else { effects.steps[row] }
+    effects.steps[row] =
+      row_of(lane => earlier[lane] +% (steps[lane] <<% (layout.edge_bits + 8 * view)))
   }
 }
 
 type RowNumber = Int where 0 <= it < batch.max_rows
 
-inline fn bits_at(row: Row, shift: Int) -> Row {
-  row_of(lane => u32(1) << Int((row[lane] >> shift) & 31))
-}
-
 // Finds the group and the slot of each tile that slides, and so which of the group's moves it is.
 inline fn Stages.find_move<planes, stances>(
   edit self,
   packing: Layout,
+  geometry: Geometry,
   columns: [Column],
   row: RowNumber,
-  edit effects: Effects,
+  edges: Row,
+  edit flips: [Rows],
 ) {
-  (at, edges) = (row * lane_count, effects.edges[row])
-  (from, gap) = (bits_at(edges, layout.from_shift), bits_at(edges, layout.gap_shift))
+  (at, cell_bits) = (row * lane_count, geometry.cell_bits)
+  from = row_of(lane => cell_bits[Int((edges[lane] >> layout.from_shift) & 31)])
+  gap = row_of(lane => cell_bits[Int((edges[lane] >> layout.gap_shift) & 31)])
+  directions = pick(geometry.directions, row_of(lane => edges[lane] >> layout.direction_shift))
 
   // The group's tiles on earlier cells are those that agree with this tile in every plane.
   var groups = rows.zeros, earlier = row_of(lane => (from[lane] -% 1) & ~gap[lane])
   for plane in 0..planes {
-    cells = load(columns[first_plane + plane], at)
+    cells = load(columns[plane], at)
     is_set = row_of(lane => if cells[lane] & from[lane] != 0 { u32.max_value() } else { 0 })
     groups = row_of(lane => groups[lane] | (is_set[lane] & (u32(1) << plane)))
     earlier = row_of(lane => earlier[lane] & ~(cells[lane] ^ is_set[lane]))
-    effects.flips[first_plane + plane][row] =
-      row_of(lane => is_set[lane] & (from[lane] | gap[lane]))
+    flips[plane][row] = row_of(lane => is_set[lane] & (from[lane] | gap[lane]))
   }
 
   own_columns = pick(packing.fields.column, groups)
-  var words = load(columns[first_plane + planes], at)
+  var words = load(columns[planes], at)
   for stance in 1..stances {
-    other = load(columns[first_plane + planes + stance], at)
+    other = load(columns[planes + stance], at)
     words = row_of(lane => if own_columns[lane] == u32(stance) { other[lane] } else { words[lane] })
   }
 
@@ -84,8 +97,7 @@ inline fn Stages.find_move<planes, stances>(
   (each, first) = (pick(packing.fields.moves_each, groups), pick(packing.fields.first_move, groups))
   @indexes[row] = row_of(lane => {
     shape = fields[lane] >> Int(shape_shifts[lane] & 31)
-    direction = (edges[lane] >> layout.direction_shift) & 3
-    first[lane] +% shape *% each[lane] +% (slots[lane] <<% 2) +% direction
+    first[lane] +% shape *% each[lane] +% (slots[lane] <<% 2) +% directions[lane]
   })
 
   (@groups[row], @before[row], @slots[row]) = (groups, fields, slots)
@@ -112,7 +124,7 @@ inline fn Stages.find_stance(edit self, packing: Layout, row: RowNumber) {
 }
 
 // Finds whether each estimate rises or falls, as entries.after_move does but modulo 4, and returns
-// what that adds to the control column.
+// those steps.
 inline fn Stages.read_entry<stances>(
   self,
   packing: Layout,
@@ -136,5 +148,5 @@ inline fn Stages.read_entry<stances>(
       row_of(lane => if own_columns[lane] == u32(stance) { changes[lane] } else { 0 })
   }
 
-  row_of(lane => steps[lane] <<% layout.edge_bits)
+  steps
 }

@@ -1,4 +1,5 @@
-// A searcher that visits one position at a time. It works on any board and with any tables.
+// A searcher that visits one position at a time. It works on any board and with any tables, but
+// doesn't use a mirror.
 import ./board { Board, Cell, Position, Tile, opposite }
 import ./crew { Turn }
 import ./database { Standing }
@@ -26,13 +27,14 @@ pub type Searcher {
 }
 
 pub fn Searcher.new(start: Start, limit: Int) -> Searcher {
+  view = start.views[0]
   Searcher {
-    position: start.position,
-    gap: start.gap,
+    position: view.position,
+    gap: view.gap,
     route: start.route,
-    estimate: start.estimate(),
+    estimate: view.estimate(),
     limit,
-    standings: start.standings,
+    standings: view.standings,
   }
 }
 

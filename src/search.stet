@@ -7,7 +7,7 @@ import ./board { Board, Position, Tile, direction_count }
 import ./crew
 import ./layout { Layout }
 import ./narrow
-import ./routes { Routes }
+import ./routes { Routes, State }
 import ./start { Start }
 import ./tables { Tables }
 import ./wide
@@ -42,7 +42,7 @@ pub fn shortest(
 ) -> Report {
   require turn_size >= direction_count
 
-  start = Start.new(guide.board, guide.tables, scramble)
+  start = guide.start_at(scramble)
   if start.estimate() == 0 { return Report { ending: :found([]), visited: 1 } }
 
   var limit = start.estimate(), visited = 1
@@ -53,6 +53,10 @@ pub fn shortest(
       :exhausted => limit += 2
     }
   }
+}
+
+fn Guide.start_at(self, position: Position, route: State? = none) -> Start {
+  Start.new(@board, @tables, @layout?.mirror, position, route)
 }
 
 fn Guide.run_pass(
@@ -99,12 +103,15 @@ fn Guide.run_pass(
 // Returns a solution that a wide searcher found. A trail only holds the first of its choices, so it
 // looks again from where those lead, which leaves very little to search.
 fn Guide.retrace(self, packing: Layout, start: Start, first_trail: u32, par: Int) -> List<Tile> {
-  var moves = List<Tile>(), position = copy start.position, route = start.route, trail = first_trail
+  var moves = List<Tile>()
+  var position = copy start.views[0].position
+  var route = start.route
+  var trail = first_trail
   loop {
     route = wide.follow(@board, @routes, trail, route, par, edit position, edit moves)
     if moves.size == par { return moves }
 
-    rest = Start.new(@board, @tables, copy position, route)
+    rest = @start_at(position, route)
     var searcher = wide.Searcher.new(packing, @tables, rest, par - moves.size)
     turn = searcher.take_turn(packing, @tables, Int.max_value())
     if turn.outcome != :found { panic("the trail leads to the goal") }

@@ -105,7 +105,7 @@ fn scrambled(board: Board, seed: Int, move_count: Int) -> Position {
 
 // Returns how many positions each pass visits that finds nothing, and then the par.
 fn passes(guide: Guide, scramble: Position, turn_size: Int) -> List<Int> {
-  start = Start.new(guide.board, guide.tables, scramble)
+  start = guide.start_at(scramble)
   var counts = List<Int>(), limit = start.estimate()
   while limit > 0 {
     var visited = 0
@@ -125,7 +125,16 @@ fn expect_widths_agree(board: Board, grouping: tables.Grouping, scrambles: [Posi
   with_guide(board, grouping, :wide, guide => {
     plain = Guide { ..guide, layout: none }
     for scramble in scrambles {
-      expect passes(guide, scramble, 700) == passes(plain, scramble, 50_000)
+      (counts, plain_counts) = (passes(guide, scramble, 700), passes(plain, scramble, 50_000))
+      if guide.layout?.mirror is none {
+        expect counts == plain_counts
+      } else {
+        // A mirror can only skip passes and positions.
+        expect counts.last() == plain_counts.last()
+        for at, count in counts {
+          expect count <= plain_counts[plain_counts.size - counts.size + at]
+        }
+      }
     }
   })
 }
@@ -154,5 +163,20 @@ test "a par that's too long for a wide searcher is left to a narrow one" {
   with_guide(board, board.tiles().chunks(2).map(group => copy group), :wide, guide => {
     move_count = each(254, 255, 256)
     expect passes(guide, scrambled(board, 1, move_count), 50_000).last() == move_count
+  })
+}
+
+test "a mirror saves visits, and keeps the par" {
+  board = board_of(
+    each("1 2 3/4 5 6/7 8 .", "1 2 3/4 . 5/6 7 8", "1 2 3/4 5 6/7 . 8", "1 2 3 #/4 5 . 6/7 8 9 #")
+  )
+  grouping = board.tiles().reversed().chunks(4).map(group => group.sorted())
+  scrambles = List.filled_by(10, seed => scrambled(board, seed, 40))
+  expect_widths_agree(board, grouping, scrambles)
+  with_guide(board, grouping, :wide, guide => {
+    plain = Guide { ..guide, layout: none }
+    expect guide.layout?.mirror is not none
+    expect scrambles.sum(each => passes(guide, each, 700).sum())
+      < scrambles.sum(each => passes(plain, each, 700).sum())
   })
 }

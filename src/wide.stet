@@ -50,16 +50,24 @@ pub fn Searcher.split(edit self) -> Searcher {
 
 // Searches until it reaches the goal, has nothing left to try, or has visited `quota` positions.
 pub fn Searcher.take_turn(edit self, packing: Layout, tables: Tables, quota: Int) -> Turn {
-  match packing.form {
-    :three_groups => take_turn_with<2, 3>(edit self, packing, tables, quota)
-    :four_groups => take_turn_with<2, 4>(edit self, packing, tables, quota)
-    :eight_groups => take_turn_with<3, 5>(edit self, packing, tables, quota)
-    :sixteen_groups => take_turn_with<4, 7>(edit self, packing, tables, quota)
+  if packing.mirror is none {
+    @take_turn_in<1>(packing, tables, quota)
+  } else {
+    @take_turn_in<2>(packing, tables, quota)
   }
 }
 
-simd fn take_turn_with<planes, stances>(
-  edit searcher: Searcher,
+fn Searcher.take_turn_in<views>(edit self, packing: Layout, tables: Tables, quota: Int) -> Turn {
+  match packing.form {
+    :three_groups => @take_turn_with<views, 2, 3>(packing, tables, quota)
+    :four_groups => @take_turn_with<views, 2, 4>(packing, tables, quota)
+    :eight_groups => @take_turn_with<views, 3, 5>(packing, tables, quota)
+    :sixteen_groups => @take_turn_with<views, 4, 7>(packing, tables, quota)
+  }
+}
+
+simd fn Searcher.take_turn_with<views, planes, stances>(
+  edit self,
   packing: Layout,
   tables: Tables,
   quota: Int,
@@ -68,14 +76,12 @@ simd fn take_turn_with<planes, stances>(
   simd.enable_gathers()
 
   var stages = lookup.Stages {}
-  searcher.run(
-    packing,
-    layout.first_plane + planes + stances,
-    quota,
-    (columns, row_count, edit effects) => {
-      stages.estimate<planes, stances>(packing, tables, columns, row_count, edit effects)
-    },
-  )
+  column_count = layout.first_plane + views * (planes + stances)
+  @run(packing, column_count, quota, (columns, row_count, edit effects) => {
+    for view in 0..views {
+      stages.estimate<planes, stances>(packing, tables, view, columns, row_count, edit effects)
+    }
+  })
 }
 
 // `estimate` fills in the effects of a batch's moves, given their edges.
@@ -174,7 +180,9 @@ inline fn move_on(
     (taken, passed) = (after_choice(trails, edges, 0), after_choice(trails, edges, 1))
 
     real = u16.wrap((1 << min(count - at, lane_count)) - 1)
-    within = real & masks.bitmask_x16(lane => moved[lane] >> edge_bits < trails[lane] & 0xff)
+    estimates =
+      row_of(lane => max((moved[lane] >> edge_bits) & 0xff, moved[lane] >> (edge_bits + 8)))
+    within = real & masks.bitmask_x16(lane => estimates[lane] < trails[lane] & 0xff)
     at_goal = within & masks.bitmask_x16(lane => moved[lane] <= edge_mask)
     if at_goal != 0 { return :found(pick(taken, lanes_in(at_goal))[0]) }
 
