@@ -1,4 +1,5 @@
 // Divides the tiles into groups.
+import parallel
 import ./board { Board, Tile }
 import ./orders { GroupSize, max_group_size }
 import ./tables { Grouping }
@@ -60,28 +61,45 @@ pub fn patches(board: Board, sizes: [GroupSize]) -> Grouping {
   if sizes.all(size => size == 1) { return board.tiles().map(tile => [tile]) }
 
   distances = board.goal().map(cell => board.distances(cell))
+  strains = board.goal().map(a => board.goal().map(b => strain_between(distances, board.gap, a, b)))
   seeds = board.tiles().sorted_by(tile => -distances[board.gap][tile])
-  attempts = seeds.first_items(max_attempt_tiles.ceil_div(seeds.size)).map(seed => {
-    var groups = grow_patches(board, distances, sizes, seed)
-    while trade_tiles(distances, edit groups) {}
+  attempts = parallel.map(seeds.first_items(max_attempt_tiles.ceil_div(seeds.size)), seed => {
+    var groups = grow_patches(board, distances, strains, sizes, seed)
+    while trade_tiles(strains, edit groups) {}
     groups
   })
 
   tightest = attempts.min_by(groups => {
-    groups.sum(group => group.sum(tile => spread(distances[tile], group)))
+    groups.sum(group => group.sum(tile => strain(strains[tile], group)))
   })
 
   (tightest else panic("there's a tile")).map(group => group.sorted())
 }
 
+// Returns how poor a match two tiles are. Neighbors get in each other's way the most, and so do
+// tiles near the gap's home, which has to be reached through them at the end. The square makes a
+// stray tile cost more than a long patch. On the boards that were tried, weights of half or twice
+// these chose much the same groups.
+fn strain_between(distances: [List<Size>], gap: Tile, a: Tile, b: Tile) -> Int {
+  if a == b or a == gap or b == gap { return 0 }
+  apart = distances[a][b]
+  3 * apart * apart - 100 * Int(apart == 1) - 400 / (distances[gap][a] * distances[gap][b])
+}
+
 // Starts the first patch at `seed`, and each of the others as far from the gap as it can, so that
 // what's left stays in one piece.
-fn grow_patches(board: Board, distances: [List<Size>], sizes: [GroupSize], seed: Tile) -> Grouping {
+fn grow_patches(
+  board: Board,
+  distances: [List<Size>],
+  strains: [List<Int>],
+  sizes: [GroupSize],
+  seed: Tile,
+) -> Grouping {
   var free = board.tiles().filter(tile => tile != seed), groups = Grouping()
   for size in sizes {
     var group: List<Tile> = if groups.is_empty() { [seed] } else { [] }
     while group.size < size {
-      best = free.find_min_by(tile => (spread(distances[tile], group), -distances[board.gap][tile]))
+      best = free.find_min_by(tile => (strain(strains[tile], group), -distances[board.gap][tile]))
       group.push(free.remove(best else panic("the sizes add up to the tiles")))
     }
 
@@ -92,16 +110,16 @@ fn grow_patches(board: Board, distances: [List<Size>], sizes: [GroupSize], seed:
 }
 
 // Swaps tiles between groups wherever that makes them tighter. Returns whether it swapped any.
-fn trade_tiles(distances: [List<Size>], edit groups: Grouping) -> Bool {
+fn trade_tiles(strains: [List<Int>], edit groups: Grouping) -> Bool {
   var has_traded = false
   for first in 0..groups.size {
     for second in 0..first {
       groups.edit_two(first, second, (edit ours, edit theirs) => {
         for i in 0..ours.size {
           for j in 0..theirs.size {
-            before = spread(distances[ours[i]], ours) + spread(distances[theirs[j]], theirs)
+            before = strain(strains[ours[i]], ours) + strain(strains[theirs[j]], theirs)
             swap(edit ours[i], edit theirs[j])
-            if spread(distances[ours[i]], ours) + spread(distances[theirs[j]], theirs) < before {
+            if strain(strains[ours[i]], ours) + strain(strains[theirs[j]], theirs) < before {
               has_traded = true
             } else {
               swap(edit ours[i], edit theirs[j])
@@ -115,7 +133,7 @@ fn trade_tiles(distances: [List<Size>], edit groups: Grouping) -> Bool {
   has_traded
 }
 
-// Returns how far one tile is from a group. Squares make a stray tile cost more than a long patch.
-fn spread(distances_from_tile: [Size], group: [Tile]) -> Int {
-  group.sum(other => distances_from_tile[other].pow(2))
+// Returns how poor a match one tile is for a group.
+fn strain(strains_of_tile: [Int], group: [Tile]) -> Int {
+  group.sum(other => strains_of_tile[other])
 }

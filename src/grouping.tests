@@ -6,11 +6,11 @@ fn numbers_in_patches(drawing: Str, full_size: GroupSize) -> List<List<Int>> {
   groups.map(group => group.map(tile => board.numbers[tile]))
 }
 
-test "the 15-puzzle gets its usual groupings" {
+test "the 15-puzzle gets compact groups, with a full one around the gap" {
   square = "1 2 3 4/5 6 7 8/9 10 11 12/13 14 15 ."
   expect numbers_in_patches(square, 4)
-    == [[1, 2, 5, 6], [3, 4, 7, 8], [9, 10, 13, 14], [11, 12, 15]]
-  expect numbers_in_patches(square, 6) == [[1, 2, 3, 5, 6, 7], [9, 10, 11, 13, 14, 15], [4, 8, 12]]
+    == [[3, 4, 7, 8], [1, 2, 5, 6], [11, 12, 14, 15], [9, 10, 13]]
+  expect numbers_in_patches(square, 6) == [[10, 11, 12, 13, 14, 15], [2, 3, 4, 6, 7, 8], [1, 5, 9]]
 }
 
 test "a patch doesn't reach across a wall" {
@@ -37,7 +37,7 @@ test "a designer's grouping has to have each tile once" {
   expect read(board, each("", "1 // 2", "1 2 3 4 5 6 7 8 9 / 10")) fails :bad_size
 }
 
-test "it finds tight patches around a pillar, which starting in the far corner misses" {
+test "it finds tight patches around a pillar" {
   expect numbers_in_patches("# 1 2 3 #/4 5 6 7 8/9 10 # 11 12/13 14 15 16 .", 4)
-    == [[4, 5, 9, 10], [1, 2, 3, 6], [13, 14, 15, 16], [7, 8, 11, 12]]
+    == [[2, 3, 6, 7], [1, 4, 5, 9], [10, 13, 14, 15], [8, 11, 12, 16]]
 }

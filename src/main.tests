@@ -93,7 +93,7 @@ test "it compares the groupings that fit, and the designer's own" with scenarios
       stdout: """
             Memory          Visited  Ran out  Groups
              418 B              500        1  1 / 2 / 3 / 4 / 5
-           1.7 KiB              500        1  1 2 / 4 5 / 3
+           1.7 KiB              500        1  2 3 / 4 5 / 1
            1.7 KiB              427        0  1 4 / 2 5 / 3
 
         The best search for each scramble:
