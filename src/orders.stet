@@ -9,6 +9,9 @@
 // takes a whole family to another. Within one, those four are two couples. An order's *third* says
 // which of the four slots is coupled with the first, and its lowest three bits say which couple has
 // the first slot, and whether each couple is reversed.
+//
+// Families that only differ in the last two members form a *block*, and a move takes a whole block
+// to another too. Orders are numbered by block, third, family and those three bits.
 import arrays
 import parallel
 
@@ -23,6 +26,7 @@ pub type Order = u16
 // A smaller group has no families.
 pub const family_members = 4
 pub const family_size = 24
+pub const max_block_families = 30
 
 const slot_bits = 3
 
@@ -34,6 +38,10 @@ pub type Orders {
 }
 
 pub fn count_for(size: GroupSize) -> Size { [1, 2, 6, 24, 120, 720, 5040, 40_320][size - 1] }
+
+pub fn block_families(size: GroupSize) -> Size {
+  min(count_for(size) / family_size, max_block_families)
+}
 
 pub fn bytes_for(size: GroupSize) -> Size { count_for(size) * (4 + 2 * size * size) }
 
@@ -74,10 +82,9 @@ pub fn rank(slots: [Int]) -> Order {
   partner = (if is_second_first { c + d } else { a + b }) - first_slot
   third = Int(a < partner) + Int(b < partner) + Int(c < partner) + Int(d < partner) - 1
   family = rank_choice(slots[family_members..], slots.size)
-  family_count = count_for(slots.size) / family_size
-  Order(
-    8 * (third * family_count + family) + 4 * Int(is_second_first) + 2 * Int(c > d) + Int(a > b)
-  )
+  (block, place) = (family / max_block_families, family % max_block_families)
+  low_bits = 4 * Int(is_second_first) + 2 * Int(c > d) + Int(a > b)
+  Order(8 * ((3 * block + third) * block_families(slots.size) + place) + low_bits)
 }
 
 // Numbers the ways to choose some of the slots in turn.

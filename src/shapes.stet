@@ -13,6 +13,7 @@ import ./board { Board, Cell, direction_count, opposite }
 import ./footprints { Footprints, max_count }
 import ./orders { GroupSize, Slot, max_group_size }
 import ./regions { Exits, Regions, exit_for }
+import ./rows { Row, lane_count, load, row_of }
 
 pub type Shape = Int where 0 <= it <= max_count
 
@@ -137,6 +138,19 @@ pub inline fn Links.each_move(self, shape: Shape, visit: fn(Slot, Move)) {
   each_exit(@shapes.outlines[shape].exits, exit => {
     visit(exit / direction_count, Move { bits: @moves[shape * @shapes.moves_each() + exit] })
   })
+}
+
+// Visits a shape's moves a row at a time, with the slots that they leave, and a bit for each that
+// can be made. The group has to have at least four tiles.
+pub inline fn Links.each_row_of_moves(self, shape: Shape, visit: fn(Row, Row, u16)) {
+  (exits, each) = (@shapes.outlines[shape].exits, @shapes.moves_each())
+  own = @moves[shape * each..(shape + 1) * each]
+  visit(load(own, 0), row_of(lane => u32(lane / direction_count)), u16.wrap(exits))
+
+  // The second row ends where the moves do, so it may overlap the first.
+  (start, first_slot) = (each - lane_count, u32((each - lane_count) / direction_count))
+  slots = row_of(lane => first_slot + u32(lane / direction_count))
+  visit(load(own, start), slots, u16.wrap((exits & 0xffff_0000) >> start))
 }
 
 // Says that a shape's moves will soon be read.
