@@ -5,10 +5,11 @@
 
 pub type Outcome = paused | exhausted | found
 
-pub data Turn { visited: Int, outcome: Outcome }
+// A runner-up is a wide searcher's trail to a solution that's two moves over the limit.
+pub data Turn { visited: Int, outcome: Outcome, runner_up: u32? = none }
 
 // The searcher is the one that found the goal.
-pub type Ending<S> = found(S) | exhausted | ran_out
+pub type Ending<S> = found(S) | exhausted(runner_up: u32?) | ran_out
 
 const max_size = 32
 
@@ -16,22 +17,25 @@ const max_size = 32
 // this many turns that the search has had.
 const turns_per_searcher = 4
 
-// Adds the positions that it visits to `visited`, which never passes the allowance. `spare_work`
-// ranks the searchers that have something to hand on.
+// Adds the positions that it visits to `visited`, which never passes the allowance. `take_turn` is
+// given a quota, and whether the crew has a runner-up. `spare_work` ranks the searchers that have
+// something to hand on.
 pub inline fn run_pass<S: Owned + Copy>(
   take first: S,
   edit visited: Int,
   allowance: Int,
   turn_size: Int,
-  take_turn: pure fn(edit S, Int) -> Turn,
+  take_turn: pure fn(edit S, Int, Bool) -> Turn,
   spare_work: fn(S) -> Int?,
   split: fn(edit S) -> S,
 ) -> Ending<S> {
   var crew: List<(S, Turn)> = [(first, Turn { visited: 0, outcome: :paused })]
+  var runner_up: u32? = none
   while visited < allowance {
     left = allowance - visited
     crew.parallel_each((at, edit member) => {
-      member.1 = take_turn(edit member.0, (left - at * turn_size).clamp(0, turn_size))
+      quota = (left - at * turn_size).clamp(0, turn_size)
+      member.1 = take_turn(edit member.0, quota, runner_up is not none)
     })
 
     visited += crew.sum(member => member.1.visited)
@@ -39,8 +43,9 @@ pub inline fn run_pass<S: Owned + Copy>(
       return :found(crew.remove(winner).0)
     }
 
+    for member in crew { runner_up = runner_up else member.1.runner_up }
     crew.retain(member => member.1.outcome == :paused)
-    if crew.is_empty() { return :exhausted }
+    if crew.is_empty() { return :exhausted(runner_up) }
 
     while crew.size < min(max_size, visited / turn_size / turns_per_searcher) {
       donor = crew.find_max_by(member => spare_work(member.0) else Int.min_value()) else break
@@ -56,7 +61,7 @@ pub inline fn run_pass<S: Owned + Copy>(
 pub fn Ending.map<S, T: Owned>(self, convert: fn(S) -> T) -> Ending<T> {
   match self {
     :found(searcher) => :found(convert(searcher))
-    :exhausted => :exhausted
+    :exhausted(runner_up) => :exhausted(runner_up)
     :ran_out => :ran_out
   }
 }

@@ -2,7 +2,7 @@
 //
 //     control  From the lowest bit: 16 for the move, which is an index into `edges`, and 8 for
 //              each view's estimate.
-//     trail    8 for the moves that the limit leaves, and 24 for the choices that led here.
+//     trail    8 for two more than the moves that the limit leaves, and 24 for the choices that led here.
 //     planes   A bit for each cell in each. Together they give the group of the cell's tile.
 //     stances  A field for each group: 2 bits for its moves modulo 4, its order and its shape.
 //
@@ -21,7 +21,9 @@ pub const first_plane = 2
 
 pub const edge_bits = 16
 pub const edge_mask: u32 = 0xffff
-pub const max_limit = 254
+
+// A searcher's counts fit in a byte with this limit, even while a runner-up is retraced.
+pub const max_limit = 250
 
 // An edge is a move that the routes allow. Its low bits are the first edge after it, or 0 if
 // there's none. Above those are the cell of the tile that slides, the gap's cell and the tile's
@@ -169,9 +171,9 @@ fn find_edges(board: Board, allowed: Routes) -> (List<u32>, List<u32>)? {
 
 // Returns the columns for the first move from a position.
 pub fn Layout.pack(self, tables: Tables, start: Start, limit: Int) -> List<u32> {
-  require start.estimate() <= limit <= max_limit
+  require start.estimate() <= limit <= max_limit + 2
 
-  var columns: List<u32> = [@first_edges[start.route], u32((1 << 8) | limit)]
+  var columns: List<u32> = [@first_edges[start.route], u32((1 << 8) | (limit + 2))]
   for at, view in start.views {
     columns[control_column] |= u32(view.estimate() << (edge_bits + 8 * at))
     columns.append(@planes_for(tables, view))

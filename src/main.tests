@@ -93,11 +93,11 @@ test "it compares the groupings that fit, and the designer's own" with scenarios
       stdout: """
             Memory          Visited  Ran out  Groups
              418 B              500        1  1 / 2 / 3 / 4 / 5
-           1.7 KiB              500        1  2 3 / 4 5 / 1
-           1.7 KiB              427        0  1 4 / 2 5 / 3
+           1.7 KiB              421        0  2 3 / 4 5 / 1
+           1.7 KiB              274        0  1 4 / 2 5 / 3
 
         The best search for each scramble:
-        Scramble 1 (line 4): par 21, after 427 positions
+        Scramble 1 (line 4): par 21, after 274 positions
           slide 5 4 1 2 4 5 3 4 2 1 5 2 4 3 2 5 1 4 5 2 3
 
         """,

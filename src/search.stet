@@ -3,6 +3,10 @@
 // Each pass tries every line of play whose moves so far, plus the estimate of the rest, stay within
 // the limit. The estimate is never too high, so a pass that finds nothing proves that no solution
 // is that short. Every move changes the estimate by exactly one, so the limit rises by two.
+//
+// Few of a pass's positions are near the goal, but that's where most solutions make their last move
+// against the estimate. So a wide searcher follows lines that are two moves over the limit there.
+// If that finds a *runner-up*, and the pass finds nothing shorter, the next pass isn't needed.
 import ./board { Board, Position, Tile, direction_count }
 import ./crew
 import ./layout { Layout }
@@ -47,10 +51,14 @@ pub fn shortest(
 
   var limit = start.estimate(), visited = 1
   loop {
-    match guide.run_pass(start, limit, edit visited, allowance, turn_size) {
+    match guide.run_pass(start, limit, limit / 2, edit visited, allowance, turn_size) {
       :found(moves) => return Report { ending: :found(moves), visited }
       :ran_out => return Report { ending: :ran_out(limit), visited }
-      :exhausted => limit += 2
+      :exhausted(some(trail)) => return Report {
+        ending: :found(guide.retrace(start, trail, limit + 2)),
+        visited,
+      }
+      :exhausted(none) => limit += 2
     }
   }
 }
@@ -59,26 +67,31 @@ fn Guide.start_at(self, position: Position, route: State? = none) -> Start {
   Start.new(@board, @tables, @layout?.mirror, position, route)
 }
 
+// It looks for a runner-up where the estimate is at most `reach`.
 fn Guide.run_pass(
   self,
   start: Start,
   limit: Int,
+  reach: Int,
   edit visited: Int,
   allowance: Int,
   turn_size: Int,
 ) -> crew.Ending<List<Tile>> {
   if @layout is some(packing) and limit <= layout.max_limit {
     ending = crew.run_pass(
-      wide.Searcher.new(packing, @tables, start, limit),
+      wide.Searcher.new(packing, @tables, start, limit, reach),
       edit visited,
       allowance,
       turn_size,
-      (edit searcher, quota) => searcher.take_turn(packing, @tables, quota),
+      (edit searcher, quota, has_runner_up) => {
+        if has_runner_up { searcher.keep_to_limit() }
+        searcher.take_turn(packing, @tables, quota)
+      },
       searcher => searcher.spare_work(),
       (edit searcher) => searcher.split(),
     )
 
-    return ending.map(winner => @retrace(packing, start, winner.trail, limit))
+    return ending.map(winner => @retrace(start, winner.trail, limit))
   }
 
   ending = crew.run_pass(
@@ -86,7 +99,7 @@ fn Guide.run_pass(
     edit visited,
     allowance,
     turn_size,
-    (edit searcher, quota) => {
+    (edit searcher, quota, _) => {
       // It works on a copy, since the crew's small lists share cache lines, which cores fight over.
       var own = copy searcher
       turn = own.take_turn(@board, @routes, @tables, quota)
@@ -102,7 +115,8 @@ fn Guide.run_pass(
 
 // Returns a solution that a wide searcher found. A trail only holds the first of its choices, so it
 // looks again from where those lead, which leaves very little to search.
-fn Guide.retrace(self, packing: Layout, start: Start, first_trail: u32, par: Int) -> List<Tile> {
+fn Guide.retrace(self, start: Start, first_trail: u32, par: Int) -> List<Tile> {
+  packing = @layout else panic("a wide searcher has a layout")
   var moves = List<Tile>()
   var position = copy start.views[0].position
   var route = start.route
@@ -112,7 +126,7 @@ fn Guide.retrace(self, packing: Layout, start: Start, first_trail: u32, par: Int
     if moves.size == par { return moves }
 
     rest = @start_at(position, route)
-    var searcher = wide.Searcher.new(packing, @tables, rest, par - moves.size)
+    var searcher = wide.Searcher.new(packing, @tables, rest, par - moves.size, 0)
     turn = searcher.take_turn(packing, @tables, Int.max_value())
     if turn.outcome != :found { panic("the trail leads to the goal") }
     trail = searcher.trail

@@ -109,7 +109,7 @@ fn passes(guide: Guide, scramble: Position, turn_size: Int) -> List<Int> {
   var counts = List<Int>(), limit = start.estimate()
   while limit > 0 {
     var visited = 0
-    if guide.run_pass(start, limit, edit visited, plenty, turn_size) is :found(moves) {
+    if guide.run_pass(start, limit, 0, edit visited, plenty, turn_size) is :found(moves) {
       expect guide.board.replays_to_goal(scramble, moves)
       return counts + [moves.size]
     }
@@ -161,7 +161,7 @@ test "a par that's too long for a wide searcher is left to a narrow one" {
     "1 2 3 4 5 6 7 8 9 10 11 12/13 # # # # # # # # # # 14/15 16 17 18 19 20 21 22 23 24 25 ."
   )
   with_guide(board, board.tiles().chunks(2).map(group => copy group), :wide, guide => {
-    move_count = each(254, 255, 256)
+    move_count = each(250, 251, 256)
     expect passes(guide, scrambled(board, 1, move_count), 50_000).last() == move_count
   })
 }
@@ -178,5 +178,28 @@ test "a mirror saves visits, and keeps the par" {
     expect guide.layout?.mirror is not none
     expect scrambles.sum(each => passes(guide, each, 700).sum())
       < scrambles.sum(each => passes(plain, each, 700).sum())
+  })
+}
+
+test "a runner-up saves the last pass, but never wins over a shorter solution" {
+  board = board_of("1 2 3/4 5 6/7 8 .")
+  with_guide(board, [[0, 1], [2, 5], [3, 4], [6, 7]], :wide, guide => {
+    var saved = 0
+    for seed in 0..20 {
+      scramble = scrambled(board, seed, 60)
+      (start, par) = (guide.start_at(scramble), passes(guide, scramble, 700).last() else 0)
+      var visited = 0
+      expect guide.run_pass(start, par, par, edit visited, plenty, 50) is :found(moves)
+        and moves.size == par
+      if start.estimate() > par - 2 { continue }
+
+      if guide.run_pass(start, par - 2, par / 2, edit visited, plenty, 50)
+          is :exhausted(some(trail)) {
+        expect board.replays_to_goal(scramble, guide.retrace(start, trail, par))
+        saved += 1
+      }
+    }
+
+    expect saved >= 5
   })
 }

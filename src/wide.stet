@@ -23,14 +23,23 @@ import ./tables { Tables }
 pub type Searcher {
   stack: List<List<u32>>,  // By column. Each has room past the top.
   depth: Size,
+  reach: u32,                   // It looks for a runner-up where the estimate is at most this.
   pub readonly trail: u32 = 0,  // Of the goal, once it's found.
 }
 
-pub fn Searcher.new(packing: Layout, tables: Tables, start: Start, limit: Int) -> Searcher {
+pub fn Searcher.new(
+  packing: Layout,
+  tables: Tables,
+  start: Start,
+  limit: Int,
+  reach: Int,
+) -> Searcher {
   columns = packing.pack(tables, start, limit)
   has_move = columns[control_column] & edge_mask != 0
-  Searcher { stack: columns.map(number => [number]), depth: Int(has_move) }
+  Searcher { stack: columns.map(number => [number]), depth: Int(has_move), reach: u32(reach) }
 }
+
+pub fn Searcher.keep_to_limit(edit self) { @reach = 0 }
 
 pub fn Searcher.spare_work(self) -> Int? {
   if @depth >= 2 { @depth } else { none }
@@ -45,7 +54,7 @@ pub fn Searcher.split(edit self) -> Searcher {
   }
 
   @depth = kept
-  Searcher { stack, depth: given }
+  Searcher { stack, depth: given, reach: @reach }
 }
 
 // Searches until it reaches the goal, has nothing left to try, or has visited `quota` positions.
@@ -93,11 +102,11 @@ inline fn Searcher.run(
   estimate: fn([Column], RowCount, edit Effects),
 ) -> Turn {
   var now = batch.columns(column_count), next = batch.columns(column_count)
-  var effects = Effects.new(column_count), count = 0, visited = 0
+  var effects = Effects.new(column_count), count = 0, visited = 0, runner_up: u32? = none
   loop {
     count = @resize_batch(edit now[..column_count], count, min(batch_size, quota - visited))
     if count == 0 {
-      return Turn { visited, outcome: if @depth == 0 { :exhausted } else { :paused } }
+      return Turn { visited, outcome: if @depth == 0 { :exhausted } else { :paused }, runner_up }
     }
 
     visited += count
@@ -108,7 +117,7 @@ inline fn Searcher.run(
     }
 
     estimate(columns, row_count, edit effects)
-    match move_on(columns, count, effects, edit next[..column_count]) {
+    match @move_on(columns, count, effects, edit next[..column_count], edit runner_up) {
       :left(left) => count = left
       :found(trail) => {
         @trail = trail
@@ -163,12 +172,14 @@ inline fn copy_rows(from: [u32], edit to: [u32], count: Int) {
 
 type Progress = left(Size) | found(trail: u32)
 
-// Writes each move's child and sibling to `next`, unless a move reaches the goal.
-inline fn move_on(
+// Writes each move's child and sibling to `next`, unless a move reaches the goal within the limit.
+inline fn Searcher.move_on(
+  edit self,
   columns: [Column],
   count: Size,
   effects: Effects,
   edit next: [Column],
+  edit runner_up: u32?,
 ) -> Progress {
   flips = effects.flips[..columns.size]
   var end = 0
@@ -182,11 +193,18 @@ inline fn move_on(
     real = u16.wrap((1 << min(count - at, lane_count)) - 1)
     estimates =
       row_of(lane => max((moved[lane] >> edge_bits) & 0xff, moved[lane] >> (edge_bits + 8)))
-    within = real & masks.bitmask_x16(lane => estimates[lane] < trails[lane] & 0xff)
-    at_goal = within & masks.bitmask_x16(lane => moved[lane] <= edge_mask)
-    if at_goal != 0 { return :found(pick(taken, lanes_in(at_goal))[0]) }
+    reach = @reach
+    needed =
+      row_of(lane => if estimates[lane] > reach { estimates[lane] +% 2 } else { estimates[lane] })
+    within = real & masks.bitmask_x16(lane => needed[lane] < trails[lane] & 0xff)
+    at_goal = within & masks.bitmask_x16(lane => estimates[lane] == 0)
+    if at_goal != 0 {
+      in_time = at_goal & masks.bitmask_x16(lane => trails[lane] & 0xff > 2)
+      if in_time != 0 { return :found(pick(taken, lanes_in(in_time))[0]) }
+      (runner_up, @reach) = (pick(taken, lanes_in(at_goal))[0], 0)
+    }
 
-    has_child = within & masks.bitmask_x16(lane => edges[lane] & edge_mask != 0)
+    has_child = within & ~at_goal & masks.bitmask_x16(lane => edges[lane] & edge_mask != 0)
     has_next = real & masks.bitmask_x16(lane => edges[lane] & has_sibling != 0)
     (children, siblings) = (lanes_in(has_child), lanes_in(has_next))
     (first_child, first_sibling) = (batch.Place(end), batch.Place(end + has_child.count_ones()))
