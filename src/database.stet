@@ -2,7 +2,7 @@
 // the gap stand, if the other tiles move for free.
 import ./board { Board, Cell, Position, Tile }
 import ./entries
-import ./orders { GroupSize, Member, Order, Orders, family_members }
+import ./orders { GroupSize, Member, Order, Orders, family_members, max_group_size }
 import ./shapes { Links, Shape }
 import ./sweep
 
@@ -63,6 +63,37 @@ pub inline fn Database.after_move(
   Standing { stance, moves: entries.after_move(before.moves, @entry(stance)) }
 }
 
+// Visits each move that raises the estimate, with the cells of the members before it, the member
+// that moves and its direction. What it says of a stance that can't be reached means nothing.
+pub inline fn Database.each_rise(self, board: Board, visit: fn([Cell], Member, Int)) {
+  (map, all) = (@index.links.shapes, @index.orders)
+  goal = map.find(board, @members, board.gap)
+  for shape in 0..map.count {
+    footprint = map.cells_of(shape)
+    for order in 0..all.count {
+      stance = Stance { shape, order: Order(order) }
+      before = Standing { stance, moves: 32 + @remainder(stance, goal) }
+      var cells = copy footprint, in_slot = [0; max_group_size]
+      for member in 0..map.size {
+        cells[member] = footprint[all.slot_of(stance.order, member)]
+        in_slot[all.slot_of(stance.order, member)] = member
+      }
+
+      map.each_exit(shape, (slot, direction) => {
+        if @after_move(before, in_slot[slot], direction).moves > before.moves {
+          visit(cells[..map.size], in_slot[slot], direction)
+        }
+      })
+    }
+  }
+}
+
+// Returns the moves that the group needs, modulo 32.
+inline fn Database.remainder(self, stance: Stance, goal: Shape) -> Size {
+  2 * @entry(stance)
+    + Int(@index.links.shapes.is_odd(stance.shape) != @index.links.shapes.is_odd(goal))
+}
+
 inline fn Database.entry(self, stance: Stance) -> entries.Entry {
   entries.get(@words, @index.number_of(stance))
 }
@@ -73,8 +104,7 @@ fn Database.moves_from(self, board: Board, start: Stance) -> Size {
   goal = @index.links.shapes.find(board, @members, board.gap)
   var stance = start, steps = 0
   loop {
-    is_odd = @index.links.shapes.is_odd(stance.shape) != @index.links.shapes.is_odd(goal)
-    remainder = 2 * @entry(stance) + Int(is_odd)
+    remainder = @remainder(stance, goal)
     var lower: Stance? = none
     @index.each_neighbor(stance, next => {
       if @entry(next) == entries.for_moves(remainder + 31) { lower = next }

@@ -1,10 +1,11 @@
 // Looks up a batch of moves in the tables, as Database.after_move does for one.
 //
-// Each stage goes through the whole batch, so that its reads don't wait for each other. The layout
+// Each stage goes through the whole batch, so that its reads don't wait for each other. The scheme
 // makes sure that none of the arithmetic wraps, apart from a step of minus one.
 import ./batch { Column, Effects, RowCount, Rows, no_rows }
-import ./layout { Geometry, Layout, first_plane }
+import ./layout { first_position_column }
 import ./rows { Row, gather, lane_count, load, pick, row_of }
+import ./stances { Geometry, Scheme }
 import ./tables { Tables }
 
 // What each stage leaves for the next.
@@ -18,22 +19,22 @@ pub data Stages {
 }
 
 // Fills in what the moves do to one view.
-pub inline fn Stages.estimate<planes, stances>(
+pub inline fn Stages.estimate<planes, stance_count>(
   edit self,
-  packing: Layout,
+  scheme: Scheme,
   tables: Tables,
   view: Int,
   all_columns: [Column],
   row_count: RowCount,
   edit effects: Effects,
 ) {
-  first_column = first_plane + view * (planes + stances)
-  columns = all_columns[first_column..first_column + planes + stances]
-  edit flips = effects.flips[first_column..first_column + planes + stances]
+  first_column = first_position_column + view * (planes + stance_count)
+  columns = all_columns[first_column..first_column + planes + stance_count]
+  edit flips = effects.flips[first_column..first_column + planes + stance_count]
   for row in 0..row_count {
-    @find_move<planes, stances>(
-      packing,
-      packing.geometries[view],
+    @find_move<planes, stance_count>(
+      scheme,
+      scheme.geometries[view],
       columns,
       row,
       effects.edges[row],
@@ -42,14 +43,14 @@ pub inline fn Stages.estimate<planes, stances>(
   }
 
   for row in 0..row_count { @found[row] = gather(tables.moves, @indexes[row]) }
-  for row in 0..row_count { @find_stance(packing, row) }
+  for row in 0..row_count { @find_stance(scheme, row) }
   for row in 0..row_count {
-    (indexes, first) = (@indexes[row], pick(packing.fields.first_word, @groups[row]))
+    (indexes, first) = (@indexes[row], pick(scheme.fields.first_word, @groups[row]))
     @found[row] = gather(tables.words, row_of(lane => first[lane] +% (indexes[lane] >> 3)))
   }
 
   for row in 0..row_count {
-    steps = @read_entry<stances>(packing, row, edit flips[planes..])
+    steps = @read_entry<stance_count>(scheme, row, edit flips[planes..])
     earlier = if view == 0 { rows.zeros } else { effects.steps[row] }
     effects.steps[row] =
       row_of(lane => earlier[lane] +% (steps[lane] <<% (layout.edge_bits + 8 * view)))
@@ -59,9 +60,9 @@ pub inline fn Stages.estimate<planes, stances>(
 type RowNumber = Int where 0 <= it < batch.max_rows
 
 // Finds the group and the slot of each tile that slides, and so which of the group's moves it is.
-inline fn Stages.find_move<planes, stances>(
+inline fn Stages.find_move<planes, stance_count>(
   edit self,
-  packing: Layout,
+  scheme: Scheme,
   geometry: Geometry,
   columns: [Column],
   row: RowNumber,
@@ -83,18 +84,18 @@ inline fn Stages.find_move<planes, stances>(
     flips[plane][row] = row_of(lane => is_set[lane] & (from[lane] | gap[lane]))
   }
 
-  own_columns = pick(packing.fields.column, groups)
+  own_columns = pick(scheme.fields.column, groups)
   var words = load(columns[planes], at)
-  for stance in 1..stances {
+  for stance in 1..stance_count {
     other = load(columns[planes + stance], at)
     words = row_of(lane => if own_columns[lane] == u32(stance) { other[lane] } else { words[lane] })
   }
 
-  (shifts, field_masks) = (pick(packing.fields.shift, groups), pick(packing.fields.mask, groups))
+  (shifts, field_masks) = (pick(scheme.fields.shift, groups), pick(scheme.fields.mask, groups))
   fields = row_of(lane => (words[lane] >> Int(shifts[lane] & 31)) & field_masks[lane])
   slots = row_of(lane => u32(earlier[lane].count_ones()))
-  shape_shifts = pick(packing.fields.shape_shift, groups)
-  (each, first) = (pick(packing.fields.moves_each, groups), pick(packing.fields.first_move, groups))
+  shape_shifts = pick(scheme.fields.shape_shift, groups)
+  (each, first) = (pick(scheme.fields.moves_each, groups), pick(scheme.fields.first_move, groups))
   @indexes[row] = row_of(lane => {
     shape = fields[lane] >> Int(shape_shifts[lane] & 31)
     first[lane] +% shape *% each[lane] +% (slots[lane] <<% 2) +% directions[lane]
@@ -104,12 +105,12 @@ inline fn Stages.find_move<planes, stances>(
 }
 
 // Finds each group's new shape and order, and so which entry it needs.
-inline fn Stages.find_stance(edit self, packing: Layout, row: RowNumber) {
+inline fn Stages.find_stance(edit self, scheme: Scheme, row: RowNumber) {
   (groups, fields, moves, slots) = (@groups[row], @before[row], @found[row], @slots[row])
   (counts, first) =
-    (pick(packing.fields.order_count, groups), pick(packing.fields.first_turn, groups))
-  order_masks = pick(packing.fields.order_mask, groups)
-  orders = gather(packing.turns, row_of(lane => {
+    (pick(scheme.fields.order_count, groups), pick(scheme.fields.first_turn, groups))
+  order_masks = pick(scheme.fields.order_mask, groups)
+  orders = gather(scheme.turns, row_of(lane => {
     (from, to) = (slots[lane], moves[lane] & 7)
 
     // Most moves leave the order alone, and those all read the same part of the list.
@@ -117,7 +118,7 @@ inline fn Stages.find_stance(edit self, packing: Layout, row: RowNumber) {
     first[lane] +% turn *% counts[lane] +% ((fields[lane] >> 2) & order_masks[lane])
   }))
 
-  shape_shifts = pick(packing.fields.shape_shift, groups)
+  shape_shifts = pick(scheme.fields.shape_shift, groups)
   @indexes[row] = row_of(lane => (moves[lane] >> 3) *% counts[lane] +% orders[lane])
   @after[row] =
     row_of(lane => ((moves[lane] >> 3) <<% Int(shape_shifts[lane] & 31)) | (orders[lane] <<% 2))
@@ -125,9 +126,9 @@ inline fn Stages.find_stance(edit self, packing: Layout, row: RowNumber) {
 
 // Finds whether each estimate rises or falls, as entries.after_move does but modulo 4, and returns
 // those steps.
-inline fn Stages.read_entry<stances>(
+inline fn Stages.read_entry<stance_count>(
   self,
-  packing: Layout,
+  scheme: Scheme,
   row: RowNumber,
   edit flips: [Rows],
 ) -> Row {
@@ -138,12 +139,12 @@ inline fn Stages.read_entry<stances>(
   })
 
   (own_columns, shifts) =
-    (pick(packing.fields.column, @groups[row]), pick(packing.fields.shift, @groups[row]))
+    (pick(scheme.fields.column, @groups[row]), pick(scheme.fields.shift, @groups[row]))
   changes = row_of(lane => {
     ((after[lane] | ((before[lane] +% steps[lane]) & 3)) ^ before[lane]) <<% Int(shifts[lane] & 31)
   })
 
-  for stance in 0..stances {
+  for stance in 0..stance_count {
     flips[stance][row] =
       row_of(lane => if own_columns[lane] == u32(stance) { changes[lane] } else { 0 })
   }

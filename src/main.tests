@@ -64,7 +64,7 @@ test "a bad file or option exits with 2" with scenarios {
       == refusal("line 5: tile 6 isn't in the goal")
     expect run_command("in -m lots") == refusal("--memory has to be a size, such as 64M or 2G")
     expect run_command("in -m 100")
-      == refusal("the tables need at least 418 B, which is over --memory")
+      == refusal("the tables need at least 446 B, which is over --memory")
     expect run_command("in -a 0").exit_code == 2
   })
 }
@@ -92,7 +92,7 @@ test "it compares the groupings that fit, and the designer's own" with scenarios
     expect run_command("in --compare -a 500 -m 2K -g '1 4 / 2 5 / 3'") == CommandResult {
       stdout: """
             Memory          Visited  Ran out  Groups
-             418 B              500        1  1 / 2 / 3 / 4 / 5
+             446 B              500        1  1 / 2 / 3 / 4 / 5
            1.7 KiB              421        0  2 3 / 4 5 / 1
            1.7 KiB              274        0  1 4 / 2 5 / 3
 

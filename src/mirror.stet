@@ -19,6 +19,12 @@ pub fn find(board: Board, groups: Grouping) -> Mirror? {
   none
 }
 
+pub fn exists(board: Board) -> Bool {
+  List
+    .filled_by(7, way => fit(board, way + 1))
+    .any(fitted => fitted is some(own) and own.cells != board.goal())
+}
+
 pub fn Mirror.image_of(self, position: Position) -> Position {
   var image = copy position
   for cell, tile in position { image[@cells[cell]] = @cells[tile] }

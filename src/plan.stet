@@ -57,17 +57,16 @@ fn bytes_needed(board: Board, sizes: [GroupSize], limit: Int) -> Int {
 
 // Groups of one size share an index, and one database is built at a time. The layout comes after.
 fn total_bytes(board: Board, sizes: [GroupSize], count: fn(GroupSize) -> Size fails Misfit) -> Int {
-  var kept = 0, scratch = 0, turns = 0
+  var kept = 0, scratch = 0
   for size in Set.of(sizes) {
     (cells, shape_count) = (board.cell_count(), count(size))
     kept += orders.bytes_for(size)
     kept += shapes.bytes_for(cells, size, count_footprints(board, size), shape_count)
     kept += sizes.count(each => each == size) * 4 * database.words_for(size, shape_count)
     scratch = max(scratch, database.scratch_bytes_for(size, shape_count))
-    turns += layout.bytes_for(size)
   }
 
-  kept + max(scratch, turns)
+  kept + max(scratch, layout.bytes_for(board, sizes))
 }
 
 fn count_footprints(board: Board, size: GroupSize) -> Size {

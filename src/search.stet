@@ -10,6 +10,7 @@
 import ./board { Board, Position, Tile, direction_count }
 import ./crew
 import ./layout { Layout }
+import ./mirror { Mirror }
 import ./narrow
 import ./routes { Routes, State }
 import ./start { Start }
@@ -63,8 +64,10 @@ pub fn shortest(
   }
 }
 
+pub fn Guide.mirror(self) -> Mirror? { (try @layout).mirror() }
+
 fn Guide.start_at(self, position: Position, route: State? = none) -> Start {
-  Start.new(@board, @tables, @layout?.mirror, position, route)
+  Start.new(@board, @tables, @mirror(), position, route)
 }
 
 // It looks for a runner-up where the estimate is at most `reach`.

@@ -50,12 +50,7 @@ test "with any allowance, it finds the par or gives a true lower bound" {
     for allowance in 1..full.visited {
       report = shortest(guide, hardest, allowance)
       expect report.visited == allowance
-      match report.ending {
-        :ran_out(at_least) => expect at_least <= 21
-
-        // A wide searcher's last batch has other moves too, and may be cut short of those.
-        :found(moves) => expect moves.size == 21 and guide.layout is not none
-      }
+      expect report.ending is :ran_out(at_least) and at_least <= 21
     }
   })
 }
@@ -126,7 +121,7 @@ fn expect_widths_agree(board: Board, grouping: tables.Grouping, scrambles: [Posi
     plain = Guide { ..guide, layout: none }
     for scramble in scrambles {
       (counts, plain_counts) = (passes(guide, scramble, 700), passes(plain, scramble, 50_000))
-      if guide.layout?.mirror is none {
+      if guide.mirror() is none {
         expect counts == plain_counts
       } else {
         // A mirror can only skip passes and positions.
@@ -140,7 +135,7 @@ fn expect_widths_agree(board: Board, grouping: tables.Grouping, scrambles: [Posi
 }
 
 type Roomy = Int where 4 <= it <= 16
-type Small = Int where 1 <= it <= 3
+type Small = Int where 1 <= it <= 4
 
 test "a wide searcher visits just what a narrow one does" (seed: Int, cells: Roomy, size: Small) {
   board = random_board(seed, cells)
@@ -152,7 +147,12 @@ test "a wide searcher visits just what a narrow one does" (seed: Int, cells: Roo
 
 test "so it does in passes of many batches, and with a solution that's longer than a trail" {
   board = board_of("# 1 2 3 #/4 5 6 7 8/9 10 # 11 12/13 14 15 16 .")
-  grouping: tables.Grouping = [[0, 1, 2, 5], [3, 4, 8, 9], [6, 7, 10], [11, 15], [12, 13, 14]]
+  grouping = each<tables.Grouping>(
+    [[0, 1, 2, 5], [3, 4, 8, 9], [6, 7, 10], [11, 15], [12, 13, 14]],
+    [[0, 1, 2, 4, 5], [3, 8, 9], [6, 7, 10], [11, 15], [12, 13, 14]],
+    [[0, 1, 2, 4, 5], [3], [8], [9], [6], [7], [10], [11, 15], [12, 13, 14]],
+  )
+
   expect_widths_agree(board, grouping, [1, 2, 3].map(seed => scrambled(board, seed, 60)))
 }
 
@@ -175,7 +175,7 @@ test "a mirror saves visits, and keeps the par" {
   expect_widths_agree(board, grouping, scrambles)
   with_guide(board, grouping, :wide, guide => {
     plain = Guide { ..guide, layout: none }
-    expect guide.layout?.mirror is not none
+    expect guide.mirror() is not none
     expect scrambles.sum(each => passes(guide, each, 700).sum())
       < scrambles.sum(each => passes(plain, each, 700).sum())
   })

@@ -10,7 +10,7 @@
 // shapes are numbered first.
 import parallel
 import ./board { Board, Cell, direction_count, opposite }
-import ./footprints { Footprints, max_count }
+import ./footprints { Footprint, Footprints, max_count }
 import ./orders { GroupSize, Slot, max_group_size }
 import ./regions { Exits, Regions, exit_for }
 import ./rows { Row, lane_count, load, row_of }
@@ -79,6 +79,14 @@ inline fn each_in_batch(all: Footprints, batch: Size, visit: fn(Size, [Cell])) {
 
 pub inline fn Shapes.is_odd(self, shape: Shape) -> Bool { shape >= @even_count }
 
+pub fn Shapes.cells_of(self, shape: Shape) -> Footprint {
+  @all.numbered(@outlines[shape].footprint)
+}
+
+pub inline fn Shapes.each_exit(self, shape: Shape, visit: fn(Slot, Int)) {
+  each_bit(@outlines[shape].exits, exit => visit(exit / direction_count, exit % direction_count))
+}
+
 // Returns the shape that covers these cells, which are in order, and has the gap at that one.
 pub fn Shapes.find(self, board: Board, footprint: [Cell], gap: Cell) -> Shape {
   require footprint.size == @size, footprint.is_sorted(), not footprint.has(gap)
@@ -115,7 +123,7 @@ pub fn Shapes.link(self, board: Board, edit moves: [u32]) {
     for at in 0..own.size / @moves_each() {
       outline = @outlines[start / @moves_each() + at]
       cells = @all.numbered(outline.footprint)
-      each_exit(outline.exits, exit => {
+      each_bit(outline.exits, exit => {
         (slot, direction) = (exit / direction_count, exit % direction_count)
         target = board.neighbors[cells[slot]][direction] else panic("the move can be made")
         (footprint, new_slot) = @all.after_move(cells[..@size], slot, target)
@@ -135,7 +143,7 @@ pub inline fn Links.move_of(self, shape: Shape, slot: Slot, direction: Int) -> M
 
 // Visits each of a shape's moves, with the slot that the tile leaves.
 pub inline fn Links.each_move(self, shape: Shape, visit: fn(Slot, Move)) {
-  each_exit(@shapes.outlines[shape].exits, exit => {
+  each_bit(@shapes.outlines[shape].exits, exit => {
     visit(exit / direction_count, Move { bits: @moves[shape * @shapes.moves_each() + exit] })
   })
 }
@@ -160,7 +168,7 @@ pub inline fn Links.prefetch(self, shape: Shape) {
   @moves.prefetch((shape + 1) * @shapes.moves_each() - 1)
 }
 
-inline fn each_exit(exits: Exits, visit: fn(Int)) {
+inline fn each_bit(exits: Exits, visit: fn(Int)) {
   var remaining = exits
   while remaining != 0 {
     visit(remaining.trailing_zeros())

@@ -1,8 +1,6 @@
 import ./model { board_of, random_board }
 
-fn Shapes.footprint(self, shape: Shape) -> List<Cell> {
-  copy @all.numbered(@outlines[shape].footprint)[..@size]
-}
+fn Shapes.footprint(self, shape: Shape) -> List<Cell> { copy @cells_of(shape)[..@size] }
 
 test "a tile in a corridor has the gap on one side or the other" {
   board = board_of("1 2 3 .")

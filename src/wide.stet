@@ -13,10 +13,14 @@ import cpu/simd512
 import ./batch { Column, Effects, RowCount, batch_size }
 import ./board { Board, Position, Tile, direction_count }
 import ./crew { Turn }
-import ./layout { Layout, control_column, edge_bits, edge_mask, has_sibling, trail_column }
+import ./layout {
+  Layout, control_column, edge_bits, edge_mask, first_position_column, has_sibling, trail_column,
+}
 import ./lookup
+import ./placements
 import ./routes { Routes, State }
 import ./rows { Row, gather, lane_count, lanes_in, load, pick, row_of, store }
+import ./stances
 import ./start { Start }
 import ./tables { Tables }
 
@@ -59,25 +63,50 @@ pub fn Searcher.split(edit self) -> Searcher {
 
 // Searches until it reaches the goal, has nothing left to try, or has visited `quota` positions.
 pub fn Searcher.take_turn(edit self, packing: Layout, tables: Tables, quota: Int) -> Turn {
-  if packing.mirror is none {
-    @take_turn_in<1>(packing, tables, quota)
-  } else {
-    @take_turn_in<2>(packing, tables, quota)
+  match packing.scheme {
+    :by_placement(scheme) => match scheme.form {
+      :three_columns => @by_placement<3>(packing, scheme, quota)
+      :four_columns => @by_placement<4>(packing, scheme, quota)
+      :five_columns => @by_placement<5>(packing, scheme, quota)
+    }
+    :by_stance(scheme) if scheme.mirror is none => @in_views<1>(packing, scheme, tables, quota)
+    :by_stance(scheme) => @in_views<2>(packing, scheme, tables, quota)
   }
 }
 
-fn Searcher.take_turn_in<views>(edit self, packing: Layout, tables: Tables, quota: Int) -> Turn {
-  match packing.form {
-    :three_groups => @take_turn_with<views, 2, 3>(packing, tables, quota)
-    :four_groups => @take_turn_with<views, 2, 4>(packing, tables, quota)
-    :eight_groups => @take_turn_with<views, 3, 5>(packing, tables, quota)
-    :sixteen_groups => @take_turn_with<views, 4, 7>(packing, tables, quota)
-  }
-}
-
-simd fn Searcher.take_turn_with<views, planes, stances>(
+simd fn Searcher.by_placement<n>(
   edit self,
   packing: Layout,
+  scheme: placements.Scheme,
+  quota: Int,
+) -> Turn {
+  simd512.enable()
+  simd.enable_gathers()
+
+  @run(packing, first_position_column + n, quota, (columns, row_count, edit effects) => {
+    scheme.estimate<n>(columns, row_count, edit effects)
+  })
+}
+
+fn Searcher.in_views<views>(
+  edit self,
+  packing: Layout,
+  scheme: stances.Scheme,
+  tables: Tables,
+  quota: Int,
+) -> Turn {
+  match scheme.form {
+    :three_groups => @by_stance<views, 2, 3>(packing, scheme, tables, quota)
+    :four_groups => @by_stance<views, 2, 4>(packing, scheme, tables, quota)
+    :eight_groups => @by_stance<views, 3, 5>(packing, scheme, tables, quota)
+    :sixteen_groups => @by_stance<views, 4, 7>(packing, scheme, tables, quota)
+  }
+}
+
+simd fn Searcher.by_stance<views, planes, stance_count>(
+  edit self,
+  packing: Layout,
+  scheme: stances.Scheme,
   tables: Tables,
   quota: Int,
 ) -> Turn {
@@ -85,10 +114,10 @@ simd fn Searcher.take_turn_with<views, planes, stances>(
   simd.enable_gathers()
 
   var stages = lookup.Stages {}
-  column_count = layout.first_plane + views * (planes + stances)
+  column_count = first_position_column + views * (planes + stance_count)
   @run(packing, column_count, quota, (columns, row_count, edit effects) => {
     for view in 0..views {
-      stages.estimate<planes, stances>(packing, tables, view, columns, row_count, edit effects)
+      stages.estimate<planes, stance_count>(scheme, tables, view, columns, row_count, edit effects)
     }
   })
 }
@@ -218,7 +247,7 @@ inline fn Searcher.move_on(
     )
     store(edit next[trail_column], first_child, pick(row_of(lane => taken[lane] -% 1), children))
     store(edit next[trail_column], first_sibling, pick(passed, siblings))
-    for column in layout.first_plane..columns.size {
+    for column in first_position_column..columns.size {
       (before, flip) = (load(columns[column], at), flips[column][row])
       store(
         edit next[column],

@@ -1,0 +1,146 @@
+// The columns of a position for groups of any size, which follow the groups' stances.
+//
+//     planes   A bit for each cell in each. Together they give the group of the cell's tile.
+//     stances  A field for each group: 2 bits for its moves modulo 4, its order and its shape.
+//
+// If there's a mirror, the position's image is a second *view*, with planes and stances of its own.
+import ./board { Board, Cell, direction_count }
+import ./layout { max_cells }
+import ./mirror { Mirror }
+import ./orders { max_group_size }
+import ./rows { Row, lane_count }
+import ./start { View }
+import ./tables { Tables }
+
+// Each of these has a lane for each group.
+pub data Fields {
+  column: Row = rows.zeros,
+  shift: Row = rows.zeros,
+  mask: Row = rows.zeros,
+  shape_shift: Row = rows.zeros,
+  order_mask: Row = rows.zeros,
+  order_count: Row = rows.zeros,
+  moves_each: Row = rows.zeros,
+  first_move: Row = rows.zeros,
+  first_turn: Row = rows.zeros,
+  first_word: Row = rows.zeros,
+}
+
+// A searcher's code is made for a number of columns, so a scheme takes the first form with room.
+pub table Form   | planes: Size | stances: Size {
+  three_groups   | 2            | 3
+  four_groups    | 2            | 4
+  eight_groups   | 3            | 5
+  sixteen_groups | 4            | 7
+}
+
+// What a view makes of an edge's cells and direction.
+pub data Geometry {
+  cell_bits: [u32; max_cells] = [0; max_cells],
+  directions: Row = rows.zeros,  // The four are repeated, so that higher bits don't matter.
+}
+
+fn Geometry.new(cells: [Cell], directions: [Int]) -> Geometry {
+  var geometry = Geometry {
+    directions: rows.row_of(lane => u32(directions[lane % direction_count])),
+  }
+
+  for cell, image in cells { geometry.cell_bits[cell] = u32(1) << image }
+  geometry
+}
+
+pub type Scheme {
+  pub readonly mirror: Mirror?,
+  pub readonly geometries: List<Geometry>,  // By view.
+
+  // What becomes of an order: by the size of group, the slot that's left, the slot that's entered
+  // (in strides of 8), and the order.
+  pub readonly turns: List<u32>,
+  pub readonly fields: Fields,
+  pub readonly form: Form,
+}
+
+// Returns the size of the part that grows with the groups.
+pub fn bytes_for(size: orders.GroupSize) -> Size {
+  4 * size * max_group_size * orders.count_for(size)
+}
+
+// Returns none if the tables are too large. Otherwise every index into the tables fits
+// in 32 bits, so a wide searcher's sums and products never wrap.
+pub fn find(board: Board, tables: Tables) -> Scheme? {
+  if tables.groups.size > lane_count { return none }
+  if max(tables.moves.size, tables.words.size) > u32.max_value() { return none }
+
+  var turns = List<u32>(), first_turns = List<u32>()
+  for kind in tables.kinds {
+    first_turns.push(u32(turns.size))
+    add_turns(kind, edit turns)
+  }
+
+  var fields = Fields {}, used_bits = List<Int>()
+  for at, group in tables.groups {
+    kind = tables.kinds[group.kind]
+    order_bits = u32(kind.orders.count - 1).bit_width()
+    bits = 2 + order_bits + u32(kind.shapes.count - 1).bit_width()
+    if bits > 32 { return none }
+
+    column = used_bits.find_where(used => used + bits <= 32) else used_bits.size
+    used_bits.grow_to(column + 1, 0)
+    fields.column[at] = u32(column)
+    fields.shift[at] = u32(used_bits[column])
+    used_bits[column] += bits
+
+    fields.mask[at] = u32.max_value() >> (32 - bits)
+    fields.shape_shift[at] = u32(2 + order_bits)
+    fields.order_mask[at] = (u32(1) << order_bits) - 1
+    fields.order_count[at] = u32(kind.orders.count)
+    fields.moves_each[at] = u32(kind.shapes.moves_each())
+    fields.first_move[at] = u32(kind.first_move)
+    fields.first_turn[at] = first_turns[group.kind]
+    fields.first_word[at] = u32(group.first_word)
+  }
+
+  form = try Form.all.first_where(
+    each => tables.groups.size <= 1 << each.planes and used_bits.size <= each.stances
+  )
+  glass = mirror.find(board, tables.groups.map(group => group.members))
+  var geometries: List<Geometry> = [Geometry.new(board.goal(), [0, 1, 2, 3])]
+  if glass is some(own) { geometries.push(Geometry.new(own.cells, own.directions)) }
+  Scheme { mirror: glass, geometries, turns, fields, form }
+}
+
+fn add_turns(kind: tables.Kind, edit turns: List<u32>) {
+  for from in 0..kind.shapes.size {
+    for to in 0..kind.shapes.size {
+      for order in kind.orders.after_move(from, to) { turns.push(order) }
+    }
+
+    turns.grow_by((max_group_size - kind.shapes.size) * kind.orders.count, 0)
+  }
+}
+
+pub fn Scheme.columns_for(self, tables: Tables, view: View) -> List<u32> {
+  @planes_for(tables, view) + @stances_for(view)
+}
+
+fn Scheme.planes_for(self, tables: Tables, view: View) -> List<u32> {
+  List.filled_by(@form.planes, plane => {
+    var bits: u32 = 0
+    for cell, tile in view.position {
+      if cell != view.gap { bits |= u32((tables.seats[tile].group >> plane) & 1) << cell }
+    }
+
+    bits
+  })
+}
+
+fn Scheme.stances_for(self, view: View) -> List<u32> {
+  var columns = List.filled(@form.stances, u32(0))
+  for group, standing in view.standings {
+    shape = u32(standing.stance.shape) << @fields.shape_shift[group]
+    field = shape | (u32(standing.stance.order) << 2) | u32(standing.moves % 4)
+    columns[@fields.column[group]] |= field << @fields.shift[group]
+  }
+
+  columns
+}
