@@ -25,7 +25,25 @@ pub const usual_effort = 1 << 18
 // A larger board has too many cells to start from, so only a move that's taken back is barred.
 const max_explored_cells = 32
 
-pub fn Routes.new(board: Board, effort: Size = usual_effort) -> Routes {
+// A wide searcher numbers the moves in 16 bits.
+const usual_max_moves = 0xffff
+
+// It looks less hard if the routes would have more than `max_moves` in all their states.
+pub fn Routes.new(
+  board: Board,
+  effort: Size = usual_effort,
+  max_moves: Int = usual_max_moves,
+) -> Routes {
+  found = Routes.find(board, effort)
+  total = found.junctions.sum(junction => junction.after.count(next => next != barred))
+  if total < max_moves or effort == 0 or board.cell_count() > max_explored_cells {
+    found
+  } else {
+    Routes.new(board, effort / 2, max_moves)
+  }
+}
+
+fn Routes.find(board: Board, effort: Size) -> Routes {
   cell_count = board.cell_count()
   repeats = parallel.filled_by(cell_count, start => {
     var found = reversals(board, start)

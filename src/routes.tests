@@ -46,3 +46,9 @@ test "on a large board, it only bars taking a move back" {
   after_left = routes.after_move(1, 1) else panic("it's allowed")
   expect routes.after_move(after_left, 2) is none and routes.after_move(after_left, 3) is not none
 }
+
+test "it bars fewer repeats if it would have too many moves" {
+  board = board_of("1 2 3/4 5 6/7 8 .")
+  expect Routes.new(board, 20_000).state_count() > 300
+  expect Routes.new(board, 20_000, max_moves: 300).state_count() is 100..300
+}
