@@ -11,7 +11,6 @@ pub type Entry = Int where 0 <= it < 16
 
 pub inline fn get(words: [u32], index: Size) -> Entry {
   require index / per_word < words.size
-  claim result == in_word(words[index / per_word], index % per_word)
 
   in_word(words[index / per_word], index % per_word)
 }
@@ -19,19 +18,29 @@ pub inline fn get(words: [u32], index: Size) -> Entry {
 pub inline fn set(edit words: [u32], index: Size, entry: Entry) {
   require index / per_word < words.size
   claim words.size == (old words).size
-  tested claim get(words, index) == entry
-  tested claim every other in 0..per_word * words.size {
+  claim get(words, index) == entry
+  claim every other in 0..per_word * words.size {
     other == index or get(words, other) == get(old words, other)
   }
 
-  shift = 4 * (index % per_word)
-  words[index / per_word] = (words[index / per_word] & ~(u32(0xf) << shift)) | (u32(entry) << shift)
+  words[index / per_word] = with_entry(words[index / per_word], index % per_word, entry)
 }
 
 inline fn in_word(word: u32, at: Int) -> Entry {
   require 0 <= at < per_word
+  claim result
+    == word / [1, 0x10, 0x100, 0x1000, 0x1_0000, 0x10_0000, 0x100_0000, 0x1000_0000][at] % 16
 
   (word >> (4 * at)) & 0xf
+}
+
+inline fn with_entry(word: u32, at: Int, entry: Entry) -> u32 {
+  require 0 <= at < per_word
+  claim every other in 0..per_word {
+    in_word(result, other) == if other == at { entry } else { in_word(word, other) }
+  } by bits
+
+  (word & ~(u32(0xf) << (4 * at))) | (u32(entry) << (4 * at))
 }
 
 // The lowest bit of each entry in a word.
@@ -39,7 +48,7 @@ pub const low_bits: u32 = 0x1111_1111
 
 // Adds one to each entry whose lowest bit is set in `chosen`.
 pub inline fn count_up(word: u32, chosen: u32) -> u32 {
-  tested claim every at in 0..per_word {
+  claim every at in 0..per_word {
     in_word(result, at) == (in_word(word, at) + in_word(chosen, at) % 2) % 16
   }
 
@@ -51,8 +60,8 @@ pub inline fn for_moves(moves: Size) -> Entry { moves / 2 % 16 }
 
 // Returns the moves that a group needs after one move, given what it needed and its new entry.
 pub inline fn after_move(moves: Size, entry: Entry) -> Int {
-  tested claim if entry == (moves + 1) / 2 % 16 { result == moves + 1 }
-  tested claim if moves > 0 and entry == (moves - 1) / 2 % 16 { result == moves - 1 }
+  claim if entry == (moves + 1) / 2 % 16 { result == moves + 1 }
+  claim if moves > 0 and entry == (moves - 1) / 2 % 16 { result == moves - 1 }
 
   if entry == (moves + 1) / 2 % 16 { moves + 1 } else { moves - 1 }
 }
