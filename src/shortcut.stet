@@ -9,13 +9,14 @@ import ./tables { Tables }
 // Tables below this size are built in a blink, so there's nothing to save.
 const large_bytes = 8 << 20
 
-// Visiting a position takes about as long as building this much of the tables.
-const bytes_per_visit = 3
+// Reading one view of a position takes about as long as building this much of the tables.
+const bytes_per_read = 2
 
 // A few scrambles are tried first, with this part of an even share of the budget each. The hardest
-// of a pack take most of its time, so it's only worth going on if half of those are settled.
+// of a pack take most of its time, so it's only worth going on if three quarters of those settle.
 const sample_size = 32
-const sample_share = 12
+const sample_share = 8
+const lot_size = 8
 
 pub data Settled { plan: Plan, answers: List<Answer> }
 
@@ -29,8 +30,8 @@ pub fn try_smaller_plans(
 ) -> Settled? {
   for next in 1..plans.size {
     if plans[next].bytes < large_bytes { continue }
-    budget = plans[next].bytes / bytes_per_visit
-    if settle_all(input, routes, plans[next - 1], allowance, budget) is some(answers) {
+    reads = plans[next].bytes / bytes_per_read
+    if settle_all(input, routes, plans[next - 1], allowance, reads) is some(answers) {
       return Settled { plan: plans[next - 1], answers }
     }
   }
@@ -43,10 +44,11 @@ fn settle_all(
   routes: Routes,
   tried: Plan,
   allowance: Allowance,
-  budget: Int,
+  reads: Int,
 ) -> List<Answer>? {
   tables = Tables.new(input.board, tried.groups)
   guide = Guide.new(input.board, routes, tables)
+  budget = if guide.mirror() is none { reads } else { reads / 2 }
   if not looks_easy(guide, input.scrambles, allowance, budget) { return none }
 
   // Each round shares out what's left among the scrambles that need more.
@@ -70,7 +72,11 @@ fn looks_easy(guide: Guide, scrambles: [Scramble], allowance: Allowance, budget:
   count = min(scrambles.size, sample_size)
   sample = List.filled_by(count, at => scrambles[at * scrambles.size / count])
   share = (budget / scrambles.size / sample_share).clamp(1, allowance)
-  answers = solver.solve_all(guide, sample, share)
-  answers.count(answer => answer.verdict is :ran_out(_))
-    <= answers.count(answer => answer.verdict is :solved(_))
+  var unsettled = 0
+  for lot in sample.chunks(lot_size) {
+    unsettled += solver.solve_all(guide, lot, share).count(answer => answer.verdict is :ran_out(_))
+    if 4 * unsettled > count { return false }
+  }
+
+  true
 }
