@@ -2,7 +2,9 @@
 import parallel
 import ./board { Board, Tile }
 import ./orders { GroupSize, max_group_size }
+import ./symmetry { Symmetry }
 import ./tables { Grouping }
+import ./twins
 
 pub type Mistake = not_a_tile(word: Text) | repeated(number: Int) | left_out(number: Int) | bad_size
 
@@ -53,6 +55,10 @@ pub fn sizes_for(tile_count: Size, full_size: GroupSize) -> List<GroupSize> {
 // It makes an attempt from each tile of a small board, but stops when they've placed this many.
 const max_attempt_tiles = 1024
 
+// A twin saves building a table, which is worth about as much as keeping four pairs of neighbors
+// together. Twice this chose the same groups on the boards that were tried.
+const twin_relief = 800
+
 // Makes groups of these sizes. A database only learns how its own tiles get in each other's way,
 // so each group is a patch of tiles whose homes are close together.
 pub fn patches(board: Board, sizes: [GroupSize]) -> Grouping {
@@ -63,17 +69,21 @@ pub fn patches(board: Board, sizes: [GroupSize]) -> Grouping {
   distances = board.goal().map(cell => board.distances(cell))
   strains = board.goal().map(a => board.goal().map(b => strain_between(distances, board.gap, a, b)))
   seeds = board.tiles().sorted_by(tile => -distances[board.gap][tile])
-  attempts = parallel.map(seeds.first_items(max_attempt_tiles.ceil_div(seeds.size)), seed => {
-    var groups = grow_patches(board, distances, strains, sizes, seed)
-    while trade_tiles(strains, edit groups) {}
-    groups
+  ways = twins.symmetries_for(board, sizes.map(size => Size(size)))
+  pairs = parallel.map(seeds.first_items(max_attempt_tiles.ceil_div(seeds.size)), seed => {
+    var traded = grow_patches(board, distances, strains, sizes, seed, [])
+    while trade_tiles(strains, edit traded) {}
+    alike = grow_patches(board, distances, strains, sizes, seed, ways)
+    [traded, alike].map(groups => groups.map(group => group.sorted()))
   })
 
+  attempts = pairs.flatten()
   tightest = attempts.min_by(groups => {
-    groups.sum(group => group.sum(tile => strain(strains[tile], group)))
+    total = groups.sum(group => group.sum(tile => strain(strains[tile], group)))
+    total - twin_relief * twins.find(board, groups).count(twin => twin is not none)
   })
 
-  (tightest else panic("there's a tile")).map(group => group.sorted())
+  tightest else panic("there's a tile")
 }
 
 // Returns how poor a match two tiles are. Neighbors get in each other's way the most, and so do
@@ -87,17 +97,25 @@ fn strain_between(distances: [List<Size>], gap: Tile, a: Tile, b: Tile) -> Int {
 }
 
 // Starts the first patch at `seed`, and each of the others as far from the gap as it can, so that
-// what's left stays in one piece.
+// what's left stays in one piece. But where one of the `ways` takes the first patch to free tiles,
+// they're the next patch.
 fn grow_patches(
   board: Board,
   distances: [List<Size>],
   strains: [List<Int>],
   sizes: [GroupSize],
   seed: Tile,
+  ways: [Symmetry],
 ) -> Grouping {
   var free = board.tiles().filter(tile => tile != seed), groups = Grouping()
   for size in sizes {
     var group: List<Tile> = if groups.is_empty() { [seed] } else { [] }
+    if groups.first() is some(first) and first.size == size {
+      images = ways.map(way => way.image_of_group(first))
+      group = images.filter(image => image.all(tile => free.has(tile))).first() else []
+      free = free.filter(tile => not group.has(tile))
+    }
+
     while group.size < size {
       best = free.find_min_by(tile => (strain(strains[tile], group), -distances[board.gap][tile]))
       group.push(free.remove(best else panic("the sizes add up to the tiles")))

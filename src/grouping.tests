@@ -41,3 +41,9 @@ test "it finds tight patches around a pillar" {
   expect numbers_in_patches("# 1 2 3 #/4 5 6 7 8/9 10 # 11 12/13 14 15 16 .", 4)
     == [[2, 3, 6, 7], [1, 4, 5, 9], [10, 13, 14, 15], [8, 11, 12, 16]]
 }
+
+test "a board with symmetries gets patches that can share a table" {
+  ring_road = "1 2 3 4 5/6 7 8 9 10/11 12 # 13 14/15 16 17 18 19/20 21 22 23 ."
+  expect numbers_in_patches(ring_road, 6)
+    == [[1, 2, 3, 6, 7, 8], [11, 12, 15, 16, 20, 21], [4, 5, 9, 10, 13, 14], [17, 18, 19, 22, 23]]
+}

@@ -72,15 +72,14 @@ inline fn Stages.find_move<planes, stance_count>(
   (at, cell_bits) = (row * lane_count, geometry.cell_bits)
   from = row_of(lane => cell_bits[Int((edges[lane] >> layout.from_shift) & 31)])
   gap = row_of(lane => cell_bits[Int((edges[lane] >> layout.gap_shift) & 31)])
-  directions = pick(geometry.directions, row_of(lane => edges[lane] >> layout.direction_shift))
 
-  // The group's tiles on earlier cells are those that agree with this tile in every plane.
-  var groups = rows.zeros, earlier = row_of(lane => (from[lane] -% 1) & ~gap[lane])
+  // The group's tiles are those that agree with this tile in every plane.
+  var groups = rows.zeros, footprints = row_of(lane => ~gap[lane])
   for plane in 0..planes {
     cells = load(columns[plane], at)
     is_set = row_of(lane => if cells[lane] & from[lane] != 0 { u32.max_value() } else { 0 })
     groups = row_of(lane => groups[lane] | (is_set[lane] & (u32(1) << plane)))
-    earlier = row_of(lane => earlier[lane] & ~(cells[lane] ^ is_set[lane]))
+    footprints = row_of(lane => footprints[lane] & ~(cells[lane] ^ is_set[lane]))
     flips[plane][row] = row_of(lane => is_set[lane] & (from[lane] | gap[lane]))
   }
 
@@ -93,12 +92,23 @@ inline fn Stages.find_move<planes, stance_count>(
 
   (shifts, field_masks) = (pick(scheme.fields.shift, groups), pick(scheme.fields.mask, groups))
   fields = row_of(lane => (words[lane] >> Int(shifts[lane] & 31)) & field_masks[lane])
-  slots = row_of(lane => u32(earlier[lane].count_ones()))
+  earlier = if geometry.earlier.is_empty() {
+    row_of(lane => from[lane] -% 1)
+  } else {
+    gather(
+      geometry.earlier,
+      row_of(lane => (groups[lane] <<% 5) | ((edges[lane] >> layout.from_shift) & 31)),
+    )
+  }
+
+  slots = row_of(lane => u32((footprints[lane] & earlier[lane]).count_ones()))
+  directions = pick(geometry.directions, groups)
   shape_shifts = pick(scheme.fields.shape_shift, groups)
   (each, first) = (pick(scheme.fields.moves_each, groups), pick(scheme.fields.first_move, groups))
   @indexes[row] = row_of(lane => {
     shape = fields[lane] >> Int(shape_shifts[lane] & 31)
-    first[lane] +% shape *% each[lane] +% (slots[lane] <<% 2) +% directions[lane]
+    direction = (directions[lane] >> Int((edges[lane] >> (layout.direction_shift - 1)) & 6)) & 3
+    first[lane] +% shape *% each[lane] +% (slots[lane] <<% 2) +% direction
   })
 
   (@groups[row], @before[row], @slots[row]) = (groups, fields, slots)

@@ -17,8 +17,7 @@ type CellCount = Int where 1 <= it <= 7
 test "a position's image has the same par" (seed: Int, cells: CellCount) {
   board = random_board(seed, cells)
   pars = true_pars(board)
-  for way in 1..8 {
-    mirror = fit(board, way) else continue
+  for mirror in all(board) {
     for position, par in pars { expect pars.get(mirror.image_of(position)) == par }
   }
 }

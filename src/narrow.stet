@@ -96,7 +96,7 @@ inline fn Searcher.add_candidates(
     visited += 1
     seat = tables.seats[@position[from]]
     before = @standings[seat.group]
-    standing = tables.database(seat.group).after_move(before, seat.member, opposite(direction))
+    standing = tables.after_move(seat, before, opposite(direction))
     estimate = @estimate + standing.moves - before.moves
     if depth + 1 + estimate <= @limit {
       @candidates.push(Candidate { depth, from, route, estimate, standing })

@@ -59,7 +59,7 @@ data Spot { column: Size, shift: Size }
 pub fn suits(board: Board, sizes: [GroupSize]) -> Bool {
   sizes.all(size => size <= max_size)
     and arrange(sizes).all(spot => spot.column < max_columns)
-    and (sizes.all(size => size == 1) or not mirror.exists(board))
+    and (sizes.all(size => size == 1) or mirror.all(board).is_empty())
 }
 
 pub fn bytes_for(board: Board, sizes: [GroupSize]) -> Int {

@@ -7,6 +7,7 @@ import ./layout
 import ./orders { GroupSize, max_group_size }
 import ./shapes
 import ./tables { Grouping }
+import ./twins
 
 // `bytes` is the most that the tables take at once, which is while they're being built.
 pub type Plan { pub readonly groups: Grouping, pub readonly bytes: Int }
@@ -16,7 +17,7 @@ pub type Misfit = needs_at_least(bytes: Int) | too_many_shapes(size: Int)
 pub fn Plan.new(board: Board, take groups: Grouping, limit: Int) -> Plan {
   claim if succeeds { result.bytes <= limit }
 
-  bytes = bytes_needed(board, groups.map(group => GroupSize(group.size)), limit)
+  bytes = bytes_needed(board, groups, limit)
   Plan { groups, bytes }
 }
 
@@ -39,30 +40,45 @@ fn for_size(board: Board, full_size: GroupSize, limit: Int) -> Plan {
   claim if succeeds { result.bytes <= limit }
 
   sizes = grouping.sizes_for(board.tiles().size, full_size)
-  bytes = bytes_needed(board, sizes, limit)
-  Plan { groups: grouping.patches(board, sizes), bytes }
+
+  // Choosing groups takes time on a large board, so it first tries one table of each size.
+  at_least = total_bytes(board, sizes, Set.of(sizes).keys(), size => count_footprints(board, size))
+  if at_least > limit and full_size > 1 { fail Misfit.needs_at_least(at_least) }
+  Plan.new(board, grouping.patches(board, sizes), limit)
 }
 
-fn bytes_needed(board: Board, sizes: [GroupSize], limit: Int) -> Int {
+fn bytes_needed(board: Board, groups: Grouping, limit: Int) -> Int {
   claim if succeeds { result <= limit }
 
+  sizes = groups.map(group => GroupSize(group.size))
+  var built = List<GroupSize>()
+  for group, twin in twins.find(board, groups) {
+    if twin is none { built.push(sizes[group]) }
+  }
+
   // Counting shapes takes time, so it first tries the footprints, each of which has at least one.
-  at_least = total_bytes(board, sizes, size => count_footprints(board, size))
+  at_least = total_bytes(board, sizes, built, size => count_footprints(board, size))
   if at_least > limit { fail Misfit.needs_at_least(at_least) }
 
-  bytes = total_bytes(board, sizes, size => count_shapes(board, size))
+  bytes = total_bytes(board, sizes, built, size => count_shapes(board, size))
   if bytes > limit { fail Misfit.needs_at_least(bytes) }
   bytes
 }
 
 // Groups of one size share an index, and one database is built at a time. The layout comes after.
-fn total_bytes(board: Board, sizes: [GroupSize], count: fn(GroupSize) -> Size fails Misfit) -> Int {
+// `built` has the size of each group that isn't a twin.
+fn total_bytes(
+  board: Board,
+  sizes: [GroupSize],
+  built: [GroupSize],
+  count: fn(GroupSize) -> Size fails Misfit,
+) -> Int {
   var kept = 0, scratch = 0
   for size in Set.of(sizes) {
     (cells, shape_count) = (board.cell_count(), count(size))
     kept += orders.bytes_for(size)
     kept += shapes.bytes_for(cells, size, count_footprints(board, size), shape_count)
-    kept += sizes.count(each => each == size) * 4 * database.words_for(size, shape_count)
+    kept += built.count(each => each == size) * 4 * database.words_for(size, shape_count)
     scratch = max(scratch, database.scratch_bytes_for(size, shape_count))
   }
 

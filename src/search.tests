@@ -203,3 +203,17 @@ test "a runner-up saves the last pass, but never wins over a shorter solution" {
     expect saved >= 5
   })
 }
+
+test "a twin's estimates are those of a table of its own, whichever searcher reads them" {
+  board = board_of("1 2 3/4 5 6/7 . 8/9 10 11/12 13 14")
+  (top, bottom): (List<Tile>, List<Tile>) = ([0, 1, 2, 3, 4, 6], [8, 10, 11, 12, 13, 14])
+  scrambles = List.filled_by(6, seed => scrambled(board, seed, 40))
+  (first, second) =
+    (Tables.new(board, [top, bottom, [5, 9]]), Tables.new(board, [bottom, top, [5, 9]]))
+  expect first.groups[1].twin is not none and second.groups[1].twin is not none
+  for scramble in scrambles {
+    expect first.estimate(board, scramble) == second.estimate(board, scramble)
+  }
+
+  expect_widths_agree(board, [top, bottom, [5, 9]], scrambles)
+}

@@ -4,12 +4,13 @@
 //     stances  A field for each group: 2 bits for its moves modulo 4, its order and its shape.
 //
 // If there's a mirror, the position's image is a second *view*, with planes and stances of its own.
-import ./board { Board, Cell, direction_count }
+import ./board { Board }
 import ./layout { max_cells }
 import ./mirror { Mirror }
 import ./orders { max_group_size }
 import ./rows { Row, lane_count }
 import ./start { View }
+import ./symmetry { Symmetry }
 import ./tables { Tables }
 
 // Each of these has a lane for each group.
@@ -34,18 +35,39 @@ pub table Form   | planes: Size | stances: Size {
   sixteen_groups | 4            | 7
 }
 
-// What a view makes of an edge's cells and direction.
+// What a view makes of an edge's cells and direction. A twin sees them through its symmetry too.
 pub data Geometry {
   cell_bits: [u32; max_cells] = [0; max_cells],
-  directions: Row = rows.zeros,  // The four are repeated, so that higher bits don't matter.
+  directions: Row = rows.zeros,  // By group: two bits for each.
+
+  // By group and cell: the cells that come before it. With no twins it's empty, as they're just the
+  // lower bits.
+  earlier: List<u32> = [],
 }
 
-fn Geometry.new(cells: [Cell], directions: [Int]) -> Geometry {
-  var geometry = Geometry {
-    directions: rows.row_of(lane => u32(directions[lane % direction_count])),
+fn Geometry.new(board: Board, tables: Tables, view: Symmetry) -> Geometry {
+  var geometry = Geometry {}
+  for cell, image in view.cells { geometry.cell_bits[cell] = u32(1) << image }
+
+  has_twins = tables.groups.any(group => group.twin is not none)
+  if has_twins {
+    geometry.earlier = List.filled(tables.groups.size * max_cells, 0)
   }
 
-  for cell, image in cells { geometry.cell_bits[cell] = u32(1) << image }
+  for at, group in tables.groups {
+    own = group.twin?.symmetry else symmetry.identity(board)
+    for direction, image in view.directions {
+      geometry.directions[at] |= u32(own.directions[image]) << (2 * direction)
+    }
+
+    if not has_twins { continue }
+    for cell, image in view.cells {
+      for other in view.cells {
+        geometry.earlier[at * max_cells + cell] |= u32(own.cells[other] < own.cells[image]) << other
+      }
+    }
+  }
+
   geometry
 }
 
@@ -104,8 +126,8 @@ pub fn find(board: Board, tables: Tables) -> Scheme? {
     each => tables.groups.size <= 1 << each.planes and used_bits.size <= each.stances
   )
   glass = mirror.find(board, tables.groups.map(group => group.members))
-  var geometries: List<Geometry> = [Geometry.new(board.goal(), [0, 1, 2, 3])]
-  if glass is some(own) { geometries.push(Geometry.new(own.cells, own.directions)) }
+  var geometries: List<Geometry> = [Geometry.new(board, tables, symmetry.identity(board))]
+  if glass is some(own) { geometries.push(Geometry.new(board, tables, own)) }
   Scheme { mirror: glass, geometries, turns, fields, form }
 }
 

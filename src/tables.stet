@@ -4,6 +4,7 @@ import ./board { Board, Position, Tile }
 import ./database { Database, Index, Standing }
 import ./orders { Member, Orders }
 import ./shapes { Links, Shapes }
+import ./twins { Twin }
 
 // Each group's tiles are in order, and each tile is in exactly one group.
 pub type Grouping = List<List<Tile>>
@@ -14,7 +15,8 @@ pub data Seat { group: Size, member: Member }
 // What the groups of one size share, and where its moves are.
 pub data Kind { shapes: Shapes, orders: Orders, first_move: Size, end_move: Size }
 
-pub data Group { members: List<Tile>, kind: Size, first_word: Size, end_word: Size }
+// A twin has its original's words.
+pub data Group { members: List<Tile>, kind: Size, first_word: Size, end_word: Size, twin: Twin? }
 
 // All the moves are in one list, and so are all the entries, so that one instruction can read from
 // several groups.
@@ -45,16 +47,31 @@ pub fn Tables.new(board: Board, grouping: Grouping) -> Tables {
 
   var groups = List<Group>(), word_count = 0
   var seats = List.filled(board.cell_count(), Seat { group: 0, member: 0 })
-  for group, members in grouping {
+  for group, twin in twins.find(board, grouping) {
+    members = grouping[group]
+    if twin is some(own) {
+      original = groups[own.original]
+      for tile in members {
+        member = original.members.find(own.symmetry.cells[tile]) else panic("it's a twin")
+        seats[tile] = Seat { group, member }
+      }
+
+      groups.push(Group { ..original, members, twin })
+      continue
+    }
+
     (kind, first_word) = (sizes.find(members.size) else panic("it has every size"), word_count)
     word_count += database.words_for(members.size, kinds[kind].shapes.count)
-    groups.push(Group { members, kind, first_word, end_word: word_count })
+    groups.push(Group { members, kind, first_word, end_word: word_count, twin })
     for member, tile in members { seats[tile] = Seat { group, member } }
   }
 
   var words = List.filled(word_count, u32(0))
   for group in groups {
+    if group.twin is not none { continue }
     index = kinds[group.kind].index(moves)
+
+    // allow(slow-guard): it looks at a few members, once for each table.
     database.fill(board, group.members, index, edit words[group.first_word..group.end_word])
   }
 
@@ -65,18 +82,33 @@ inline fn Kind.index(self, moves: [u32]) -> Index {
   Index { links: Links { shapes: @shapes, moves: moves[@first_move..@end_move] }, orders: @orders }
 }
 
+// A twin's is its original's.
 pub inline fn Tables.database(self, group: Size) -> Database {
   own = @groups[group]
   Database {
-    members: own.members,
+    members: @groups[own.twin?.original else group].members,
     index: @kinds[own.kind].index(@moves),
     words: @words[own.first_word..own.end_word],
   }
 }
 
+// Returns a group's standing after a tile slides into the gap, which has to be beside it that way.
+pub inline fn Tables.after_move(self, seat: Seat, before: Standing, direction: Int) -> Standing {
+  own_way = if @groups[seat.group].twin is some(twin) {
+    twin.symmetry.directions[direction]
+  } else {
+    direction
+  }
+
+  @database(seat.group).after_move(before, seat.member, own_way)
+}
+
 // Returns where each group stands, and the moves that it needs.
 pub fn Tables.standings(self, board: Board, position: Position) -> List<Standing> {
-  List.filled_by(@groups.size, group => @database(group).standing_in(board, position))
+  List.filled_by(@groups.size, group => match @groups[group].twin {
+    some(twin) => @database(group).standing_in(board, twin.stand_in(board, position))
+    none => @database(group).standing_in(board, position)
+  })
 }
 
 // Returns a number of moves that a solvable position can't be solved in fewer than.
