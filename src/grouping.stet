@@ -112,7 +112,7 @@ fn grow_patches(
     var group: List<Tile> = if groups.is_empty() { [seed] } else { [] }
     if groups.first() is some(first) and first.size == size {
       images = ways.map(way => way.image_of_group(first))
-      group = images.filter(image => image.all(tile => free.has(tile))).first() else []
+      group = images.first_where(image => image.all(tile => free.has(tile))) else []
       free = free.filter(tile => not group.has(tile))
     }
 

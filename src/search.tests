@@ -217,3 +217,21 @@ test "a twin's estimates are those of a table of its own, whichever searcher rea
 
   expect_widths_agree(board, [top, bottom, [5, 9]], scrambles)
 }
+
+test "a twin may have the gap's home elsewhere, and be read in a mirror too" {
+  board = board_of("1 2 3 4/5 6 7 8/9 10 11 12/13 14 15 .")
+  (top, bottom): (List<Tile>, List<Tile>) = ([0, 1, 2, 4, 5, 6], [8, 9, 10, 12, 13, 14])
+  scrambles = List.filled_by(6, seed => scrambled(board, seed, 36))
+  (first, second) =
+    (Tables.new(board, [top, bottom, [3, 7, 11]]), Tables.new(board, [bottom, top, [3, 7, 11]]))
+  expect first.groups[1].twin is not none and second.groups[1].twin is not none
+  for scramble in scrambles {
+    expect first.estimate(board, scramble) == second.estimate(board, scramble)
+  }
+
+  with_guide(board, [top, bottom, [3, 7, 11]], :wide, guide => {
+    expect guide.mirror() is not none
+  })
+
+  expect_widths_agree(board, [top, bottom, [3, 7, 11]], scrambles)
+}
