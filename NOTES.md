@@ -2,7 +2,8 @@
 
 ## Open questions
 - The spec doesn't say whether walls may shut some tiles away from the gap. Such a board is refused, as it's most likely a slip in the drawing.
-- The spec doesn't say what the memory limit covers. It's taken to cover all that grows with the groups: the tables, the maps that index them, and the scratch space for building them.
+- The spec doesn't say what the memory limit covers. It's taken to cover all that grows with the groups: the tables, the maps that index them, and the scratch space for building them. It leaves out the searches' own stacks, and the few MiB for finding the routes that a search can skip.
+- The ticket on tuning doesn't say whether the printed counts have to stay as they were. Only the pars and the verdicts are taken to be answers. The positions visited, the automatic groups, the memory that a grouping needs, and which of several shortest solutions is printed may all change from one version to the next.
 
 ## Rules that must always hold
 1. A par is true: no shorter solution exists.
@@ -16,8 +17,10 @@
 - A move slides one tile by one cell. Pushing a row of three tiles is three moves.
 - Tiles have different whole numbers from 1 up, in any order. A row that's shorter than the others ends in walls.
 - A file with any mistake is refused whole, with the line of the mistake.
-- Without `--groups`, it uses the largest groups that fit. But before it builds tables of 8 MiB or more, it gives the next smaller ones a brief trial, and keeps them if they settle every scramble. A trial that fails isn't shown, and doesn't use up any allowance.
+- Without `--groups`, it uses the largest groups that fit. But before it builds tables of 8 MiB or more, it gives the next smaller ones a brief trial, and keeps them if they settle every scramble. The trial starts with a sample of up to 32 scrambles, and ends there unless three quarters of those settle quickly. A trial that fails isn't shown, and doesn't use up any allowance.
 - A `--groups` that doesn't fit the memory limit is refused, even in a comparison. Each grouping in a comparison has the whole limit, and the whole allowance for each scramble.
-- A position is visited each time that a search estimates it, in any pass and on any core. The allowance affects how the last of the work is shared out, so a long search may need a little more of it than the count that it printed.
+- A position is visited each time that a search estimates it, in any pass and on any core. That's one visit even if it's also estimated in the board's mirror, and retracing a solution that's been found isn't counted. Positions are visited in batches, so even an easy scramble can take some hundreds. The allowance affects how the last of the work is shared out, so a long search may need a little more of it than the count that it printed.
+- Groups of six or more tiles that are images of each other, when the board is turned or flipped, usually share a table. Its memory is counted once.
+- Answers are printed in the file's order, about a second's work at a time.
 - `--memory` counts in powers of 1,024, and sizes that are printed are rounded up.
 - A group with more than about 500 million sets of cells and gap regions is refused under any limit, since they're numbered in 29 bits.
