@@ -1,6 +1,8 @@
 import sim
 import tasks
 import ./model { board_of }
+import ./routes { Routes }
+import ./search { Guide }
 import ./tables { Tables }
 
 const square = "1 2 3 4/5 6 7 8/9 10 11 12/13 14 15 ."
@@ -30,22 +32,49 @@ test "groups that are too large to number are refused under any limit" {
   expect Plan.new(board, groups, Int.max_value()) fails :too_many_shapes(8)
 }
 
-// The runtime stops a call that allocates more than it's allowed.
-fn builds_within(board: Board, plan: Plan, memory: Int) -> Bool {
-  _ = tasks.isolated(
-    limits: tasks.Limits { memory },
-    () => Tables.new(board, plan.groups).seats.size,
-  ) catch tasks.StopReport(_) {
+// Builds all that a search reads. The runtime stops a call that holds more than it's allowed.
+fn builds_within(board: Board, groups: Grouping, memory: Int) -> Bool {
+  routes = Routes.new(board, effort: 0)
+  _ = tasks.isolated(limits: tasks.Limits { memory }, () => {
+    tables = Tables.new(board, groups)
+    Guide.new(board, routes, tables).layout?.edges.size
+  }) catch tasks.StopReport(_) {
     return false
   }
 
   true
 }
 
-test "the tables really take about what was planned" {
-  board = board_of(square)
-  plan = for_size(board, 6, 1 << 40)
-  expect builds_within(board, plan, plan.bytes + plan.bytes / 20)
+// The runtime counts memory in blocks, and a little of it doesn't grow with the groups.
+const leeway = 384 << 10
+
+fn expect_planned_peak(board: Board, groups: Grouping) {
+  planned = Plan.new(board, groups, 1 << 40).bytes
+  expect builds_within(board, groups, planned + leeway)
   sim.allow_panics(1)
-  expect not builds_within(board, plan, plan.bytes - plan.bytes / 10)
+  expect not builds_within(board, groups, planned - planned / 10)
+}
+
+test "the tables really take about what was planned" {
+  (drawing, size) = each(
+    (square, 6),
+    ("1 2 3/4 5 6/7 8 .", 8),  // The layout is most of this one.
+    ("1 2 3 4 5 6 7/8 9 10 11 12 13 14/15 16 17 18 19 20 21/22 23 24 25 26 27 .", 4),
+    ("1 2 3 4 5 6 7 8 9 10 11/12 13 14 15 16 17 18 19 20 21 22/23 24 25 26 27 28 29 30 31 32 .", 4),
+  )
+
+  board = board_of(drawing)
+  expect_planned_peak(board, for_size(board, size, 1 << 40).groups)
+}
+
+test "so they do when twins share a table, which saves all of its memory" {
+  board = board_of(square)
+  shared: Grouping = [[0, 1, 2, 4, 5, 6], [8, 9, 10, 12, 13, 14], [3, 7, 11]]
+  apart: Grouping = [[0, 1, 2, 4, 5, 6], [7, 8, 9, 10, 12, 13], [3, 11, 14]]
+  expect_planned_peak(board, shared)
+  expect_planned_peak(board, apart)
+
+  saved = 4 * (Tables.new(board, apart).words.size - Tables.new(board, shared).words.size)
+  expect saved > 4 << 20
+  expect Plan.new(board, apart, 1 << 40).bytes - Plan.new(board, shared, 1 << 40).bytes == saved
 }

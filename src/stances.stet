@@ -83,9 +83,9 @@ pub type Scheme {
 }
 
 // Returns the size of the part that grows with the groups.
-pub fn bytes_for(size: orders.GroupSize) -> Size {
-  4 * size * max_group_size * orders.count_for(size)
-}
+pub fn bytes_for(size: orders.GroupSize) -> Size { 4 * turn_count(size) }
+
+fn turn_count(size: orders.GroupSize) -> Size { size * max_group_size * orders.count_for(size) }
 
 // Returns none if the tables are too large. Otherwise every index into the tables fits
 // in 32 bits, so a wide searcher's sums and products never wrap.
@@ -93,7 +93,9 @@ pub fn find(board: Board, tables: Tables) -> Scheme? {
   if tables.groups.size > lane_count { return none }
   if max(tables.moves.size, tables.words.size) > u32.max_value() { return none }
 
+  // A list that grew by doubling could ask for up to twice what was planned.
   var turns = List<u32>(), first_turns = List<u32>()
+  turns.reserve(tables.kinds.sum(kind => turn_count(kind.shapes.size)))
   for kind in tables.kinds {
     first_turns.push(u32(turns.size))
     add_turns(kind, edit turns)
