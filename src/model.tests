@@ -12,12 +12,19 @@ pub fn board_of(drawing: Str) -> Board {
   puzzle.read("{rows}\n\n{rows}").board
 }
 
-// Returns a board in one piece within a 4 by 4 grid, with its gap anywhere.
-pub fn random_board(seed: Int, cell_count: Int) -> Board {
+// Returns a rectangle with the gap in its last cell.
+pub fn grid(height: Size, width: Size) -> Board {
+  count = height * width
+  places = List.filled_by(count, cell => Place { row: cell / width, column: cell % width })
+  Board.new(places, List.filled_by(count, cell => (cell + 1) % count), count - 1)
+}
+
+// Returns a board in one piece within a square, with its gap anywhere.
+pub fn random_board(seed: Int, cell_count: Int, side: Int = 4) -> Board {
   var rng = random.new(seed)
-  var places: List<Place> = [Place { row: rng.below(4), column: rng.below(4) }]
+  var places: List<Place> = [Place { row: rng.below(side), column: rng.below(side) }]
   while places.size < cell_count {
-    place = Place { row: rng.below(4), column: rng.below(4) }
+    place = Place { row: rng.below(side), column: rng.below(side) }
     if places.any(other => are_adjacent(place, other)) { places.push_unique(place) }
   }
 
@@ -54,6 +61,18 @@ pub fn moves_from(board: Board, position: Position) -> List<(Tile, Position)> {
   }
 
   moves
+}
+
+// Makes random moves from the goal, and only takes one back at a dead end.
+pub fn scrambled(board: Board, seed: Int, move_count: Int) -> Position {
+  var rng = random.new(seed), position = board.goal(), last = board.gap
+  for _ in 0..move_count {
+    moves = moves_from(board, position)
+    onward = moves.filter(((tile, _)) => tile != last)
+    (last, position) = rng.choice(onward) else moves[0]
+  }
+
+  position
 }
 
 // Returns the par of every position that can be solved in up to `max_par` moves, nearest first.

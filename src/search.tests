@@ -1,5 +1,5 @@
 import random
-import ./model { board_of, light_effort, moves_from, random_board, random_grouping, true_pars }
+import ./model { board_of, light_effort, random_board, random_grouping, scrambled, true_pars }
 
 const plenty = 1_000_000_000
 
@@ -85,17 +85,6 @@ test "a crew misses nothing, whatever its allowance" (
       }
     }
   })
-}
-
-fn scrambled(board: Board, seed: Int, move_count: Int) -> Position {
-  var rng = random.new(seed), position = board.goal(), last = board.gap
-  for _ in 0..move_count {
-    moves = moves_from(board, position)
-    onward = moves.filter(((tile, _)) => tile != last)
-    (last, position) = rng.choice(onward) else moves[0]
-  }
-
-  position
 }
 
 // Returns how many positions each pass visits that finds nothing, and then the par.

@@ -20,8 +20,8 @@ def gap_in(position):
     return next(place for place, tile in position.items() if tile == ".")
 
 
-def scrambled(goal, steps):
-    rng, position, gap, last = random.Random(1), dict(goal), gap_in(goal), None
+def scrambled(goal, steps, seed):
+    rng, position, gap, last = random.Random(seed), dict(goal), gap_in(goal), None
     for _ in range(steps):
         source = rng.choice([place for place in neighbors(position, gap) if place != last])
         position[gap], position[source] = position[source], "."
@@ -35,25 +35,27 @@ def drawing(position):
     return "".join(" ".join(row) + "\n" for row in rows)
 
 
-def par_after(steps, places, *options):
-    """Scrambles a board, checks that the printed solution reaches the goal, and returns the par."""
+def pars_after(steps, places, *options, count=1):
+    """Scrambles a board, checks that the printed solutions reach the goal, and returns the pars."""
     goal = goal_for(places)
-    position = scrambled(goal, steps)
+    positions = [scrambled(goal, steps, seed) for seed in range(1, count + 1)]
     output = subprocess.run(
         [os.environ["PROGRAM"], "-", *options],
-        input=drawing(goal) + "\n" + drawing(position),
+        input="\n".join(drawing(position) for position in [goal, *positions]),
         stdout=subprocess.PIPE,
         text=True,
         check=True,
     ).stdout
-    par, moves = re.search(r"par (\d+), .*\n  slide (.*)", output).groups()
-    gap = gap_in(position)
-    for tile in moves.split():
-        [source] = [place for place in neighbors(position, gap) if position[place] == tile]
-        position[gap], position[source], gap = tile, ".", source
-    assert position == goal
-    assert int(par) == len(moves.split()) <= steps
-    return int(par)
+    answers = re.findall(r"par (\d+), .*\n  slide (.*)", output)
+    assert len(answers) == count
+    for position, (par, moves) in zip(positions, answers):
+        gap = gap_in(position)
+        for tile in moves.split():
+            [source] = [place for place in neighbors(position, gap) if position[place] == tile]
+            position[gap], position[source], gap = tile, ".", source
+        assert position == goal
+        assert int(par) == len(moves.split()) <= steps
+    return [int(par) for par, _ in answers]
 
 
 def grid(height, width):
@@ -63,11 +65,31 @@ def grid(height, width):
 # The 24-puzzle, with the largest tables that the default limit allows, and with smaller ones.
 square = grid(5, 5)
 six_each = "1 2 3 6 7 8 / 11 12 16 17 21 22 / 4 5 9 10 14 15 / 13 18 19 20 23 24"
-assert par_after(80, square, "--groups", six_each) == par_after(80, square, "--memory", "32M")
+assert pars_after(80, square, "--groups", six_each) == pars_after(80, square, "--memory", "32M")
+
+
+def in_groups_of(size, places):
+    tiles = [str(number) for number in range(1, len(places))]
+    return " / ".join(" ".join(tiles[at : at + size]) for at in range(0, len(tiles), size))
+
+
+# Tables that are too large for the other tests give the pars that groups of three do.
+for size, places in [
+    (8, grid(2, 7)),
+    (7, grid(3, 6)),
+    (6, [place for place in grid(5, 5) if place != (2, 2)]),  # It has a mirror.
+    (6, grid(4, 7)),
+    (5, grid(4, 8)),
+]:
+    large, small = (
+        pars_after(46, places, "--memory", "1G", "--groups", in_groups_of(each, places), count=40)
+        for each in (size, 3)
+    )
+    assert large == small, (size, places)
 
 # Far more cells than a word has bits.
-par_after(40, grid(20, 20))
+pars_after(40, grid(20, 20))
 
 # On a ring there's no way to cut a scramble short, so this solution is 100,000 moves deep.
 ring = [(row, column) for row, column in grid(3, 250) if row != 1 or column in (0, 249)]
-assert par_after(100_000, ring) == 100_000
+assert pars_after(100_000, ring) == [100_000]
