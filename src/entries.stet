@@ -26,7 +26,7 @@ pub inline fn set(edit words: [u32], index: Size, entry: Entry) {
   words[index / per_word] = with_entry(words[index / per_word], index % per_word, entry)
 }
 
-inline fn in_word(word: u32, at: Int) -> Entry {
+pub inline fn in_word(word: u32, at: Int) -> Entry {
   require 0 <= at < per_word
   claim result
     == word / [1, 0x10, 0x100, 0x1000, 0x1_0000, 0x10_0000, 0x100_0000, 0x1000_0000][at] % 16
@@ -44,7 +44,13 @@ inline fn with_entry(word: u32, at: Int, entry: Entry) -> u32 {
 }
 
 // The lowest bit of each entry in a word.
-pub const low_bits: u32 = 0x1111_1111
+const low_bits: u32 = 0x1111_1111
+
+pub inline fn all_alike(entry: Entry) -> u32 {
+  claim every at in 0..per_word { in_word(result, at) == entry }
+
+  u32(entry) * low_bits
+}
 
 // Adds one to each entry whose lowest bit is set in `chosen`.
 pub inline fn count_up(word: u32, chosen: u32) -> u32 {

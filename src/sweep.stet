@@ -5,21 +5,19 @@
 // reached, and those all have the other parity, so a thread only writes to its own shapes.
 //
 // A shape's *floor* is the fewest moves that any of its orders needs. It takes part in 15 sweeps
-// from then on, and each counts up the entries of the orders that still haven't been reached. So an
-// entry is capped at 30 moves over the floor. A neighbor's floor is at most one lower, so that
-// neighbor is never left behind while it's needed.
+// from then on, as capping describes. A neighbor's floor is at most one lower, so that neighbor is
+// never left behind while it's needed.
+part proofs/sweep
+
 import masks
-import masks
-import parallel
 import parallel
 import cpu/simd512
+import ./capping { capped, has_order, is_block, is_counted, max_over_floor }
 import ./entries
 import ./network { Networks, second_row, whole_family }
-import ./orders { GroupSize, Order, Orders, max_block_families }
+import ./orders { GroupSize, Order, Orders }
 import ./rows { Row, lane_count, lanes_in, load, pick, row_of, store }
 import ./shapes { Links, Shape }
-
-pub const max_over_floor = 30
 
 // The floor of a shape that takes no more part, or that can't be reached.
 const retired = u32.max_value()
@@ -38,49 +36,118 @@ pub fn fill(links: Links, all: Orders, goal: Shape, goal_order: Order, edit word
   require links.shapes.count * network.block_count(links.shapes.size) <= u32.max_value()
 
   if network.rows_for(links.shapes.size) == 1 {
-    fill_with<1>(links, all, goal, goal_order, edit words)
+    _ = fill_with<1>(links, all, goal, goal_order, edit words)
   } else {
-    fill_with<2>(links, all, goal, goal_order, edit words)
+    _ = fill_with<2>(links, all, goal, goal_order, edit words)
   }
 }
 
-fn fill_with<n>(links: Links, all: Orders, goal: Shape, goal_order: Order, edit words: [u32]) {
+// For its claim, it returns all that it had before the first sweep and after each.
+fn fill_with<n>(
+  links: Links,
+  all: Orders,
+  goal: Shape,
+  goal_order: Order,
+  edit words: [u32],
+) -> ProofOnly<List<State<n>>> {
+  // If the sweeps reach an order after the moves that it needs, its entry stands for those, capped.
+  claim every shape in 0..links.shapes.count {
+    every order in 0..all.count {
+      every needed: Size {
+        if is_reached_after<n>(result, links.shapes.even_count, goal, shape, order, needed) {
+          entries.get(words, shape * all.count + order)
+            == capped(needed, result[0].floors[shape]) / 2 % 16
+        }
+      }
+    }
+  }
+
   map = links.shapes
-  (blocks, shape_words) = (network.block_count(map.size), all.count / entries.per_word)
+  (blocks, width) = (network.block_count(map.size), 3 * orders.block_families(map.size))
+  if (if n == 1 { width is not 3 | 15 } else { width != 3 * orders.max_block_families })
+      or blocks == 0
+      or all.count != entries.per_word * (blocks * width)
+      or words.size != map.count * (blocks * width)
+      or map.even_count > map.count {
+    panic("the table is made of blocks")
+  }
 
   var floors = List.filled(map.count, retired)
-  highest_floor = find_floors(links, goal, edit floors)
+  find_floors(links, goal, edit floors)
+  sweep_count = highest_floor(floors) + max_over_floor
 
   var reached = List.filled(map.count * blocks, [rows.zeros; n])
   spot = network.spot_for(goal_order, map.size)
   reached[goal * blocks + spot.block] = network.only<n>(spot, map.size)
 
-  (networks, split) = (Networks<n>.new(all, map.size), map.even_count * blocks)
-  for moves in 0..highest_floor + max_over_floor {
-    is_odd = map.is_odd(goal) != (moves % 2 == 1)
-    (first, end) = if is_odd { (map.even_count, map.count) } else { (0, map.even_count) }
-    with_sides(edit reached[..split], edit reached[split..], is_odd, (edit ours, theirs) => {
-      sweep = Sweep { links, networks, theirs, their_first: map.even_count - first, blocks, moves }
-      edit our_floors = floors[first..end]
-      edit our_words = words[first * shape_words..end * shape_words]
-      parallel.each_index((end - first).ceil_div(shapes_per_job), job => {
-        sweep.advance(
-          first + job * shapes_per_job,
-          edit our_floors.chunk_up_to(job, shapes_per_job),
-          edit ours.chunk_up_to(job, shapes_per_job * blocks),
-          edit our_words.chunk_up_to(job, shapes_per_job * shape_words),
-        )
-      })
-    })
+  networks = Networks<n>.new(all, map.size)
+  spec var history: List<State<n>> = [State { blocks, width, floors, sets: reached, words }]
+  for moves in 0..sweep_count {
+    invariant history.size == moves + 1 and is_run<n>(history, map.even_count, goal)
+    invariant history[moves] == State { blocks, width, floors, sets: reached, words }
+    invariant history[moves].is_whole() and floors.size == map.count
+    invariant history[0].blocks == blocks and history[0].width == width
+    invariant every floor in history[0].floors {
+      floor == retired or floor + max_over_floor <= sweep_count
+    }
+
+    sweep = Sweep { links, networks, blocks, width, moves }
+    sweep.advance_side(map.is_odd(goal) != (moves % 2 == 1), edit floors, edit reached, edit words)
+    spec history += [State { blocks, width, floors, sets: reached, words }]
   }
+
+  prove every shape in 0..map.count {
+    every order in 0..all.count {
+      every needed: Size {
+        if is_reached_after<n>(history, map.even_count, goal, shape, order, needed) {
+          entries.get(words, shape * all.count + order)
+            == capped(needed, history[0].floors[shape]) / 2 % 16
+        }
+      }
+    }
+  } by {
+    entry_ends_capped<n>(history, map.even_count, goal, shape, order, needed)
+  }
+
+  proof_only(history)
 }
 
-inline fn with_sides<T>(edit even: [T], edit odd: [T], is_odd: Bool, use: fn(edit [T], [T])) {
-  if is_odd { use(edit odd, even) } else { use(edit even, odd) }
+// All that the sweeps change, for a range of shapes. Each shape has `blocks` of `width` words.
+spec data State<n> {
+  blocks: Int,
+  width: Int,
+  floors: List<u32>,
+  sets: List<[Row; n]>,
+  words: List<u32>,
 }
 
-// Returns the highest.
-fn find_floors(links: Links, goal: Shape, edit floors: [u32]) -> Int {
+// Whether the sweeps found that an order needs this many moves, and its shape's floor agrees.
+spec fn is_reached_after<n>(
+  history: [State<n>],
+  even_count: Int,
+  goal: Int,
+  shape: Int,
+  order: Int,
+  needed: Int,
+) -> Bool {
+  start = history.first() else return false
+  floor = start.floors.get(shape) else return false
+  floor != retired
+    and floor <= needed
+    and (needed - floor) % 2 == 0
+    and is_its_turn(even_count, goal, shape, floor)
+    and every moves in floor..floor + max_over_floor {
+      if history.get(moves + 1) is some(state) {
+        state.range(shape, shape + 1).has(order) == (needed <= moves)
+      }
+    }
+}
+
+spec fn is_its_turn(even_count: Int, goal: Int, shape: Int, moves: Int) -> Bool {
+  (shape >= even_count) == ((goal >= even_count) != (moves % 2 == 1))
+}
+
+fn find_floors(links: Links, goal: Shape, edit floors: [u32]) {
   var queue = List.filled(floors.size + 1, u32(goal)), done = 0, end = 1
   floors[goal] = 0
   while done < end {
@@ -94,17 +161,27 @@ fn find_floors(links: Links, goal: Shape, edit floors: [u32]) -> Int {
       floors[move.shape()] = min(floors[move.shape()], floor)
     })
   }
+}
 
-  floors[queue[end - 1]]
+fn highest_floor(floors: [u32]) -> Shape {
+  claim every floor in floors { floor == retired or floor <= result }
+
+  var highest: u32 = 0
+  for floor in floors {
+    if floor != retired { highest = max(highest, floor) }
+  }
+
+  Shape(highest)
 }
 
 data Sweep<n> {
   links: Links,
   networks: read Networks<n>,
-  theirs: [[Row; n]],  // What the shapes of the other parity have reached, by shape and block.
-  their_first: Size,
   blocks: Size,  // That each shape has.
+  width: Size,   // The words in a block.
   moves: Size,
+  theirs: [[Row; n]] = [],  // What the shapes of the other parity have reached, by shape and block.
+  their_first: Size = 0,
 }
 
 // The moves that a part's shapes collect by. They're listed first, so that the reads of each
@@ -122,6 +199,96 @@ const list_size = shapes_per_part * 32 + lane_count
 
 type SourceList = [u32; list_size]
 
+// Advances all the odd shapes, or all the even ones.
+fn Sweep.advance_side<n>(
+  self,
+  is_odd: Bool,
+  edit floors: [u32],
+  edit reached: [[Row; n]],
+  edit words: [u32],
+) {
+  proved require @state(floors, reached, words).is_whole()
+    and @links.shapes.even_count <= floors.size
+  claim is_side_swept<n>(
+    @moves,
+    @links.shapes.even_count,
+    is_odd,
+    @state(old floors, old reached, old words),
+    @state(floors, reached, words),
+  )
+
+  even = @links.shapes.even_count
+  (split, word_split) = (even * @blocks, even * (@blocks * @width))
+  spec before = @state(floors, reached, words)
+  proof in_order(before, 0, even)
+  proof in_order(before, even, floors.size)
+  if is_odd {
+    @advance_all(
+      even,
+      reached[..split],
+      edit floors[even..],
+      edit reached[split..],
+      edit words[word_split..],
+    )
+  } else {
+    @advance_all(
+      0,
+      reached[split..],
+      edit floors[..even],
+      edit reached[..split],
+      edit words[..word_split],
+    )
+  }
+
+  proof side_is_swept<n>(@moves, even, is_odd, before, @state(floors, reached, words))
+}
+
+// `first` is the first shape of this side.
+fn Sweep.advance_all<n>(
+  self,
+  first: Size,
+  theirs: [[Row; n]],
+  edit floors: [u32],
+  edit reached: [[Row; n]],
+  edit words: [u32],
+) {
+  proved require @state(floors, reached, words).is_whole()
+  claim is_swept<n>(
+    @moves,
+    @state(old floors, old reached, old words),
+    @state(floors, reached, words),
+  )
+
+  facing = Sweep { ..self, theirs, their_first: @links.shapes.even_count - first }
+  spec start = @state(floors, reached, words)
+  parallel.each_index(floors.size.ceil_div(shapes_per_job), job => {
+    invariant is_swept_up_to<n>(
+      @moves,
+      start,
+      @state(floors, reached, words),
+      min(job * shapes_per_job, start.floors.size),
+    )
+
+    spec before = @state(floors, reached, words)
+    spec end = min((job + 1) * shapes_per_job, start.floors.size)
+    proof in_order(before, job * shapes_per_job, end)
+    facing.advance(
+      first + job * shapes_per_job,
+      edit floors.chunk_up_to(job, shapes_per_job),
+      edit reached.chunk_up_to(job, shapes_per_job * @blocks),
+      edit words.chunk_up_to(job, shapes_per_job * (@blocks * @width)),
+    )
+    proof sweep_on<n>(
+      @moves,
+      start,
+      before,
+      @state(floors, reached, words),
+      job * shapes_per_job,
+      end,
+    )
+  })
+}
+
 simd fn Sweep.advance<n>(
   self,
   first: Size,
@@ -129,21 +296,41 @@ simd fn Sweep.advance<n>(
   edit reached: [[Row; n]],
   edit words: [u32],
 ) {
+  proved require @state(floors, reached, words).is_whole()
+  claim is_swept<n>(
+    @moves,
+    @state(old floors, old reached, old words),
+    @state(floors, reached, words),
+  )
+
   simd512.enable()
 
-  if floors.all(floor => floor > @moves) { return }
+  spec start = @state(floors, reached, words)
+  if floors.all(floor => floor > @moves) {
+    proof none_take_part<n>(@moves, start)
+    return
+  }
 
   var sources = Sources {}
-  shape_words = words.size / floors.size
   for part in 0..floors.size.ceil_div(shapes_per_part) {
-    edit own_floors = floors.chunk_up_to(part, shapes_per_part)
-    @list_sources(first + part * shapes_per_part, own_floors, edit sources)
+    invariant is_swept_up_to<n>(
+      @moves,
+      start,
+      @state(floors, reached, words),
+      min(part * shapes_per_part, start.floors.size),
+    )
+
+    (from, end) = (part * shapes_per_part, min((part + 1) * shapes_per_part, floors.size))
+    spec before = @state(floors, reached, words)
+    proof in_order(before, from, end)
+    @list_sources(first + from, floors[from..end], edit sources)
     @advance_part(
       sources,
-      edit own_floors,
-      edit reached.chunk_up_to(part, shapes_per_part * @blocks),
-      edit words.chunk_up_to(part, shapes_per_part * shape_words),
+      edit floors[from..end],
+      edit reached[from * @blocks..end * @blocks],
+      edit words[from * (@blocks * @width)..end * (@blocks * @width)],
     )
+    proof sweep_on<n>(@moves, start, before, @state(floors, reached, words), from, end)
   }
 }
 
@@ -154,25 +341,84 @@ inline fn Sweep.advance_part<n>(
   edit reached: [[Row; n]],
   edit words: [u32],
 ) {
-  block_words = 3
-    * if n == 1 { orders.block_families(@links.shapes.size) } else { max_block_families }
-  for at, edit floor in floors {
-    if floor > @moves { continue }
+  proved require @state(floors, reached, words).is_whole()
+  claim is_swept<n>(
+    @moves,
+    @state(old floors, old reached, old words),
+    @state(floors, reached, words),
+  )
 
-    var common = [whole_family; lane_count]
-    for block in 0..@blocks {
-      own = at * @blocks + block
-      before = reached[own]
-      after = @collect(sources, at, block, before)
-      reached[own] = after
-      for row in 0..n { common = row_of(lane => common[lane] & after[row][lane]) }
+  spec start = @state(floors, reached, words)
+  for at in 0..floors.size {
+    invariant is_swept_up_to<n>(@moves, start, @state(floors, reached, words), at)
 
-      @count(floor, before, after, edit words[own * block_words..(own + 1) * block_words])
+    spec before = @state(floors, reached, words)
+    proof in_order(before, at, at + 1)
+    @advance_shape(
+      sources,
+      at,
+      edit floors[at],
+      edit reached[at * @blocks..(at + 1) * @blocks],
+      edit words[at * (@blocks * @width)..(at + 1) * (@blocks * @width)],
+    )
+    proof shape_swept_on<n>(@moves, start, before, @state(floors, reached, words), at)
+  }
+}
+
+inline fn Sweep.advance_shape<n>(
+  self,
+  sources: Sources,
+  at: Size,
+  edit floor: u32,
+  edit reached: [[Row; n]],
+  edit words: [u32],
+) {
+  proved require @state([floor], reached, words).is_whole()
+  claim is_shape_swept<n>(
+    @moves,
+    @state([old floor], old reached, old words),
+    @state([floor], reached, words),
+  )
+  claim reached.size == (old reached).size and words.size == (old words).size
+
+  if floor > @moves { return }
+
+  var common = [whole_family; lane_count]
+  for block in 0..@blocks {
+    invariant reached.size == (old reached).size and words.size == (old words).size
+    invariant reached[block..] == (old reached)[block..]
+    invariant words[block * @width..] == (old words)[block * @width..]
+    invariant every done in 0..block {
+      is_counted<n>(
+        floor,
+        @moves,
+        (old reached)[done],
+        reached[done],
+        piece(old words, done, @width),
+        piece(words, done, @width),
+      )
     }
 
-    is_full = common.all(bits => bits == whole_family)
-    if is_full or @moves + 2 == floor + max_over_floor { floor = retired }
+    invariant if is_full<1>([common]) {
+      every done in 0..block { is_full<n>(reached[done]) }
+    }
+
+    before = reached[block]
+    after = @collect(sources, at, block, before)
+    reached[block] = after
+    common = in_common<n>(common, after)
+    capping.count<n>(floor, @moves, before, after, edit words[block * @width..(block + 1) * @width])
   }
+
+  if common.all(bits => bits == whole_family) or @moves + 2 == floor + max_over_floor {
+    floor = retired
+  }
+}
+
+inline fn in_common<n>(bits: Row, set: [Row; n]) -> Row {
+  claim if is_full<1>([result]) { is_full<1>([bits]) and is_full<n>(set) }
+
+  row_of(lane => bits[lane] & set[0][lane] & set[n - 1][lane])
 }
 
 // A block's number fits in 32 bits, as fill requires, so none of this wraps for a real move.
@@ -234,42 +480,3 @@ inline fn Sweep.collect<n>(
 }
 
 inline fn either(a: Row, b: Row) -> Row { row_of(lane => a[lane] | b[lane]) }
-
-// Counts up a block's entries. After its first sweep, it counts for two at a time, which halves the
-// passes over the table. A shape that retires between them is full, and has nothing to count.
-inline fn Sweep.count<n>(self, floor: u32, before: [Row; n], after: [Row; n], edit words: [u32]) {
-  if @moves == floor {
-    first_word = u32(entries.for_moves(floor)) * entries.low_bits
-    change_words<n>(
-      edit words,
-      (_, third, row, lane) => entries.count_up(first_word, ~after[row][lane] >> third),
-    )
-  } else if (@moves - floor) % 4 == 0 {
-    change_words<n>(edit words, (word, third, row, lane) => {
-      entries.count_up(
-        entries.count_up(word, ~before[row][lane] >> third),
-        ~after[row][lane] >> third,
-      )
-    })
-  }
-}
-
-// `change` is given each word of a block, its third, and its family's row and lane.
-inline fn change_words<n>(edit words: [u32], change: fn(u32, Int, Int, Int) -> u32) {
-  families = if n == 1 { words.size / 3 } else { max_block_families }
-  for third in 0..3 {
-    edit part = words[third * families..(third + 1) * families]
-    if n == 1 {
-      for lane, edit word in part { word = change(word, third, 0, lane) }
-    } else {
-      both = [load(part, 0), load(part, second_row)]
-      for row in 0..n {
-        store(
-          edit part,
-          row * second_row,
-          row_of(lane => change(both[row][lane], third, row, lane)),
-        )
-      }
-    }
-  }
-}

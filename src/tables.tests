@@ -1,4 +1,4 @@
-import ./sweep { max_over_floor }
+import ./capping { max_over_floor }
 import ./model { board_of, moves_from, random_board, random_grouping, true_pars }
 
 // Checks all that the search takes for granted. Returns how many positions had a capped first

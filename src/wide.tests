@@ -5,7 +5,7 @@ import ./model { board_of, grid, light_effort, random_board, scrambled }
 import ./search { Guide }
 import ./tables { Grouping }
 import ./shapes
-import ./sweep
+import ./capping
 
 // What a pass does if it tries everything, and doesn't stop at the goal.
 data Tally { visited: Int = 0, has_solution: Bool = false, has_runner_up: Bool = false }
@@ -171,7 +171,7 @@ fn floor_of(board: Board, database: Database, wanted: shapes.Shape) -> Int {
 fn is_capped(guide: Guide, view: start.View, group: Size) -> Bool {
   standing = view.standings[group]
   floor = floor_of(guide.board, guide.tables.database(group), standing.stance.shape)
-  standing.moves == floor + sweep.max_over_floor
+  standing.moves == floor + capping.max_over_floor
 }
 
 test "so it does where a twin's table is capped, in a mirror and with a runner-up" {
