@@ -71,18 +71,81 @@ pub fn Board.distances(self, start: Cell) -> List<Size> {
   @find_distances(start).map(distance => distance else panic("the board is in one piece"))
 }
 
+// The rule of the puzzle, for the claims. A path is the cells that the gap goes to, one for each
+// move, and it solves a position if it leaves every tile at home.
+pub spec fn Board.is_solved_by(self, position: [Tile], path: [Cell]) -> Bool {
+  position.find(@gap) is some(gap) and @leads_home(position, gap, path)
+}
+
+pub spec fn Board.leads_home(self, position: [Tile], gap: Int, path: [Cell]) -> Bool {
+  if position.size != @places.size or not 0 <= gap < position.size { return false }
+  next = path.first() else return gap == @gap and every cell, tile in position { tile == cell }
+  @touches(gap, next) and @leads_home(swapped(position, gap, next), next, path[1..])
+}
+
+pub spec fn Board.touches(self, a: Int, b: Int) -> Bool {
+  0 <= a < @places.size
+    and 0 <= b < @places.size
+    and (@places[a].row - @places[b].row).abs() + (@places[a].column - @places[b].column).abs() == 1
+}
+
+pub spec fn swapped(position: [Tile], a: Int, b: Int) -> [Tile] {
+  claim result.size == position.size
+
+  if not (0 <= a < position.size and 0 <= b < position.size) { return position }
+  position.with_item_at(a, position[b]).with_item_at(b, position[a])
+}
+
 // Slides each tile in turn into the gap, and returns whether all the moves were legal and ended at
 // the goal. It goes by rows and columns, so it shares nothing with the search that it checks.
 pub fn Board.replays_to_goal(self, start: Position, moves: [Tile]) -> Bool {
-  var position = copy start
-  for tile in moves {
+  claim if result and start.size == @places.size {
+    start.find(@gap) is some(gap) and @leads_home(start, gap, path_for(start, gap, moves))
+  }
+
+  var position = copy start, gap = start.find(@gap) else return false
+  spec first_gap = gap
+  for at, tile in moves {
+    invariant position.size == start.size and 0 <= gap < start.size and position[gap] == @gap
+    invariant if start.size == @places.size
+        and @leads_home(position, gap, path_for(position, gap, moves[at..])) {
+      @leads_home(start, first_gap, path_for(start, first_gap, moves))
+    }
+
     from = position.find(tile) else return false
-    to = position.find(@gap) else return false
-    if not touch(@places[from], @places[to]) { return false }
-    position.swap(from, to)
+    if not @are_beside(from, gap) { return false }
+    prove moves[at..][1..] == moves[at + 1..]
+    spec next = swapped(position, gap, from)
+    position.swap(gap, from)
+    prove position == next
+    gap = from
   }
 
   position == @goal()
 }
 
-fn touch(a: Place, b: Place) -> Bool { (a.row - b.row).abs() + (a.column - b.column).abs() == 1 }
+// The gap's path when these tiles slide in turn.
+pub spec fn path_for(position: [Tile], gap: Int, moves: [Tile]) -> [Cell] {
+  claim result.size == moves.size
+
+  tile = moves.first() else return []
+  from = position.find(tile) else 0
+  [Cell.of(from) else 0] + path_for(swapped(position, gap, from), from, moves[1..])
+}
+
+pub fn Board.are_beside(self, a: Cell, b: Cell) -> Bool {
+  claim result == @touches(a, b)
+
+  (first, second) = (@places[a], @places[b])
+  (first.row - second.row).abs() + (first.column - second.column).abs() == 1
+}
+
+// A position that can be solved has just one gap.
+pub proof fn Board.gap_is_found(self, position: [Tile], gap: Int, path: [Cell]) {
+  require @leads_home(position, gap, path)
+  claim every cell, tile in position { (tile == @gap) == (cell == gap) }
+  claim position.find(@gap) == gap
+  decreases path.size
+
+  if path.first() is some(next) { @gap_is_found(swapped(position, gap, next), next, path[1..]) }
+}

@@ -18,6 +18,15 @@ test "a position's image has the same par" (seed: Int, cells: CellCount) {
   board = random_board(seed, cells)
   pars = true_pars(board)
   for mirror in all(board) {
+    expect check(board, mirror.cells)
     for position, par in pars { expect pars.get(mirror.image_of(position)) == par }
   }
+}
+
+test "the check refuses what isn't a mirror" {
+  board = board_of("1 2 3/4 . 5")
+  expect check(board, [2, 1, 0, 5, 4, 3])
+  expect not check(board, [3, 4, 5, 0, 1, 2])  // It moves the gap's home.
+  expect not check(board, [2, 1, 0, 3, 4, 5])  // It parts neighbors.
+  expect not check(board, [0, 1, 0, 3, 4, 3])  // It folds the board.
 }

@@ -17,9 +17,34 @@ pub fn identity(board: Board) -> Symmetry {
 
 // Each tile becomes the one whose home is the image of its own.
 pub fn Symmetry.image_of(self, position: Position) -> Position {
+  claim if position.size == @cells.size
+      and every cell, image in @cells { @cells.find(image) == cell } {
+    is_image(@cells, position, result)
+  }
+
   var image = copy position
-  for cell, tile in position { image[@cells[cell]] = @cells[tile] }
+  for cell, tile in position {
+    invariant image.size == position.size
+    invariant if every at, own in @cells { @cells.find(own) == at } {
+      every done in 0..cell {
+        image.get(@cells.get(done) else 0) == @cells.get(position[done])
+      }
+    }
+
+    invariant every done in 0..cell {
+      done < @cells.size and @cells[done] < image.size and position[done] < @cells.size
+    }
+
+    image[@cells[cell]] = @cells[tile]
+  }
+
   image
+}
+
+pub spec fn is_image(cells: [Cell], position: [Tile], image: [Tile]) -> Bool {
+  position.size == cells.size and image.size == cells.size and every cell, tile in position {
+    tile < cells.size and cells[cell] < cells.size and image[cells[cell]] == cells[tile]
+  }
 }
 
 pub fn Symmetry.image_of_group(self, group: [Tile]) -> List<Tile> {

@@ -1,6 +1,8 @@
 // The databases for all of a board's tiles. A move slides one tile, and so counts in one database,
 // which is why their estimates can be added.
-import ./board { Board, Position, Tile }
+part proofs/tables
+
+import ./board { Board, Cell, Position, Tile, swapped }
 import ./database { Database, Index, Standing }
 import ./orders { Member, Orders }
 import ./shapes { Links, Shapes }
@@ -27,6 +29,10 @@ pub type Tables {
   pub readonly moves: List<u32>,
   pub readonly words: List<u32>,
 }
+  // No tile is in two groups.
+  claim every at, group in @groups {
+    every tile in group.members { tile < @seats.size and @seats[tile].group == at }
+  }
 
 pub fn Tables.new(board: Board, grouping: Grouping) -> Tables {
   // A tile in two groups would have its moves counted twice, and one in none needn't get home.
@@ -75,7 +81,22 @@ pub fn Tables.new(board: Board, grouping: Grouping) -> Tables {
     database.fill(board, group.members, index, edit words[group.first_word..group.end_word])
   }
 
+  if not are_seated(groups, seats) { panic("each tile has a seat in its own group") }
   Tables { kinds, groups, seats, moves, words }
+}
+
+fn are_seated(groups: [Group], seats: [Seat]) -> Bool {
+  claim if result {
+    every at, group in groups {
+      every tile in group.members { tile < seats.size and seats[tile].group == at }
+    }
+  }
+
+  for at, group in groups {
+    if group.members.any(tile => seats[tile].group != at) { return false }
+  }
+
+  true
 }
 
 inline fn Kind.index(self, moves: [u32]) -> Index {
@@ -105,6 +126,8 @@ pub inline fn Tables.after_move(self, seat: Seat, before: Standing, direction: I
 
 // Returns where each group stands, and the moves that it needs.
 pub fn Tables.standings(self, board: Board, position: Position) -> List<Standing> {
+  claim result.size == @groups.size
+
   List.filled_by(@groups.size, group => match @groups[group].twin {
     some(twin) => @database(group).standing_in(board, twin.stand_in(board, position))
     none => @database(group).standing_in(board, position)
@@ -114,4 +137,30 @@ pub fn Tables.standings(self, board: Board, position: Position) -> List<Standing
 // Returns a number of moves that a solvable position can't be solved in fewer than.
 pub fn Tables.estimate(self, board: Board, position: Position) -> Size {
   @standings(board, position).sum(standing => standing.moves)
+}
+
+// What the claims on estimates take for granted: no table says that its group needs more moves
+// than a solution gives that group's tiles. The tests check this.
+pub spec fn Tables.never_overstate(self, board: Board) -> Bool {
+  opaque
+
+  every position: Position {
+    every path: List<Cell> {
+      if position.find(board.gap) is some(gap)
+          and board.leads_home(position, gap, path)
+          and @standings(board, position) returns standings {
+        every at, group in @groups {
+          standings.get(at) is some(standing)
+            and standing.moves <= moves_of(group.members, position, gap, path)
+        }
+      }
+    }
+  }
+}
+
+// How many of a path's moves slide one of these tiles.
+pub spec fn moves_of(members: [Tile], position: [Tile], gap: Int, path: [Cell]) -> Int {
+  next = path.first() else return 0
+  Int(position.get(next) is some(tile) and members.has(tile))
+    + moves_of(members, swapped(position, gap, next), next, path[1..])
 }

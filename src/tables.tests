@@ -10,11 +10,16 @@ fn expect_sound(board: Board, grouping: Grouping, pars: Map<Position, Int>) -> I
     estimate = tables.estimate(board, position)
     expect estimate <= par
     expect (estimate == 0) == (par == 0)
-    for (_, next) in moves_from(board, position) {
-      expect (tables.estimate(board, next) - estimate).abs() == 1
+
+    // A move changes its own group's number by one, and no other. So `never_overstate` holds.
+    standings = tables.standings(board, position)
+    for (tile, next) in moves_from(board, position) {
+      for at, after in tables.standings(board, next) {
+        expect (after.moves - standings[at].moves).abs() == Int(grouping[at].has(tile))
+      }
     }
 
-    if tables.standings(board, position) is [first, ..] {
+    if standings is [first, ..] {
       edit floor = floors.get_or_insert(first.stance.shape, first.moves)
       floor = min(floor, first.moves)
       if first.moves == floor + max_over_floor { capped += 1 }
@@ -35,6 +40,12 @@ test "nor does it when entries are capped" {
   board = board_of("1 2 3 4/5 # 6 7/8 9 . #")
   pars = true_pars(board, max_par: 70)
   expect expect_sound(board, [[0, 1, 2, 3, 4, 5, 7], [6, 8]], pars) > 1000
+}
+
+test "nor does it with a capped twin" {
+  board = board_of("1 2 3 4 5/6 # . # 7/8 9 10 11 12")
+  pars = true_pars(board, max_par: 52)
+  expect expect_sound(board, [[0, 1, 2, 5, 8, 9], [3, 4, 7, 10, 11, 12]], pars) > 0
 }
 
 test "two tiles that have to pass each other cost more together than apart" {
