@@ -140,6 +140,39 @@ pub fn Board.are_beside(self, a: Cell, b: Cell) -> Bool {
   (first.row - second.row).abs() + (first.column - second.column).abs() == 1
 }
 
+// Returns 1 if a position's solutions have an odd number of moves, and 0 if it's even. If the board
+// were checkered, each move would take the gap to the other color.
+pub fn Board.parity_of(self, position: Position) -> Int {
+  claim every path: List<Cell> {
+    if @is_solved_by(position, path) { path.size % 2 == result }
+  }
+
+  gap = position.find(@gap) else panic("a position has a gap")
+  prove every path: List<Cell> {
+    if @leads_home(position, gap, path) { path.size % 2 == Int(@is_dark(gap) != @is_dark(@gap)) }
+  } by {
+    @colors_alternate(position, gap, path)
+  }
+
+  Int(@places[gap].is_dark() != @places[@gap].is_dark())
+}
+
+fn Place.is_dark(self) -> Bool { (@row + @column) % 2 == 1 }
+
+spec fn Board.is_dark(self, cell: Int) -> Bool {
+  @places.get(cell) is some(place) and place.is_dark()
+}
+
+proof fn Board.colors_alternate(self, position: [Tile], gap: Int, path: [Cell]) {
+  require @leads_home(position, gap, path)
+  claim path.size % 2 == Int(@is_dark(gap) != @is_dark(@gap))
+  decreases path.size
+
+  if path.first() is some(next) {
+    @colors_alternate(swapped(position, gap, next), next, path[1..])
+  }
+}
+
 // A position that can be solved has just one gap.
 pub proof fn Board.gap_is_found(self, position: [Tile], gap: Int, path: [Cell]) {
   require @leads_home(position, gap, path)

@@ -7,7 +7,7 @@
 // Few of a pass's positions are near the goal, but that's where most solutions make their last move
 // against the estimate. So a wide searcher follows lines that are two moves over the limit there.
 // If that finds a *runner-up*, and the pass finds nothing shorter, the next pass isn't needed.
-import ./board { Board, Position, Tile, direction_count }
+import ./board { Board, Cell, Position, Tile, direction_count }
 import ./crew
 import ./layout { Layout }
 import ./mirror { Mirror }
@@ -47,13 +47,35 @@ pub fn shortest(
 ) -> Report {
   require turn_size >= direction_count
 
-  start = guide.start_at(scramble)
-  if start.estimate() == 0 { return Report { ending: :found([]), visited: 1 } }
+  // No solution is shorter than the one that's found, or than the bound that's given.
+  claim every path: List<Cell> {
+    if guide.board.is_solved_by(scramble, path) and guide.is_thorough(scramble, path.size) {
+      match result.ending {
+        :found(moves) => moves.size <= path.size
+        :ran_out(at_least) => at_least <= path.size
+      }
+    }
+  }
 
+  start = guide.start_at(scramble)
   var limit = start.estimate(), visited = 1
+  if limit == 0 { return Report { ending: :found([]), visited } }
+
+  // Otherwise the limit would step over the par.
+  if limit % 2 != guide.board.parity_of(scramble) { panic("the estimate has a solution's parity") }
   loop {
-    match guide.run_pass(start, limit, limit / 2, edit visited, allowance, turn_size) {
-      :found(moves) => return Report { ending: :found(moves), visited }
+    invariant limit % 2 == guide.board.parity_of(scramble)
+    invariant every path: List<Cell> {
+      if guide.board.is_solved_by(scramble, path) and guide.is_thorough(scramble, path.size) {
+        limit <= path.size
+      }
+    }
+
+    pass = guide.run_pass(start, limit, limit / 2, visited, allowance, turn_size)
+    visited = pass.visited
+    match pass.ending {
+      :found(moves) if moves.size == limit => return Report { ending: :found(moves), visited }
+      :found(_) => panic("a pass finds a solution of just its limit")
       :ran_out => return Report { ending: :ran_out(limit), visited }
       :exhausted(some(trail)) => return Report {
         ending: :found(guide.retrace(start, trail, limit + 2)),
@@ -64,11 +86,31 @@ pub fn shortest(
   }
 }
 
+// What the claims on pars take for granted, of a scramble that has a solution of this length: the
+// tables never overstate, and a pass with that limit doesn't come to its end without finding one.
+// The tests check both.
+pub spec fn Guide.is_thorough(self, scramble: Position, length: Size) -> Bool {
+  @tables.never_overstate(@board)
+    and if @start_at(scramble) returns start {
+      every visited: Int {
+        every allowance: Int {
+          every turn_size: Int {
+            if @run_pass(start, length, length / 2, visited, allowance, turn_size) returns pass {
+              pass.ending is not :exhausted(_)
+            }
+          }
+        }
+      }
+    }
+}
+
 pub fn Guide.mirror(self) -> Mirror? { (try @layout).mirror() }
 
 fn Guide.start_at(self, position: Position, route: State? = none) -> Start {
   Start.new(@board, @tables, @mirror(), position, route)
 }
+
+data Pass { ending: crew.Ending<List<Tile>>, visited: Int }  // The count includes earlier passes.
 
 // It looks for a runner-up where the estimate is at most `reach`.
 fn Guide.run_pass(
@@ -76,10 +118,11 @@ fn Guide.run_pass(
   start: Start,
   limit: Int,
   reach: Int,
-  edit visited: Int,
+  earlier_visits: Int,
   allowance: Int,
   turn_size: Int,
-) -> crew.Ending<List<Tile>> {
+) -> Pass {
+  var visited = earlier_visits
   if @layout is some(packing) and limit <= layout.max_limit {
     ending = crew.run_pass(
       wide.Searcher.new(packing, @tables, start, limit, reach),
@@ -94,7 +137,7 @@ fn Guide.run_pass(
       (edit searcher) => searcher.split(),
     )
 
-    return ending.map(winner => @retrace(start, winner.trail, limit))
+    return Pass { ending: ending.map(winner => @retrace(start, winner.trail, limit)), visited }
   }
 
   ending = crew.run_pass(
@@ -113,12 +156,14 @@ fn Guide.run_pass(
     (edit searcher) => searcher.split(@tables),
   )
 
-  ending.map(winner => winner.moves())
+  Pass { ending: ending.map(winner => winner.moves()), visited }
 }
 
 // Returns a solution that a wide searcher found. A trail only holds the first of its choices, so it
 // looks again from where those lead, which leaves very little to search.
 fn Guide.retrace(self, start: Start, first_trail: u32, par: Int) -> List<Tile> {
+  claim result.size == par
+
   packing = @layout else panic("a wide searcher has a layout")
   var moves = List<Tile>()
   var position = copy start.views[0].position

@@ -92,13 +92,13 @@ fn passes(guide: Guide, scramble: Position, turn_size: Int) -> List<Int> {
   start = guide.start_at(scramble)
   var counts = List<Int>(), limit = start.estimate()
   while limit > 0 {
-    var visited = 0
-    if guide.run_pass(start, limit, 0, edit visited, plenty, turn_size) is :found(moves) {
+    pass = guide.run_pass(start, limit, 0, 0, plenty, turn_size)
+    if pass.ending is :found(moves) {
       expect guide.board.replays_to_goal(scramble, moves)
       return counts + [moves.size]
     }
 
-    counts.push(visited)
+    counts.push(pass.visited)
     limit += 2
   }
 
@@ -177,13 +177,11 @@ test "a runner-up saves the last pass, but never wins over a shorter solution" {
     for seed in 0..20 {
       scramble = scrambled(board, seed, 60)
       (start, par) = (guide.start_at(scramble), passes(guide, scramble, 700).last() else 0)
-      var visited = 0
-      expect guide.run_pass(start, par, par, edit visited, plenty, 50) is :found(moves)
+      expect guide.run_pass(start, par, par, 0, plenty, 50).ending is :found(moves)
         and moves.size == par
       if start.estimate() > par - 2 { continue }
 
-      if guide.run_pass(start, par - 2, par / 2, edit visited, plenty, 50)
-          is :exhausted(some(trail)) {
+      if guide.run_pass(start, par - 2, par / 2, 0, plenty, 50).ending is :exhausted(some(trail)) {
         expect board.replays_to_goal(scramble, guide.retrace(start, trail, par))
         saved += 1
       }

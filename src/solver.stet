@@ -1,6 +1,6 @@
 // Gives the verdict on each scramble.
 import parallel
-import ./board { Position, Tile }
+import ./board { Cell, Position, Tile }
 import ./puzzle { Scramble }
 import ./search { Allowance, Guide }
 import ./solvable { Obstacle, find_obstacle }
@@ -12,6 +12,14 @@ pub data Answer { verdict: Verdict, visited: Int }
 pub fn solve(guide: Guide, scramble: Position, allowance: Allowance) -> Answer {
   // Every solution replays to the goal. This holds because it's checked below.
   claim if result.verdict is :solved(moves) { guide.board.replays_to_goal(scramble, moves) }
+
+  // A par is true, and so is a lower bound.
+  claim every path: List<Cell> {
+    if guide.board.is_solved_by(scramble, path) and guide.is_thorough(scramble, path.size) {
+      (if result.verdict is :solved(moves) { moves.size <= path.size })
+        and if result.verdict is :ran_out(at_least) { at_least <= path.size }
+    }
+  }
 
   // Whether a scramble is called impossible doesn't depend on the tables or the allowance.
   claim (result.verdict is :impossible(_)) == (find_obstacle(guide.board, scramble) is not none)
@@ -61,6 +69,11 @@ pub fn solve_in_turn<E>(
 // Of several answers for one scramble, returns the quickest that settled it, or else the one that
 // got furthest.
 pub fn best_of(answers: [Answer]) -> Answer {
+  claim answers.has(result)
+  claim if result.verdict is :ran_out(highest) {
+    every answer in answers { answer.verdict is :ran_out(at_least) and at_least <= highest }
+  }
+
   best = answers.min_by(answer => match answer.verdict {
     :solved(_) | :impossible(_) => (0, answer.visited)
     :ran_out(at_least) => (1, -at_least)
