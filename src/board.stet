@@ -1,4 +1,5 @@
 // A board, the positions of its tiles, and the rule for a move.
+import arrays
 
 // The open cells are numbered in reading order. Walls have no number.
 pub type Cell = Size
@@ -23,6 +24,18 @@ pub type Board {
   pub readonly gap: Tile,
   pub readonly neighbors: List<[Cell?; direction_count]>,
 }
+  claim @gap < @places.size and @neighbors.size == @places.size
+
+  // No move is left out of the neighbors.
+  claim every a, own in @neighbors {
+    every b, place in @places {
+      if is_beside(@places[a], place) { own.has(b) }
+    }
+  }
+
+spec fn is_beside(a: Place, b: Place) -> Bool {
+  (a.row - b.row).abs() + (a.column - b.column).abs() == 1
+}
 
 pub inline fn opposite(direction: Int) -> Int { direction_count - 1 - direction }
 
@@ -30,14 +43,16 @@ pub fn Board.new(take places: List<Place>, take numbers: List<Int>, gap: Tile) -
   require numbers.size == places.size, gap < places.size
 
   var cell_at = Map<(Int, Int), Cell>()
-  for cell, place in places { cell_at[(place.row, place.column)] = cell }
-
-  var neighbors = List<[Cell?; direction_count]>.filled(places.size, [none; direction_count])
   for cell, place in places {
-    for direction, (down, right) in steps {
-      neighbors[cell][direction] = cell_at.get((place.row + down, place.column + right))
-    }
+    invariant every done in 0..cell { cell_at.get((places[done].row, places[done].column)) == done }
+
+    if cell_at.has((place.row, place.column)) { panic("each cell has its own place") }
+    cell_at[(place.row, place.column)] = cell
   }
+
+  neighbors = places.map(place => {
+    arrays.map(steps, ((down, right)) => cell_at.get((place.row + down, place.column + right)))
+  })
 
   Board { places, numbers, gap, neighbors }
 }
@@ -84,9 +99,7 @@ pub spec fn Board.leads_home(self, position: [Tile], gap: Int, path: [Cell]) -> 
 }
 
 pub spec fn Board.touches(self, a: Int, b: Int) -> Bool {
-  0 <= a < @places.size
-    and 0 <= b < @places.size
-    and (@places[a].row - @places[b].row).abs() + (@places[a].column - @places[b].column).abs() == 1
+  0 <= a < @places.size and 0 <= b < @places.size and is_beside(@places[a], @places[b])
 }
 
 pub spec fn swapped(position: [Tile], a: Int, b: Int) -> [Tile] {

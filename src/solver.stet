@@ -21,6 +21,11 @@ pub fn solve(guide: Guide, scramble: Position, allowance: Allowance) -> Answer {
     }
   }
 
+  // A scramble that has a solution is never called impossible.
+  claim every path: List<Cell> {
+    if guide.board.is_solved_by(scramble, path) { result.verdict is not :impossible(_) }
+  }
+
   // Whether a scramble is called impossible doesn't depend on the tables or the allowance.
   claim (result.verdict is :impossible(_)) == (find_obstacle(guide.board, scramble) is not none)
 
