@@ -7,6 +7,7 @@
 //
 // The other columns hold the position itself, in one of two schemes.
 import ./board { Board, opposite }
+import ./counts
 import ./mirror { Mirror }
 import ./orders { GroupSize }
 import ./placements
@@ -100,10 +101,17 @@ fn find_edges(board: Board, allowed: Routes) -> (List<u32>, List<u32>)? {
 // Returns the columns for the first move from a position.
 pub fn Layout.pack(self, tables: Tables, start: Start, limit: Int) -> List<u32> {
   require start.estimate() <= limit <= max_limit + 2
+  claim result.size >= first_position_column
+  claim counts.room_in(result[trail_column]) == limit + 2
+  claim counts.are_in_range(result[control_column], result[trail_column])
 
-  var columns: List<u32> = [@first_edges[start.route], u32((1 << 8) | (limit + 2))]
-  for at, view in start.views {
-    columns[control_column] |= u32(view.estimate() << (edge_bits + 8 * at))
+  first = start.views[0].estimate()
+  second = if start.views.size > 1 { start.views[1].estimate() } else { 0 }
+  control = counts.new_control(u16(@first_edges[start.route]), u8(first), u8(second))
+  var columns: List<u32> = [control, u32(256 + limit + 2)]
+  for view in start.views {
+    invariant columns.size >= 2 and columns[0] == control and columns[1] == 256 + limit + 2
+
     columns.append(match @scheme {
       :by_placement(scheme) => scheme.columns_for(view)
       :by_stance(scheme) => scheme.columns_for(tables, view)

@@ -1,11 +1,15 @@
 // Looks up a batch of moves in the tables, as Database.after_move does for one.
 //
-// Each stage goes through the whole batch, so that its reads don't wait for each other. The scheme
-// makes sure that none of the arithmetic wraps, apart from a step of minus one.
+// Each stage goes through the whole batch, so that its reads don't wait for each other. The
+// arithmetic may wrap, so that it needs no guards, and proofs/lookup shows that it doesn't.
+part proofs/lookup
+
 import ./batch { Column, Effects, RowCount, Rows, no_rows }
+import ./counts { amount, fall, is_change }
+import ./entries
 import ./layout { first_position_column }
 import ./rows { Row, gather, lane_count, load, pick, row_of }
-import ./stances { Geometry, Scheme }
+import ./stances { Fields, Geometry, Scheme }
 import ./tables { Tables }
 
 // What each stage leaves for the next.
@@ -52,8 +56,7 @@ pub inline fn Stages.estimate<planes, stance_count>(
   for row in 0..row_count {
     steps = @read_entry<stance_count>(scheme, row, edit flips[planes..])
     earlier = if view == 0 { rows.zeros } else { effects.steps[row] }
-    effects.steps[row] =
-      row_of(lane => earlier[lane] +% (steps[lane] <<% (layout.edge_bits + 8 * view)))
+    effects.steps[row] = row_of(lane => counts.with_change(earlier[lane], view, steps[lane]))
   }
 }
 
@@ -108,7 +111,7 @@ inline fn Stages.find_move<planes, stance_count>(
   @indexes[row] = row_of(lane => {
     shape = fields[lane] >> Int(shape_shifts[lane] & 31)
     direction = (directions[lane] >> Int((edges[lane] >> (layout.direction_shift - 1)) & 6)) & 3
-    first[lane] +% shape *% each[lane] +% (slots[lane] <<% 2) +% direction
+    move_number(first[lane], shape, each[lane], slots[lane], direction)
   })
 
   (@groups[row], @before[row], @slots[row]) = (groups, fields, slots)
@@ -117,7 +120,7 @@ inline fn Stages.find_move<planes, stance_count>(
 // Finds each group's new shape and order, and so which entry it needs.
 inline fn Stages.find_stance(edit self, scheme: Scheme, row: RowNumber) {
   (groups, fields, moves, slots) = (@groups[row], @before[row], @found[row], @slots[row])
-  (counts, first) =
+  (order_counts, first) =
     (pick(scheme.fields.order_count, groups), pick(scheme.fields.first_turn, groups))
   order_masks = pick(scheme.fields.order_mask, groups)
   orders = gather(scheme.turns, row_of(lane => {
@@ -125,13 +128,25 @@ inline fn Stages.find_stance(edit self, scheme: Scheme, row: RowNumber) {
 
     // Most moves leave the order alone, and those all read the same part of the list.
     turn = if from == to { 0 } else { (from <<% 3) | to }
-    first[lane] +% turn *% counts[lane] +% ((fields[lane] >> 2) & order_masks[lane])
+    first[lane] +% turn *% order_counts[lane] +% ((fields[lane] >> 2) & order_masks[lane])
   }))
 
   shape_shifts = pick(scheme.fields.shape_shift, groups)
-  @indexes[row] = row_of(lane => (moves[lane] >> 3) *% counts[lane] +% orders[lane])
-  @after[row] =
-    row_of(lane => ((moves[lane] >> 3) <<% Int(shape_shifts[lane] & 31)) | (orders[lane] <<% 2))
+  @indexes[row] = row_of(lane => entry_number(moves[lane] >> 3, order_counts[lane], orders[lane]))
+  @after[row] = row_of(lane => field_for(moves[lane] >> 3, shape_shifts[lane], orders[lane]))
+}
+
+inline fn move_number(first: u32, shape: u32, moves_each: u32, slot: u32, direction: u32) -> u32 {
+  first +% shape *% moves_each +% (slot <<% 2) +% direction
+}
+
+inline fn entry_number(shape: u32, order_count: u32, order: u32) -> u32 {
+  shape *% order_count +% order
+}
+
+// It leaves the group's moves at 0.
+inline fn field_for(shape: u32, shape_shift: u32, order: u32) -> u32 {
+  (shape <<% Int(shape_shift & 31)) | (order <<% 2)
 }
 
 // Finds whether each estimate rises or falls, as entries.after_move does but modulo 4, and returns
@@ -142,17 +157,34 @@ inline fn Stages.read_entry<stance_count>(
   row: RowNumber,
   edit flips: [Rows],
 ) -> Row {
+  // A move changes what the group needs by one. Whichever way that is, the step says so.
+  claim every lane in 0..lane_count {
+    follows_entry(
+      @before[row][lane],
+      entries.in_word(@found[row][lane], @indexes[row][lane] % 8),
+      result[lane],
+    )
+  }
+
+  // Only the group's own field changes, to its new stance and its new moves.
+  claim every lane in 0..lane_count {
+    every stance in 0..stance_count {
+      group = @groups[row][lane] % 16
+      flips[stance][row][lane]
+        == if scheme.fields.column[group] == stance {
+          flip_for(@before[row][lane], @after[row][lane], result[lane], scheme.fields.shift[group])
+        } else {
+          0
+        }
+    }
+  }
+
   (indexes, before, after, words) = (@indexes[row], @before[row], @after[row], @found[row])
-  steps = row_of(lane => {
-    entry = words[lane] >> Int((indexes[lane] <<% 2) & 31)
-    if (entry ^ ((before[lane] +% 1) >> 1)) & 1 == 0 { u32(1) } else { u32.max_value() }
-  })
+  steps = row_of(lane => step_for(before[lane], words[lane], indexes[lane]))
 
   (own_columns, shifts) =
     (pick(scheme.fields.column, @groups[row]), pick(scheme.fields.shift, @groups[row]))
-  changes = row_of(lane => {
-    ((after[lane] | ((before[lane] +% steps[lane]) & 3)) ^ before[lane]) <<% Int(shifts[lane] & 31)
-  })
+  changes = row_of(lane => flip_for(before[lane], after[lane], steps[lane], shifts[lane]))
 
   for stance in 0..stance_count {
     flips[stance][row] =
@@ -160,4 +192,28 @@ inline fn Stages.read_entry<stance_count>(
   }
 
   steps
+}
+
+// Whether a step is right for any moves that a field could stand for, given the next entry.
+spec fn follows_entry(field: u32, entry: Int, step: u32) -> Bool {
+  is_change(step) and every moves: Size {
+    if moves % 4 == field % 4 {
+      (if entry == (moves + 1) / 2 % 16 { step == 1 })
+        and if moves > 0 and entry == (moves - 1) / 2 % 16 { step == fall }
+    }
+  }
+}
+
+inline fn step_for(field: u32, word: u32, index: u32) -> u32 {
+  claim follows_entry(field, entries.in_word(word, index % 8), result)
+
+  entry = word >> Int((index <<% 2) & 31)
+  prove entry % 2 == entries.in_word(word, index % 8) % 2 by bits
+  prove ((entry ^ ((field +% 1) >> 1)) & 1 == 0) == (entry % 2 == (field % 4 + 1) / 2 % 2) by bits
+  if (entry ^ ((field +% 1) >> 1)) & 1 == 0 { 1 } else { fall }
+}
+
+// Returns the bits of a column that change. `stance` is the new field, without the group's moves.
+inline fn flip_for(field: u32, stance: u32, step: u32, shift: u32) -> u32 {
+  ((stance | ((field +% step) & 3)) ^ field) <<% Int(shift & 31)
 }

@@ -3,15 +3,13 @@
 // A group's cells are side by side in one column, and make its *placement*. A small group has so
 // few that it's worth noting, for each, which moves raise its entry. That takes half a byte for
 // each member, and then a visit is one read where following a stance takes three.
-//
-// Every index fits in 32 bits, so none of the arithmetic here wraps, apart from a step of minus
-// one.
 import arrays
 import parallel
 import ./batch { Column, Effects, RowCount }
 import ./board { Board, Cell, direction_count }
+import ./counts
 import ./database { Database }
-import ./layout { edge_bits, first_position_column, max_cells }
+import ./layout { first_position_column, max_cells }
 import ./mirror
 import ./orders { GroupSize }
 import ./rows { Row, gather, lane_count, load, row_of }
@@ -181,11 +179,8 @@ pub inline fn Scheme.estimate<n>(
     bits = effects.steps[row]
     found = gather(@rises, row_of(lane => bits[lane] >> 5))
     effects.steps[row] = row_of(lane => {
-      if (found[lane] >> Int(bits[lane] & 31)) & 1 == 1 {
-        1 << edge_bits
-      } else {
-        u32.max_value() <<% edge_bits
-      }
+      rises = (found[lane] >> Int(bits[lane] & 31)) & 1 == 1
+      counts.with_change(0, 0, if rises { 1 } else { counts.fall })
     })
   }
 }
@@ -193,14 +188,25 @@ pub inline fn Scheme.estimate<n>(
 // Returns each move's bit in `rises`, given the column that has its tile and the tile's mark.
 inline fn Scheme.bits_for(self, words: Row, marks: Row, edges: Row) -> Row {
   (shifts, field_masks, first_bits) = (@shifts, @masks, @first_bits)
-  (cell_excess, pair_excess) = (32 - @cell_count, 1024 - @cell_count * @cell_count)
+  cell_count = @cell_count
   row_of(lane => {
     mark = Int(marks[lane] & 31)
     cells = (words[lane] >> Int(shifts[mark] & 31)) & field_masks[mark]
-
-    // The cells are digits in base 32. This makes the number of cells their base, a pair at a time.
-    pairs = cells -% ((cells >> 5) & 0x7c1f) *% cell_excess
-    placement = pairs -% (pairs >> 10) *% pair_excess
+    placement = placement_for(cells, cell_count)
     first_bits[mark] +% placement *% placement_bits +% ((edges[lane] >> layout.direction_shift) & 3)
   })
+}
+
+// The cells are digits in base 32. This makes the number of cells their base, a pair at a time.
+inline fn placement_for(cells: u32, base: u32) -> u32 {
+  claim if base <= max_cells and cells < 1 << (cell_bits * max_size) {
+    result
+      == cells % 32
+        + base * (cells / 32 % 32 + base * (cells / 1024 % 32 + base * (cells / 32_768)))
+  } by {
+    cases base
+  }
+
+  pairs = cells -% ((cells >> 5) & 0x7c1f) *% (32 -% base)
+  pairs -% (pairs >> 10) *% (1024 -% base *% base)
 }

@@ -27,6 +27,26 @@ pub data Fields {
   first_word: Row = rows.zeros,
 }
 
+// Whether a group's field is within its column and has room for any of its stances, and whether
+// all its moves and entries can be numbered in 32 bits.
+pub fn Fields.has_room(self, group: rows.Lane, shape_count: u32) -> Bool {
+  (shift, mask, shape_shift) = (@shift[group], @mask[group], @shape_shift[group])
+  shift < 32
+    and mask >= 3
+    and mask & (mask +% 1) == 0
+    and (mask <<% shift) >> shift == mask
+    and 2 <= shape_shift < 32
+    and @order_mask[group] == (u32(1) << (shape_shift - 2)) - 1
+    and @order_count[group] <= @order_mask[group] + 1
+    and u64(shape_count) << shape_shift <= u64(mask) + 1
+    and @first_move[group] + u64(shape_count) * @moves_each[group] <= 1 << 32
+}
+
+// Whether two groups' fields have no bit in common.
+pub fn Fields.are_apart(self, a: rows.Lane, b: rows.Lane) -> Bool {
+  @column[a] != @column[b] or (@mask[a] <<% (@shift[a] & 31)) & (@mask[b] <<% (@shift[b] & 31)) == 0
+}
+
 // A searcher's code is made for a number of columns, so a scheme takes the first form with room.
 pub table Form   | planes: Size | stances: Size {
   three_groups   | 2            | 3
@@ -87,8 +107,7 @@ pub fn bytes_for(size: orders.GroupSize) -> Size { 4 * turn_count(size) }
 
 fn turn_count(size: orders.GroupSize) -> Size { size * max_group_size * orders.count_for(size) }
 
-// Returns none if the tables are too large. Otherwise every index into the tables fits
-// in 32 bits, so a wide searcher's sums and products never wrap.
+// Returns none if the tables are too large.
 pub fn find(board: Board, tables: Tables) -> Scheme? {
   if tables.groups.size > lane_count { return none }
   if max(tables.moves.size, tables.words.size) > u32.max_value() { return none }
@@ -124,6 +143,8 @@ pub fn find(board: Board, tables: Tables) -> Scheme? {
     fields.first_word[at] = u32(group.first_word)
   }
 
+  check_fields(fields, tables)
+
   form = try Form.all.first_where(
     each => tables.groups.size <= 1 << each.planes and used_bits.size <= each.stances
   )
@@ -131,6 +152,19 @@ pub fn find(board: Board, tables: Tables) -> Scheme? {
   var geometries: List<Geometry> = [Geometry.new(board, tables, symmetry.identity(board))]
   if glass is some(own) { geometries.push(Geometry.new(board, tables, own)) }
   Scheme { mirror: glass, geometries, turns, fields, form }
+}
+
+// A wide searcher's arithmetic relies on this (see proofs/lookup).
+fn check_fields(fields: Fields, tables: Tables) {
+  for at, group in tables.groups {
+    if not fields.has_room(at, u32(tables.kinds[group.kind].shapes.count)) {
+      panic("each field has room")
+    }
+
+    for earlier in 0..at {
+      if not fields.are_apart(earlier, at) { panic("no two fields overlap") }
+    }
+  }
 }
 
 fn add_turns(kind: tables.Kind, edit turns: List<u32>) {

@@ -51,6 +51,7 @@ pub fn Start.new(
 
 pub fn Start.estimate(self) -> Size {
   claim result == 0 or any view in @views { view.total() == result }
+  claim every view in @views { view.total() <= result }
 
   var highest = 0
   for view in @views { highest = max(highest, view.estimate()) }

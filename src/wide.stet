@@ -5,16 +5,15 @@
 // that's within the limit, and to its *sibling*, which is the next move from its old one. What
 // doesn't fit in the next batch goes on a stack. So the search is still depth first, and the many
 // reads of the tables overlap.
-//
-// The layout makes sure that none of the arithmetic here wraps, apart from a step of minus one.
 import masks
 import cpu/simd
 import cpu/simd512
 import ./batch { Column, Effects, RowCount, batch_size }
 import ./board { Board, Position, Tile, direction_count }
+import ./counts
 import ./crew { Turn }
 import ./layout {
-  Layout, control_column, edge_bits, edge_mask, first_position_column, has_sibling, trail_column,
+  Layout, control_column, edge_mask, first_position_column, has_sibling, trail_column,
 }
 import ./lookup
 import ./placements
@@ -215,18 +214,14 @@ inline fn Searcher.move_on(
   for row in 0..RowCount(count.ceil_div(lane_count)) {
     (at, edges, steps) = (row * lane_count, effects.edges[row], effects.steps[row])
     (controls, trails) = (load(columns[control_column], at), load(columns[trail_column], at))
-    moved =
-      row_of(lane => ((controls[lane] & ~edge_mask) | (edges[lane] & edge_mask)) +% steps[lane])
-    (taken, passed) = (after_choice(trails, edges, 0), after_choice(trails, edges, 1))
+    moved = row_of(lane => counts.after_step(controls[lane], edges[lane], steps[lane]))
+    taken = row_of(lane => counts.after_choice(trails[lane], edges[lane], 0))
+    passed = row_of(lane => counts.after_choice(trails[lane], edges[lane], 1))
 
     real = u16.wrap((1 << min(count - at, lane_count)) - 1)
-    estimates =
-      row_of(lane => max((moved[lane] >> edge_bits) & 0xff, moved[lane] >> (edge_bits + 8)))
     reach = @reach
-    needed =
-      row_of(lane => if estimates[lane] > reach { estimates[lane] +% 2 } else { estimates[lane] })
-    within = real & masks.bitmask_x16(lane => needed[lane] < trails[lane] & 0xff)
-    at_goal = within & masks.bitmask_x16(lane => estimates[lane] == 0)
+    within = real & masks.bitmask_x16(lane => counts.is_within(moved[lane], trails[lane], reach))
+    at_goal = within & masks.bitmask_x16(lane => counts.estimate(moved[lane]) == 0)
     if at_goal != 0 {
       in_time = at_goal & masks.bitmask_x16(lane => trails[lane] & 0xff > 2)
       if in_time != 0 { return :found(pick(taken, lanes_in(in_time))[0]) }
@@ -243,9 +238,13 @@ inline fn Searcher.move_on(
     store(
       edit next[control_column],
       first_sibling,
-      pick(row_of(lane => controls[lane] +% 1), siblings),
+      pick(row_of(lane => counts.next_edge(controls[lane])), siblings),
     )
-    store(edit next[trail_column], first_child, pick(row_of(lane => taken[lane] -% 1), children))
+    store(
+      edit next[trail_column],
+      first_child,
+      pick(row_of(lane => counts.after_move(taken[lane])), children),
+    )
     store(edit next[trail_column], first_sibling, pick(passed, siblings))
     for column in first_position_column..columns.size {
       (before, flip) = (load(columns[column], at), flips[column][row])
@@ -259,16 +258,6 @@ inline fn Searcher.move_on(
   }
 
   :left(end)
-}
-
-// Above its low byte, a trail has a 1 and then a bit for each edge that had a sibling, which is 1
-// if the edge was passed over. Once it's full, it stays as it is.
-inline fn after_choice(trails: Row, edges: Row, choice: u32) -> Row {
-  row_of(lane => if edges[lane] & ~trails[lane] & has_sibling != 0 {
-    trails[lane] +% (trails[lane] & ~0xff) +% (choice << 8)
-  } else {
-    trails[lane]
-  })
 }
 
 // Makes the moves that a trail gives, until it runs out or there are `par`. Returns the new route.
