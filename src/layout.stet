@@ -45,6 +45,7 @@ pub type Layout {
   pub readonly edges: List<u32>,
   pub readonly scheme: Scheme,
 }
+  claim @edges.size <= edge_mask
 
 // Returns the size of the part that grows with the groups.
 pub fn bytes_for(board: Board, sizes: [GroupSize]) -> Int {
@@ -77,6 +78,8 @@ pub fn Layout.mirror(self) -> Mirror? {
 }
 
 fn find_edges(board: Board, allowed: Routes) -> (List<u32>, List<u32>)? {
+  claim if result is some((_, all)) { all.size <= edge_mask }
+
   var first_edges = List<u32>(), edges: List<u32> = [0], afters: List<Int> = [0]
   for state in 0..allowed.state_count() {
     (gap, first) = (allowed.gap_in(state), edges.size)
