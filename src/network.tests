@@ -1,23 +1,50 @@
-import random
+// Returns a set of a block's orders, given each one's spot.
+fn set_of<n>(spots: [Spot], has: fn(Size) -> Bool, size: GroupSize) -> [Row; n] {
+  var by_family = [u32(0); max_block_families], set = [rows.zeros; n]
+  for at, spot in spots { by_family[spot.family] |= u32(has(at)) << spot.bit }
+  for row in 0..n {
+    set[row] = row_of(lane => by_family[family_in(size, row, lane)])
+  }
 
-// Puts one order in a set, and checks that taking a move back gives just the order that it came
-// from.
+  set
+}
+
+// A network copies each bit from one place. So ten sets, in which each order spells out its own
+// number, show where every bit comes from.
 fn expect_taken_back<n>(size: GroupSize) {
   all = Orders.new(size)
-  networks = Networks<n>.new(all, size)
-  var rng = random.new(1)
-  for _ in 0..200 {
-    (from, to, order) = (rng.below(size), rng.below(size), Order(rng.below(all.count)))
-    (before, after) = (spot_for(order, size), spot_for(all.after_move(from, to)[order], size))
-    number = (from * size + to) * block_count(size) + before.block
-    expect networks.source_blocks[number] == after.block
-    for row in 0..n {
-      expect networks.all[number].take_back(only<n>(after, size), row) == only<n>(before, size)[row]
+  (networks, blocks) = (Networks<n>.new(all, size), block_count(size))
+  block_size = all.count / blocks
+  spots = List.filled_by(block_size, at => spot_for(Order(at), size))
+  sources = List.filled_by(10, bit => set_of<n>(spots, at => ((at + 1) >> bit) & 1 == 1, size))
+  for number, network in networks.all {
+    (move, block) = (number / blocks, number % blocks)
+    after = all.after_move(move / size, move % size)[block * block_size..(block + 1) * block_size]
+    expect after.all(order => order / block_size == networks.source_blocks[number])
+    for bit, source in sources {
+      before = set_of<n>(spots, at => ((after[at] % block_size + 1) >> bit) & 1 == 1, size)
+      for row in 0..n { expect network.take_back(source, row) == before[row] }
     }
   }
 }
 
-test "a network takes back any move" {
-  size = each(4..=7)
+// The networks don't depend on the board, so these are all that there are.
+test "a network takes back every move of every order" {
+  size = each(4..=8)
   if rows_for(size) == 1 { expect_taken_back<1>(size) } else { expect_taken_back<2>(size) }
+}
+
+test "a set of one order has just that order's bit" {
+  size = each(4..=8)
+  block_size = orders.count_for(size) / block_count(size)
+  spots = List.filled_by(block_size, at => spot_for(Order(at), size))
+  for order in 0..orders.count_for(size) by 7 {
+    (spot, place) = (spot_for(Order(order), size), order % block_size)
+    expect spot == Spot { ..spots[place], block: order / block_size }
+    if rows_for(size) == 1 {
+      expect only<1>(spot, size) == set_of<1>(spots, at => at == place, size)
+    } else {
+      expect only<2>(spot, size) == set_of<2>(spots, at => at == place, size)
+    }
+  }
 }
