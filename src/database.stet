@@ -2,8 +2,8 @@
 // the gap stand, if the other tiles move for free.
 import ./board { Board, Cell, Position, Tile }
 import ./entries
-import ./orders { GroupSize, Member, Order, Orders, family_members, max_group_size }
-import ./shapes { Links, Shape }
+import ./orders { GroupSize, Member, Order, Orders, Slot, family_members, max_group_size }
+import ./shapes { Links, Move, Shape }
 import ./sweep
 
 // What all the databases for groups of one size have in common.
@@ -46,7 +46,8 @@ pub fn fill(board: Board, members: [Tile], index: Index, edit words: [u32]) {
 
 pub fn Database.standing_in(self, board: Board, position: Position) -> Standing {
   stance = @index.stance_in(board, @members, position)
-  Standing { stance, moves: @moves_from(board, stance) }
+  goal = @index.links.shapes.find(board, @members, board.gap)
+  Standing { stance, moves: @moves_from(stance, goal) }
 }
 
 // Returns the standing after a member slides into the gap, which has to be beside it that way.
@@ -56,10 +57,9 @@ pub inline fn Database.after_move(
   member: Member,
   direction: Int,
 ) -> Standing {
-  (shape, order) = (before.stance.shape, before.stance.order)
-  slot = @index.orders.slot_of(order, member)
-  move = @index.links.move_of(shape, slot, direction)
-  stance = Stance { shape: move.shape(), order: @index.orders.after_move(slot, move.slot())[order] }
+  slot = @index.orders.slot_of(before.stance.order, member)
+  move = @index.links.move_of(before.stance.shape, slot, direction)
+  stance = @index.after(before.stance, slot, move)
   Standing { stance, moves: entries.after_move(before.moves, @entry(stance)) }
 }
 
@@ -100,19 +100,60 @@ inline fn Database.entry(self, stance: Stance) -> entries.Entry {
 
 // An entry only gives the moves modulo 32, so this counts the moves that lower it. That leads to
 // the goal, or else to a capped stance of the goal's shape, and an entry gives either one in full.
-fn Database.moves_from(self, board: Board, start: Stance) -> Size {
-  goal = @index.links.shapes.find(board, @members, board.gap)
+fn Database.moves_from(self, start: Stance, goal: Shape) -> Size {
+  // It never gives more than the entry stands for.
+  claim every moves: Map<Stance, Size> {
+    if @stands_for(moves, goal) and moves.get(start) is some(own) { result <= own }
+  }
+
   var stance = start, steps = 0
   loop {
+    invariant every moves: Map<Stance, Size> {
+      if @stands_for(moves, goal) and moves.get(start) is some(own) {
+        moves.get(stance) is some(left) and left + steps == own
+      }
+    }
+
     remainder = @remainder(stance, goal)
     var lower: Stance? = none
     @index.each_neighbor(stance, next => {
+      invariant if lower is some(found) {
+        @index.are_neighbors(stance, found) and @entry(found) == entries.for_moves(remainder + 31)
+      }
+
       if @entry(next) == entries.for_moves(remainder + 31) { lower = next }
     })
 
     stance = lower else return steps + remainder
     steps += 1
   }
+}
+
+// Whether the entries are those for these numbers of moves, which each move changes by one.
+spec fn Database.stands_for(self, moves: Map<Stance, Size>, goal: Shape) -> Bool {
+  every stance, own in moves {
+    (if @remainder(stance, goal) returns remainder { remainder == own % 32 })
+      and (if @entry(stance) returns entry { entry == own / 2 % 16 })
+      and every next: Stance {
+        if @index.are_neighbors(stance, next) {
+          moves.get(next) is some(other) and (other - own).abs() == 1
+        }
+      }
+  }
+}
+
+spec fn Index.are_neighbors(self, stance: Stance, next: Stance) -> Bool {
+  any slot: Slot {
+    any move: Move {
+      @links.has_move(stance.shape, slot, move)
+        and @after(stance, slot, move) returns _
+        and @after(stance, slot, move) == next
+    }
+  }
+}
+
+inline fn Index.after(self, stance: Stance, slot: Slot, move: Move) -> Stance {
+  Stance { shape: move.shape(), order: @orders.after_move(slot, move.slot())[stance.order] }
 }
 
 fn Index.stance_in(self, board: Board, members: [Tile], position: Position) -> Stance {
@@ -131,12 +172,7 @@ inline fn Index.number_of(self, stance: Stance) -> Size {
 }
 
 inline fn Index.each_neighbor(self, stance: Stance, visit: fn(Stance)) {
-  @links.each_move(stance.shape, (slot, move) => {
-    visit(Stance {
-      shape: move.shape(),
-      order: @orders.after_move(slot, move.slot())[stance.order],
-    })
-  })
+  @links.each_move(stance.shape, (slot, move) => visit(@after(stance, slot, move)))
 }
 
 // A breadth-first search from the goal, for a group that has too few orders to take many at once.

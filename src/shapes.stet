@@ -141,6 +141,16 @@ pub inline fn Links.move_of(self, shape: Shape, slot: Slot, direction: Int) -> M
   Move { bits: @moves[shape * @shapes.moves_each() + slot * direction_count + direction] }
 }
 
+// Whether one of a shape's moves is this one, from that slot.
+pub spec fn Links.has_move(self, shape: Shape, slot: Int, move: Move) -> Bool {
+  outline = @shapes.outlines.get(shape) else return false
+  any exit in 0..32 {
+    (outline.exits >> exit) & 1 == 1
+      and exit / direction_count == slot
+      and @moves.get(shape * @shapes.moves_each() + exit) == move.bits
+  }
+}
+
 // Visits each of a shape's moves, with the slot that the tile leaves.
 pub inline fn Links.each_move(self, shape: Shape, visit: fn(Slot, Move)) {
   each_bit(@shapes.outlines[shape].exits, exit => {
@@ -171,6 +181,8 @@ pub inline fn Links.prefetch(self, shape: Shape) {
 inline fn each_bit(exits: Exits, visit: fn(Int)) {
   var remaining = exits
   while remaining != 0 {
+    invariant remaining & ~exits == 0
+
     visit(remaining.trailing_zeros())
     remaining &= remaining - 1
   }
