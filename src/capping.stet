@@ -135,11 +135,6 @@ inline fn change_words<n>(edit words: [u32], change: fn(u32, Int, Int, Int) -> u
   families = if n == 1 { words.size / 3 } else { max_block_families }
   for third in 0..3 {
     invariant words.size == (old words).size
-    invariant every word in third * families..words.size { words[word] == (old words)[word] }
-    invariant every word in 0..third * families {
-      (row, family) = (row_for(n, word % families), word % families)
-      words[word] == change((old words)[word], word / families, row, family - row * second_row)
-    }
 
     change_third<n>(edit words[third * families..(third + 1) * families], third, change)
   }

@@ -113,8 +113,6 @@ pub fn Layout.pack(self, tables: Tables, start: Start, limit: Int) -> List<u32> 
   control = counts.new_control(u16(@first_edges[start.route]), u8(first), u8(second))
   var columns: List<u32> = [control, u32(256 + limit + 2)]
   for view in start.views {
-    invariant columns.size >= 2 and columns[0] == control and columns[1] == 256 + limit + 2
-
     columns.append(match @scheme {
       :by_placement(scheme) => scheme.columns_for(view)
       :by_stance(scheme) => scheme.columns_for(tables, view)

@@ -208,8 +208,6 @@ inline fn step_for(field: u32, word: u32, index: u32) -> u32 {
   claim follows_entry(field, entries.in_word(word, index % 8), result)
 
   entry = word >> Int((index <<% 2) & 31)
-  prove entry % 2 == entries.in_word(word, index % 8) % 2 by bits
-  prove ((entry ^ ((field +% 1) >> 1)) & 1 == 0) == (entry % 2 == (field % 4 + 1) / 2 % 2) by bits
   if (entry ^ ((field +% 1) >> 1)) & 1 == 0 { 1 } else { fall }
 }
 

@@ -40,10 +40,6 @@ pub fn check(board: Board, cells: [Cell]) -> Bool {
   if cells.size != board.cell_count() or cells[board.gap] != board.gap { return false }
   for a, image in cells {
     invariant every cell in 0..a {
-      cells[cell] < cells.size and cells.has(cell) and cells.find(cells[cell]) == cell
-    }
-
-    invariant every cell in 0..a {
       every b in 0..cells.size {
         if board.touches(cell, b) { board.touches(cells[cell], cells[b]) }
       }

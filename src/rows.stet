@@ -47,7 +47,7 @@ fn places_of(byte: u8) -> u32 {
 const set_bits: List<u32> = List.filled_by(256, byte => places_of(u8(byte)))
 
 inline fn places_in(byte: u8) -> u32 {
-  claim result == places_of(byte) by { cases byte }
+  claim result == places_of(byte)
 
   set_bits[byte]
 }

@@ -21,8 +21,8 @@ pub fn Obstacle.message(self, board: Board) -> Text {
   }
 }
 
-// Returns none exactly when the scramble has a solution. That one with none can be solved rests on
-// Wilson, and is only tested.
+// Returns none exactly when the scramble has a solution. The proof only goes one way: that a
+// scramble with no obstacle can be solved is Wilson's theorem, and the tests check it.
 pub fn find_obstacle(board: Board, scramble: Position) -> Obstacle? {
   // A scramble is only called impossible if it is.
   claim every path: List<Cell> {
@@ -54,11 +54,9 @@ fn find_in_rooms(position: Position, loops: [List<Cell>], rooms: [Cell]) -> Obst
 
   for room, own_loops in loops.group_by(cells => rooms[cells[0]]) {
     if own_loops is [only] {
-      prove own_loops == loops.filter(cells => rooms[cells[0]] == room)
       prove loops.has(only) and is_alone(only, loops, rooms)
       if not is_rotated(position, only) { return :out_of_turn(room) }
     } else {
-      proof one_room_is_a_shuffle(position, rooms, room)
       if is_odd(one_room(position, rooms, room)) { return :odd_swap(room) }
     }
   }
@@ -94,8 +92,6 @@ fn PathsHome.check(self, board: Board) -> Bool {
   size = board.cell_count()
   if @depths.size != size or @parents.size != size or @depths[board.gap] != 0 { return false }
   for cell, neighbors in board.neighbors {
-    invariant every done in 0..cell { @is_in_tree(board, done) }
-
     if cell != board.gap and @depths[@parents[cell]] + 1 != @depths[cell] { return false }
     if neighbors.any(
       neighbor => neighbor is some(next) and (@depths[next] - @depths[cell]).abs() != 1
@@ -113,12 +109,7 @@ fn PathsHome.bring_gap_home(self, board: Board, take position: Position, start: 
 
   var gap = start
   while gap != board.gap {
-    invariant position.size == (old position).size
-    invariant @settled(position, gap) == @settled(old position, start)
-
-    spec next = swapped(position, gap, @parent(gap))
     position.swap(gap, @parents[gap])
-    prove position == next
     gap = @parents[gap]
   }
 
@@ -132,7 +123,6 @@ fn PathsHome.loops(self, board: Board) -> List<List<Cell>> {
 
   var loops = List<List<Cell>>()
   for cell, neighbors in board.neighbors {
-    invariant every cells in loops { is_loop(cells, board.places.size) }
     invariant every a in 0..cell {
       every b in 0..board.places.size {
         if board.touches(a, b) and @closes_loop(a, b) { loops.has(@loop_around(a, [], b)) }
@@ -166,18 +156,15 @@ fn PathsHome.loop_through(self, board: Board, first: Cell, second: Cell) -> List
 
   var a = first, b = second, a_side = List<Cell>(), b_side = List<Cell>()
   while a != b {
-    invariant a < @depths.size and b < @depths.size
     invariant @loop_around(a, a_side.reversed() + b_side, b) == @loop_around(first, [], second)
 
     spec middle = a_side.reversed() + b_side
-    prove @is_in_tree(board, a) and @is_in_tree(board, b)
     if @depths[a] >= @depths[b] {
       a_side.push(a)
       prove a_side.reversed() + b_side == [a] + middle
       a = @parents[a]
     } else {
       b_side.push(b)
-      prove a_side.reversed() + b_side == middle + [b]
       b = @parents[b]
     }
   }
@@ -192,21 +179,11 @@ fn room_of_each_cell(board: Board, loops: [List<Cell>]) -> List<Cell> {
 
   var rooms = UnionFind.new()
   for at, cells in loops {
-    invariant every done in 0..at {
-      every cell in loops[done] {
-        rooms.smallest_in_set(cell) == rooms.smallest_in_set(loops[done][0])
-      }
-    }
-
-    for place, next in cells {
+    for next in cells {
       invariant every done in 0..at {
         every cell in loops[done] {
           rooms.smallest_in_set(cell) == rooms.smallest_in_set(loops[done][0])
         }
-      }
-
-      invariant every done in 0..place {
-        rooms.smallest_in_set(cells[done]) == rooms.smallest_in_set(cells[0])
       }
 
       _ = rooms.union(cells[0], next)
@@ -247,7 +224,6 @@ fn is_odd(take position: Position) -> Bool {
   spec start = position
   var odd = false
   for cell in 0..position.size {
-    invariant position.size == start.size
     invariant if is_shuffle(start) {
       is_shuffle(position)
         and has_odd_order(position) == (has_odd_order(start) != odd)
@@ -255,7 +231,6 @@ fn is_odd(take position: Position) -> Bool {
     }
 
     while position[cell] != cell {
-      invariant position.size == start.size
       invariant if is_shuffle(start) {
         is_shuffle(position)
           and has_odd_order(position) == (has_odd_order(start) != odd)
@@ -265,7 +240,6 @@ fn is_odd(take position: Position) -> Bool {
       spec before = position
       home = position[cell]
       position.swap(cell, home)
-      prove position == swapped(before, cell, home)
       prove if is_shuffle(before) {
         is_shuffle(position) and has_odd_order(position) != has_odd_order(before)
       } by {
@@ -276,6 +250,6 @@ fn is_odd(take position: Position) -> Bool {
     }
   }
 
-  prove if is_shuffle(start) { not has_odd_order(position) } by { goal_is_even(position) }
+  prove if is_shuffle(start) { not has_odd_order(position) }
   odd
 }

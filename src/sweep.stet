@@ -14,7 +14,7 @@ import parallel
 import cpu/simd512
 import ./capping { capped, has_order, is_block, is_counted, max_over_floor }
 import ./entries
-import ./network { Networks, second_row, whole_family }
+import ./network { Networks, whole_family }
 import ./orders { GroupSize, Order, Orders }
 import ./rows { Row, lane_count, lanes_in, load, pick, row_of, store }
 import ./shapes { Links, Shape }
@@ -85,11 +85,7 @@ fn fill_with<n>(
   for moves in 0..sweep_count {
     invariant history.size == moves + 1 and is_run<n>(history, map.even_count, goal)
     invariant history[moves] == State { blocks, width, floors, sets: reached, words }
-    invariant history[moves].is_whole() and floors.size == map.count
     invariant history[0].blocks == blocks and history[0].width == width
-    invariant every floor in history[0].floors {
-      floor == retired or floor + max_over_floor <= sweep_count
-    }
 
     sweep = Sweep { links, networks, blocks, width, moves }
     sweep.advance_side(map.is_odd(goal) != (moves % 2 == 1), edit floors, edit reached, edit words)

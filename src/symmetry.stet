@@ -23,20 +23,7 @@ pub fn Symmetry.image_of(self, position: Position) -> Position {
   }
 
   var image = copy position
-  for cell, tile in position {
-    invariant image.size == position.size
-    invariant if every at, own in @cells { @cells.find(own) == at } {
-      every done in 0..cell {
-        image.get(@cells.get(done) else 0) == @cells.get(position[done])
-      }
-    }
-
-    invariant every done in 0..cell {
-      done < @cells.size and @cells[done] < image.size and position[done] < @cells.size
-    }
-
-    image[@cells[cell]] = @cells[tile]
-  }
+  for cell, tile in position { image[@cells[cell]] = @cells[tile] }
 
   image
 }

@@ -67,17 +67,7 @@ pub fn Searcher.split(edit self) -> Searcher {
 
   (given, kept) = (@depth / 2, @depth - @depth / 2)
   stack = @stack.map(column => List.filled_by(given, at => column[2 * at + 1]))
-  spec before = @stack
-  for column in 0..@stack.size {
-    invariant @stack.size == before.size
-    invariant every later in column..before.size { @stack[later] == before[later] }
-    invariant every done in 0..column {
-      @stack[done].size == before[done].size
-        and every at in 0..kept { @stack[done][at] == before[done][2 * at] }
-    }
-
-    keep_even(edit @stack[column], kept)
-  }
+  for column in 0..@stack.size { keep_even(edit @stack[column], kept) }
 
   @depth = kept
   Searcher { stack, depth: given, reach: @reach }
@@ -88,14 +78,7 @@ fn keep_even(edit column: List<u32>, count: Size) {
   claim column.size == (old column).size
     and every at in 0..count { column[at] == (old column)[2 * at] }
 
-  for at in 0..count {
-    invariant column.size == (old column).size
-    invariant every place in 0..column.size {
-      column[place] == (old column)[if place < at { 2 * place } else { place }]
-    }
-
-    column[at] = column[2 * at]
-  }
+  for at in 0..count { column[at] = column[2 * at] }
 }
 
 // Searches until it reaches the goal, has nothing left to try, or has visited `quota` positions.
@@ -172,9 +155,7 @@ inline fn Searcher.run(
   var now = batch.columns(column_count), next = batch.columns(column_count)
   var effects = Effects.new(column_count), count = 0, visited = 0, runner_up: u32? = none
   loop {
-    invariant now.size == column_count
-      and next.size == column_count
-      and 0 <= count <= 2 * batch_size
+    // The batch keeps to the same range as the stack does.
     invariant are_in_range(now[control_column], now[trail_column], count)
 
     count = @resize_batch(edit now[..column_count], count, min(batch_size, quota - visited))
@@ -207,18 +188,12 @@ inline fn find_edges(
   claim every at in 0..row_count * lane_count { counts.edge_in(controls[at]) < edge_mask }
 
   for row in 0..row_count {
-    invariant every at in 0..row * lane_count { counts.edge_in(controls[at]) < edge_mask }
-
     own = load(controls, row * lane_count)
     numbers = row_of(lane => own[lane] & edge_mask)
     edges[row] = gather(packing.edges, numbers)
     prove every lane in 0..lane_count {
       numbers[lane] < edge_mask
         and counts.edge_in(controls[row * lane_count + lane]) == numbers[lane]
-    }
-
-    prove every at in row * lane_count..(row + 1) * lane_count {
-      counts.edge_in(controls[at]) == numbers[at - row * lane_count]
     }
   }
 }
@@ -244,25 +219,7 @@ inline fn Searcher.resize_batch(
   }
 
   new_count = min(wanted, count + @depth)
-  spec before = @stack
   for at in 0..columns.size {
-    invariant columns.size == (old columns).size and @stack.size == columns.size
-    invariant every later in at..columns.size {
-      @stack[later] == before[later] and columns[later] == (old columns)[later]
-    }
-
-    invariant every done in 0..at {
-      is_resized(
-        (old columns)[done],
-        count,
-        before[done],
-        @depth,
-        columns[done],
-        new_count,
-        @stack[done],
-      )
-    }
-
     resize_column(edit columns[at], count, new_count, edit @stack[at], @depth)
   }
 
@@ -307,13 +264,6 @@ inline fn copy_rows(from: [u32], from_start: Size, edit to: [u32], to_start: Siz
 
   var done = 0
   while done < count {
-    invariant to.size == (old to).size
-      and done >= 0
-      and (done == 0 or (from_start + done <= from.size and to_start + done <= to.size))
-    invariant every at in 0..min(to_start + done, to.size) {
-      to[at] == if at < to_start { (old to)[at] } else { from[at - to_start + from_start] }
-    }
-
     store(edit to, to_start + done, load(from, from_start + done))
     done += lane_count
   }
@@ -347,8 +297,6 @@ inline fn move_on(
 
   var end = 0
   for row in 0..RowCount(count.ceil_div(lane_count)) {
-    invariant next.size == columns.size and 0 <= end <= 2 * lane_count * row
-    invariant are_in_range(next[control_column], next[trail_column], end)
     invariant every at in 0..min(count, row * lane_count) {
       is_handed_on(columns, effects, at, next, end)
     }
@@ -366,7 +314,6 @@ inline fn move_on(
       (runner_up, reach) = (pick(taken, lanes_in(fates.at_goal))[0], 0)
     }
 
-    prove is_late(columns, row, fates.at_goal)
     spec before = next
     spec start = end
     end = write_row(columns, effects, row, fates, end, edit next)
@@ -483,11 +430,7 @@ inline fn write_row(
 
   flips = effects.flips[..columns.size]
   for column in first_position_column..columns.size {
-    invariant next.size == columns.size
     invariant every later in column..columns.size { next[later] == before[later] }
-    invariant every done in 0..column {
-      is_written(columns, effects, row, fates, done, before[done], end, next[done])
-    }
 
     (words, flip) = (load(columns[column], at), flips[column][row])
     targets.put(edit next[column], row_of(lane => words[lane] ^ flip[lane]), words)

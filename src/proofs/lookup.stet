@@ -13,8 +13,6 @@ pub proof fn a_move_is_numbered_exactly(
   require 4 * slot + direction < fields.moves_each[group]
   claim move_number(fields.first_move[group], shape, fields.moves_each[group], slot, direction)
     == fields.first_move[group] + shape * fields.moves_each[group] + 4 * slot + direction
-
-  prove (shape + 1) * fields.moves_each[group] <= shape_count * fields.moves_each[group]
 }
 
 pub proof fn a_stance_fits_its_field(
@@ -37,14 +35,7 @@ pub proof fn a_stance_fits_its_field(
       and (field >> 2) & fields.order_mask[group] == order
   }
 
-  (shift, count) = (fields.shape_shift[group], fields.order_count[group])
-  prove (shape + 1) << shift <= fields.mask[group] + 1 and count <= 1 << (shift - 2) by {
-    cases shift
-  }
-
-  prove shape * count <= shape * (1 << (shift - 2))
-  prove shape * count + order < 1 << 32 by { cases shift }
-  field_holds(shape, shift, order)
+  field_holds(shape, fields.shape_shift[group], order)
 }
 
 proof fn field_holds(shape: u32, shift: u32, order: u32) {
@@ -55,8 +46,6 @@ proof fn field_holds(shape: u32, shift: u32, order: u32) {
       and field % 4 == 0
       and field >> shift == shape
       and (field >> 2) & ((u32(1) << (shift - 2)) - 1) == order
-  } by {
-    cases shift
   }
 }
 

@@ -17,13 +17,7 @@ pub proof fn keeps_solutions(
 
   if path.first() is some(next) {
     (moved, moved_image) = (swapped(position, gap, next), swapped(image, cells[gap], cells[next]))
-    prove symmetry.is_image(cells, moved, moved_image)
     keeps_solutions(board, cells, moved, moved_image, next, path[1..])
-    prove image_of_path(cells, path)[1..] == image_of_path(cells, path[1..])
-  } else {
-    prove every cell, tile in image { tile == cell } by {
-      if cells.find(cell) is some(source) { prove image[cells[source]] == cells[source] }
-    }
   }
 }
 

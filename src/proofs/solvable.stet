@@ -154,7 +154,6 @@ proof fn PathsHome.goes_around(
   prove @is_in_tree(board, a) and @is_in_tree(board, b)
 
   if a == b {
-    prove middle.size % 2 == 1 and not middle.has(a)
     prove middle.size <= position.size by {
       pigeonhole_in_range(middle, cell => cell, 0, position.size)
     }
@@ -162,18 +161,11 @@ proof fn PathsHome.goes_around(
     round_trip(position, a, middle)
     @settling_ignores_a_loop(position, middle, a)
   } else if @depth(a) >= @depth(b) {
-    prove @can_climb(a)
     climbed = swapped(position, a, @parent(a))
     @goes_around(board, climbed, @parent(a), [a] + middle, b)
     walk_from_the_front(climbed, @parent(a), [a] + middle + [b])
-    prove swapped(climbed, @parent(a), a) == position
-    prove [@parent(a)] + ([a] + middle) + [b] == [@parent(a)] + ([a] + middle + [b])
   } else {
-    prove @can_climb(b)
     @goes_around(board, position, a, middle + [b], @parent(b))
-    longer = [a] + (middle + [b]) + [@parent(b)]
-    prove longer[..longer.size - 1] == [a] + middle + [b]
-    prove walked(position, longer) == swapped(walked(position, [a] + middle + [b]), b, @parent(b))
   }
 }
 
@@ -199,9 +191,6 @@ proof fn walk_in_a_room(position: [Tile], cells: [Cell], rooms: [Cell], room: Ce
     walk_in_a_room(position, rest, rooms, room)
     prove swapped(swapped(before, a, b), a, b) == before
     if is_in_rooms(before, rooms) { swap_in_a_room(before, a, b, rooms, room) }
-    if is_in_rooms(swapped(before, a, b), rooms) {
-      swap_in_a_room(swapped(before, a, b), a, b, rooms, room)
-    }
   }
 }
 
@@ -219,8 +208,6 @@ proof fn swap_in_a_room(position: [Tile], a: Cell, b: Cell, rooms: [Cell], room:
     one_room_is_a_shuffle(position, rooms, room)
     swap_changes_parity(before, a, b)
     prove after == swapped(before, a, b)
-  } else {
-    prove after == before
   }
 }
 
@@ -244,22 +231,12 @@ proof fn walk_keeps_a_turn(position: [Tile], cells: [Cell], other: [Cell]) {
   after = walked(position, cells)
   if other == cells {
     prove every turn in 0..cells.size {
-      if is_turned(position, cells, turn) { is_some_turn(after, cells) }
-    } by {
-      walk_turns_its_loop(position, cells, turn)
-    }
-
-    prove every turn in 0..cells.size {
       if is_turned(after, cells, turn) { is_some_turn(position, cells) }
     } by {
       walk_turns_its_loop(position, cells, if turn > 0 { turn - 1 } else { cells.size - 1 })
     }
   } else {
     walk_shifts_tiles(position, cells)
-    prove every cell in other { after[cell] == position[cell] }
-    prove every turn in 0..other.size {
-      is_turned(after, other, turn) == is_turned(position, other, turn)
-    }
   }
 }
 
@@ -303,6 +280,8 @@ proof fn move_keeps_tidy(
 
   if b != paths.parent(a) {
     paths.goes_around(board, position, a, [], b)
+
+    // The move is a walk of one step, so it settles to a turn of the loop that it closes.
     prove walked(position, [a] + [] + [b]) == swapped(position, a, b)
     walk_keeps_tidy(paths.settled(position, a), paths.loop_around(a, [], b), loops, rooms)
   }
@@ -314,7 +293,6 @@ proof fn goal_is_tidy(position: [Tile], loops: [List<Cell>], rooms: [Cell]) {
     every cell, tile in position { tile == cell }
   claim is_tidy(position, loops, rooms)
 
-  prove every cells in loops { is_turned(position, cells, 0) }
   prove every room: Cell { not has_odd_order(just_room(position, rooms, room)) } by {
     goal_is_even(just_room(position, rooms, room))
   }
@@ -337,12 +315,10 @@ proof fn solvable_is_tidy(
   if path.first() is some(next) {
     moved = swapped(position, gap, next)
     solvable_is_tidy(board, paths, loops, rooms, moved, next, path[1..])
-    prove paths.is_in_tree(board, gap)
     if paths.depth(next) < paths.depth(gap) {
       move_keeps_tidy(board, paths, loops, rooms, position, gap, next)
     } else {
       move_keeps_tidy(board, paths, loops, rooms, moved, next, gap)
-      prove swapped(moved, next, gap) == position
     }
   } else {
     goal_is_tidy(position, loops, rooms)

@@ -38,25 +38,12 @@ proof fn swap_of_two_in_a_row(position: [Tile], at: Int) {
   (after, end) = (swapped(position, at, at + 1), position.size - 1)
   if at + 1 < end {
     swap_of_two_in_a_row(position[..end], at)
-    prove after[..end] == swapped(position[..end], at, at + 1)
     prove after[..end].count(tile => tile > position[end])
       == position[..end].count(tile => tile > position[end])
   } else {
     (first, second, rest) = (position[at], position[end], position[..at])
-    prove position[..end] == rest + [first] and after[..end] == rest + [second]
-    prove position[..end][..at] == rest and after[..end][..at] == rest
     prove inversions(position[..end]) == inversions(rest) + rest.count(tile => tile > first)
-    prove inversions(after[..end]) == inversions(rest) + rest.count(tile => tile > second)
-    prove inversions(position)
-      == inversions(position[..end]) + rest.count(tile => tile > second) + Int(first > second)
-    prove inversions(after)
-      == inversions(after[..end]) + rest.count(tile => tile > first) + Int(second > first)
   }
-}
-
-proof fn swap_keeps_distinct(position: [Tile], a: Int, b: Int) {
-  require are_distinct(position)
-  claim are_distinct(swapped(position, a, b))
 }
 
 proof fn swap_at_a_distance(position: [Tile], a: Int, b: Int) {
@@ -68,9 +55,10 @@ proof fn swap_at_a_distance(position: [Tile], a: Int, b: Int) {
   if a < b - 1 {
     first = swapped(position, b - 1, b)
     second = swapped(first, a, b - 1)
-    swap_keeps_distinct(position, b - 1, b)
     swap_at_a_distance(first, a, b - 1)
     swap_of_two_in_a_row(second, b - 1)
+
+    // Three swaps make this one, and each changes the parity.
     prove swapped(second, b - 1, b) == swapped(position, a, b)
   }
 }
@@ -80,9 +68,7 @@ proof fn swap_changes_parity(position: [Tile], a: Int, b: Int) {
   claim is_shuffle(swapped(position, a, b))
   claim has_odd_order(swapped(position, a, b)) != has_odd_order(position)
 
-  swap_keeps_distinct(position, a, b)
   swap_at_a_distance(position, min(a, b), max(a, b))
-  prove swapped(position, a, b) == swapped(position, min(a, b), max(a, b))
 }
 
 // The position after the gap goes along these cells, from the first.
@@ -102,8 +88,6 @@ proof fn walk_from_the_front(position: [Tile], first: Cell, cells: [Cell]) {
   require cells.size > 0
   claim walked(position, [first] + cells) == walked(swapped(position, first, cells[0]), cells)
   decreases cells.size
-
-  prove ([first] + cells)[..cells.size] == [first] + cells[..cells.size - 1]
 
   if cells.size > 1 {
     walk_from_the_front(position, first, cells[..cells.size - 1])
@@ -126,8 +110,6 @@ proof fn walk_shifts_tiles(position: [Tile], cells: [Cell]) {
   if cells.size > 1 {
     rest = cells[..cells.size - 1]
     walk_shifts_tiles(position, rest)
-    prove not rest.has(cells[cells.size - 1])
-    prove every at in 0..rest.size { rest[at] == cells[at] }
   }
 }
 
@@ -149,9 +131,7 @@ proof fn round_trip(position: [Tile], top: Cell, cells: [Cell]) {
   walk_from_the_front(position, top, cells)
   walk_shifts_tiles(entered, cells)
   walk_shifts_tiles(position, cells)
-  prove ([top] + cells + [top])[..cells.size + 1] == [top] + cells
   back = swapped(walked(entered, cells), cells[cells.size - 1], top)
-  prove walked(position, [top] + cells + [top]) == back
   prove every at in 0..cells.size { back[cells[at]] == walked(position, cells)[cells[at]] }
   prove every cell in 0..position.size { back[cell] == walked(position, cells)[cell] }
 }

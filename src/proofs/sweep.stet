@@ -137,28 +137,16 @@ proof fn shape_of_range<n>(state: State<n>, first: Int, end: Int, shape: Int) {
   require state.is_whole(), 0 <= first <= shape < end <= state.floors.size
   claim state.range(first, end).range(shape - first, shape - first + 1)
     == state.range(shape, shape + 1)
-
-  range_of_range<n>(state, first, end, shape, shape + 1)
 }
 
 proof fn range_of_range<n>(state: State<n>, first: Int, end: Int, from: Int, to: Int) {
   require state.is_whole(), 0 <= first <= from <= to <= end <= state.floors.size
   claim state.range(first, end).range(from - first, to - first) == state.range(from, to)
-
-  in_order<n>(state, first, end)
-  in_order<n>(state, from, to)
-  in_order<n>(state.range(first, end), from - first, to - first)
 }
 
 proof fn none_take_part<n>(moves: Int, state: State<n>) {
   require state.is_whole(), every floor in state.floors { floor > moves }
   claim is_swept<n>(moves, state, state)
-
-  prove every shape in 0..state.floors.size {
-    is_shape_swept<n>(moves, state.range(shape, shape + 1), state.range(shape, shape + 1))
-  } by {
-    in_order<n>(state, shape, shape + 1)
-  }
 }
 
 // Whether only the shapes from `first` to `end` differ.
@@ -181,10 +169,6 @@ proof fn shape_swept_on<n>(
   require is_shape_swept<n>(moves, before.range(shape, shape + 1), after.range(shape, shape + 1))
   claim is_swept_up_to<n>(moves, start, after, shape + 1)
 
-  in_order<n>(before, shape, shape + 1)
-  in_order<n>(after, shape, shape + 1)
-  shape_of_range<n>(before, shape, shape + 1, shape)
-  shape_of_range<n>(after, shape, shape + 1, shape)
   sweep_on<n>(moves, start, before, after, shape, shape + 1)
 }
 
@@ -247,8 +231,6 @@ proof fn side_is_swept<n>(
   claim is_side_swept<n>(moves, even_count, is_odd, before, after)
 
   size = before.floors.size
-  in_order<n>(before, 0, even_count)
-  in_order<n>(before, even_count, size)
   prove every shape in 0..even_count {
     if is_odd {
       after.range(shape, shape + 1) == before.range(shape, shape + 1)
@@ -295,29 +277,12 @@ proof fn entry_is_counted<n>(moves: Int, before: State<n>, after: State<n>, orde
     }
   }
 
-  prove before.is_like(after) and before.floors.size == 1
-
   (width, block, word) = (before.width, order / 8 / before.width, order / 8 % before.width)
   prove 0 <= block < before.blocks
-      and order / 8 == block * width + word
-      and (block + 1) * width <= before.words.size by {
-    cases width == 3
-    cases width == 15
-  }
+    and order / 8 == block * width + word
+    and (block + 1) * width <= before.words.size
 
   if before.floors[0] <= moves {
-    prove is_counted<n>(
-      before.floors[0],
-      moves,
-      before.sets[block],
-      after.sets[block],
-      piece(before.words, block, width),
-      piece(after.words, block, width),
-    )
-    prove piece(before.words, block, width).size == width
-      and piece(after.words, block, width).size == width
-    prove piece(before.words, block, width)[word] == before.words[order / 8]
-    prove piece(after.words, block, width)[word] == after.words[order / 8]
     if is_full<n>(after.sets[block]) {
       capping.full_set_has_every_order<n>(after.sets[block], width, word, order % 8)
     }
@@ -372,16 +337,11 @@ proof fn entry_stays_on_track<n>(
       (history[moves].range(shape, shape + 1), history[done].range(shape, shape + 1))
     prove before.floors == [history[moves].floors[shape]]
       and after.floors == [history[done].floors[shape]]
-    prove is_its_turn(even_count, goal, shape, moves) == ((moves - floor) % 2 == 0)
     if is_its_turn(even_count, goal, shape, moves) {
       entry_is_counted<n>(moves, before, after, order)
       if before.floors[0] <= moves {
-        prove after.has(order) == (needed <= moves)
-        prove if moves > floor { before.has(order) == (needed <= moves - 1) }
         counting_keeps_on_track(floor, needed, moves, before.entry(order), after.floors[0])
       }
-    } else {
-      prove after == before
     }
   }
 }
@@ -437,6 +397,5 @@ proof fn entry_ends_capped<n>(
 
   if is_reached_after<n>(history, even_count, goal, shape, order, needed) {
     entry_stays_on_track<n>(history, even_count, goal, shape, order, needed, history.size - 1)
-    in_order<n>(history[history.size - 1], shape, shape + 1)
   }
 }

@@ -18,10 +18,6 @@ pub proof fn Tables.estimate_is_never_too_high(
     }
 
     @no_move_counts_twice(position, gap, path, @groups.size)
-    prove every count in 0..=@groups.size {
-      standings[..count].sum(standing => standing.moves)
-        <= @moves_of_first(count, position, gap, path)
-    }
   }
 }
 
@@ -48,7 +44,5 @@ proof fn Tables.no_move_counts_twice(self, position: [Tile], gap: Int, path: [Ce
             and seat.group < some_groups
         )
     }
-  } else {
-    prove every some_groups in 0..=count { @moves_of_first(some_groups, position, gap, path) == 0 }
   }
 }

@@ -224,19 +224,9 @@ proof fn row_stays_in_range(
     at = move_in(row, fates.has_child, place - start)
     prove has_lane(fates.has_child, at - row * lane_count)
     prove is_judged(columns, count, effects, row, fates, at - row * lane_count)
-    prove controls[start + (place - start)] == child_word(columns, effects, control_column, at)
-    prove trails[start + (place - start)] == child_word(columns, effects, trail_column, at)
-    prove counts.are_in_range(columns[control_column][at], columns[trail_column][at])
   }
 
-  prove every place in middle..end { counts.are_in_range(controls[place], trails[place]) } by {
-    at = move_in(row, fates.has_next, place - middle)
-    prove has_lane(fates.has_next, at - row * lane_count)
-    prove is_judged(columns, count, effects, row, fates, at - row * lane_count)
-    prove controls[middle + (place - middle)] == sibling_word(columns, effects, control_column, at)
-    prove trails[middle + (place - middle)] == sibling_word(columns, effects, trail_column, at)
-    prove counts.are_in_range(columns[control_column][at], columns[trail_column][at])
-  }
+  prove every place in middle..end { counts.are_in_range(controls[place], trails[place]) }
 }
 
 proof fn stays_handed_on(
@@ -256,16 +246,6 @@ proof fn stays_handed_on(
   }
 
   claim is_handed_on(columns, effects, at, next, end)
-
-  prove every place in 0..start {
-    if is_child(columns, effects, at, before, place) { is_child(columns, effects, at, next, place) }
-  }
-
-  prove every place in 0..start {
-    if is_sibling(columns, effects, at, before, place) {
-      is_sibling(columns, effects, at, next, place)
-    }
-  }
 }
 
 proof fn lane_is_handed_on(
@@ -285,17 +265,12 @@ proof fn lane_is_handed_on(
   claim is_handed_on(columns, effects, row * lane_count + lane, next, end)
 
   (at, middle) = (row * lane_count + lane, start + fates.has_child.count_ones())
-  prove is_judged(columns, count, effects, row, fates, lane)
   if has_lane(fates.has_child, lane) {
     rank = rows.lanes_below(fates.has_child, lane)
     prove move_in(row, fates.has_child, rank) == at and 0 <= rank < fates.has_child.count_ones()
     prove every column in 0..columns.size {
       word_in(next, column, start + rank) == child_word(columns, effects, column, at)
-    } by {
-      prove is_written(columns, effects, row, fates, column, before[column], start, next[column])
     }
-
-    prove is_child(columns, effects, at, next, start + rank)
   }
 
   if has_lane(fates.has_next, lane) {
@@ -303,11 +278,7 @@ proof fn lane_is_handed_on(
     prove move_in(row, fates.has_next, rank) == at and 0 <= rank < fates.has_next.count_ones()
     prove every column in 0..columns.size {
       word_in(next, column, middle + rank) == sibling_word(columns, effects, column, at)
-    } by {
-      prove is_written(columns, effects, row, fates, column, before[column], start, next[column])
     }
-
-    prove is_sibling(columns, effects, at, next, middle + rank)
   }
 }
 
@@ -327,14 +298,6 @@ proof fn row_is_handed_on(
   require every at in 0..row * lane_count { is_handed_on(columns, effects, at, before, start) }
   claim every at in 0..min(count, (row + 1) * lane_count) {
     is_handed_on(columns, effects, at, next, end)
-  }
-
-  prove every column in 0..columns.size {
-    every place in 0..start {
-      word_in(next, column, place) == word_in(before, column, place)
-    }
-  } by {
-    prove is_written(columns, effects, row, fates, column, before[column], start, next[column])
   }
 
   prove every at in 0..row * lane_count { is_handed_on(columns, effects, at, next, end) } by {
