@@ -1,5 +1,8 @@
 // These tests run the real main on a simulated machine.
+import random
 import server/scenarios { CommandResult, run_command, start_command }
+import ./board { Position }
+import ./model { board_of, moves_from, true_pars }
 
 const goal = "1 2 3\n4 5 .\n\n"
 const hardest = "4 5 .\n1 2 3\n\n"
@@ -105,5 +108,52 @@ test "it compares the groupings that fit, and the designer's own" with scenarios
 
     expect run_command("in -g 1 -g 2")
       == refusal("more than one --groups needs --compare (see --help)")
+  })
+}
+
+// It's for a board of two rows and no walls.
+fn drawing_of(board: Board, position: Position) -> Text {
+  cells = position.map(tile => if tile == board.gap { "." } else { "{board.numbers[tile]}" })
+  cells.chunks(cells.size / 2).map(row => row.join(" ") + "\n").join("") + "\n"
+}
+
+fn expect_replays(board: Board, scramble: Position, line: Str, par: Int) {
+  numbers = line.trim_prefix("  slide ").words().map(word => word.to_int())
+  var position = copy scramble
+  for number in numbers {
+    move = moves_from(board, position).first_where(((tile, _)) => board.numbers[tile] == number)
+    position = (move else panic("each move is legal")).1
+  }
+
+  expect numbers.size == par and position == board.goal()
+}
+
+// The pack is longer than the first lot that's printed.
+test "all that it prints of a pack is true, and is beside the right scramble" with scenarios {
+  options = each("", "-m 1K", "-m 1K -a 60", "--compare -m 2K", "--compare -m 2K -a 60")
+  board = board_of("7 . 30/2 11 5")
+  pars = true_pars(board)
+  var rng = random.new(1), scrambles = List.filled(40, board.goal())
+  for edit scramble in scrambles { rng.shuffle(edit scramble) }
+
+  with_tool(() => {
+    input = ([board.goal()] + scrambles).map(position => drawing_of(board, position)).join("")
+    output = run_command("- {options}", input: input).stdout
+    lines = output.lines()
+    expect output.contains("ran out") == options.contains("-a")
+    for at, scramble in scrambles {
+      heading = "Scramble {at + 1} (line {3 * at + 4}): "
+      found = lines.find_where(line => line.starts_with(heading)) else panic("each is answered")
+      verdict = lines[found].trim_prefix(heading)
+      match pars.get(scramble) {
+        none => expect verdict.starts_with("impossible")
+        some(par) => if verdict.cut_text("so par is ") is (_, some(bound)) {
+          expect bound.trim_suffix(" or more").to_int() is some(at_least) and at_least <= par
+        } else {
+          expect verdict.starts_with("par {par},")
+          if par > 0 { expect_replays(board, scramble, lines[found + 1], par) }
+        }
+      }
+    }
   })
 }
