@@ -61,22 +61,41 @@ These are whole runs on four cores with AVX-512, with the default options and th
 | 20 scrambles of 100 moves, on a 5 by 5 board with a wall in its middle | 0.4 to 1.2 s | 149 MB |
 | The courtyard's pack with `--compare --allowance 20000000` | 3.4 s | 347 MB |
 
-The search visits 150 to 900 million positions a second, and the most with small groups. A board of over 32 cells, or a par of over 250, is searched one position at a time, which is several times slower. A fully shuffled 24-puzzle can still need more than the default allowance. The whole process takes up to about 20 MiB more than its tables.
+The search visits 150 to 900 million positions a second, and the most with small groups. A board of over 32 cells, or a par of over 250, is searched one position at a time, which is several times slower. So are some groupings with many groups, such as fours on 32 cells. A fully shuffled 24-puzzle can still need more than the default allowance. The whole process takes up to about 20 MiB more than its tables.
 
 ## How sure it is
-**Proved**
-- Writing one half-byte changes no other, and neither does counting one up. If a move changes what a group needs by one, the searcher that visits one position at a time works out the new number exactly from the old one and the entry. That the entries are right, that a move does change the number so, and that the fast searcher does the same, are only tested.
-- A grouping is refused if the memory that's worked out for it is over the limit. That the tables really take that much, and that a grouping that fits is accepted, are only tested.
-- Running out of allowance never makes the verdict "impossible". That comes only from a separate check, which does no search. That the check is right is only tested.
+The claims are about calls that return. They go by the rule of the puzzle in src/board.stet, `is_solved_by`, and whatever replays to the goal is proved to follow that rule.
+
+**Proved, and where each proof stops**
+- **A scramble that has a solution is never called impossible,** on any board and with any allowance (`solve`, `find_obstacle`). That every other scramble is called so is only tested.
+- **A capped entry never stands for more moves than its group needs, and is exact up to 30 over the fewest that any order of those tiles on those cells needs** (`fill_with`, `capped`). This is about the code that counts up and stops the entries of a group of four or more. It takes for granted that the sweeps reach each order after the right number of moves, and that the fewest was found rightly. Those are only tested, and so are the tables of smaller groups, which have no cap.
+- **Reading an entry at the start of a search never gives more than it stands for,** if each move changes that number by one (`moves_from`). That it gives no less, and that it's the position's own entry, are only tested.
+- **The estimate that a search starts from is never more than a solution's length,** in the mirror too, if no table overstates its own group's moves (`Start.new`, `never_overstate`). That condition is only tested, since no proof ties a position to its entries.
+- **No solution is shorter than a par or a lower bound** (`solve`, `shortest`). This covers the first limit, its steps of two, the skipping of the last pass and the bound that's given. It takes for granted that same condition, and that a pass doesn't come up empty when its limit is a solution's length (`is_thorough`). Parts of that are proved below, but as a whole it's only tested.
+- **Both searchers follow an entry from move to move exactly,** if the move changes what the group needs by one. The fast one does it modulo 4 for large groups, and changes no other group's bits (`after_move`, `read_entry`, src/proofs/lookup.stet). For small groups it reads a table of rises, which is only tested. So is finding the tile and the entry that a move concerns.
+- **The fast searcher's packed bytes never overflow.** Every estimate that it holds can rise by one and still fit, and adding a rise or a fall is exact unless an estimate would go below 0 (`Searcher`, src/counts.stet).
+- **A batch of the fast searcher drops no move that keeps to the limit,** by the estimates that it's given, and doesn't pass over the goal. No move is lost between a batch and its stack, or when a stack is split (`move_on`, `resize_batch`, `split`). The loops that put those steps together are only tested.
+- **A comparison prints the best answer that any grouping got:** it's one of theirs, and it only says that the allowance ran out if all of theirs did, with the highest bound (`best_of`).
+- **A grouping is refused if the memory that's worked out for it is over the limit.** That the tables really take that much, and that a grouping that fits is accepted, are only tested.
+- Writing one half-byte changes no other, and neither does counting one up.
 
 **Checked on every run**
-- Each solution is replayed to the goal before it's printed.
+
+The proofs rely on these, and the program stops if one fails.
+- Each solution is replayed to the goal before it's printed, and is just as long as the limit that found it.
+- The first estimate is odd or even as the scramble's solutions are.
 - Each tile is in exactly one group.
+- A mirror takes the board to itself, and leaves the gap's home where it is.
+- Each group's bits in the fast searcher have room for all its stances, and overlap no other's.
+- The paths that bring the gap home, for deciding whether a scramble is possible, get one step nearer with each move.
 
 **Only tested**
-- The tables hold the right numbers, the estimate never exceeds the moves that are left, even when an entry is capped, and each par and lower bound is true. These are compared with a plain breadth-first search on small boards of random shapes, and on one whose entries are capped. Three 15-puzzles are compared with their published pars.
-- The ways of saving work lose no shortest solution: skipping routes that repeat another, reading the tables in a mirror, sharing a table between groups, and skipping the last pass. The fast searcher is compared with the one that visits one position at a time.
-- A scramble is called impossible exactly when it is. That's tried on every arrangement of small boards.
+- The tables hold the right numbers, and a move changes only its own group's. They're compared with a plain breadth-first search on small boards of random shapes, and on ones whose entries are capped, with a twin too. The networks that move a table's orders are tried on every move of every order.
+- A pass misses nothing. Each form of the fast searcher is compared, visit for visit, with a plain pass that works out every estimate afresh. That's on boards of up to 32 cells, with groups of up to eight, and with a capped twin, a mirror and a runner-up together. The other searcher, and the sharing of a pass among the cores, are compared with true pars and with the fast one.
+- Pars and lower bounds are compared with a breadth-first search on small boards, down to what's printed. Three 15-puzzles are compared with their published pars, and the largest tables with small ones.
+- Skipping routes loses no shortest solution. Every state and barred move is checked, which covers routes of any length, on five boards with the program's own effort and on random ones with less.
+- An impossible scramble is called so. That's tried on every arrangement of small boards, and on boards of up to 40 cells against the group of permutations that their moves generate.
+- Building the tables and the fast searcher's layout takes at least nine tenths of the memory that was worked out, and at most 384 KiB more than it. That's tried with and without twins.
 - The output is the same on any number of cores.
 
 ## The code
@@ -87,13 +106,14 @@ The search visits 150 to 900 million positions a second, and the most with small
 | grouping, plan | Divide the tiles, and work out the memory |
 | footprints, regions, shapes, orders | Number the ways that a group can stand, and the moves between them |
 | entries, database, tables | Pack, read and add up the pattern databases |
-| sweep, network | Build a large database, hundreds of entries at a time |
+| sweep, network, capping | Build a large database, hundreds of entries at a time |
 | symmetry, mirror, twins | Use the board's symmetries for a second estimate, and to share tables |
 | routes | Finds the runs of moves that a search can skip |
 | search, start, crew | Raise the limit pass by pass, and share a pass among the cores |
 | narrow | Visits one position at a time, on any board |
-| wide, batch, layout, rows | Visit over a hundred positions at a time |
+| wide, batch, layout, counts, rows | Visit over a hundred positions at a time |
 | stances, lookup, placements | Read the tables for a whole batch, for large groups and for small ones |
 | solver | Gives the verdicts, for a pack's scrambles side by side |
 | shortcut | Tries small tables before large ones are built |
 | main, wording | The command line and the output |
+| proofs/ | The longer proofs, each a part of the module that it's about |
