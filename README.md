@@ -75,7 +75,7 @@ The claims are about calls that return. They go by the rule of the puzzle in src
 - **Both searchers follow an entry from move to move exactly,** if the move changes what the group needs by one. The fast one does it modulo 4 for large groups, and changes no other group's bits (`after_move`, `read_entry`, src/proofs/lookup.stet). For small groups it reads a table of rises, which is only tested. So is finding the tile and the entry that a move concerns.
 - **The fast searcher's packed bytes never overflow.** Every estimate that it holds can rise by one and still fit, and adding a rise or a fall is exact unless an estimate would go below 0 (`Searcher`, src/counts.stet).
 - **A batch of the fast searcher drops no move that keeps to the limit,** by the estimates that it's given, and doesn't pass over the goal. No move is lost between a batch and its stack, or when a stack is split (`move_on`, `resize_batch`, `split`). The loops that put those steps together are only tested.
-- **A comparison prints the best answer that any grouping got:** it's one of theirs, and it only says that the allowance ran out if all of theirs did, with the highest bound (`best_of`).
+- **The answer that a comparison picks is the best that any grouping got:** it's one of theirs, and it only says that the allowance ran out if all of theirs did, with the highest bound (`best_of`).
 - **A grouping is refused if the memory that's worked out for it is over the limit.** That the tables really take that much, and that a grouping that fits is accepted, are only tested.
 - Writing one half-byte changes no other, and neither does counting one up.
 

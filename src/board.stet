@@ -1,5 +1,4 @@
 // A board, the positions of its tiles, and the rule for a move.
-import arrays
 
 // The open cells are numbered in reading order. Walls have no number.
 pub type Cell = Size
@@ -51,7 +50,12 @@ pub fn Board.new(take places: List<Place>, take numbers: List<Int>, gap: Tile) -
   }
 
   neighbors = places.map(place => {
-    arrays.map(steps, ((down, right)) => cell_at.get((place.row + down, place.column + right)))
+    var own: [Cell?; direction_count] = [none; direction_count]
+    for direction, (down, right) in steps {
+      own[direction] = cell_at.get((place.row + down, place.column + right))
+    }
+
+    own
   })
 
   Board { places, numbers, gap, neighbors }

@@ -12,7 +12,6 @@
 //
 // Families that only differ in the last two members form a *block*, and a move takes a whole block
 // to another too. Orders are numbered by block, third, family and those three bits.
-import arrays
 import parallel
 
 // The orders of 8 tiles are the most that can be numbered in 16 bits.
@@ -55,8 +54,8 @@ pub fn Orders.new(size: GroupSize) -> Orders {
 
   after_moves = parallel.filled_by(size * size * count, at => {
     (from, to) = (at / count / size, at / count % size)
-    slots =
-      arrays.map(unpack_all(packed_slots[at % count]), slot => Int(slot_after(slot, from, to)))
+    var slots = unpack_all(packed_slots[at % count])
+    for edit slot in slots { slot = slot_after(slot, from, to) }
     rank(slots[..size])
   })
 

@@ -3,7 +3,6 @@
 // A group's cells are side by side in one column, and make its *placement*. A small group has so
 // few that it's worth noting, for each, which moves raise its entry. That takes half a byte for
 // each member, and then a visit is one read where following a stance takes three.
-import arrays
 import parallel
 import ./batch { Column, Effects, RowCount }
 import ./board { Board, Cell, direction_count }
@@ -139,7 +138,13 @@ pub fn Scheme.columns_for(self, view: View) -> List<u32> {
   columns
 }
 
-const in_every_field: [u32; max_cells] = arrays.filled_by(cell => u32(cell) * ones)
+const in_every_field: [u32; max_cells] = each_cell_repeated()
+
+fn each_cell_repeated() -> [u32; max_cells] {
+  var words = [u32(0); max_cells]
+  for cell in 0..max_cells { words[cell] = u32(cell) * ones }
+  words
+}
 
 // Fills in what a batch's moves do.
 pub inline fn Scheme.estimate<n>(

@@ -1,5 +1,4 @@
 // Finds the *regions* into which a group's tiles and the walls split the other cells.
-import arrays
 import ./board { Board, Cell, direction_count, opposite }
 
 // A bit for each slot and direction in which a tile can move into a region. A board is in one
@@ -22,8 +21,12 @@ pub type Regions {
 pub fn Regions.new(board: Board) -> Regions {
   var beside = List<[u64; direction_count]>()
   if board.cell_count() <= small_board {
-    beside =
-      board.neighbors.map(own => arrays.map(own, next => next.map(cell => u64(1) << cell) else 0))
+    beside = List.filled(board.cell_count(), [0; direction_count])
+    for cell, own in board.neighbors {
+      for direction, neighbor in own {
+        if neighbor is some(next) { beside[cell][direction] = u64(1) << next }
+      }
+    }
   }
 
   Regions { board, around: beside.map(bits => bits[0] | bits[1] | bits[2] | bits[3]), beside }
