@@ -78,3 +78,17 @@ test "so they do when twins share a table, which saves all of its memory" {
   expect saved > 4 << 20
   expect Plan.new(board, apart, 1 << 40).bytes - Plan.new(board, shared, 1 << 40).bytes == saved
 }
+
+fn plans_within(board: Board, limit: Int, memory: Int) -> Bool {
+  _ = tasks.isolated(limits: tasks.Limits { memory }, () => {
+    all_that_fit(board, limit).size
+  }) catch tasks.StopReport(_) {
+    return false
+  }
+
+  true
+}
+
+test "a large board with no room for pairs is planned in little memory" {
+  expect plans_within(model.grid(40, 40), 512 << 20, 2 << 20)
+}
