@@ -92,3 +92,13 @@ fn plans_within(board: Board, limit: Int, memory: Int) -> Bool {
 test "a large board with no room for pairs is planned in little memory" {
   expect plans_within(model.grid(40, 40), 512 << 20, 2 << 20)
 }
+
+// A limit that pairs just miss is the hardest case, since the tables are then at their smallest.
+test "choosing the groups takes no more memory than the tables that are chosen" {
+  (height, width) = each((1, 300), (2, 150), (17, 17), (9, 9), (4, 4))
+  board = model.grid(height, width)
+  for_pairs = for_size(board, 2, 1 << 40).bytes
+  limit = each(for_pairs / 2, for_pairs - 1, for_pairs, 4 * for_pairs)
+  largest = all_that_fit(board, limit).map(plan => plan.bytes).max() else panic("one fits")
+  expect plans_within(board, limit, largest + leeway)
+}
