@@ -17,8 +17,13 @@ pub type Misfit = needs_at_least(bytes: Int) | too_many_shapes(size: Int)
 pub fn Plan.new(board: Board, take groups: Grouping, limit: Int) -> Plan {
   claim if succeeds { result.bytes <= limit }
 
-  bytes = bytes_needed(board, groups, limit)
-  Plan { groups, bytes }
+  sizes = groups.map(group => GroupSize(group.size))
+  var built = List<GroupSize>()
+  for group, twin in twins.find(board, groups) {
+    if twin is none { built.push(sizes[group]) }
+  }
+
+  Plan { groups, bytes: bytes_needed(board, sizes, built, limit) }
 }
 
 // Returns a plan for each size of group that fits, from the smallest up. It fails if none does.
@@ -41,20 +46,21 @@ fn for_size(board: Board, full_size: GroupSize, limit: Int) -> Plan {
 
   sizes = grouping.sizes_for(board.tiles().size, full_size)
 
-  // Choosing groups takes time on a large board, so it first tries one table of each size.
+  // Choosing groups takes time and memory for every pair of cells, so it's left until last. Without
+  // twins, the sizes alone say what the tables need.
+  if full_size < twins.min_size {
+    bytes = bytes_needed(board, sizes, sizes, limit)
+    return Plan { groups: grouping.patches(board, sizes), bytes }
+  }
+
+  // Even with twins, there's a table of each size.
   at_least = total_bytes(board, sizes, Set.of(sizes).keys(), size => count_footprints(board, size))
-  if at_least > limit and full_size > 1 { fail Misfit.needs_at_least(at_least) }
+  if at_least > limit { fail Misfit.needs_at_least(at_least) }
   Plan.new(board, grouping.patches(board, sizes), limit)
 }
 
-fn bytes_needed(board: Board, groups: Grouping, limit: Int) -> Int {
+fn bytes_needed(board: Board, sizes: [GroupSize], built: [GroupSize], limit: Int) -> Int {
   claim if succeeds { result <= limit }
-
-  sizes = groups.map(group => GroupSize(group.size))
-  var built = List<GroupSize>()
-  for group, twin in twins.find(board, groups) {
-    if twin is none { built.push(sizes[group]) }
-  }
 
   // Counting shapes takes time, so it first tries the footprints, each of which has at least one.
   at_least = total_bytes(board, sizes, built, size => count_footprints(board, size))

@@ -8,7 +8,7 @@ import ./symmetry { Symmetry }
 import ./tables { Grouping }
 
 // A smaller group's table is too quick to build, and sharing slows each visit a little.
-const min_size = 6
+pub const min_size = 6
 
 pub data Twin { original: Size, symmetry: Symmetry }
 
