@@ -102,3 +102,7 @@ test "choosing the groups takes no more memory than the tables that are chosen" 
   largest = all_that_fit(board, limit).map(plan => plan.bytes).max() else panic("one fits")
   expect plans_within(board, limit, largest + leeway)
 }
+
+test "one group of three is offered where a pair and a single tile don't fit" {
+  expect all_that_fit(board_of("1 2 3 ."), 700).map(plan => plan.groups[0].size) == [1, 3]
+}
