@@ -106,3 +106,14 @@ test "choosing the groups takes no more memory than the tables that are chosen" 
 test "one group of three is offered where a pair and a single tile don't fit" {
   expect all_that_fit(board_of("1 2 3 ."), 700).map(plan => plan.groups[0].size) == [1, 3]
 }
+
+type FewCells = Int where 2 <= it <= 9
+
+test "a limit only takes away the plans that are over it" (seed: Int, cell_count: FewCells) {
+  board = model.random_board(seed, cell_count)
+  unlimited = all_that_fit(board, Int.max_value())
+  expect unlimited.size == board.tiles().size
+  for limit in unlimited.map(plan => plan.bytes) {
+    expect all_that_fit(board, limit) == unlimited.filter(plan => plan.bytes <= limit)
+  }
+}
