@@ -27,6 +27,7 @@ pub fn Plan.new(board: Board, take groups: Grouping, limit: Int) -> Plan {
 }
 
 // Returns a plan for each size of group that fits, from the smallest up. It fails if none does.
+// A group that nearly fills a board has few footprints, so it may fit where a smaller one doesn't.
 pub fn all_that_fit(board: Board, limit: Int) -> List<Plan> {
   claim if succeeds {
     result.size > 0 and every plan in result { plan.bytes <= limit }
@@ -34,7 +35,7 @@ pub fn all_that_fit(board: Board, limit: Int) -> List<Plan> {
 
   var plans: List<Plan> = [for_size(board, 1, limit)]
   for full_size in 2..=min(max_group_size, board.tiles().size) {
-    plan = for_size(board, full_size, limit) catch _ { break }
+    plan = for_size(board, full_size, limit) catch _ { continue }
     plans.push(plan)
   }
 
