@@ -4,6 +4,9 @@
 - The spec doesn't say whether walls may shut some tiles away from the gap. Such a board is refused, as it's most likely a slip in the drawing.
 - The spec doesn't say what the memory limit covers. It's taken to cover all that grows with the groups: the tables, the maps that index them, and the scratch space for building them. It leaves out the searches' own stacks, and the few MiB for finding the routes that a search can skip.
 - The ticket on tuning doesn't say whether the printed counts have to stay as they were. Only the pars and the verdicts are taken to be answers. The positions visited, the automatic groups, the memory that a grouping needs, and which of several shortest solutions is printed may all change from one version to the next.
+- Should the automatic choice pass over groups that only the slow searcher can use? It doesn't, so more memory can be slower: 10,000 shuffled 15-puzzles take 5 s by default, and 32 s with `--memory 4G`.
+- Should the time spent building tables be limited too? Only their memory is, so a hard scramble on a 14 by 14 board builds for over a minute, even with `--allowance 10`.
+- Should a refused `--groups` say just what it needs? It gives the first lower bound that's over the limit, as counting in full can be slow. So "at least 8.5 MiB" may turn out to be 20.7.
 
 ## Rules that must always hold
 1. A par is true: no shorter solution exists.
@@ -15,7 +18,7 @@
 
 ## Other rules
 - A move slides one tile by one cell. Pushing a row of three tiles is three moves.
-- Tiles have different whole numbers from 1 up, in any order. A row that's shorter than the others ends in walls.
+- Tiles have different whole numbers from 1 up, in any order. A row that's shorter than the others ends in walls. Indenting a row doesn't move it, so walls on the left have to be drawn.
 - A file with any mistake is refused whole, with the line of the mistake.
 - Without `--groups`, it uses the largest groups that fit. But before it builds tables of 8 MiB or more, it gives the next smaller ones a brief trial, and keeps them if they settle every scramble. The trial starts with a sample of up to 32 scrambles, and ends there unless three quarters of those settle quickly. A trial that fails isn't shown, and doesn't use up any allowance.
 - A `--groups` that doesn't fit the memory limit is refused, even in a comparison. Each grouping in a comparison has the whole limit, and the whole allowance for each scramble.

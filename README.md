@@ -61,10 +61,12 @@ These are whole runs on four cores with AVX-512, with the default options and th
 | 20 scrambles of 100 moves, on a 5 by 5 board with a wall in its middle | 0.4 to 1.2 s | 149 MB |
 | The courtyard's pack with `--compare --allowance 20000000` | 3.4 s | 347 MB |
 
-The search visits 150 to 900 million positions a second, and the most with small groups. A board of over 32 cells, or a par of over 250, is searched one position at a time, which is several times slower. So are some groupings with many groups, such as fours on 32 cells. A fully shuffled 24-puzzle can still need more than the default allowance. The whole process takes up to about 20 MiB more than its tables.
+The search visits 150 to 900 million positions a second, and the most with small groups. A board of over 32 cells, or a par of over 250, is searched one position at a time, which is several times slower. So are some groupings with many groups or very large ones, such as fours on 32 cells and eights on 16. A fully shuffled 24-puzzle can still need more than the default allowance. On a board of 200 cells or so, and on larger ones, the tables for a hard scramble can take over a minute to build.
+
+With the default limit, the whole process takes up to about 30 MiB more than its tables. The pack is extra: 180,000 scrambles of the 8-puzzle take about 130 MiB.
 
 ## How sure it is
-The claims are about calls that return. They go by the rule of the puzzle in src/board.stet, `is_solved_by`, and whatever replays to the goal is proved to follow that rule.
+The claims are about calls that return. They go by the rule of the puzzle in src/board.stet, `is_solved_by`, and whatever replays to the goal is proved to follow that rule. Reading the drawings, and printing each answer beside its scramble, are only tested.
 
 **Proved, and where each proof stops**
 - **A scramble that has a solution is never called impossible,** on any board and with any allowance (`solve`, `find_obstacle`). That every other scramble is called so is only tested.
@@ -93,9 +95,11 @@ The proofs rely on these, and the program stops if one fails.
 - The tables hold the right numbers, and a move changes only its own group's. They're compared with a plain breadth-first search on small boards of random shapes, and on ones whose entries are capped, with a twin too. The networks that move a table's orders are tried on every move of every order.
 - A pass misses nothing. Each form of the fast searcher is compared, visit for visit, with a plain pass that works out every estimate afresh. That's on boards of up to 32 cells, with groups of up to eight, and with a capped twin, a mirror and a runner-up together. The other searcher, and the sharing of a pass among the cores, are compared with true pars and with the fast one.
 - Pars and lower bounds are compared with a breadth-first search on small boards, down to what's printed. Three 15-puzzles are compared with their published pars, and the largest tables with small ones.
+- A search only gives up when it has used its whole allowance, and never goes over it.
 - Skipping routes loses no shortest solution. Every state and barred move is checked, which covers routes of any length, on five boards with the program's own effort and on random ones with less.
 - An impossible scramble is called so. That's tried on every arrangement of small boards, and on boards of up to 40 cells against the group of permutations that their moves generate.
 - Building the tables and the fast searcher's layout takes at least nine tenths of the memory that was worked out, and at most 384 KiB more than it. That's tried with and without twins.
+- Each size of group that fits is offered, and choosing the groups takes no more memory than the largest tables that fit.
 - The output is the same on any number of cores.
 
 ## The code
