@@ -1,12 +1,7 @@
 # Notes
 
 ## Open questions
-- The spec doesn't say whether walls may shut some tiles away from the gap. Such a board is refused, as it's most likely a slip in the drawing.
-- The spec doesn't say what the memory limit covers. It's taken to cover all that grows with the groups: the tables, the maps that index them, and the scratch space for building them. It leaves out the searches' own stacks, and the few MiB for finding the routes that a search can skip.
-- The ticket on tuning doesn't say whether the printed counts have to stay as they were. Only the pars and the verdicts are taken to be answers. The positions visited, the automatic groups, the memory that a grouping needs, and which of several shortest solutions is printed may all change from one version to the next.
 - Should the automatic choice pass over groups that only the slow searcher can use? It doesn't, so more memory can be slower: 10,000 shuffled 15-puzzles take 5 s by default, and 32 s with `--memory 4G`.
-- Should the time spent building tables be limited too? Only their memory is, so a hard scramble on a 14 by 14 board builds for over a minute, even with `--allowance 10`.
-- Should a refused `--groups` say just what it needs? It gives the first lower bound that's over the limit, as counting in full can be slow. So "at least 8.5 MiB" may turn out to be 20.7.
 
 ## Rules that must always hold
 1. A par is true: no shorter solution exists.
@@ -19,11 +14,14 @@
 ## Other rules
 - A move slides one tile by one cell. Pushing a row of three tiles is three moves.
 - Tiles have different whole numbers from 1 up, in any order. A row that's shorter than the others ends in walls. Indenting a row doesn't move it, so walls on the left have to be drawn.
+- A board whose walls cut a tile off from the gap is refused.
 - A file with any mistake is refused whole, with the line of the mistake.
 - Without `--groups`, it uses the largest groups that fit. But before it builds tables of 8 MiB or more, it gives the next smaller ones a brief trial, and keeps them if they settle every scramble. The trial starts with a sample of up to 32 scrambles, and ends there unless three quarters of those settle quickly. A trial that fails isn't shown, and doesn't use up any allowance.
-- A `--groups` that doesn't fit the memory limit is refused, even in a comparison. Each grouping in a comparison has the whole limit, and the whole allowance for each scramble.
+- A `--groups` that doesn't fit the memory limit is refused, even in a comparison. The refusal may give only a lower bound, so "at least 8.5 MiB" can turn out to be 20.7. Each grouping in a comparison has the whole limit, and the whole allowance for each scramble.
 - A position is visited each time that a search estimates it, in any pass and on any core. That's one visit even if it's also estimated in the board's mirror, and retracing a solution that's been found isn't counted. Positions are visited in batches, so even an easy scramble can take some hundreds. The allowance affects how the last of the work is shared out, so a long search may need a little more of it than the count that it printed.
 - Groups of six or more tiles that are images of each other, when the board is turned or flipped, usually share a table. Its memory is counted once.
 - Answers are printed in the file's order, about a second's work at a time.
+- Only the pars and the verdicts are answers. The positions visited, the automatic groups, the memory that a grouping needs, and which of several shortest solutions is printed may all change from one version to the next.
+- `--memory` covers all that grows with the groups: the tables, the maps that index them, and the scratch space for building them. It leaves out the searches' own stacks, and the few MiB for finding the routes that a search can skip.
 - `--memory` counts in powers of 1,024, and sizes that are printed are rounded up.
 - A group with more than about 500 million sets of cells and gap regions is refused under any limit, since they're numbered in 29 bits.

@@ -61,7 +61,9 @@ These are whole runs on four cores with AVX-512, with the default options and th
 | 20 scrambles of 100 moves, on a 5 by 5 board with a wall in its middle | 0.4 to 1.2 s | 149 MB |
 | The courtyard's pack with `--compare --allowance 20000000` | 3.4 s | 347 MB |
 
-The search visits 150 to 900 million positions a second, and the most with small groups. A board of over 32 cells, or a par of over 250, is searched one position at a time, which is several times slower. So are some groupings with many groups or very large ones, such as fours on 32 cells and eights on 16. A fully shuffled 24-puzzle can still need more than the default allowance. On a board of 200 cells or so, and on larger ones, the tables for a hard scramble can take over a minute to build.
+The search visits 150 to 900 million positions a second, and the most with small groups. A board of over 32 cells, or a par of over 250, is searched one position at a time, which is several times slower. So are some groupings with many groups or very large ones, such as fours on 32 cells and eights on 16. A fully shuffled 24-puzzle can still need more than the default allowance.
+
+The time for building tables has no limit, and `--allowance` doesn't cover it. On a board of 200 cells or so, and on larger ones, the tables for a hard scramble can take over a minute. A lower `--memory` shortens it.
 
 With the default limit, the whole process takes up to about 30 MiB more than its tables. The pack is extra: 180,000 scrambles of the 8-puzzle take about 130 MiB.
 
