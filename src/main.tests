@@ -72,6 +72,53 @@ test "a bad file or option exits with 2" with scenarios {
   })
 }
 
+test "a file with an indented row is refused" with scenarios {
+  (input, line) = each(
+    ("  1 2\n3 4 .\n\n  1 .\n3 4 2\n", 1),
+    (
+      "    1  2  3\n 4  5  6  7  8\n 9 10  # 11 12\n13 14 15 16  .\n\n"
+        + "    1  2  3\n 4  5  6  7  8\n 9 10  # 11 12\n13 14 15  . 16\n",
+      1,
+    ),
+    ("1 2 3\n  4 5 .\n\n1 2 3\n  4 . 5\n", 2),
+    ("// from a spreadsheet\n1\t2\t3\n\t4\t.\n\n1\t2\t3\n\t.\t4\n", 3),
+    ("1 2 3\n4 5 .\n\n1 2 3\n4 . 5\n\n1 2 3\n  . 4 5\n", 8),
+  )
+
+  with_tool(() => {
+    expect run_command("-", input: input)
+      == refusal("line {line}: this row is indented. Draw each wall on its left as #")
+  })
+}
+
+test "a whole drawing may be indented, and so may a comment or a short number" with scenarios {
+  (groups, input, memory, answer) = each(
+    (
+      "1 2 3 / 4 5",
+      "    1 2 3\n    4 5 .\n\n1 2 3\n. 4 5\n",
+      "4.3 KiB",
+      "(line 4): par 2, after 5 positions\n  slide 4 5",
+    ),
+    (
+      "1 2 100 / 200 3 4",
+      "  1   2\n100 200   3\n  #   4   .\n\n  1   2\n100 200   3\n  #   .   4\n",
+      "6.1 KiB",
+      "(line 5): par 1, after 3 positions\n  slide 4",
+    ),
+    (
+      "1 2 / 3 4",
+      "# 1 2\n        // the lower row\n 3 4 .\n\n# 1 .\n 3 4 2\n",
+      "1006 B",
+      "(line 5): par 1, after 3 positions\n  slide 2",
+    ),
+  )
+
+  with_tool(() => {
+    expect run_command("- --groups '{groups}'", input: input)
+      == CommandResult { stdout: "Groups: {groups}\nMemory: {memory}\n\nScramble 1 {answer}\n" }
+  })
+}
+
 test "a reader that goes away ends the tool with 141" with scenarios {
   with_tool(() => {
     process = start_command("in")
