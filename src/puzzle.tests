@@ -1,3 +1,5 @@
+import random
+
 test "it reads a goal and its scrambles" {
   puzzle = read("7 20 #\n3 4 .\n\n7 . #\n3 20 4\n\n\n7 20 #\n3 . 4")
   expect puzzle.board.numbers == [7, 20, 3, 4, 0] and puzzle.board.gap == 4
@@ -43,4 +45,69 @@ test "a damaged file is refused, or else each scramble has every tile once" (at:
   if byte is some(other) { text[index] = other } else { _ = text.remove(index) }
   puzzle = read(text.utf8_lossy()) catch _ { return }
   expect puzzle.scrambles.all(scramble => scramble.position.sorted() == puzzle.board.goal())
+}
+
+// Returns a line as it looks, with no tabs.
+fn on_screen(line: Str) -> Text {
+  var shown = ""
+  for char in line.chars {
+    shown.push_char(if char == '\t' { ' ' } else { char })
+    while char == '\t' and shown.size % 8 != 0 { shown.push(' ') }
+  }
+
+  shown
+}
+
+// Whether some column is left of all of one row, and right of the other's first cell.
+fn looks_indented(row: Str, other: Str) -> Bool {
+  (ours, theirs) = (on_screen(row), on_screen(other))
+  for width in 1..=ours.size {
+    if ours[..width].is_blank() and theirs.pad_end(width)[..width].trim_start().contains(" ") {
+      return true
+    }
+  }
+
+  false
+}
+
+// Each kind of cell comes first in some row, and so do numbers of several widths.
+const plain_drawings: List<List<Text>> = [
+  ["1 20", "300 4000000 5", "# 6 .", "#"],
+  ["4000000 1", "300 20 5", "# . 6"],
+  [". 6", "20 300 5", "# 1 4000000", "# #"],
+]
+
+const margins: List<Text> = ["", " ", "  ", "      ", "       ", "\t", "   \t", "\t ", "        \t"]
+
+test "blanks get a file refused if a row looks indented, and else change nothing" (seed: Int) {
+  var rng = random.new(seed), plain = List<Text>(), spaced = List<Text>(), indented = List<Int>()
+  for drawing in plain_drawings {
+    usual = rng.below(margins.size)
+    var rows = List<(Int, Text)>()
+    for row in drawing {
+      margin = margins[if rng.below(6) == 0 { rng.below(margins.size) } else { usual }]
+      drawn = margin + row.replace(" ", " " + margins[rng.below(margins.size)])
+      plain.push(row)
+      spaced.push(drawn + ["", "// note", "\r"][rng.below(3)])
+      rows.push((spaced.size, drawn))
+      if rng.below(4) == 0 {
+        plain.push("//")
+        spaced.push(margins[rng.below(margins.size)] + "// note")
+      }
+    }
+
+    for (line, row) in rows {
+      if rows.any(((_, other)) => looks_indented(row, other)) { indented.push(line) }
+    }
+
+    plain.push("")
+    spaced.push(margins[rng.below(margins.size)])
+  }
+
+  text = ["", "\u{feff}"][rng.below(2)] + spaced.join("\n")
+  match indented.first() {
+    some(line) =>
+      expect mistake_in(text) == "{line}: this row is indented. Draw each wall on its left as #"
+    none => expect read(text) == read(plain.join("\n"))
+  }
 }
