@@ -10,12 +10,13 @@
 4. A search that runs out of allowance says so. A scramble is only called impossible if it is.
 5. The tables are built within the memory limit.
 6. The same file and options give the same output, on any number of cores.
+7. A drawing with an indented row never gets an answer.
 
 ## Other rules
 - A move slides one tile by one cell. Pushing a row of three tiles is three moves.
-- Tiles have different whole numbers from 1 up, in any order. A row that's shorter than the others ends in walls. Indenting a row doesn't move it, so walls on the left have to be drawn.
+- Tiles have different whole numbers from 1 up, in any order. A row that's shorter than the others ends in walls. In judging whether a row is indented, any blank but a tab is one column wide.
 - A board whose walls cut a tile off from the gap is refused.
-- A file with any mistake is refused whole, with the line of the mistake.
+- A file with any mistake is refused whole, with the line of the mistake. An indented row is named before any other mistake, except a word that isn't a cell in the same drawing or an earlier one.
 - Without `--groups`, it uses the largest groups that fit. But before it builds tables of 8 MiB or more, it gives the next smaller ones a brief trial, and keeps them if they settle every scramble. The trial starts with a sample of up to 32 scrambles, and ends there unless three quarters of those settle quickly. A trial that fails isn't shown, and doesn't use up any allowance.
 - A `--groups` that doesn't fit the memory limit is refused, even in a comparison. The refusal may give only a lower bound, so "at least 8.5 MiB" can turn out to be 20.7. Each grouping in a comparison has the whole limit, and the whole allowance for each scramble.
 - A position is visited each time that a search estimates it, in any pass and on any core. That's one visit even if it's also estimated in the board's mirror, and retracing a solution that's been found isn't counted. Positions are visited in batches, so even an easy scramble can take some hundreds. The allowance affects how the last of the work is shared out, so a long search may need a little more of it than the count that it printed.

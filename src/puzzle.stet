@@ -11,6 +11,7 @@ pub type Problem =
   | no_goal
   | no_scramble
   | not_a_cell(word: Text)
+  | indented
   | no_gap
   | repeated(number: Int)
   | cut_off(number: Int)
@@ -22,6 +23,7 @@ pub fn Problem.message(self) -> Text {
     :no_goal => "there's no drawing"
     :no_scramble => "the goal has no scramble after it. Leave a blank line between drawings"
     :not_a_cell(word) => "\"{word}\" isn't a cell. Write a number from 1 up, # or ."
+    :indented => "this row is indented. Draw each wall on its left as #"
     :no_gap => "this drawing has no gap. Write it as ."
     :repeated(number) => if number == gap_number {
       "this drawing has a second gap"
@@ -35,10 +37,14 @@ pub fn Problem.message(self) -> Text {
 }
 
 const gap_number = 0
+const tab_width = 8
 
 // A drawing's open cells, in reading order.
 data Drawing { line: Int, cells: List<DrawnCell> = [] }
 data DrawnCell { line: Int, place: Place, number: Int }
+
+// A row's first cell, which may be a wall, covers the columns of text in `start..end`.
+data FirstCell { line: Int, start: Int, end: Int }
 
 pub fn read(text: Str) -> Puzzle {
   drawings = read_drawings(text)
@@ -55,15 +61,20 @@ fn tiles_by_number(board: Board) -> Map<Int, Tile> {
 }
 
 fn read_drawings(text: Str) -> List<Drawing> {
-  var drawings = List<Drawing>(), row = 0
+  var drawings = List<Drawing>()
+  var first_cells = List<FirstCell>()  // By row, of the drawing that's being read.
   for index, whole_line in text.trim_prefix("\u{feff}").lines() {
-    if whole_line.is_blank() { row = 0 }
+    if whole_line.is_blank() {
+      refuse_indented(first_cells)
+      first_cells.clear()
+    }
+
     (content, _) = whole_line.cut_text("//")
     if content.is_blank() { continue }
 
-    line = index + 1
+    (line, row, words) = (index + 1, first_cells.size, content.words().list())
     if row == 0 { drawings.push(Drawing { line }) }
-    for column, word in content.words().list() {
+    for column, word in words {
       if word == "#" { continue }
       number = read_number(word) else fail Mistake { line, problem: :not_a_cell(word) }
       drawings[drawings.size - 1].cells.push(DrawnCell {
@@ -73,10 +84,30 @@ fn read_drawings(text: Str) -> List<Drawing> {
       })
     }
 
-    row += 1
+    start = margin_width(content)
+    first_cells.push(FirstCell { line, start, end: start + words[0].size })
   }
 
+  refuse_indented(first_cells)
   drawings
+}
+
+fn margin_width(row: Str) -> Int {
+  var width = 0
+  for byte in row.bytes {
+    if not byte.is_space() { break }
+    width += if byte == '\t' { tab_width - width % tab_width } else { 1 }
+  }
+
+  width
+}
+
+// A cell's place goes by the cells before it, so a row with blanks for walls would be misread.
+fn refuse_indented(first_cells: [FirstCell]) {
+  earliest_end = first_cells.map(cell => cell.end).min() else return
+  if first_cells.first_where(cell => cell.start > earliest_end) is some(indented) {
+    fail Mistake { line: indented.line, problem: :indented }
+  }
 }
 
 fn read_number(word: Str) -> Int? {

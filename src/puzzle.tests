@@ -33,6 +33,11 @@ test "a mistake is reported with its line" {
   expect mistake_in("1 2 .\n\n1 .") == "3: this scramble isn't the same shape as the goal"
 }
 
+test "an indented row is named before the mistakes that misreading it would lead to" {
+  text = each("1 2\n  .\n\n1 2\n# .", "# 1\n  .\n\n# 1\n# .", "1 2\n  .")
+  expect mistake_in(text) == "2: this row is indented. Draw each wall on its left as #"
+}
+
 test "a cell is a wall, the gap or a number from 1 up" {
   word = each("x", "0", "-1", "+1", "##", "1.", "9223372036854775808")
   expect mistake_in("1 .\n2 {word}")
