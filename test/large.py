@@ -35,8 +35,8 @@ def drawing(position):
     return "".join(" ".join(row) + "\n" for row in rows)
 
 
-def pars_after(steps, places, *options, count=1):
-    """Scrambles a board, checks that the printed solutions reach the goal, and returns the pars."""
+def output_after(steps, places, *options, count=1):
+    """Scrambles a board, checks that the printed solutions reach the goal, and returns the output."""
     goal = goal_for(places)
     positions = [scrambled(goal, steps, seed) for seed in range(1, count + 1)]
     output = subprocess.run(
@@ -55,7 +55,15 @@ def pars_after(steps, places, *options, count=1):
             position[gap], position[source], gap = tile, ".", source
         assert position == goal
         assert int(par) == len(moves.split()) <= steps
-    return [int(par) for par, _ in answers]
+    return output
+
+
+def numbers_after(word, output):
+    return [int(number.replace(",", "")) for number in re.findall(word + r" ([\d,]+)", output)]
+
+
+def pars_after(steps, places, *options, count=1):
+    return numbers_after("par", output_after(steps, places, *options, count=count))
 
 
 def grid(height, width):
@@ -86,6 +94,11 @@ for size, places in [
         for each in (size, 3)
     )
     assert large == small, (size, places)
+
+# More memory gives the same pars for less work. Visits stand in for time, which is too noisy.
+less, more = (output_after(500, grid(4, 4), "-m", limit, count=1000) for limit in ("512M", "2G"))
+assert numbers_after("par", more) == numbers_after("par", less)
+assert sum(numbers_after("after", more)) < sum(numbers_after("after", less))
 
 # Far more cells than a word has bits.
 pars_after(40, grid(20, 20))
