@@ -107,10 +107,46 @@ pub fn bytes_for(size: orders.GroupSize) -> Size { 4 * turn_count(size) }
 
 fn turn_count(size: orders.GroupSize) -> Size { size * max_group_size * orders.count_for(size) }
 
+// The bits that a group's order and shape take.
+data Widths { order: Int, shape: Int }
+
+fn Widths.new(size: orders.GroupSize, shape_count: Size) -> Widths {
+  Widths {
+    order: u32(orders.count_for(size) - 1).bit_width(),
+    shape: u32(shape_count - 1).bit_width(),
+  }
+}
+
+// Gives each group's field its bits, or returns none if the form has no room for them.
+fn Form.arrange(self, groups: [Widths]) -> Fields? {
+  if groups.size > 1 << @planes { return none }
+
+  var fields = Fields {}, used_bits = List.filled(@stances, 0)
+  for at, widths in groups {
+    bits = 2 + widths.order + widths.shape
+    column = try used_bits.find_where(used => used + bits <= 32)
+    fields.column[at] = u32(column)
+    fields.shift[at] = u32(used_bits[column])
+    used_bits[column] += bits
+
+    fields.mask[at] = u32.max_value() >> (32 - bits)
+    fields.shape_shift[at] = u32(2 + widths.order)
+    fields.order_mask[at] = (u32(1) << widths.order) - 1
+  }
+
+  fields
+}
+
 // Returns none if the tables are too large.
 pub fn find(board: Board, tables: Tables) -> Scheme? {
-  if tables.groups.size > lane_count { return none }
   if max(tables.moves.size, tables.words.size) > u32.max_value() { return none }
+
+  widths = tables.groups.map(group => {
+    map = tables.kinds[group.kind].shapes
+    Widths.new(map.size, map.count)
+  })
+
+  form = try Form.all.first_where(each => each.arrange(widths) is not none)
 
   // A list that grew by doubling could ask for up to twice what was planned.
   var turns = List<u32>(), first_turns = List<u32>()
@@ -120,22 +156,9 @@ pub fn find(board: Board, tables: Tables) -> Scheme? {
     add_turns(kind, edit turns)
   }
 
-  var fields = Fields {}, used_bits = List<Int>()
+  var fields = form.arrange(widths) else panic("the form has room")
   for at, group in tables.groups {
     kind = tables.kinds[group.kind]
-    order_bits = u32(kind.orders.count - 1).bit_width()
-    bits = 2 + order_bits + u32(kind.shapes.count - 1).bit_width()
-    if bits > 32 { return none }
-
-    column = used_bits.find_where(used => used + bits <= 32) else used_bits.size
-    used_bits.grow_to(column + 1, 0)
-    fields.column[at] = u32(column)
-    fields.shift[at] = u32(used_bits[column])
-    used_bits[column] += bits
-
-    fields.mask[at] = u32.max_value() >> (32 - bits)
-    fields.shape_shift[at] = u32(2 + order_bits)
-    fields.order_mask[at] = (u32(1) << order_bits) - 1
     fields.order_count[at] = u32(kind.orders.count)
     fields.moves_each[at] = u32(kind.shapes.moves_each())
     fields.first_move[at] = u32(kind.first_move)
@@ -145,9 +168,6 @@ pub fn find(board: Board, tables: Tables) -> Scheme? {
 
   check_fields(fields, tables)
 
-  form = try Form.all.first_where(
-    each => tables.groups.size <= 1 << each.planes and used_bits.size <= each.stances
-  )
   glass = mirror.find(board, tables.groups.map(group => group.members))
   var geometries: List<Geometry> = [Geometry.new(board, tables, symmetry.identity(board))]
   if glass is some(own) { geometries.push(Geometry.new(board, tables, own)) }
