@@ -121,7 +121,7 @@ The proofs rely on these, and the program stops if one fails.
 | search, start, crew | Raise the limit pass by pass, and share a pass among the cores |
 | narrow | Visits one position at a time, on any board |
 | wide, batch, layout, counts, rows | Visit over a hundred positions at a time |
-| stances, lookup, placements | Read the tables for a whole batch, for large groups and for small ones |
+| stances, spots, lookup, placements | Read the tables for a whole batch, for large groups and for small ones |
 | solver | Gives the verdicts, for a pack's scrambles side by side |
 | shortcut | Tries small tables before large ones are built |
 | main, wording | The command line and the output |

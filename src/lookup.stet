@@ -86,15 +86,7 @@ inline fn Stages.find_move<planes, stance_count>(
     flips[plane][row] = row_of(lane => is_set[lane] & (from[lane] | gap[lane]))
   }
 
-  own_columns = pick(scheme.fields.column, groups)
-  var words = load(columns[planes], at)
-  for stance in 1..stance_count {
-    other = load(columns[planes + stance], at)
-    words = row_of(lane => if own_columns[lane] == u32(stance) { other[lane] } else { words[lane] })
-  }
-
-  (shifts, field_masks) = (pick(scheme.fields.shift, groups), pick(scheme.fields.mask, groups))
-  fields = row_of(lane => (words[lane] >> Int(shifts[lane] & 31)) & field_masks[lane])
+  fields = scheme.fields.stances.read_row<stance_count>(columns[planes..], at, groups)
   earlier = if geometry.earlier.is_empty() {
     row_of(lane => from[lane] -% 1)
   } else {
@@ -171,8 +163,13 @@ inline fn Stages.read_entry<stance_count>(
     every stance in 0..stance_count {
       group = @groups[row][lane] % 16
       flips[stance][row][lane]
-        == if scheme.fields.column[group] == stance {
-          flip_for(@before[row][lane], @after[row][lane], result[lane], scheme.fields.shift[group])
+        == if scheme.fields.stances.column[group] == stance {
+          flip_for(
+            @before[row][lane],
+            @after[row][lane],
+            result[lane],
+            scheme.fields.stances.shift[group],
+          )
         } else {
           0
         }
@@ -182,8 +179,10 @@ inline fn Stages.read_entry<stance_count>(
   (indexes, before, after, words) = (@indexes[row], @before[row], @after[row], @found[row])
   steps = row_of(lane => step_for(before[lane], words[lane], indexes[lane]))
 
-  (own_columns, shifts) =
-    (pick(scheme.fields.column, @groups[row]), pick(scheme.fields.shift, @groups[row]))
+  (own_columns, shifts) = (
+    pick(scheme.fields.stances.column, @groups[row]),
+    pick(scheme.fields.stances.shift, @groups[row]),
+  )
   changes = row_of(lane => flip_for(before[lane], after[lane], steps[lane], shifts[lane]))
 
   for stance in 0..stance_count {

@@ -9,15 +9,14 @@ import ./layout { max_cells }
 import ./mirror { Mirror }
 import ./orders { max_group_size }
 import ./rows { Row, lane_count }
+import ./spots { Spots }
 import ./start { View }
 import ./symmetry { Symmetry }
 import ./tables { Tables }
 
 // Each of these has a lane for each group.
 pub data Fields {
-  column: Row = rows.zeros,
-  shift: Row = rows.zeros,
-  mask: Row = rows.zeros,
+  stances: Spots,
   shape_shift: Row = rows.zeros,
   order_mask: Row = rows.zeros,
   order_count: Row = rows.zeros,
@@ -30,21 +29,14 @@ pub data Fields {
 // Whether a group's field is within its column and has room for any of its stances, and whether
 // all its moves and entries can be numbered in 32 bits.
 pub fn Fields.has_room(self, group: rows.Lane, shape_count: u32) -> Bool {
-  (shift, mask, shape_shift) = (@shift[group], @mask[group], @shape_shift[group])
-  shift < 32
+  (mask, shape_shift) = (@stances.mask[group], @shape_shift[group])
+  @stances.at(group).is_whole()
     and mask >= 3
-    and mask & (mask +% 1) == 0
-    and (mask <<% shift) >> shift == mask
     and 2 <= shape_shift < 32
     and @order_mask[group] == (u32(1) << (shape_shift - 2)) - 1
     and @order_count[group] <= @order_mask[group] + 1
     and u64(shape_count) << shape_shift <= u64(mask) + 1
     and @first_move[group] + u64(shape_count) * @moves_each[group] <= 1 << 32
-}
-
-// Whether two groups' fields have no bit in common.
-pub fn Fields.are_apart(self, a: rows.Lane, b: rows.Lane) -> Bool {
-  @column[a] != @column[b] or (@mask[a] <<% (@shift[a] & 31)) & (@mask[b] <<% (@shift[b] & 31)) == 0
 }
 
 // A searcher's code is made for a number of columns, so a scheme takes the first form with room.
@@ -121,15 +113,9 @@ fn Widths.new(size: orders.GroupSize, shape_count: Size) -> Widths {
 fn Form.arrange(self, groups: [Widths]) -> Fields? {
   if groups.size > 1 << @planes { return none }
 
-  var fields = Fields {}, used_bits = List.filled(@stances, 0)
+  stances = try spots.arrange(groups.map(widths => 2 + widths.order + widths.shape), @stances)
+  var fields = Fields { stances: Spots.of(stances) }
   for at, widths in groups {
-    bits = 2 + widths.order + widths.shape
-    column = try used_bits.find_where(used => used + bits <= 32)
-    fields.column[at] = u32(column)
-    fields.shift[at] = u32(used_bits[column])
-    used_bits[column] += bits
-
-    fields.mask[at] = u32.max_value() >> (32 - bits)
     fields.shape_shift[at] = u32(2 + widths.order)
     fields.order_mask[at] = (u32(1) << widths.order) - 1
   }
@@ -182,7 +168,9 @@ fn check_fields(fields: Fields, tables: Tables) {
     }
 
     for earlier in 0..at {
-      if not fields.are_apart(earlier, at) { panic("no two fields overlap") }
+      if not fields.stances.at(earlier).is_apart_from(fields.stances.at(at)) {
+        panic("no two fields overlap")
+      }
     }
   }
 }
@@ -217,7 +205,7 @@ fn Scheme.stances_for(self, view: View) -> List<u32> {
   for group, standing in view.standings {
     shape = u32(standing.stance.shape) << @fields.shape_shift[group]
     field = shape | (u32(standing.stance.order) << 2) | u32(standing.moves % 4)
-    columns[@fields.column[group]] |= field << @fields.shift[group]
+    @fields.stances.put(group, field, edit columns)
   }
 
   columns

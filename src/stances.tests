@@ -11,13 +11,13 @@ fn fields_of_the_15_puzzle() -> Fields {
 
 test "the check notices a field that's too small, or that overlaps another" {
   var fields = fields_of_the_15_puzzle()
-  most_shapes = (fields.mask[0] >> fields.shape_shift[0]) + 1
+  (first, second) = (fields.stances.at(0), fields.stances.at(1))
+  most_shapes = (first.mask >> fields.shape_shift[0]) + 1
   expect fields.has_room(0, most_shapes) and not fields.has_room(0, most_shapes + 1)
-  expect fields.column[0] == fields.column[1] and fields.are_apart(0, 1)
+  expect first.column == second.column and first.is_apart_from(second)
 
-  fields.shift[1] -= 1
-  expect not fields.are_apart(0, 1)
-  fields.shift[0] = 20
+  expect not first.is_apart_from(spots.Spot { ..second, shift: second.shift - 1 })
+  fields.stances.shift[0] = 20
   expect not fields.has_room(0, most_shapes)
 }
 

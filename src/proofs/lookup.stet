@@ -29,7 +29,7 @@ pub proof fn a_stance_fits_its_field(
     == shape * fields.order_count[group] + order
   claim {
     field = field_for(shape, fields.shape_shift[group], order)
-    field <= fields.mask[group]
+    field <= fields.stances.mask[group]
       and field % 4 == 0
       and field >> fields.shape_shift[group] == shape
       and (field >> 2) & fields.order_mask[group] == order
@@ -60,18 +60,18 @@ pub proof fn a_flip_changes_one_field(
   step: u32,
 ) {
   require fields.has_room(group, shape_count),
-    stance <= fields.mask[group],
+    stance <= fields.stances.mask[group],
     stance % 4 == 0,
     is_change(step)
   claim {
-    (shift, mask) = (fields.shift[group], fields.mask[group])
+    (shift, mask) = (fields.stances.shift[group], fields.stances.mask[group])
     field = (column >> shift) & mask
     flipped = column ^ flip_for(field, stance, step, shift)
     (flipped >> shift) & mask == stance + (field + 4 + amount(step)) % 4
       and flipped & ~(mask <<% shift) == column & ~(mask <<% shift)
   }
 
-  (shift, mask) = (fields.shift[group], fields.mask[group])
+  (shift, mask) = (fields.stances.shift[group], fields.stances.mask[group])
   field = (column >> shift) & mask
   next = stance | ((field +% step) & 3)
   next_field(field, mask, stance, step)
