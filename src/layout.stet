@@ -54,8 +54,14 @@ pub fn bytes_for(board: Board, sizes: [GroupSize]) -> Int {
   Set.of(sizes).keys().sum(size => stances.bytes_for(size))
 }
 
-// Returns none if the board or the tables are too large.
-pub fn find(board: Board, allowed: Routes, tables: Tables) -> Layout? {
+// Returns none if the board or the tables are too large. A test can leave out some of the forms, so
+// that small tables get those that are meant for large ones.
+pub fn find(
+  board: Board,
+  allowed: Routes,
+  tables: Tables,
+  forms: [stances.Form] = stances.Form.all,
+) -> Layout? {
   if board.cell_count() > max_cells { return none }
 
   (first_edges, edges) = try find_edges(board, allowed)
@@ -67,7 +73,7 @@ pub fn find(board: Board, allowed: Routes, tables: Tables) -> Layout? {
     }
   }
 
-  Layout { first_edges, edges, scheme: :by_stance(try stances.find(board, tables)) }
+  Layout { first_edges, edges, scheme: :by_stance(try stances.find(board, tables, forms)) }
 }
 
 pub fn Layout.mirror(self) -> Mirror? {

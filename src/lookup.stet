@@ -9,6 +9,7 @@ import ./counts { amount, fall, is_change }
 import ./entries
 import ./layout { first_position_column }
 import ./rows { Row, gather, lane_count, load, pick, row_of }
+import ./spots
 import ./stances { Fields, Geometry, Scheme }
 import ./tables { Tables }
 
@@ -20,12 +21,17 @@ pub data Stages {
   after: Rows = no_rows,    // The same after the move, but without the group's moves.
   indexes: Rows = no_rows,  // What has to be read next.
   found: Rows = no_rows,    // What was read last.
+
+  // These are only for split fields.
+  shapes_before: Rows = no_rows,
+  shapes_after: Rows = no_rows,
 }
 
-// Fills in what the moves do to one view.
+// Fills in what the moves do to one view. `is_split` is the scheme's, as a constant.
 pub inline fn Stages.estimate<planes, stance_count>(
   edit self,
   scheme: Scheme,
+  is_split: Bool,
   tables: Tables,
   view: Int,
   all_columns: [Column],
@@ -38,6 +44,7 @@ pub inline fn Stages.estimate<planes, stance_count>(
   for row in 0..row_count {
     @find_move<planes, stance_count>(
       scheme,
+      is_split,
       scheme.geometries[view],
       columns,
       row,
@@ -47,14 +54,18 @@ pub inline fn Stages.estimate<planes, stance_count>(
   }
 
   for row in 0..row_count { @found[row] = gather(tables.moves, @indexes[row]) }
-  for row in 0..row_count { @find_stance(scheme, row) }
+  for row in 0..row_count { @find_stance(scheme, is_split, row) }
   for row in 0..row_count {
-    (indexes, first) = (@indexes[row], pick(scheme.fields.first_word, @groups[row]))
+    (indexes, first) = (@indexes[row], @first_words(scheme, is_split, row))
     @found[row] = gather(tables.words, row_of(lane => first[lane] +% (indexes[lane] >> 3)))
   }
 
   for row in 0..row_count {
     steps = @read_entry<stance_count>(scheme, row, edit flips[planes..])
+    if is_split {
+      @flip_shapes<stance_count>(scheme, row, edit flips[planes..])
+    }
+
     earlier = if view == 0 { rows.zeros } else { effects.steps[row] }
     effects.steps[row] = row_of(lane => counts.with_change(earlier[lane], view, steps[lane]))
   }
@@ -66,6 +77,7 @@ type RowNumber = Int where 0 <= it < batch.max_rows
 inline fn Stages.find_move<planes, stance_count>(
   edit self,
   scheme: Scheme,
+  is_split: Bool,
   geometry: Geometry,
   columns: [Column],
   row: RowNumber,
@@ -98,10 +110,14 @@ inline fn Stages.find_move<planes, stance_count>(
 
   slots = row_of(lane => u32((footprints[lane] & earlier[lane]).count_ones()))
   directions = pick(geometry.directions, groups)
-  shape_shifts = pick(scheme.fields.shape_shift, groups)
+  if is_split {
+    @shapes_before[row] = scheme.fields.shapes.read_row<stance_count>(columns[planes..], at, groups)
+  }
+
+  (own_shapes, shape_shifts) = (@shapes_before[row], pick(scheme.fields.shape_shift, groups))
   (each, first) = (pick(scheme.fields.moves_each, groups), pick(scheme.fields.first_move, groups))
   @indexes[row] = row_of(lane => {
-    shape = fields[lane] >> Int(shape_shifts[lane] & 31)
+    shape = if is_split { own_shapes[lane] } else { fields[lane] >> Int(shape_shifts[lane] & 31) }
     direction = (directions[lane] >> Int((edges[lane] >> (layout.direction_shift - 1)) & 6)) & 3
     move_number(first[lane], shape, each[lane], slots[lane], direction)
   })
@@ -110,7 +126,7 @@ inline fn Stages.find_move<planes, stance_count>(
 }
 
 // Finds each group's new shape and order, and so which entry it needs.
-inline fn Stages.find_stance(edit self, scheme: Scheme, row: RowNumber) {
+inline fn Stages.find_stance(edit self, scheme: Scheme, is_split: Bool, row: RowNumber) {
   (groups, fields, moves, slots) = (@groups[row], @before[row], @found[row], @slots[row])
   (order_counts, first) =
     (pick(scheme.fields.order_count, groups), pick(scheme.fields.first_turn, groups))
@@ -123,9 +139,25 @@ inline fn Stages.find_stance(edit self, scheme: Scheme, row: RowNumber) {
     first[lane] +% turn *% order_counts[lane] +% ((fields[lane] >> 2) & order_masks[lane])
   }))
 
-  shape_shifts = pick(scheme.fields.shape_shift, groups)
-  @indexes[row] = row_of(lane => entry_number(moves[lane] >> 3, order_counts[lane], orders[lane]))
-  @after[row] = row_of(lane => field_for(moves[lane] >> 3, shape_shifts[lane], orders[lane]))
+  (shapes, shape_shifts) =
+    (row_of(lane => moves[lane] >> 3), pick(scheme.fields.shape_shift, groups))
+  if is_split {
+    @indexes[row] = row_of(lane => number_in_run(shapes[lane], order_counts[lane], orders[lane]))
+    @after[row] = row_of(lane => field_for(0, shape_shifts[lane], orders[lane]))
+    @shapes_after[row] = shapes
+  } else {
+    @indexes[row] = row_of(lane => entry_number(shapes[lane], order_counts[lane], orders[lane]))
+    @after[row] = row_of(lane => field_for(shapes[lane], shape_shifts[lane], orders[lane]))
+  }
+}
+
+// Returns the words that the entries are numbered from.
+inline fn Stages.first_words(self, scheme: Scheme, is_split: Bool, row: RowNumber) -> Row {
+  first = pick(scheme.fields.first_word, @groups[row])
+  if not is_split { return first }
+
+  (shapes, order_counts) = (@shapes_after[row], pick(scheme.fields.order_count, @groups[row]))
+  row_of(lane => start_of_run(first[lane], shapes[lane], order_counts[lane]))
 }
 
 inline fn move_number(first: u32, shape: u32, moves_each: u32, slot: u32, direction: u32) -> u32 {
@@ -134,6 +166,16 @@ inline fn move_number(first: u32, shape: u32, moves_each: u32, slot: u32, direct
 
 inline fn entry_number(shape: u32, order_count: u32, order: u32) -> u32 {
   shape *% order_count +% order
+}
+
+// With split fields, a table may have too many entries to number in 32 bits. But those of a *run*
+// of eight shapes fill whole words, so an entry is numbered from the first word of its run.
+inline fn number_in_run(shape: u32, order_count: u32, order: u32) -> u32 {
+  entry_number(shape & 7, order_count, order)
+}
+
+inline fn start_of_run(first_word: u32, shape: u32, order_count: u32) -> u32 {
+  first_word +% (shape >> 3) *% order_count
 }
 
 // It leaves the group's moves at 0.
@@ -193,6 +235,42 @@ inline fn Stages.read_entry<stance_count>(
   steps
 }
 
+// Adds the change of shape to what read_entry has flipped.
+inline fn Stages.flip_shapes<stance_count>(
+  self,
+  scheme: Scheme,
+  row: RowNumber,
+  edit flips: [Rows],
+) {
+  // Only the group's own shape changes.
+  claim every lane in 0..lane_count {
+    every stance in 0..stance_count {
+      spot = scheme.fields.shapes.at(@groups[row][lane] % 16)
+      flips[stance][row][lane]
+        == (old flips)[stance][row][lane]
+          ^ if spot.column == stance {
+            flip_between(@shapes_before[row][lane], @shapes_after[row][lane], spot.shift)
+          } else {
+            0
+          }
+    }
+  }
+
+  (before, after) = (@shapes_before[row], @shapes_after[row])
+  (own_columns, shifts) = (
+    pick(scheme.fields.shapes.column, @groups[row]),
+    pick(scheme.fields.shapes.shift, @groups[row]),
+  )
+  changes = row_of(lane => flip_between(before[lane], after[lane], shifts[lane]))
+
+  for stance in 0..stance_count {
+    others = flips[stance][row]
+    flips[stance][row] = row_of(
+      lane => others[lane] ^ if own_columns[lane] == u32(stance) { changes[lane] } else { 0 }
+    )
+  }
+}
+
 // Whether a step is right for any moves that a field could stand for, given the next entry.
 spec fn follows_entry(field: u32, entry: Int, step: u32) -> Bool {
   is_change(step) and every moves: Size {
@@ -212,5 +290,9 @@ inline fn step_for(field: u32, word: u32, index: u32) -> u32 {
 
 // Returns the bits of a column that change. `stance` is the new field, without the group's moves.
 inline fn flip_for(field: u32, stance: u32, step: u32, shift: u32) -> u32 {
-  ((stance | ((field +% step) & 3)) ^ field) <<% Int(shift & 31)
+  flip_between(field, stance | ((field +% step) & 3), shift)
+}
+
+inline fn flip_between(before: u32, after: u32, shift: u32) -> u32 {
+  (after ^ before) <<% Int(shift & 31)
 }

@@ -3,6 +3,9 @@
 //     planes   A bit for each cell in each. Together they give the group of the cell's tile.
 //     stances  A field for each group: 2 bits for its moves modulo 4, its order and its shape.
 //
+// Where those fields are too wide for the columns, they're *split*: each shape has a field of its
+// own.
+//
 // If there's a mirror, the position's image is a second *view*, with planes and stances of its own.
 import ./board { Board }
 import ./layout { max_cells }
@@ -14,9 +17,11 @@ import ./start { View }
 import ./symmetry { Symmetry }
 import ./tables { Tables }
 
-// Each of these has a lane for each group.
+// Each of the rows has a lane for each group.
 pub data Fields {
+  is_split: Bool,
   stances: Spots,
+  shapes: Spots,  // They have no bits unless the fields are split.
   shape_shift: Row = rows.zeros,
   order_mask: Row = rows.zeros,
   order_count: Row = rows.zeros,
@@ -26,25 +31,31 @@ pub data Fields {
   first_word: Row = rows.zeros,
 }
 
-// Whether a group's field is within its column and has room for any of its stances, and whether
-// all its moves and entries can be numbered in 32 bits.
+// Whether a group's fields are within their columns and have room for any of its stances, and
+// whether all its moves and words can be numbered in 32 bits.
 pub fn Fields.has_room(self, group: rows.Lane, shape_count: u32) -> Bool {
   (mask, shape_shift) = (@stances.mask[group], @shape_shift[group])
   @stances.at(group).is_whole()
+    and @shapes.at(group).is_whole()
     and mask >= 3
     and 2 <= shape_shift < 32
     and @order_mask[group] == (u32(1) << (shape_shift - 2)) - 1
     and @order_count[group] <= @order_mask[group] + 1
-    and u64(shape_count) << shape_shift <= u64(mask) + 1
+    and u64(if @is_split { 1 } else { shape_count }) << shape_shift <= u64(mask) + 1
+    and (not @is_split or shape_count <= u64(@shapes.mask[group]) + 1)
     and @first_move[group] + u64(shape_count) * @moves_each[group] <= 1 << 32
+    and @order_count[group] <= 1 << 16
+    and 8 * u64(@first_word[group]) + u64(shape_count) * @order_count[group] <= 8 << 32
 }
 
 // A searcher's code is made for a number of columns, so a scheme takes the first form with room.
-pub table Form   | planes: Size | stances: Size {
-  three_groups   | 2            | 3
-  four_groups    | 2            | 4
-  eight_groups   | 3            | 5
-  sixteen_groups | 4            | 7
+pub table Form   | planes: Size | stances: Size | is_split: Bool {
+  three_groups   | 2            | 3             | false
+  four_groups    | 2            | 4             | false
+  eight_groups   | 3            | 5             | false
+  sixteen_groups | 4            | 7             | false
+  four_split     | 2            | 5             | true
+  sixteen_split  | 4            | 8             | true
 }
 
 // What a view makes of an edge's cells and direction. A twin sees them through its symmetry too.
@@ -109,12 +120,19 @@ fn Widths.new(size: orders.GroupSize, shape_count: Size) -> Widths {
   }
 }
 
-// Gives each group's field its bits, or returns none if the form has no room for them.
+// Gives each group's fields their bits, or returns none if the form has no room for them.
 fn Form.arrange(self, groups: [Widths]) -> Fields? {
   if groups.size > 1 << @planes { return none }
 
-  stances = try spots.arrange(groups.map(widths => 2 + widths.order + widths.shape), @stances)
-  var fields = Fields { stances: Spots.of(stances) }
+  shape_bits = groups.map(widths => if @is_split { widths.shape } else { 0 })
+  stance_bits = groups.map(widths => 2 + widths.order + if @is_split { 0 } else { widths.shape })
+  arranged = try spots.arrange(shape_bits + stance_bits, @stances)
+  var fields = Fields {
+    is_split: @is_split,
+    shapes: Spots.of(arranged[..groups.size]),
+    stances: Spots.of(arranged[groups.size..]),
+  }
+
   for at, widths in groups {
     fields.shape_shift[at] = u32(2 + widths.order)
     fields.order_mask[at] = (u32(1) << widths.order) - 1
@@ -124,7 +142,7 @@ fn Form.arrange(self, groups: [Widths]) -> Fields? {
 }
 
 // Returns none if the tables are too large.
-pub fn find(board: Board, tables: Tables) -> Scheme? {
+pub fn find(board: Board, tables: Tables, forms: [Form] = Form.all) -> Scheme? {
   if max(tables.moves.size, tables.words.size) > u32.max_value() { return none }
 
   widths = tables.groups.map(group => {
@@ -132,7 +150,7 @@ pub fn find(board: Board, tables: Tables) -> Scheme? {
     Widths.new(map.size, map.count)
   })
 
-  form = try Form.all.first_where(each => each.arrange(widths) is not none)
+  form = try forms.first_where(each => each.arrange(widths) is not none)
 
   // A list that grew by doubling could ask for up to twice what was planned.
   var turns = List<u32>(), first_turns = List<u32>()
@@ -162,15 +180,15 @@ pub fn find(board: Board, tables: Tables) -> Scheme? {
 
 // A wide searcher's arithmetic relies on this (see proofs/lookup).
 fn check_fields(fields: Fields, tables: Tables) {
+  var taken = List<spots.Spot>()
   for at, group in tables.groups {
     if not fields.has_room(at, u32(tables.kinds[group.kind].shapes.count)) {
       panic("each field has room")
     }
 
-    for earlier in 0..at {
-      if not fields.stances.at(earlier).is_apart_from(fields.stances.at(at)) {
-        panic("no two fields overlap")
-      }
+    for spot in [fields.stances.at(at), fields.shapes.at(at)] {
+      if not taken.all(earlier => earlier.is_apart_from(spot)) { panic("no two fields overlap") }
+      taken.push(spot)
     }
   }
 }
@@ -203,8 +221,14 @@ fn Scheme.planes_for(self, tables: Tables, view: View) -> List<u32> {
 fn Scheme.stances_for(self, view: View) -> List<u32> {
   var columns = List.filled(@form.stances, u32(0))
   for group, standing in view.standings {
-    shape = u32(standing.stance.shape) << @fields.shape_shift[group]
-    field = shape | (u32(standing.stance.order) << 2) | u32(standing.moves % 4)
+    shape = u32(standing.stance.shape)
+    var field = (u32(standing.stance.order) << 2) | u32(standing.moves % 4)
+    if @fields.is_split {
+      @fields.shapes.put(group, shape, edit columns)
+    } else {
+      field |= shape << @fields.shape_shift[group]
+    }
+
     @fields.stances.put(group, field, edit columns)
   }
 

@@ -21,6 +21,17 @@ test "the check notices a field that's too small, or that overlaps another" {
   expect not fields.has_room(0, most_shapes)
 }
 
+test "it notices a shape's own field that's too small, and words that can't be numbered" {
+  var fields = Form.four_split.arrange([Widths { order: 16, shape: 19 }]) else panic("it has room")
+  fields.order_count[0] = 1 << 16
+  expect fields.has_room(0, 1 << 19)
+
+  fields.first_word[0] = 1
+  expect not fields.has_room(0, 1 << 19)
+  fields.order_count[0] = 40_320
+  expect fields.has_room(0, 1 << 19) and not fields.has_room(0, (1 << 19) + 1)
+}
+
 fn suits_a_wide_searcher(board: Board, sizes: [orders.GroupSize]) -> Bool {
   by_size =
     Map.of(Set.of(sizes).keys(), size => (size, Widths.new(size, shapes.count(board, size))))

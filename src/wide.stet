@@ -116,14 +116,16 @@ fn Searcher.in_views<views>(
   quota: Int,
 ) -> Turn {
   match scheme.form {
-    :three_groups => @by_stance<views, 2, 3>(packing, scheme, tables, quota)
-    :four_groups => @by_stance<views, 2, 4>(packing, scheme, tables, quota)
-    :eight_groups => @by_stance<views, 3, 5>(packing, scheme, tables, quota)
-    :sixteen_groups => @by_stance<views, 4, 7>(packing, scheme, tables, quota)
+    :three_groups => @by_stance<views, 2, 3, 1>(packing, scheme, tables, quota)
+    :four_groups => @by_stance<views, 2, 4, 1>(packing, scheme, tables, quota)
+    :eight_groups => @by_stance<views, 3, 5, 1>(packing, scheme, tables, quota)
+    :sixteen_groups => @by_stance<views, 4, 7, 1>(packing, scheme, tables, quota)
+    :four_split => @by_stance<views, 2, 5, 2>(packing, scheme, tables, quota)
+    :sixteen_split => @by_stance<views, 4, 8, 2>(packing, scheme, tables, quota)
   }
 }
 
-simd fn Searcher.by_stance<views, planes, stance_count>(
+simd fn Searcher.by_stance<views, planes, stance_count, fields_per_group>(
   edit self,
   packing: Layout,
   scheme: stances.Scheme,
@@ -134,10 +136,19 @@ simd fn Searcher.by_stance<views, planes, stance_count>(
   simd.enable_gathers()
 
   var stages = lookup.Stages {}
+  is_split = fields_per_group == 2
   column_count = first_position_column + views * (planes + stance_count)
   @run(packing, column_count, quota, (columns, row_count, edit effects) => {
     for view in 0..views {
-      stages.estimate<planes, stance_count>(scheme, tables, view, columns, row_count, edit effects)
+      stages.estimate<planes, stance_count>(
+        scheme,
+        is_split,
+        tables,
+        view,
+        columns,
+        row_count,
+        edit effects,
+      )
     }
   })
 }

@@ -117,6 +117,9 @@ const samples: List<Sample> = [
   Sample { height: 4, width: 4, sizes: [3], form: "eight_groups in 2 views" },
   Sample { height: 5, width: 5, sizes: [4, 3], form: "sixteen_groups in 2 views" },
   Sample { height: 5, width: 5, sizes: [2], form: "sixteen_groups in 2 views" },
+  Sample { height: 4, width: 8, sizes: [4], form: "sixteen_split in 1 view" },
+  Sample { height: 4, width: 8, sizes: [2], form: "sixteen_split in 1 view" },
+  Sample { height: 5, width: 5, sizes: [3], form: "sixteen_split in 2 views" },
 ]
 
 test "each form of the searcher visits just what a plain pass does" {
@@ -124,13 +127,37 @@ test "each form of the searcher visits just what a plain pass does" {
   sample = each(samples)
   board = grid(sample.height, sample.width)
   with_guide(board, dealt(board, sample.sizes, 1), guide => {
-    expect form_of(guide) == sample.form
-    var seen = Seen {}
-    for move_count in [14, 20, 26, 32, 200] {
-      expect_plain_passes(guide, scrambled(board, move_count, move_count), edit seen)
-    }
+    expect_plain_in_form(guide, sample.form)
+  })
+}
 
-    expect seen.solutions > 0 and seen.exhausted > 0
+fn expect_plain_in_form(guide: Guide, form: Str) {
+  expect form_of(guide) == form
+  var seen = Seen {}
+  for move_count in [14, 20, 26, 32, 200] {
+    expect_plain_passes(guide, scrambled(guide.board, move_count, move_count), edit seen)
+  }
+
+  expect seen.solutions > 0 and seen.exhausted > 0
+}
+
+// Tables that need this form take too long to build here, so they're left to test/large.py.
+fn with_split_fields(guide: Guide) -> Guide {
+  Guide { ..guide, layout: layout.find(guide.board, guide.routes, guide.tables, [:four_split]) }
+}
+
+const split_samples: List<Sample> = [
+  Sample { height: 2, width: 5, sizes: [8], form: "four_split in 1 view" },
+  Sample { height: 3, width: 4, sizes: [7, 2], form: "four_split in 1 view" },
+  Sample { height: 4, width: 4, sizes: [5, 4, 3], form: "four_split in 2 views" },
+]
+
+test "so does the form for the largest groups" {
+  set_time_limit(120s)
+  sample = each(split_samples)
+  board = grid(sample.height, sample.width)
+  with_guide(board, dealt(board, sample.sizes, 1), guide => {
+    expect_plain_in_form(with_split_fields(guide), sample.form)
   })
 }
 
@@ -143,8 +170,7 @@ fn expect_plain_on(board: Board, sizes: [Size], seed: Int) {
   })
 }
 
-// With more cells than these, such groups needn't fit a wide searcher's columns.
-type Large = Int where 18 <= it <= 29
+type Large = Int where 18 <= it <= 32
 type Middling = Int where 18 <= it <= 21
 
 test "so it does with small groups on a large board of any shape" (seed: Int, cells: Large) {
@@ -176,7 +202,8 @@ fn is_capped(guide: Guide, view: start.View, group: Size) -> Bool {
 
 test "so it does where a twin's table is capped, in a mirror and with a runner-up" {
   board = board_of("1 2 3 4 5/6 # . # 7/8 9 10 11 12")
-  with_guide(board, [[0, 1, 2, 5, 8, 9], [3, 4, 7, 10, 11, 12]], guide => {
+  with_guide(board, [[0, 1, 2, 5, 8, 9], [3, 4, 7, 10, 11, 12]], usual => {
+    guide = if each(false, true) { with_split_fields(usual) } else { usual }
     expect guide.tables.groups[1].twin is not none and guide.mirror() is not none
     var seen = Seen {}
     for seed in 0..600 {

@@ -88,9 +88,12 @@ for size, places in [
     (6, [place for place in grid(5, 5) if place != (2, 2)]),  # It has a mirror.
     (6, grid(4, 7)),
     (5, grid(4, 8)),
+    (8, grid(3, 5)),  # These three have split fields.
+    (7, grid(4, 5)),
+    (6, grid(4, 8)),
 ]:
     large, small = (
-        pars_after(46, places, "--memory", "1G", "--groups", in_groups_of(each, places), count=40)
+        pars_after(46, places, "--memory", "2G", "--groups", in_groups_of(each, places), count=40)
         for each in (size, 3)
     )
     assert large == small, (size, places)

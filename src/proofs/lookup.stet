@@ -23,6 +23,7 @@ pub proof fn a_stance_fits_its_field(
   order: u32,
 ) {
   require fields.has_room(group, shape_count),
+    not fields.is_split,
     shape < shape_count,
     order < fields.order_count[group]
   claim entry_number(shape, fields.order_count[group], order)
@@ -36,6 +37,35 @@ pub proof fn a_stance_fits_its_field(
   }
 
   field_holds(shape, fields.shape_shift[group], order)
+}
+
+pub proof fn a_split_stance_fits_its_fields(
+  fields: Fields,
+  group: rows.Lane,
+  shape_count: u32,
+  shape: u32,
+  order: u32,
+) {
+  require fields.has_room(group, shape_count),
+    fields.is_split,
+    shape < shape_count,
+    order < fields.order_count[group]
+  claim {
+    (first, order_count) = (fields.first_word[group], fields.order_count[group])
+    (entry, in_run) = (shape * order_count + order, number_in_run(shape, order_count, order))
+    start_of_run(first, shape, order_count) +% (in_run >> 3) == first + entry / 8
+      and in_run % 8 == entry % 8
+  }
+
+  claim shape <= fields.shapes.mask[group]
+  claim {
+    field = field_for(0, fields.shape_shift[group], order)
+    field <= fields.stances.mask[group]
+      and field % 4 == 0
+      and (field >> 2) & fields.order_mask[group] == order
+  }
+
+  field_holds(0, fields.shape_shift[group], order)
 }
 
 proof fn field_holds(shape: u32, shift: u32, order: u32) {
@@ -76,6 +106,18 @@ pub proof fn a_flip_changes_one_field(
   next = stance | ((field +% step) & 3)
   next_field(field, mask, stance, step)
   flip_in_place(column, shift, mask, next)
+}
+
+// The same goes for a shape that has its own field.
+pub proof fn a_flip_changes_one_shape(spot: spots.Spot, column: u32, shape: u32) {
+  require spot.is_whole(), shape <= spot.mask
+  claim {
+    (shift, mask) = (spot.shift, spot.mask)
+    flipped = column ^ flip_between((column >> shift) & mask, shape, shift)
+    (flipped >> shift) & mask == shape and flipped & ~(mask <<% shift) == column & ~(mask <<% shift)
+  }
+
+  flip_in_place(column, spot.shift, spot.mask, shape)
 }
 
 proof fn next_field(field: u32, mask: u32, stance: u32, step: u32) {
