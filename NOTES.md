@@ -1,7 +1,7 @@
 # Notes
 
 ## Open questions
-- Should the automatic choice pass over groups that only the slow searcher can use? It doesn't, so more memory can be slower: 10,000 shuffled 15-puzzles take 5 s by default, and 32 s with `--memory 4G`.
+None.
 
 ## Rules that must always hold
 1. A par is true: no shorter solution exists.
@@ -18,6 +18,7 @@
 - A board whose walls cut a tile off from the gap is refused.
 - A file with any mistake is refused whole, with the line of the mistake. An indented row is named before any other mistake, except a word that isn't a cell in the same drawing or an earlier one.
 - Without `--groups`, it uses the largest groups that fit. But before it builds tables of 8 MiB or more, it gives the next smaller ones a brief trial, and keeps them if they settle every scramble. The trial starts with a sample of up to 32 scrambles, and ends there unless three quarters of those settle quickly. A trial that fails isn't shown, and doesn't use up any allowance.
+- On a board of up to 32 cells, more memory never leads the automatic choice to groups that are searched one position at a time, up to a limit of 16G. So no size is passed over. Larger tables do take longer to build, which a pack of a few seconds may not win back.
 - A `--groups` that doesn't fit the memory limit is refused, even in a comparison. The refusal may give only a lower bound, so "at least 8.5 MiB" can turn out to be 20.7. Each grouping in a comparison has the whole limit, and the whole allowance for each scramble.
 - A position is visited each time that a search estimates it, in any pass and on any core. That's one visit even if it's also estimated in the board's mirror, and retracing a solution that's been found isn't counted. Positions are visited in batches, so even an easy scramble can take some hundreds. The allowance affects how the last of the work is shared out, so a long search may need a little more of it than the count that it printed.
 - Groups of six or more tiles that are images of each other, when the board is turned or flipped, usually share a table. Its memory is counted once.

@@ -54,16 +54,18 @@ A search that runs out of allowance says what it has shown so far.
 Name the file `-` to read standard input. The exit code is 3 if a scramble ran out of allowance, or else 1 if one is impossible, or else 0. It's 2 for a bad file or option.
 
 ## How fast it is
-These are whole runs on four cores with AVX-512, with the default options and the building of the tables. With only AVX2 they take about twice as long, and print the same.
+These are whole runs on four cores with AVX-512, with the building of the tables, and with the default options unless others are given. With only AVX2 they take about twice as long, and print the same.
 
 | Pack | Time | Peak memory |
 |-|-|-|
 | 1,000 fully shuffled scrambles of the 15-puzzle | 0.6 s | 171 MB |
+| 10,000 of them | 3 s | 177 MB |
+| The same with `--memory 2G` or `4G` | 3 to 4 s | 1.1 GB |
 | 20 fully shuffled scrambles of the courtyard | 0.7 s | 344 MB |
 | 20 scrambles of 100 moves, on a 5 by 5 board with a wall in its middle | 0.4 to 1.2 s | 149 MB |
 | The courtyard's pack with `--compare --allowance 20000000` | 3.4 s | 347 MB |
 
-The search visits 150 to 900 million positions a second, and the most with small groups. A board of over 32 cells, or a par of over 250, is searched one position at a time, which is several times slower. So are some groupings with many groups or very large ones, such as fours on 32 cells and eights on 16. A fully shuffled 24-puzzle can still need more than the default allowance.
+The search visits 70 to 900 million positions a second, and the most with small groups. A board of over 32 cells, or a par of over 250, is searched one position at a time, which is several times slower. So are tables of over 16 GiB, single tiles on 32 cells, and some groupings of your own that have many groups. A fully shuffled 24-puzzle can still need more than the default allowance.
 
 The time for building tables has no limit, and `--allowance` doesn't cover it. On a board of 200 cells or so, and on larger ones, the tables for a hard scramble can take over a minute. A lower `--memory` shortens it.
 
@@ -105,6 +107,7 @@ The proofs rely on these, and the program stops if one fails.
 - An impossible scramble is called so. That's tried on every arrangement of small boards, and on boards of up to 40 cells against the group of permutations that their moves generate.
 - Building the tables and the fast searcher's layout takes at least nine tenths of the memory that was worked out, and at most 384 KiB more than it. That's tried with and without twins.
 - Each size of group that fits is offered, and choosing the groups takes no more memory than the largest tables that fit.
+- The fast searcher has a form for each size of group from pairs up that fits in 16 GiB. That's tried on six boards, and on a random one of each size up to 32 cells. On the 15-puzzle, 2G gives the same pars as the default for fewer visits. Times are only measured by hand.
 - The output is the same on any number of cores.
 
 ## The code
