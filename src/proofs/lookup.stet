@@ -64,8 +64,6 @@ pub proof fn a_split_stance_fits_its_fields(
       and field % 4 == 0
       and (field >> 2) & fields.order_mask[group] == order
   }
-
-  field_holds(0, fields.shape_shift[group], order)
 }
 
 proof fn field_holds(shape: u32, shift: u32, order: u32) {
