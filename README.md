@@ -60,7 +60,7 @@ These are whole runs on four cores with AVX-512, with the building of the tables
 |-|-|-|
 | 1,000 fully shuffled scrambles of the 15-puzzle | 0.6 s | 171 MB |
 | 10,000 of them | 3 s | 177 MB |
-| The same with `--memory 2G` or `4G` | 3 to 4 s | 1.1 GB |
+| The same with `--memory 2G` or `4G` | 3 to 4 s | 1.0 GB |
 | 20 fully shuffled scrambles of the courtyard | 0.7 s | 344 MB |
 | 20 scrambles of 100 moves, on a 5 by 5 board with a wall in its middle | 0.4 to 1.2 s | 149 MB |
 | The courtyard's pack with `--compare --allowance 20000000` | 3.4 s | 347 MB |
