@@ -8,9 +8,13 @@ None.
 2. The estimate never exceeds the true number of moves left, even when a table entry is capped.
 3. Every solution replays to the goal.
 4. A search that runs out of allowance says so. A scramble is only called impossible if it is.
-5. The tables are built within the memory limit.
-6. The same file and options give the same output, on any number of cores.
+5. The tables are built within the memory limit, together with any list of positions.
+6. The same file, options and seed give the same output, on any number of cores.
 7. A drawing with an indented row never gets an answer.
+8. The program reads back whatever scrambles it makes, each with the par printed above it.
+9. No scramble that's made repeats another that's made, or one in the file.
+10. It never says that there are no more scrambles of a par when another exists.
+11. Making always ends. By default, on a board of up to 32 cells, a par never runs out if at most two million positions have that par or less.
 
 ## Other rules
 - A move slides one tile by one cell. Pushing a row of three tiles is three moves.
@@ -27,3 +31,6 @@ None.
 - `--memory` covers all that grows with the groups: the tables, the maps that index them, and the scratch space for building them. It leaves out the searches' own stacks, and the few MiB for finding the routes that a search can skip.
 - `--memory` counts in powers of 1,024, and sizes that are printed are rounded up.
 - A group with more than about 500 million sets of cells and gap regions is refused under any limit, since they're numbered in 29 bits.
+- `--make` takes bare digits and commas, with no blanks or signs. A seed may have any number of digits, and zeros at its start don't count.
+- With `--make`, a file or a `--memory` that would be refused for solving is still refused, except that the goal may be alone.
+- A pack in which nothing was made is the goal alone, so only `--make` reads it.
