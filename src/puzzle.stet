@@ -1,5 +1,5 @@
-// Reads a puzzle file: a drawing of the goal and then one for each scramble, with blank lines
-// between them.
+// Reads and draws a puzzle file: a drawing of the goal and then one for each scramble, with blank
+// lines between them.
 import ./board { Board, Place, Position, Tile }
 
 pub data Puzzle { board: Board, scrambles: List<Scramble> }
@@ -46,11 +46,13 @@ data DrawnCell { line: Int, place: Place, number: Int }
 // A row's first cell, which may be a wall, covers the columns of text in `start..end`.
 data FirstCell { line: Int, start: Int, end: Int }
 
-pub fn read(text: Str) -> Puzzle {
+pub fn read(text: Str, needs_scramble: Bool = true) -> Puzzle {
   drawings = read_drawings(text)
   goal = drawings.first() else fail Mistake { line: 1, problem: :no_goal }
   board = goal.to_board()
-  if drawings.size == 1 { fail Mistake { line: goal.line, problem: :no_scramble } }
+  if needs_scramble and drawings.size == 1 {
+    fail Mistake { line: goal.line, problem: :no_scramble }
+  }
 
   homes = tiles_by_number(board)
   Puzzle { scrambles: drawings[1..].map(drawing => drawing.to_scramble(board, homes)), board }
@@ -153,4 +155,18 @@ fn Drawing.to_scramble(self, board: Board, homes: Map<Int, Tile>) -> Scramble {
   })
 
   Scramble { line: @line, position }
+}
+
+// Returns a position's rows, with every wall as far as the last row and column that have a cell.
+pub fn draw(board: Board, position: Position) -> Text {
+  height = 1 + (board.places.map(place => place.row).max() else panic("there's a gap"))
+  width = 1 + (board.places.map(place => place.column).max() else panic("there's a gap"))
+  digits = "{board.numbers.max() else panic("there's a gap")}".size
+  var rows = List.filled(height, List.filled(width, "#".pad_start(digits)))
+  for cell, place in board.places {
+    word = if position[cell] == board.gap { "." } else { "{board.numbers[position[cell]]}" }
+    rows[place.row][place.column] = word.pad_start(digits)
+  }
+
+  rows.map(row => row.join(" ")).join("\n")
 }

@@ -1,4 +1,5 @@
 import random
+import ./model { board_of, random_board }
 
 test "it reads a goal and its scrambles" {
   puzzle = read("7 20 #\n3 4 .\n\n7 . #\n3 20 4\n\n\n7 20 #\n3 . 4")
@@ -115,4 +116,25 @@ test "blanks get a file refused if a row looks indented, and else change nothing
       expect mistake_in(text) == "{line}: this row is indented. Draw each wall on its left as #"
     none => expect read(text) == read(plain.join("\n"))
   }
+}
+
+test "the goal may be alone if no scramble is needed" {
+  expect read("1 .", needs_scramble: false).scrambles == []
+  expect read("// empty", needs_scramble: false) fails Mistake { problem: :no_goal, .. }
+}
+
+test "a drawing is aligned right, and only leaves off the walls at the bottom and right" {
+  board = board_of("# # # #/# 9 100 # #/# 10 . 4/# #")
+  expect draw(board, board.goal()) == "  #   #   #   #\n  #   9 100   #\n  #  10   .   4"
+  expect draw(board_of(". #"), [0]) == "."
+}
+
+type CellCount = Int where 1 <= it <= 30
+
+test "what's drawn is read back the same" (seed: Int, cells: CellCount) {
+  board = random_board(seed, cells, side: 7)
+  var rng = random.new(seed), position = board.goal()
+  rng.shuffle(edit position)
+  again = read("{draw(board, board.goal())}\n\n{draw(board, position)}")
+  expect again.board == board and again.scrambles.map(scramble => scramble.position) == [position]
 }
