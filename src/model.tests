@@ -90,6 +90,23 @@ pub fn true_pars(board: Board, max_par: Int = Int.max_value()) -> Map<Position, 
   pars
 }
 
+// Returns a scramble and its repeats, by turning the board a quarter at a time and flipping it over.
+pub fn repeats_of(board: Board, scramble: Position) -> Set<Position> {
+  home = board.places[board.gap]
+  offsets = board.places.map(place => (place.row - home.row, place.column - home.column))
+  var moved = copy offsets, repeats = Set<Position>()
+  for step in 0..8 {
+    moved = moved.map(((down, right)) => if step == 4 { (down, -right) } else { (right, -down) })
+    cells = moved.filter_map(offset => offsets.find(offset))
+    if cells.size < offsets.size { continue }
+    var image = copy scramble
+    for cell, tile in scramble { image[cells[cell]] = cells[tile] }
+    repeats.add(image)
+  }
+
+  repeats
+}
+
 test "the model gives the known numbers for the 2 by 3 puzzle" {
   pars = true_pars(board_of("1 2 3/4 5 ."))
   expect pars.size == 360 and pars.values().max() == 21
