@@ -1,0 +1,147 @@
+// A list of every position up to some par, from a breadth-first search. It's the only way to be
+// certain that a par has no more scrambles.
+import random { Rng }
+import ./board { Board, Position, Tile }
+import ./haul { Haul }
+import ./roster { Roster }
+
+pub const max_positions = 2_000_000
+
+pub type Census {
+  board: read Board,
+  positions: Roster,           // By par, from the goal on.
+  parents: List<u32>,          // For each position, one that's a move nearer to the goal.
+  ends: List<Size>,            // How many positions have each par or less.
+  pub readonly visited: Size,  // With those that it didn't keep.
+}
+
+// While it's being made, a hash table has this many slots for each position.
+const slots_each = 2
+
+// Returns how many positions a census can list in this much memory. Those that it keeps are copied
+// at the end, so each needs room twice.
+pub fn room_in(board: Board, memory: Int) -> Size {
+  if board.cell_count() > roster.max_cells { return 0 }
+  min(memory / (2 * bytes_each(board) + 4 * slots_each), max_positions)
+}
+
+fn bytes_each(board: Board) -> Int { roster.bytes_each(board.cell_count()) + 4 }
+
+pub fn Census.bytes(self) -> Int { @positions.size * bytes_each(@board) }
+
+// Lists up to `room` positions, and keeps those that it needs for the pars that it has finished.
+pub fn Census.new(board: Board, pars: [Size], room: Size) -> Census {
+  require room <= max_positions
+
+  var list = Listing.new(board, room), ends = List<Size>()
+  deepest = pars.max() else 0
+  var is_whole = list.add(board.goal(), 0), start = 0
+  while is_whole {
+    end = list.positions.size
+    ends.push(end)
+    if ends.size > deepest { break }
+    is_whole = list.add_all_moves(board, start, end)
+    start = end
+  }
+
+  ends.truncate(pars.filter(par => par < ends.size).max().map(par => par + 1) else 0)
+  (visited, kept) = (list.positions.size, ends.last() else 0)
+  list.positions.keep_first(kept)
+  Census {
+    board,
+    parents: copy list.parents[..kept],
+    positions: take list.positions,
+    ends,
+    visited,
+  }
+}
+
+pub fn Census.covers(self, par: Size) -> Bool { par < @ends.size }
+
+// Adds scrambles until the haul has `count`, or there are no more.
+pub fn Census.fill(self, edit haul: Haul, count: Size, edit rng: Rng) {
+  require haul.par >= 1 and @covers(haul.par)
+
+  (start, end) = (@ends[haul.par - 1], @ends[haul.par])
+
+  // Picks at random can miss some, so it then goes through them all. By then, few are left.
+  for _ in start..end {
+    if haul.solutions.size >= count { return }
+    @offer(start + rng.below(end - start), edit haul)
+  }
+
+  for at in start..end {
+    if haul.solutions.size >= count { return }
+    @offer(at, edit haul)
+  }
+}
+
+fn Census.offer(self, at: Size, edit haul: Haul) {
+  scramble = @positions.get(at)
+  if haul.is_repeat(scramble) { return }
+  solution = @solution_for(at)
+  if not @board.replays_to_goal(scramble, solution) { panic("a position's parents lead home") }
+  haul.add(scramble, solution)
+}
+
+fn Census.solution_for(self, first: Size) -> List<Tile> {
+  var moves = List<Tile>(), at = first
+  while at != 0 {
+    moves.push(@positions.get(@parents[at])[gap_in(@board, @positions.get(at))])
+    at = @parents[at]
+  }
+
+  moves
+}
+
+fn gap_in(board: Board, position: Position) -> Size {
+  position.find(board.gap) else panic("a position has a gap")
+}
+
+// The positions that have been reached so far. A slot has one more than an index, or 0 if it's
+// free.
+type Listing { positions: Roster, parents: List<u32>, slots: List<u32>, room: Size }
+
+fn Listing.new(board: Board, room: Size) -> Listing {
+  var parents = List<u32>()
+  parents.reserve(room)
+  slots = List.filled(slots_each * room + 1, u32(0))
+  Listing { positions: Roster.new(board.cell_count(), room), parents, slots, room }
+}
+
+// Adds all that's one move from the positions in `start..end`. Returns whether there was room.
+fn Listing.add_all_moves(edit self, board: Board, start: Size, end: Size) -> Bool {
+  for at in start..end {
+    var position = @positions.get(at)
+    gap = gap_in(board, position)
+    for neighbor in board.neighbors[gap] {
+      from = neighbor else continue
+      position.swap(gap, from)
+      if not @add(position, at) { return false }
+      position.swap(gap, from)
+    }
+  }
+
+  true
+}
+
+// Returns false if the position is new, and there's no room for it.
+fn Listing.add(edit self, position: Position, parent: Size) -> Bool {
+  var slot = first_slot(position, @slots.size)
+  while @slots[slot] != 0 {
+    if @positions.has_at(@slots[slot] - 1, position) { return true }
+    slot = if slot + 1 == @slots.size { 0 } else { slot + 1 }
+  }
+
+  if @positions.size == @room { return false }
+  @positions.push(position)
+  @parents.push(u32(parent))
+  @slots[slot] = u32(@positions.size)
+  true
+}
+
+fn first_slot(position: Position, slot_count: Size) -> Size {
+  var hash: u64 = 0
+  for tile in position { hash = (hash +% u64(tile)) *% 0x9e37_79b9_7f4a_7c15 }
+  Int(hash >> 32) % slot_count
+}
