@@ -1,13 +1,14 @@
 // slides FILE
 //
 // Reads a board and its scrambles, and prints a shortest solution for each. It can also compare
-// ways of grouping the tiles.
+// ways of grouping the tiles, or make scrambles of a given par.
 import cli
 import io
 import settings { SizeBase }
 import system
 import ./board { Board }
 import ./grouping
+import ./maker { Count, Order }
 import ./plan { Plan }
 import ./puzzle { Puzzle }
 import ./routes { Routes }
@@ -17,21 +18,31 @@ import ./solver { Answer }
 import ./tables { Tables }
 import ./wording
 
-// Finds a shortest solution for each scramble of a sliding-tile board.
+// Finds a shortest solution for each scramble of a sliding-tile board, or makes scrambles.
 data Options {
   file: cli.FileOrDash,  // a drawing of the goal and then of each scramble, or - for standard input
-  memory: Text = "512M",  // the most that the tables may take
+  memory: Text = "512M",  // the most that the tables, and any list of positions, may take
   allowance: Allowance = 1_000_000_000,  // the most positions to visit for one scramble
   groups: List<Text>,  // divide the tiles this way, as in "1 2 3 / 4 5"
   compare: Bool,  // try each size of group that fits, and each --groups, and show what they cost
-} where compare or groups.size <= 1, "more than one --groups needs --compare"
+  make: Text?,  // print new scrambles of these pars, as in 20,40,60
+  count: Count?,  // how many to make of each par (1 by default)
+  seed: Text?,  // a whole number that decides which are made (1 by default)
+}
+  where make is none or not compare, "--make can't go with --compare",
+    compare or groups.size <= 1, "more than one --groups needs --compare",
+    make is not none or count is none, "--count needs --make",
+    make is not none or seed is none, "--seed needs --make"
 
 Options is cli.Cli {
   file as "FILE",
   memory as "-m --memory SIZE",
   allowance as "-a --allowance N",
   groups as "-g --groups GROUPS",
-  compare as "-c --compare"
+  compare as "-c --compare",
+  make as "--make PARS",
+  count as "--count N",
+  seed as "--seed N"
 }
 
 // Something's wrong with the file or the options.
@@ -39,7 +50,9 @@ data Refusal { message: Text }
 
 table Exit    | code: u8 {
   all_solved  | 0
+  all_made    | 0
   impossible  | 1
+  no_more     | 1
   trouble     | 2
   ran_out     | 3
   closed_pipe | 141
@@ -65,7 +78,8 @@ fn complain(message: Str) -> u8 {
 fn run(options: Options) -> Exit {
   limit = SizeBase.binary.parse_size(options.memory)
     else fail Refusal { message: "--memory has to be a size, such as 64M or 2G" }
-  input = read_puzzle(options.file)
+  order = read_order(options, limit)
+  input = read_puzzle(options.file, needs_scramble: order is none)
   own_plans = options.groups.map(text => own_plan(input.board, text, limit))
   routes = Routes.new(input.board)
   if options.compare {
@@ -78,6 +92,7 @@ fn run(options: Options) -> Exit {
   }
 
   plans = if own_plans.is_empty() { automatic_plans(input.board, limit) } else { own_plans }
+  if order is some(wanted) { return make(input, plans, wanted) }
   if shortcut.try_smaller_plans(input, routes, plans, options.allowance) is some(settled) {
     print(wording.for_plan(input.board, settled.plan))
     print_answers(input, 0, settled.answers)
@@ -85,6 +100,16 @@ fn run(options: Options) -> Exit {
   }
 
   solve_all(input, routes, plans[plans.size - 1], options.allowance)
+}
+
+fn read_order(options: Options, memory: Int) -> Order? {
+  pars = maker.read_pars(try options.make) else fail Refusal {
+    message: "--make takes different pars from 1 to 1,000, with commas between them",
+  }
+
+  seed = maker.read_seed(options.seed else "1")
+    else fail Refusal { message: "--seed has to be a whole number from 0" }
+  Order { pars, count: options.count else 1, seed, allowance: options.allowance, memory }
 }
 
 fn automatic_plans(board: Board, limit: Int) -> List<Plan> {
@@ -99,9 +124,9 @@ fn own_plan(board: Board, text: Str, limit: Int) -> Plan {
   Plan.new(board, groups, limit) catch e { fail Refusal { message: wording.for_misfit(e) } }
 }
 
-fn read_puzzle(file: cli.FileOrDash) -> Puzzle {
+fn read_puzzle(file: cli.FileOrDash, needs_scramble: Bool) -> Puzzle {
   bytes = io.reader_or_stdin(file.path()).read_all() catch e { fail Refusal { message: "{e}" } }
-  puzzle.read(bytes.utf8_lossy()) catch mistake {
+  puzzle.read(bytes.utf8_lossy(), needs_scramble) catch mistake {
     fail Refusal { message: "line {mistake.line}: {mistake.problem.message()}" }
   }
 }
@@ -134,6 +159,27 @@ fn compare(input: Puzzle, routes: Routes, plans: [Plan], allowance: Allowance) -
   best = List.filled_by(input.scrambles.size, at => solver.best_of(trials.map(trial => trial[at])))
   print_answers(input, 0, best)
   exit_for(best)
+}
+
+fn make(input: Puzzle, plans: [Plan], order: Order) -> Exit {
+  print(puzzle.draw(input.board, input.board.goal()))
+  var endings = List<maker.Ending>()
+  maker.make(input, plans, order, (haul, ending) => {
+    for scramble in haul.sorted(input.board) {
+      print("\n{wording.for_made(input.board, scramble, haul.solutions[scramble])}")
+    }
+
+    if wording.for_shortfall(haul, order.count, ending) is some(line) { print("\n{line}") }
+    endings.push(ending)
+  })
+
+  if endings.has(:ran_out) {
+    :ran_out
+  } else if endings.has(:no_more) {
+    :no_more
+  } else {
+    :all_made
+  }
 }
 
 // The answers are for the scrambles from `first` on.

@@ -1,5 +1,7 @@
 // The text that the command prints.
-import ./board { Board, Tile }
+import ./board { Board, Position, Tile }
+import ./haul { Haul }
+import ./maker { Ending }
 import ./plan { Misfit, Plan }
 import ./puzzle { Scramble }
 import ./solver { Answer }
@@ -19,6 +21,20 @@ pub fn for_answer(board: Board, number: Int, scramble: Scramble, answer: Answer)
   }
 
   "Scramble {number} (line {scramble.line}): {verdict}"
+}
+
+pub fn for_made(board: Board, scramble: Position, solution: [Tile]) -> Text {
+  "// par {solution.size}: slide {for_tiles(board, solution)}\n{puzzle.draw(board, scramble)}"
+}
+
+pub fn for_shortfall(haul: Haul, count: Size, ending: Ending) -> Text? {
+  reason = match ending {
+    :all_made => return none
+    :no_more => "and there are no more"
+    :ran_out => "then ran out of allowance"
+  }
+
+  "// par {haul.par}: made {haul.solutions.size} of {count}, {reason}"
 }
 
 pub fn comparison_heading() -> Text { columns("Memory", "Visited", "Ran out", "Groups") }
