@@ -90,7 +90,8 @@ pub fn true_pars(board: Board, max_par: Int = Int.max_value()) -> Map<Position, 
   pars
 }
 
-// Returns a scramble and its repeats, by turning the board a quarter at a time and flipping it over.
+// Returns a scramble and its repeats, by turning the board a quarter at a time and flipping it
+// over.
 pub fn repeats_of(board: Board, scramble: Position) -> Set<Position> {
   home = board.places[board.gap]
   offsets = board.places.map(place => (place.row - home.row, place.column - home.column))
