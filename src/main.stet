@@ -92,7 +92,7 @@ fn run(options: Options) -> Exit {
   }
 
   plans = if own_plans.is_empty() { automatic_plans(input.board, limit) } else { own_plans }
-  if order is some(wanted) { return make(input, plans, wanted) }
+  if order is some(wanted) { return make(input, routes, plans, wanted) }
   if shortcut.try_smaller_plans(input, routes, plans, options.allowance) is some(settled) {
     print(wording.for_plan(input.board, settled.plan))
     print_answers(input, 0, settled.answers)
@@ -161,10 +161,10 @@ fn compare(input: Puzzle, routes: Routes, plans: [Plan], allowance: Allowance) -
   exit_for(best)
 }
 
-fn make(input: Puzzle, plans: [Plan], order: Order) -> Exit {
+fn make(input: Puzzle, routes: Routes, plans: [Plan], order: Order) -> Exit {
   print(puzzle.draw(input.board, input.board.goal()))
   var endings = List<maker.Ending>()
-  maker.make(input, plans, order, (haul, ending) => {
+  maker.make(input, routes, plans, order, (haul, ending) => {
     for scramble in haul.sorted(input.board) {
       print("\n{wording.for_made(input.board, scramble, haul.solutions[scramble])}")
     }
