@@ -11,7 +11,7 @@ import ./plan { Plan }
 import ./puzzle { Puzzle }
 import ./routes { Routes }
 import ./search { Allowance, Guide }
-import ./tables { Tables }
+import ./tables { Grouping, Tables }
 
 pub const max_par = 1000
 
@@ -53,15 +53,38 @@ pub fn make<E>(
   // The list may be in vain, so it leaves half of the allowance for climbing.
   room = min(census.room_in(input.board, order.memory - plans[0].bytes), order.allowance / 2)
   listed = Census.new(input.board, order.pars, room)
-  largest = plans.last_where(plan => plan.bytes <= order.memory - listed.bytes())
-    else panic("the list leaves room for the smallest tables")
-  tables = Tables.new(input.board, largest.groups)
-  guide = Guide.new(input.board, routes, tables)
-  for par in order.pars {
-    var job = Job.new(Haul.new(mirrors, in_file, par), order, in_file, listed)
-    ending = if listed.covers(par) { job.draw(listed) } else { job.climb(guide) }
-    report(job.haul, ending)
+  var done = 0, job = Job.new(Haul.new(mirrors, in_file, order.pars[0]), order, in_file, listed)
+  for stage in stages(plans, order.memory - listed.bytes(), order.allowance) {
+    // One stage's tables are dropped before the next are built.
+    tables = Tables.new(input.board, stage.groups)
+    guide = Guide.new(input.board, routes, tables)
+    var budget = stage.budget
+    while job.work(listed, guide, edit budget) is some(ending) {
+      report(job.haul, ending)
+      done += 1
+      par = order.pars.get(done) else return
+      job = Job.new(Haul.new(mirrors, in_file, par), order, in_file, listed)
+    }
   }
+}
+
+// Some tables, and how many positions may be visited with them in all.
+data Stage { groups: Grouping, budget: Int }
+
+// A trial visits a position for this many bytes of the tables that it may save building.
+const bytes_per_trial_visit = 16
+
+// Easy pars are made with single tiles, before the largest tables are built. No size between is
+// tried: the pack will be solved with the largest tables, whose groups can give a lower estimate
+// than other groups do, and on a large board that can put a scramble out of reach.
+fn stages(plans: [Plan], memory: Int, allowance: Allowance) -> List<Stage> {
+  largest = plans.find_last_where(plan => plan.bytes <= memory)
+    else panic("the list leaves room for the smallest tables")
+  last = Stage { groups: plans[largest].groups, budget: Int.max_value() }
+  if largest == 0 { return [last] }
+
+  budget = min(plans[largest].bytes / bytes_per_trial_visit, allowance / 8)
+  [Stage { groups: plans[0].groups, budget }, last]
 }
 
 // The work on one par.
@@ -80,7 +103,9 @@ fn Job.new(take haul: Haul, order: Order, in_file: Set<Position>, listed: Census
 
 fn Job.is_done(self) -> Bool { @haul.solutions.size >= @order.count }
 
-fn Job.draw(edit self, listed: Census) -> Ending {
+// Returns none if the budget is spent first.
+fn Job.work(edit self, listed: Census, guide: Guide, edit budget: Int) -> Ending? {
+  if not listed.covers(@haul.par) { return @climb(guide, edit budget) }
   listed.fill(edit @haul, @order.count, edit @rng)
   if @is_done() { :all_made } else { :no_more }
 }
@@ -91,16 +116,18 @@ const first_quota_per_move = 1000
 
 // Each climb starts afresh from the goal, so the scrambles are unrelated. One that's unlucky is
 // dropped at its quota, which doubles whenever most of a lot need more.
-fn Job.climb(edit self, guide: Guide) -> Ending {
+fn Job.climb(edit self, guide: Guide, edit budget: Int) -> Ending? {
   par = @haul.par
   var quota = first_quota_per_move * par
   while not @is_done() {
-    left = @order.allowance - @fruitless
-    if left <= 0 { return :ran_out }
+    if @fruitless >= @order.allowance { return :ran_out }
+    if budget <= 0 { return none }
 
+    left = min(@order.allowance - @fruitless, budget)
     seeds = List.filled_by((left / quota).clamp(1, lot_size), _ => @rng.next())
     lot = parallel.map(seeds, seed => climb.to_par(guide, par, min(quota, left), seed))
     for climbed in lot { @record(climbed) }
+    budget -= lot.sum(climbed => climbed.visited)
     if 4 * lot.count(climbed => climbed.found is not none) < lot.size { quota *= 2 }
   }
 

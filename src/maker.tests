@@ -1,4 +1,6 @@
 import random
+import sim
+import tasks
 import ./board { Board, Tile }
 import ./model { grid, light_effort, random_board, repeats_of, true_pars }
 import ./puzzle { Scramble }
@@ -106,4 +108,34 @@ test "scrambles that are climbed to look unrelated, across pars and seeds too" {
       expect board.goal().count(cell => first[cell] != second[cell]) >= 6
     }
   }
+}
+
+// The runtime stops a call that holds more than it's allowed.
+fn makes_within(board: Board, order: Order, memory: Int) -> Bool {
+  (input, routes) = (Puzzle { board, scrambles: [] }, Routes.new(board, effort: 0))
+  plans = plan.all_that_fit(board, order.memory)
+  _ = tasks.isolated(limits: tasks.Limits { memory }, () => {
+    var endings = 0
+    make(input, routes, plans, order, (_, _) => { endings += 1 })
+    endings
+  }) catch tasks.StopReport(_) {
+    return false
+  }
+
+  true
+}
+
+// The runtime counts memory in blocks, and a little of it doesn't grow with the limit.
+const leeway = 384 << 10
+
+test "the list and the tables keep to the memory limit together" {
+  // The tables for groups of five would fit alone, but not beside the positions up to par 13.
+  order = order_of([13, 60, 12], 2, 400_000, 2600 << 10)
+  expect makes_within(grid(4, 4), order, order.memory + leeway)
+  sim.allow_panics(1)
+  expect not makes_within(grid(4, 4), order, order.memory / 2)
+}
+
+test "easy pars are made without building the largest tables" {
+  expect makes_within(grid(4, 4), order_of([16, 18], 3, 50_000, 512 << 20), 4 << 20)
 }
