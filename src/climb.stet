@@ -1,7 +1,7 @@
 // Looks for one scramble of a par. A walk proposes it and the solver decides, so what's found here
 // can be solved again when it's read back.
 import random
-import ./board { Board, Position, Tile }
+import ./board { Board, Cell, Position, Tile }
 import ./search { Guide }
 import ./solver
 import ./walk { Style }
@@ -18,6 +18,20 @@ const visits_per_move = 512
 // It holds on to the hardest scramble so far. Each round takes some moves off that one's shortest
 // solution, and walks on just far enough to reach the par if no move is wasted.
 pub fn to_par(guide: Guide, par: Size, quota: Int, seed: u64) -> Climb {
+  claim result.found is not none or result.visited >= quota
+
+  // What it finds has just that par.
+  claim if result.found is some(found) {
+    found.solution.size == par
+      and guide.board.replays_to_goal(found.scramble, found.solution)
+      and every path: List<Cell> {
+        if guide.board.is_solved_by(found.scramble, path)
+            and guide.is_thorough(found.scramble, path.size) {
+          par <= path.size
+        }
+      }
+  }
+
   var best = Solved { scramble: guide.board.goal(), solution: [] }
   var rng = random.new(seed), visited = 0, effort = 1
   while visited < quota {

@@ -1,13 +1,28 @@
 // Positions that are kept end to end, so that their memory is known and is all given back at once.
-import ./board { Position }
+import ./board { Position, Tile }
 
 pub const max_cells = 1 << 16
 
-pub type Roster { width: Size, pub readonly size: Size = 0, tiles: List<u16> }
+pub type Roster {
+  pub readonly width: Size,
+  pub readonly size: Size = 0,
+  tiles: List<u16>,
+  pub readonly all: ProofOnly<List<Position>> = proof_only([]),
+}
+  claim @all.size == @size and @tiles.size == @size * @width
+  claim every at, position in @all { is_stored(@tiles, at * @width, @width, position) }
+
+spec fn is_stored(tiles: [u16], start: Int, width: Int, position: [Tile]) -> Bool {
+  position.size == width
+    and 0 <= start <= tiles.size - width
+    and every cell, tile in position { tiles[start + cell] == tile }
+}
 
 pub fn bytes_each(cell_count: Size) -> Int { 2 * cell_count }
 
 pub fn Roster.new(cell_count: Size, room: Size) -> Roster {
+  claim result.size == 0 and result.width == cell_count
+
   var tiles = List<u16>()
   tiles.reserve(room * cell_count)
   Roster { width: cell_count, tiles }
@@ -15,14 +30,31 @@ pub fn Roster.new(cell_count: Size, room: Size) -> Roster {
 
 pub fn Roster.push(edit self, position: Position) {
   require position.size == @width
+  claim @all == old @all + [position] and @width == old @width
 
-  for tile in position { @tiles.push(u16(tile)) }
+  for cell, tile in position {
+    invariant @tiles.size == (old @tiles).size + cell
+    invariant every at, own in old @tiles { @tiles[at] == own }
+    invariant every done in 0..cell { @tiles[(old @tiles).size + done] == position[done] }
+
+    @tiles.push(u16(tile))
+  }
+
+  @all = proof_only(@all + [position])
   @size += 1
 }
 
-pub fn Roster.get(self, at: Size) -> Position { @tiles_of(at).map(tile => Size(tile)) }
+pub fn Roster.get(self, at: Size) -> Position {
+  require at < @size
+  claim result == @all[at]
+
+  @tiles_of(at).map(tile => Size(tile))
+}
 
 pub fn Roster.has_at(self, at: Size, position: Position) -> Bool {
+  require at < @size, position.size == @width
+  claim result == (@all[at] == position)
+
   for cell, tile in @tiles_of(at) {
     if tile != position[cell] { return false }
   }
@@ -34,6 +66,10 @@ inline fn Roster.tiles_of(self, at: Size) -> [u16] { @tiles[at * @width..][..@wi
 
 // Frees the rest, by way of a copy.
 pub fn Roster.keep_first(edit self, count: Size) {
+  require count <= @size
+  claim @all == (old @all)[..count] and @width == old @width
+
+  @all = proof_only(@all[..count])
   @tiles = copy @tiles[..count * @width]
   @size = count
 }
