@@ -32,6 +32,13 @@ pub type Board {
     }
   }
 
+  // Nor is any made up.
+  claim every a, own in @neighbors {
+    every neighbor in own {
+      if neighbor is some(b) { b < @places.size and is_beside(@places[a], @places[b]) }
+    }
+  }
+
 spec fn is_beside(a: Place, b: Place) -> Bool {
   (a.row - b.row).abs() + (a.column - b.column).abs() == 1
 }
@@ -44,6 +51,9 @@ pub fn Board.new(take places: List<Place>, take numbers: List<Int>, gap: Tile) -
   var cell_at = Map<(Int, Int), Cell>()
   for cell, place in places {
     invariant every done in 0..cell { cell_at.get((places[done].row, places[done].column)) == done }
+    invariant every key, own in cell_at {
+      own < cell and key == (places[own].row, places[own].column)
+    }
 
     if cell_at.has((place.row, place.column)) { panic("each cell has its own place") }
     cell_at[(place.row, place.column)] = cell

@@ -1,19 +1,27 @@
 // A list of every position up to some par, from a breadth-first search. It's the only way to be
 // certain that a par has no more scrambles.
+part proofs/census
+
 import random { Rng }
-import ./board { Board, Position, Tile }
+import ./board { Board, Cell, Position, Tile, swapped }
 import ./haul { Haul }
 import ./roster { Roster }
 
 pub const max_positions = 2_000_000
 
 pub type Census {
-  board: read Board,
+  pub readonly board: read Board,
   positions: Roster,           // By par, from the goal on.
   parents: List<u32>,          // For each position, one that's a move nearer to the goal.
   ends: List<Size>,            // How many positions have each par or less.
   pub readonly visited: Size,  // With those that it didn't keep.
 }
+  // Up to each end, it has every position with a solution that short, and no other.
+  claim every par, end in @ends {
+    end <= @positions.all.size and is_ball(@board, @positions.all[..end], par)
+  }
+
+  claim are_distinct(@positions.all)
 
 // While it's being made, a hash table has this many slots for each position.
 const slots_each = 2
@@ -36,17 +44,37 @@ pub fn Census.new(board: Board, pars: [Size], room: Size) -> Census {
   var list = Listing.new(board, room), ends = List<Size>()
   deepest = pars.max() else 0
   var is_whole = list.add(board.goal(), 0), start = 0
+  proof goal_is_ball(board, list.positions.all)
   while is_whole {
+    invariant list.positions.width == board.places.size
+    invariant every par, end in ends {
+      end <= list.positions.all.size and is_ball(board, list.positions.all[..end], par)
+    }
+
+    invariant every par, end in ends {
+      every earlier in 0..par { ends[earlier] <= end }
+    }
+
+    invariant if is_whole {
+      is_ball(board, list.positions.all, ends.size) and start == (ends.last() else 0)
+    }
+
     end = list.positions.size
     ends.push(end)
     if ends.size > deepest { break }
+    spec before = list.positions.all
     is_whole = list.add_all_moves(board, start, end)
+    proof ball_grows(board, before, start, list.positions.all, ends.size - 1)
+    prove every count in 0..=end { list.positions.all[..count] == before[..count] }
     start = end
   }
 
   ends.truncate(pars.filter(par => par < ends.size).max().map(par => par + 1) else 0)
   (visited, kept) = (list.positions.size, ends.last() else 0)
+  prove every end in ends { end <= kept }
+  spec whole = list.positions.all
   list.positions.keep_first(kept)
+  prove every end in ends { list.positions.all[..end] == whole[..end] }
   Census {
     board,
     parents: copy list.parents[..kept],
@@ -61,22 +89,49 @@ pub fn Census.covers(self, par: Size) -> Bool { par < @ends.size }
 // Adds scrambles until the haul has `count`, or there are no more.
 pub fn Census.fill(self, edit haul: Haul, count: Size, edit rng: Rng) {
   require haul.par >= 1 and @covers(haul.par)
+  claim haul.par == old haul.par
+
+  // If it falls short, every scramble of that par is a repeat.
+  claim if haul.solutions.size < count {
+    every scramble: Position {
+      if has_par(@board, scramble, haul.par) { haul.has_repeat_of(scramble) }
+    }
+  }
+
+  // All that it adds have just that par.
+  claim are_additions_true(@board, old haul, haul)
 
   (start, end) = (@ends[haul.par - 1], @ends[haul.par])
 
   // Picks at random can miss some, so it then goes through them all. By then, few are left.
+  proof @lists_par(haul.par)
   for _ in start..end {
+    invariant haul.par == old haul.par and are_additions_true(@board, old haul, haul)
+
     if haul.solutions.size >= count { return }
     @offer(start + rng.below(end - start), edit haul)
   }
 
   for at in start..end {
+    invariant haul.par == old haul.par and are_additions_true(@board, old haul, haul)
+    invariant every done in start..at { haul.has_repeat_of(@positions.all[done]) }
+
     if haul.solutions.size >= count { return }
     @offer(at, edit haul)
   }
 }
 
 fn Census.offer(self, at: Size, edit haul: Haul) {
+  require at < @positions.size
+  claim haul.par == old haul.par and haul.has_repeat_of(@positions.all[at])
+  claim every other: Position {
+    if (old haul).has_repeat_of(other) { haul.has_repeat_of(other) }
+  }
+
+  claim every scramble in haul.solutions.keys() {
+    (old haul).solutions.has(scramble) or scramble == @positions.all[at]
+  }
+
   scramble = @positions.get(at)
   if haul.is_repeat(scramble) { return }
   solution = @solution_for(at)
@@ -100,9 +155,19 @@ fn gap_in(board: Board, position: Position) -> Size {
 
 // The positions that have been reached so far. A slot has one more than an index, or 0 if it's
 // free.
-type Listing { positions: Roster, parents: List<u32>, slots: List<u32>, room: Size }
+type Listing {
+  positions: Roster,
+  parents: List<u32>,
+  slots: List<u32>,
+  room: Size,
+  places: ProofOnly<List<Size>> = proof_only([]),  // Each position's slot.
+}
+  claim @places.size == @positions.all.size and are_distinct(@positions.all)
+  claim every at, position in @positions.all { is_filed(@slots, position, at, @places[at]) }
 
 fn Listing.new(board: Board, room: Size) -> Listing {
+  claim result.positions.size == 0 and result.positions.width == board.places.size
+
   var parents = List<u32>()
   parents.reserve(room)
   slots = List.filled(slots_each * room + 1, u32(0))
@@ -111,12 +176,41 @@ fn Listing.new(board: Board, room: Size) -> Listing {
 
 // Adds all that's one move from the positions in `start..end`. Returns whether there was room.
 fn Listing.add_all_moves(edit self, board: Board, start: Size, end: Size) -> Bool {
+  proved require start <= end and end == @positions.size and @positions.width == board.places.size
+  claim @positions.width == old @positions.width
+  claim only_adds_moves(board, old @positions.all, @positions.all)
+  claim if result {
+    every at in start..end {
+      has_all_moves(board, @positions.all, (old @positions.all)[at])
+    }
+  }
+
   for at in start..end {
+    invariant @positions.width == old @positions.width
+    invariant only_adds_moves(board, old @positions.all, @positions.all)
+    invariant every done in start..at {
+      has_all_moves(board, @positions.all, (old @positions.all)[done])
+    }
+
     var position = @positions.get(at)
     gap = gap_in(board, position)
-    for neighbor in board.neighbors[gap] {
+    spec parent = position
+    for direction, neighbor in board.neighbors[gap] {
+      invariant @positions.width == old @positions.width and position == parent
+      invariant only_adds_moves(board, old @positions.all, @positions.all)
+      invariant every done in start..at {
+        has_all_moves(board, @positions.all, (old @positions.all)[done])
+      }
+
+      invariant every done in 0..direction {
+        if board.neighbors[gap][done] is some(cell) {
+          @positions.all.has(swapped(parent, gap, cell))
+        }
+      }
+
       from = neighbor else continue
       position.swap(gap, from)
+      prove position == swapped(parent, gap, from) and is_move(board, parent, position)
       if not @add(position, at) { return false }
       position.swap(gap, from)
     }
@@ -127,13 +221,25 @@ fn Listing.add_all_moves(edit self, board: Board, start: Size, end: Size) -> Boo
 
 // Returns false if the position is new, and there's no room for it.
 fn Listing.add(edit self, position: Position, parent: Size) -> Bool {
+  claim @positions.width == old @positions.width and result == @positions.all.has(position)
+  claim @positions.all == old @positions.all or @positions.all == old @positions.all + [position]
+
   var slot = first_slot(position, @slots.size)
+  spec first = slot
   while @slots[slot] != 0 {
+    invariant every passed in 0..@slots.size {
+      if is_on_the_way(first, passed, slot) {
+        0 < @slots[passed] <= @positions.all.size and @positions.all[@slots[passed] - 1] != position
+      }
+    }
+
     if @positions.has_at(@slots[slot] - 1, position) { return true }
     slot = if slot + 1 == @slots.size { 0 } else { slot + 1 }
   }
 
+  prove every other in @positions.all { other != position }
   if @positions.size == @room { return false }
+  @places = proof_only(@places + [slot])
   @positions.push(position)
   @parents.push(u32(parent))
   @slots[slot] = u32(@positions.size)

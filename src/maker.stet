@@ -105,6 +105,13 @@ fn Job.is_done(self) -> Bool { @haul.solutions.size >= @order.count }
 
 // Returns none if the budget is spent first.
 fn Job.work(edit self, listed: Census, guide: Guide, edit budget: Int) -> Ending? {
+  // It only says that there are no more if every scramble of that par is a repeat.
+  claim if result == :no_more {
+    every scramble: Position {
+      if census.has_par(listed.board, scramble, @haul.par) { @haul.has_repeat_of(scramble) }
+    }
+  }
+
   if not listed.covers(@haul.par) { return @climb(guide, edit budget) }
   listed.fill(edit @haul, @order.count, edit @rng)
   if @is_done() { :all_made } else { :no_more }
@@ -117,6 +124,9 @@ const first_quota_per_move = 1000
 // Each climb starts afresh from the goal, so the scrambles are unrelated. One that's unlucky is
 // dropped at its quota, which doubles whenever most of a lot need more.
 fn Job.climb(edit self, guide: Guide, edit budget: Int) -> Ending? {
+  claim result != :no_more
+  claim if result == :ran_out { @fruitless >= @order.allowance }
+
   par = @haul.par
   var quota = first_quota_per_move * par
   while not @is_done() {
