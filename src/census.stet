@@ -46,7 +46,6 @@ pub fn Census.new(board: Board, pars: [Size], room: Size) -> Census {
   var is_whole = list.add(board.goal(), 0), start = 0
   proof goal_is_ball(board, list.positions.all)
   while is_whole {
-    invariant list.positions.width == board.places.size
     invariant every par, end in ends {
       end <= list.positions.all.size and is_ball(board, list.positions.all[..end], par)
     }
@@ -113,7 +112,6 @@ pub fn Census.fill(self, edit haul: Haul, count: Size, edit rng: Rng) {
   }
 
   for at in start..end {
-    invariant haul.par == old haul.par and are_additions_true(@board, old haul, haul)
     invariant every done in start..at { haul.has_repeat_of(@positions.all[done]) }
 
     if haul.solutions.size >= count { return }
@@ -186,18 +184,11 @@ fn Listing.add_all_moves(edit self, board: Board, start: Size, end: Size) -> Boo
   }
 
   for at in start..end {
-    invariant @positions.width == old @positions.width
-    invariant only_adds_moves(board, old @positions.all, @positions.all)
-    invariant every done in start..at {
-      has_all_moves(board, @positions.all, (old @positions.all)[done])
-    }
-
     var position = @positions.get(at)
     gap = gap_in(board, position)
     spec parent = position
     for direction, neighbor in board.neighbors[gap] {
       invariant @positions.width == old @positions.width and position == parent
-      invariant only_adds_moves(board, old @positions.all, @positions.all)
       invariant every done in start..at {
         has_all_moves(board, @positions.all, (old @positions.all)[done])
       }
@@ -237,6 +228,7 @@ fn Listing.add(edit self, position: Position, parent: Size) -> Bool {
     slot = if slot + 1 == @slots.size { 0 } else { slot + 1 }
   }
 
+  // If it were listed, the way to its slot would have had no free one.
   prove every other in @positions.all { other != position }
   if @positions.size == @room { return false }
   @places = proof_only(@places + [slot])

@@ -32,14 +32,7 @@ pub fn Roster.push(edit self, position: Position) {
   require position.size == @width
   claim @all == old @all + [position] and @width == old @width
 
-  for cell, tile in position {
-    invariant @tiles.size == (old @tiles).size + cell
-    invariant every at, own in old @tiles { @tiles[at] == own }
-    invariant every done in 0..cell { @tiles[(old @tiles).size + done] == position[done] }
-
-    @tiles.push(u16(tile))
-  }
-
+  for tile in position { @tiles.push(u16(tile)) }
   @all = proof_only(@all + [position])
   @size += 1
 }

@@ -102,7 +102,6 @@ proof fn move_adds_one(board: Board, parent: Position, position: Position, moves
       back = [Cell(gap)] + path
       prove swapped(position, from, gap) == parent and back[1..] == path
       board.gap_is_found(position, from, back)
-      prove board.is_solved_by(position, back)
     }
   }
 }
@@ -117,8 +116,6 @@ proof fn has_parent(board: Board, position: Position, path: List<Cell>) {
   if position.find(board.gap) is some(gap) {
     parent = swapped(position, gap, path[0])
     board.gap_is_found(parent, path[0], path[1..])
-    prove board.is_solved_by(parent, path[1..]) and position == swapped(parent, path[0], gap)
-    prove is_within(board, parent, path.size - 1) and is_move(board, parent, position)
   }
 }
 
@@ -140,7 +137,6 @@ proof fn ball_grows(board: Board, before: [Position], start: Size, after: [Posit
       }
     } by {
       move_adds_one(board, parent, position, moves)
-      if is_within(board, parent, moves - 1) { move_adds_one(board, parent, position, moves - 1) }
     }
 
     prove every position: Position {
