@@ -1,7 +1,7 @@
 # Notes
 
 ## Open questions
-None.
+- With which options must a pack be read back? A listed scramble's par is known without a search, so solving it with a low `--allowance` or small tables can run out, even with the options that made it. No such case was found with the defaults. For now a listed scramble is printed without being solved, since otherwise a par with few positions could run out.
 
 ## Rules that must always hold
 1. A par is true: no shorter solution exists.
@@ -34,3 +34,7 @@ None.
 - `--make` takes bare digits and commas, with no blanks or signs. A seed may have any number of digits, and zeros at its start don't count.
 - With `--make`, a file or a `--memory` that would be refused for solving is still refused, except that the goal may be alone.
 - A pack in which nothing was made is the goal alone, so only `--make` reads it.
+- The list of positions stops at two million, at half of the allowance, or when it would take the memory that the smallest tables or `--groups` need. It needs about twice its size while it's made. Each par that it doesn't reach starts with those positions counted against its allowance. What's kept of the list can make the automatic groups smaller.
+- Without `--groups`, making starts with single tiles, and goes on to the largest groups that fit if that's slow. Unlike a trial in solving, those visits count against the allowance, and the scrambles are kept.
+- In making, `--memory` leaves out the pack itself, and about a MiB on each core for the walk in progress.
+- Which scrambles a seed gives also depends on the other options and on the file's scrambles, and may change from one version to the next.

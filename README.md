@@ -1,6 +1,6 @@
 # slides
 
-Finds the shortest solution, or *par*, for scrambles of a sliding-tile board of any shape. It divides the tiles into groups, tabulates the moves that each group needs alone in half a byte per entry, and uses those pattern databases to guide a depth-first search with a rising limit.
+Finds the shortest solution, or *par*, for scrambles of a sliding-tile board of any shape. It divides the tiles into groups, tabulates the moves that each group needs alone in half a byte per entry, and uses those pattern databases to guide a depth-first search with a rising limit. It also makes scrambles of a given par.
 
 ## Running it
 Build it with `stet build`, which writes tmp/main. A puzzle file has a drawing of the goal and then one for each scramble, with blank lines between them. A cell is a tile's number, `#` for a wall or `.` for the gap. Put spaces between cells, and start a comment with `//`. This is the goal in examples/courtyard.txt:
@@ -46,12 +46,42 @@ A search that runs out of allowance says what it has shown so far.
 
 | Option | Meaning | Default |
 |-|-|-|
-| `-m`, `--memory SIZE` | The most that the tables may take, even while they're built | 512M |
-| `-a`, `--allowance N` | The most positions that one search may visit | 1000000000 |
+| `-m`, `--memory SIZE` | The most that the tables and any list of positions may take, even while they're built | 512M |
+| `-a`, `--allowance N` | The most positions that one search may visit, or that may go by without a new scramble being made | 1000000000 |
 | `-g`, `--groups GROUPS` | Your own groups, of up to 8 tiles each | chosen for you |
 | `-c`, `--compare` | Compare groupings | |
+| `--make PARS` | Make scrambles of these different pars, from 1 to 1,000 | |
+| `--count N` | How many to make of each, up to 10,000 | 1 |
+| `--seed N` | A whole number from 0, which decides which are made | 1 |
 
 Name the file `-` to read standard input. The exit code is 3 if a scramble ran out of allowance, or else 1 if one is impossible, or else 0. It's 2 for a bad file or option.
+
+## Making a pack
+`--make` prints a puzzle file with the goal and the new scrambles, each below a shortest solution. The file that it reads may hold the goal alone. Pars come in the order given, and each par's scrambles are sorted by their cells.
+
+    $ tmp/main examples/courtyard.txt --make 20,40,60 --count 5 --seed 7
+     #  1  2  3  #
+     4  5  6  7  8
+     9 10  # 11 12
+    13 14 15 16  .
+
+    // par 20: slide 13 10 5 6 7 16 8 11 12 15 16 7 6 5 10 14 15 16 11 12
+     #  1  2  3  #
+     4  5  6  7 16
+     9 10  # 15  8
+     . 13 14 12 11
+
+    // par 20: slide 3 2 5 6 8 16 15 14 10 9 4 5 6 11 7 8 11 7 8 12
+    ...
+
+None *repeats* another, or one in the file, so you can give it a pack to get more. A scramble repeats another if it's the same, or its image under a flip or turn that takes the board to itself and leaves the gap's home in place. The file's scrambles aren't solved or printed.
+
+A par that falls short ends in one of these lines. The exit code is 3 if a par ran out, or else 1 if one has no more, or else 0.
+
+    // par 31: made 1 of 3, and there are no more
+    // par 90: made 1 of 3, then ran out of allowance
+
+It first lists the positions nearest the goal, up to two million of them, and picks at random from the pars that it gets through. Only those can be said to have no more. For any other par it walks away from the goal, guided by the tables, and keeps a scramble if the solver gives it that par. So those lean toward scrambles that the tables estimate well, and the board's very hardest pars may run out although they exist, as 100 does on the courtyard.
 
 ## How fast it is
 These are whole runs on four cores with AVX-512, with the building of the tables, and with the default options unless others are given. With only AVX2 they take about twice as long, and print the same.
@@ -64,12 +94,18 @@ These are whole runs on four cores with AVX-512, with the building of the tables
 | 20 fully shuffled scrambles of the courtyard | 0.7 s | 344 MB |
 | 20 scrambles of 100 moves, on a 5 by 5 board with a wall in its middle | 0.4 to 1.2 s | 149 MB |
 | The courtyard's pack with `--compare --allowance 20000000` | 3.4 s | 347 MB |
+| Making 20 each of pars 20, 40, 60 and 80 on the courtyard | 1.2 s | 355 MB |
+| Making 1,000 of par 50 on the 15-puzzle | 1.1 s | 174 MB |
+| Making 10,000 of them | 4 s | 178 MB |
+| Making 10 of par 60 on the 24-puzzle | 0.6 s | 133 MB |
 
 The search visits 70 to 900 million positions a second, and the most with small groups. A board of over 32 cells, or a par of over 250, is searched one position at a time, which is several times slower. So are tables of over 16 GiB, single tiles on 32 cells, and some groupings of your own that have many groups. A fully shuffled 24-puzzle can still need more than the default allowance.
 
 The time for building tables has no limit, and `--allowance` doesn't cover it. On a board of 200 cells or so, and on larger ones, the tables for a hard scramble can take over a minute. A lower `--memory` shortens it.
 
-With the default limit, the whole process takes up to about 30 MiB more than its tables. The pack is extra: 180,000 scrambles of the 8-puzzle take about 130 MiB.
+A par that can't be listed or found uses its whole allowance, which by default takes 5 to 40 s on most boards. It can take some minutes on a tiny board whose `--memory` leaves no room for a list.
+
+With the default limit, the whole process takes up to about 30 MiB more than its tables and its list. The pack is extra: 180,000 scrambles of the 8-puzzle take about 130 MiB.
 
 ## How sure it is
 The claims are about calls that return. They go by the rule of the puzzle in src/board.stet, `is_solved_by`, and whatever replays to the goal is proved to follow that rule. Reading the drawings, and printing each answer beside its scramble, are only tested.
@@ -85,12 +121,15 @@ The claims are about calls that return. They go by the rule of the puzzle in src
 - **A batch of the fast searcher drops no move that keeps to the limit,** by the estimates that it's given, and doesn't pass over the goal. No move is lost between a batch and its stack, or when a stack is split (`move_on`, `resize_batch`, `split`). The loops that put those steps together are only tested.
 - **The answer that a comparison picks is the best that any grouping got:** it's one of theirs, and it only says that the allowance ran out if all of theirs did, with the highest bound (`best_of`).
 - **A grouping is refused if the memory that's worked out for it is over the limit.** That the tables really take that much, and that a grouping that fits is accepted, are only tested.
+- **A par is only said to have no more if every scramble of that par is a repeat,** on any board and with any limits (`Job.work`, `Census.fill`). Finding the board's flips and turns and a scramble's images under them, passing on the file's scrambles, and printing the line are only tested.
+- **A scramble that's picked from the list has just the par that was asked for** (`Census.fill`). So does one that's found by walking, on the same conditions as any other par (`to_par`). Putting that one in the pack, and printing each below its solution, are only tested.
 - Writing one half-byte changes no other, and neither does counting one up.
 
 **Checked on every run**
 
 The proofs rely on these, and the program stops if one fails.
 - Each solution is replayed to the goal before it's printed, and is just as long as the limit that found it.
+- A scramble that's made has a solution of just its par, which is replayed too. It doesn't repeat an earlier one or one in the file, by the flips and turns that were found (`Haul`).
 - The first estimate is odd or even as the scramble's solutions are.
 - Each tile is in exactly one group.
 - A mirror takes the board to itself, and leaves the gap's home where it is.
@@ -108,12 +147,15 @@ The proofs rely on these, and the program stops if one fails.
 - Building the tables and the fast searcher's layout takes at least nine tenths of the memory that was worked out, and at most 384 KiB more than it. That's tried with and without twins.
 - Each size of group that fits is offered, and choosing the groups takes no more memory than the largest tables that fit.
 - The fast searcher has a form for each size of group from pairs up that fits in 16 GiB. That's tried on six boards, and on a random one of each size up to 32 cells. On the 15-puzzle, 2G gives the same pars as the default for fewer visits. Times are only measured by hand.
+- A pack that's made is read back with its pars. That's tried at full size, up to par 1,000 and 10,000 scrambles. On small random boards, with little memory or allowance too, its pars, repeats and shortfalls are compared with a plain model.
+- A par is listed whenever there's room for all the positions up to it, and by default there's room for two million of 32 cells. The list and the tables keep to `--memory` together.
+- A par that's walked to gets a new allowance with each scramble, and ends when that's used up. Its scrambles differ in many cells, and so do another seed's.
 - The output is the same on any number of cores.
 
 ## The code
 | In src/ | What it does |
 |-|-|
-| puzzle, board | Read the drawings, and replay a solution |
+| puzzle, board | Read and write the drawings, and replay a solution |
 | solvable | Decides whether a scramble is possible |
 | grouping, plan | Divide the tiles, and work out the memory |
 | footprints, regions, shapes, orders | Number the ways that a group can stand, and the moves between them |
@@ -127,5 +169,8 @@ The proofs rely on these, and the program stops if one fails.
 | stances, spots, lookup, placements | Read the tables for a whole batch, for large groups and for small ones |
 | solver | Gives the verdicts, for a pack's scrambles side by side |
 | shortcut | Tries small tables before large ones are built |
+| maker, haul | Make a pack par by par, and keep repeats out of it |
+| census, roster | List every position up to a par |
+| climb, walk | Find a scramble of a par that isn't listed |
 | main, wording | The command line and the output |
 | proofs/ | The longer proofs, each a part of the module that it's about |
