@@ -1,27 +1,30 @@
 # Notes
 
 ## Open questions
-- With which options must a pack be read back? A listed scramble's par is known without a search, so solving it with a low `--allowance` or small tables can run out, even with the options that made it. No such case was found with the defaults. For now a listed scramble is printed without being solved, since otherwise a par with few positions could run out.
+- What should happen to a note that doesn't solve its scramble, say because the drawing was edited? Using it would break rules 1 and 3, and refusing the file would break rule 13. For now it's just a comment, with no warning. That goes for a note with an illegal move, one with a number that isn't a tile, and one that ends anywhere but at the goal.
 
 ## Rules that must always hold
 1. A par is true: no shorter solution exists.
 2. The estimate never exceeds the true number of moves left, even when a table entry is capped.
-3. Every solution replays to the goal.
-4. A search that runs out of allowance says so. A scramble is only called impossible if it is.
+3. Every solution replays to the goal, including one that's taken from a note.
+4. A search that runs out of allowance says so, unless its scramble's note is as short as the lower bound, which settles the par. A scramble is only called impossible if it is.
 5. The tables are built within the memory limit, together with any list of positions.
 6. The same file, options and seed give the same output, on any number of cores.
 7. A drawing with an indented row never gets an answer.
-8. The program reads back whatever scrambles it makes, each with the par printed above it.
+8. The program reads back whatever scrambles it makes, each with the par printed above it, given enough allowance.
 9. No scramble that's made repeats another that's made, or one in the file.
 10. It never says that there are no more scrambles of a par when another exists.
 11. Making always ends. By default, on a board of up to 32 cells, a par never runs out if at most two million positions have that par or less.
+12. A scramble with no note is answered by its search alone.
+13. So is one whose search finishes. A note never changes a search or its count.
 
 ## Other rules
 - A move slides one tile by one cell. Pushing a row of three tiles is three moves.
 - Tiles have different whole numbers from 1 up, in any order. A row that's shorter than the others ends in walls. In judging whether a row is indented, any blank but a tab is one column wide.
 - A board whose walls cut a tile off from the gap is refused.
 - A file with any mistake is refused whole, with the line of the mistake. An indented row is named before any other mistake, except a word that isn't a cell in the same drawing or an earlier one.
-- Without `--groups`, it uses the largest groups that fit. But before it builds tables of 8 MiB or more, it gives the next smaller ones a brief trial, and keeps them if they settle every scramble. The trial starts with a sample of up to 32 scrambles, and ends there unless three quarters of those settle quickly. A trial that fails isn't shown, and doesn't use up any allowance.
+- A note's words are in lower case, its numbers are bare digits, and the colon is joined to the number before it, with a blank after it. The number after "par" may have any number of digits.
+- Without `--groups`, it uses the largest groups that fit. But before it builds tables of 8 MiB or more, it gives the next smaller ones a brief trial, and keeps them if they settle every scramble. The trial starts with a sample of up to 32 scrambles, and ends there unless three quarters of those settle quickly. A trial that fails isn't shown, and doesn't use up any allowance. Notes play no part in a trial.
 - On a board of up to 32 cells, more memory never leads the automatic choice to groups that are searched one position at a time, up to a limit of 16G. So no size is passed over. Larger tables do take longer to build, which a pack of a few seconds may not win back.
 - A `--groups` that doesn't fit the memory limit is refused, even in a comparison. The refusal may give only a lower bound, so "at least 8.5 MiB" can turn out to be 20.7. Each grouping in a comparison has the whole limit, and the whole allowance for each scramble.
 - A position is visited each time that a search estimates it, in any pass and on any core. That's one visit even if it's also estimated in the board's mirror, and retracing a solution that's been found isn't counted. Positions are visited in batches, so even an easy scramble can take some hundreds. The allowance affects how the last of the work is shared out, so a long search may need a little more of it than the count that it printed.
