@@ -3,7 +3,12 @@
 import ./board { Board, Place, Position, Tile }
 
 pub data Puzzle { board: Board, scrambles: List<Scramble> }
-pub data Scramble { line: Int, position: Position }
+
+pub data Scramble {
+  line: Int,
+  position: Position,
+  comment: Text = "",  // What follows the // of a comment that's alone on the line above.
+}
 
 pub data Mistake { line: Int, problem: Problem }
 
@@ -40,7 +45,7 @@ const gap_number = 0
 const tab_width = 8
 
 // A drawing's open cells, in reading order.
-data Drawing { line: Int, cells: List<DrawnCell> = [] }
+data Drawing { line: Int, comment: Text, cells: List<DrawnCell> = [] }
 data DrawnCell { line: Int, place: Place, number: Int }
 
 // A row's first cell, which may be a wall, covers the columns of text in `start..end`.
@@ -65,7 +70,8 @@ fn tiles_by_number(board: Board) -> Map<Int, Tile> {
 fn read_drawings(text: Str) -> List<Drawing> {
   var drawings = List<Drawing>()
   var first_cells = List<FirstCell>()  // By row, of the drawing that's being read.
-  for index, whole_line in text.trim_prefix("\u{feff}").lines() {
+  lines = text.trim_prefix("\u{feff}").lines()
+  for index, whole_line in lines {
     if whole_line.is_blank() {
       refuse_indented(first_cells)
       first_cells.clear()
@@ -75,7 +81,10 @@ fn read_drawings(text: Str) -> List<Drawing> {
     if content.is_blank() { continue }
 
     (line, row, words) = (index + 1, first_cells.size, content.words().list())
-    if row == 0 { drawings.push(Drawing { line }) }
+    if row == 0 {
+      drawings.push(Drawing { line, comment: comment_above(lines, index) })
+    }
+
     for column, word in words {
       if word == "#" { continue }
       number = read_number(word) else fail Mistake { line, problem: :not_a_cell(word) }
@@ -92,6 +101,12 @@ fn read_drawings(text: Str) -> List<Drawing> {
 
   refuse_indented(first_cells)
   drawings
+}
+
+// The line above a drawing's first row has no cells, so any comment there is alone.
+fn comment_above(lines: [Str], first_row: Size) -> Str {
+  above = lines.get(first_row - 1) else return ""
+  above.cut_text("//").1 else ""
 }
 
 fn margin_width(row: Str) -> Int {
@@ -154,7 +169,7 @@ fn Drawing.to_scramble(self, board: Board, homes: Map<Int, Tile>) -> Scramble {
       else fail Mistake { line: cell.line, problem: :unknown_tile(cell.number) }
   })
 
-  Scramble { line: @line, position }
+  Scramble { line: @line, position, comment: @comment }
 }
 
 // Returns a position's rows, with every wall as far as the last row and column that have a cell.

@@ -16,6 +16,15 @@ test "comments, spacing and walls at the end of a row don't matter" {
   expect puzzle.scrambles == [Scramble { line: 6, position: [0, 1, 2, 4, 3] }]
 }
 
+fn comments_in(text: Str) -> List<Text> { read(text).scrambles.map(scramble => scramble.comment) }
+
+test "a scramble keeps the comment that's alone on the line above its first row" {
+  expect comments_in("// a\n1 .\n\n// b\n. 1\n\n. 1\n\n// c\r\n \t//d // e\r\n1 .")
+    == [" b", "", "d // e"]
+  expect comments_in("#\n1 .\n\n// a\n#\n// b\n. 1") == [" a"]
+  expect comments_in("1 .\n// a\n\n. 1 // b\n// c\n\n// d\n\n. 1") == ["", ""]
+}
+
 fn mistake_in(text: Str) -> Text {
   _ = read(text) catch mistake { return "{mistake.line}: {mistake.problem.message()}" }
   "none"
