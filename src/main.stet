@@ -156,7 +156,11 @@ fn compare(input: Puzzle, routes: Routes, plans: [Plan], allowance: Allowance) -
   }
 
   print("\nThe best search for each scramble:")
-  best = List.filled_by(input.scrambles.size, at => solver.best_of(trials.map(trial => trial[at])))
+  best = List.filled_by(input.scrambles.size, at => {
+    searched = solver.best_of(trials.map(trial => trial[at]))
+    solver.with_note(input.board, input.scrambles[at], searched)
+  })
+
   print_answers(input, 0, best)
   exit_for(best)
 }
@@ -192,7 +196,7 @@ fn print_answers(input: Puzzle, first: Size, answers: [Answer]) {
 }
 
 fn exit_for(answers: [Answer]) -> Exit {
-  if answers.any(answer => answer.verdict is :ran_out(_)) { return :ran_out }
+  if answers.any(answer => answer.verdict is :ran_out(_, _)) { return :ran_out }
   if answers.any(answer => answer.verdict is :impossible(_)) { :impossible } else { :all_solved }
 }
 

@@ -402,3 +402,130 @@ test "the seed is 1 by default, and any other number gives other scrambles" with
     expect packs.all(pack => pack.count("// par 14: slide") == 5)
   })
 }
+
+const hardest_moves = "slide 5 4 1 2 4 5 3 4 2 1 5 2 4 3 2 5 1 4 5 2 3"
+const two_away = "1 2 3\n. 4 5\n\n"
+
+// Solves with single tiles, and gives what's printed below the plan.
+fn answers_for(scrambles: Str, options: Str = "--allowance 1") -> (Int, Text) {
+  result = run_command("- --groups '1 / 2 / 3 / 4 / 5' {options}", input: goal + scrambles)
+  expect result.stderr == ""
+  answers = result.stdout.strip_prefix("Groups: 1 / 2 / 3 / 4 / 5\nMemory: 446 B\n\n")
+  (result.exit_code, answers else panic("the plan comes first"))
+}
+
+test "a note that's longer than the bound gives a range, and still counts as running out"
+    with scenarios {
+  with_tool(() => {
+    expect answers_for("// slide 4 5 3 3\n{two_away}// par 21: {hardest_moves}\n{hardest}")
+      == (
+        3,
+        """
+          Scramble 1 (line 5): ran out of allowance after 1 position, so par is from 2 to 4
+            slide 4 5 3 3
+          Scramble 2 (line 9): ran out of allowance after 1 position, so par is from 5 to 21
+            {hardest_moves}
+
+          """,
+      )
+  })
+}
+
+test "a note that meets the bound settles the par" with scenarios {
+  with_tool(() => {
+    input = "// par 2: slide 4 5\n{two_away}// the first level\n  //slide   5  \n1 2 3\n4 . 5\n"
+    expect answers_for(input)
+      == (
+        0,
+        """
+          Scramble 1 (line 5): par 2, after 1 position
+            slide 4 5
+          Scramble 2 (line 10): par 1, after 1 position
+            slide 5
+
+          """,
+      )
+
+    expect answers_for("// par 9: slide 4 5\n" + two_away + swapped)
+      == (
+        1,
+        """
+          Scramble 1 (line 5): par 2, after 1 position
+            slide 4 5
+          Scramble 2 (line 8): impossible, because two tiles in tile 1's part of the board are swapped
+
+          """,
+      )
+  })
+}
+
+test "a search that finishes takes no notice of a note" with scenarios {
+  moves = each("4 5 3 3", "4 5", "4", "9")
+  with_tool(() => {
+    expect answers_for("// par 4: slide {moves}\n{two_away}", options: "")
+      == (0, "Scramble 1 (line 5): par 2, after 5 positions\n  slide 4 5\n")
+  })
+}
+
+test "a note is alone on the line directly above the first row" with scenarios {
+  with_tool(() => {
+    input = "// slide 4 5\n\n{two_away}// slide 4 5\n// an easy one\n{two_away}"
+      + "1 2 3 // slide 4 5\n. 4 5\n\n// slide 4 5 and it is done\n{two_away}"
+    expect answers_for(input)
+      == (
+        3,
+        """
+          Scramble 1 (line 6): ran out of allowance after 1 position, so par is 2 or more
+          Scramble 2 (line 11): ran out of allowance after 1 position, so par is 2 or more
+          Scramble 3 (line 14): ran out of allowance after 1 position, so par is 2 or more
+          Scramble 4 (line 18): ran out of allowance after 1 position, so par is 2 or more
+
+          """,
+      )
+  })
+}
+
+test "a note that doesn't solve its scramble is just a comment" with scenarios {
+  moves = each("4", "5 4", "4 4", "4 5 3", "4 5 3 2", "4 9")
+  with_tool(() => {
+    expect answers_for("// slide {moves}\n{two_away}// slide {moves}\n{swapped}")
+      == (
+        3,
+        """
+          Scramble 1 (line 5): ran out of allowance after 1 position, so par is 2 or more
+          Scramble 2 (line 9): impossible, because two tiles in tile 1's part of the board are swapped
+
+          """,
+      )
+  })
+}
+
+test "in a comparison, notes only apply to the best searches" with scenarios {
+  with_tool(() => {
+    input = "{goal}// {hardest_moves}\n{hardest}// slide 4 5\n{two_away}"
+    expect run_command("- --compare --allowance 1", input: input) == CommandResult {
+      stdout: """
+            Memory          Visited  Ran out  Groups
+             446 B                2        2  1 / 2 / 3 / 4 / 5
+           1.7 KiB                2        2  2 3 / 4 5 / 1
+           4.3 KiB                2        2  2 3 5 / 1 4
+          12.2 KiB                2        2  2 3 4 5 / 1
+          26.2 KiB                2        2  1 2 3 4 5
+
+        The best search for each scramble:
+        Scramble 1 (line 5): par 21, after 1 position
+          {hardest_moves}
+        Scramble 2 (line 9): par 2, after 1 position
+          slide 4 5
+
+        """,
+    }
+  })
+}
+
+test "making ignores notes" with scenarios {
+  with_tool(() => {
+    expect run_command("- --make 1", input: "{goal}// par 1: slide 5\n1 2 3\n4 . 5\n")
+      == CommandResult { stdout: "{goal}// par 1: slide 3\n1 2 .\n4 5 3\n" }
+  })
+}

@@ -61,7 +61,7 @@ fn settle_all(
     if share <= 2 * last_share { return none }
     for at, answer in solver.solve_all(guide, open.map(at => input.scrambles[at]), share) {
       left -= answer.visited
-      if answer.verdict is not :ran_out(_) { answers[open[at]] = answer }
+      if answer.verdict is not :ran_out(_, _) { answers[open[at]] = answer }
     }
 
     last_share = share
@@ -74,7 +74,8 @@ fn looks_easy(guide: Guide, scrambles: [Scramble], allowance: Allowance, budget:
   share = (budget / scrambles.size / sample_share).clamp(1, allowance)
   var unsettled = 0
   for lot in sample.chunks(lot_size) {
-    unsettled += solver.solve_all(guide, lot, share).count(answer => answer.verdict is :ran_out(_))
+    unsettled += solver.solve_all(guide, lot, share)
+      .count(answer => answer.verdict is :ran_out(_, _))
     if 4 * unsettled > count { return false }
   }
 

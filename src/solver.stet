@@ -1,11 +1,15 @@
 // Gives the verdict on each scramble.
 import parallel
-import ./board { Cell, Position, Tile }
+import ./board { Board, Cell, Position, Tile }
+import ./note
 import ./puzzle { Scramble }
 import ./search { Allowance, Guide }
 import ./solvable { Obstacle, find_obstacle }
 
-pub type Verdict = solved(List<Tile>) | ran_out(at_least: Size) | impossible(Obstacle)
+pub type Verdict =
+  | solved(List<Tile>)
+  | ran_out(at_least: Size, noted: List<Tile>?)  // A note's solution may not be a shortest one.
+  | impossible(Obstacle)
 
 pub data Answer { verdict: Verdict, visited: Int }
 
@@ -17,7 +21,7 @@ pub fn solve(guide: Guide, scramble: Position, allowance: Allowance) -> Answer {
   claim every path: List<Cell> {
     if guide.board.is_solved_by(scramble, path) and guide.is_thorough(scramble, path.size) {
       (if result.verdict is :solved(moves) { moves.size <= path.size })
-        and if result.verdict is :ran_out(at_least) { at_least <= path.size }
+        and if result.verdict is :ran_out(at_least, _) { at_least <= path.size }
     }
   }
 
@@ -37,10 +41,19 @@ pub fn solve(guide: Guide, scramble: Position, allowance: Allowance) -> Answer {
   verdict: Verdict = match report.ending {
     :found(moves) if guide.board.replays_to_goal(scramble, moves) => :solved(moves)
     :found(_) => panic("the search's solution doesn't replay to the goal")
-    :ran_out(at_least) => :ran_out(at_least)
+    :ran_out(at_least) => :ran_out(at_least, none)
   }
 
   Answer { verdict, visited: report.visited }
+}
+
+// If a search ran out, the scramble's note gives it something to play, and may settle its par.
+pub fn with_note(board: Board, scramble: Scramble, take answer: Answer) -> Answer {
+  :ran_out(at_least, _) = answer.verdict else return answer
+  moves = note.solution(board, scramble) else return answer
+  if moves.size < at_least { panic("no solution is shorter than a lower bound") }
+  verdict: Verdict = if moves.size == at_least { :solved(moves) } else { :ran_out(at_least, moves) }
+  Answer { verdict, visited: answer.visited }
 }
 
 // Solves the scrambles side by side. A core that has none left joins the crew of another.
@@ -51,8 +64,8 @@ pub fn solve_all(guide: Guide, scrambles: [Scramble], allowance: Allowance) -> L
 // About a second's work.
 const visits_per_lot = 300_000_000
 
-// The same, but in lots, so that `report` gets the first answers long before the last of a hard
-// pack.
+// The same, but with their notes, and in lots, so that `report` gets the first answers long before
+// the last of a hard pack.
 pub fn solve_in_turn<E>(
   guide: Guide,
   scrambles: [Scramble],
@@ -61,7 +74,10 @@ pub fn solve_in_turn<E>(
 ) -> List<Answer> {
   var answers = List<Answer>(), lot_size = 8
   while answers.size < scrambles.size {
-    lot = solve_all(guide, scrambles[answers.size..].first_items(lot_size), allowance)
+    lot = parallel.map(scrambles[answers.size..].first_items(lot_size), scramble => {
+      with_note(guide.board, scramble, solve(guide, scramble.position, allowance))
+    })
+
     report(answers.size, lot)
     average = lot.sum(answer => answer.visited) / lot.size
     lot_size = (visits_per_lot / (average + 1)).clamp(1, 16 * lot.size)
@@ -75,13 +91,15 @@ pub fn solve_in_turn<E>(
 // got furthest.
 pub fn best_of(answers: [Answer]) -> Answer {
   claim answers.has(result)
-  claim if result.verdict is :ran_out(highest) {
-    every answer in answers { answer.verdict is :ran_out(at_least) and at_least <= highest }
+  claim if result.verdict is :ran_out(highest, _) {
+    every answer in answers {
+      answer.verdict is :ran_out(at_least, _) and at_least <= highest
+    }
   }
 
   best = answers.min_by(answer => match answer.verdict {
     :solved(_) | :impossible(_) => (0, answer.visited)
-    :ran_out(at_least) => (1, -at_least)
+    :ran_out(at_least, _) => (1, -at_least)
   })
 
   best else panic("there's an answer")

@@ -16,7 +16,9 @@ pub fn for_answer(board: Board, number: Int, scramble: Scramble, answer: Answer)
   verdict = match answer.verdict {
     :solved(moves) if moves.is_empty() => "par 0, since it's the goal"
     :solved(moves) => "par {moves.size}, after {visited}\n  slide {for_tiles(board, moves)}"
-    :ran_out(at_least) => "ran out of allowance after {visited}, so par is {at_least} or more"
+    :ran_out(at_least, none) => "ran out of allowance after {visited}, so par is {at_least} or more"
+    :ran_out(at_least, some(moves)) => "ran out of allowance after {visited}, "
+      + "so par is from {at_least} to {moves.size}\n  slide {for_tiles(board, moves)}"
     :impossible(obstacle) => "impossible, because {obstacle.message(board)}"
   }
 
@@ -43,7 +45,7 @@ pub fn comparison_row(board: Board, tried: Plan, answers: [Answer]) -> Text {
   columns(
     for_bytes(tried.bytes),
     answers.sum(answer => answer.visited).with_commas(),
-    "{answers.count(answer => answer.verdict is :ran_out(_))}",
+    "{answers.count(answer => answer.verdict is :ran_out(_, _))}",
     for_groups(board, tried.groups),
   )
 }
