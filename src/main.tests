@@ -1,7 +1,7 @@
 // These tests run the real main on a simulated machine.
 import random
 import server/scenarios { CommandResult, run_command, start_command }
-import ./board { Position }
+import ./board { Position, Tile }
 import ./model { board_of, moves_from, true_pars }
 
 const goal = "1 2 3\n4 5 .\n\n"
@@ -527,5 +527,80 @@ test "making ignores notes" with scenarios {
   with_tool(() => {
     expect run_command("- --make 1", input: "{goal}// par 1: slide 5\n1 2 3\n4 . 5\n")
       == CommandResult { stdout: "{goal}// par 1: slide 3\n1 2 .\n4 5 3\n" }
+  })
+}
+
+// Returns a shortest solution, or none if there's no solution.
+fn descend(board: Board, pars: Map<Position, Int>, scramble: Position) -> List<Tile>? {
+  var position = copy scramble, tiles = List<Tile>()
+  for left in reverse 0..try pars.get(scramble) {
+    move = moves_from(board, position).first_where(((_, next)) => pars[next] == left)
+      else panic("some move leads nearer")
+    tiles.push(move.0)
+    position = move.1
+  }
+
+  tiles
+}
+
+// Returns each scramble's answer, without the word "Scramble".
+fn answers_in(output: Str) -> List<Text> {
+  output.split_text("\nScramble ").map(part => "{part.trim_end()}")[1..]
+}
+
+// A scramble that can be solved gets a shortest solution, a longer one or one that stops short.
+test "notes change just the answers that ran out, and only to true ones" with scenarios {
+  options = each("", "-m 1K -a 1", "-m 1K -a 60", "--compare -m 2K -a 1", "--compare -m 2K -a 60")
+  board = board_of("7 . 30/2 11 5")
+  pars = true_pars(board)
+  var rng = random.new(1), scrambles = List.filled(120, board.goal())
+  for edit scramble in scrambles { rng.shuffle(edit scramble) }
+  scrambles.retain(scramble => scramble != board.goal())
+
+  var plain = drawing_of(board, board.goal()), noted = copy plain
+  var solutions = List<(Int, Text)?>()
+  for at, scramble in scrambles {
+    shortest = descend(board, pars, scramble)
+    tiles = match shortest {
+      none => [0, 3]
+      some(own) if at % 3 == 0 => own
+      some(own) if at % 3 == 1 => [own[0], own[0]] + own
+      some(own) => own[..own.size - 1]
+    }
+
+    moves = "slide " + tiles.map(tile => "{board.numbers[tile]}").join(" ")
+    plain.add("//\n{drawing_of(board, scramble)}")
+    noted.add("// {moves}\n{drawing_of(board, scramble)}")
+    solutions.push(if shortest is not none and at % 3 != 2 { (tiles.size, moves) } else { none })
+  }
+
+  with_tool(() => {
+    before = run_command("- {options}", input: plain).stdout
+    after = run_command("- {options}", input: noted).stdout
+    expect after.cut_text("Scramble").0 == before.cut_text("Scramble").0
+    (searched, answers) = (answers_in(before), answers_in(after))
+    expect answers.size == scrambles.size
+    var ranges = 0, settled = 0
+    for at, answer in answers {
+      (heading, shortfall) = searched[at].cut_text("ran out of allowance after ")
+      (some(rest), some((length, moves))) = (shortfall, solutions[at]) else {
+        expect answer == searched[at]
+        continue
+      }
+
+      (visited, ending) = rest.cut_text(", so par is ")
+      bound = ending?.trim_suffix(" or more").to_int() else panic("there's a bound")
+      expect bound <= pars[scrambles[at]] <= length
+      if length > bound {
+        ranges += 1
+        expect answer
+          == "{searched[at].trim_suffix("{bound} or more")}from {bound} to {length}\n  {moves}"
+      } else {
+        settled += 1
+        expect answer == "{heading}par {pars[scrambles[at]]}, after {visited}\n  {moves}"
+      }
+    }
+
+    expect (ranges > 0 and settled > 0) == options.contains("-a")
   })
 }

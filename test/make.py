@@ -77,6 +77,14 @@ assert fewest_differences(make(grid(5, 5), [60], 10)[1]) >= 12
 # The pack doesn't depend on the number of cores.
 assert run(courtyard, "--make", "20,40,60,80", "--count", "20", cores="1").stdout == pack
 
+# With too little allowance to read it back, each scramble still gets its par or its note.
+hurried = run(pack, "--memory", "4M", "--allowance", "100000")
+notes = re.findall(r"// par (\d+): (slide .*)", pack)
+answers = re.findall(r"(?:: par|par is from (\d+) to) (\d+).*\n  (slide .*)", hurried.stdout)
+assert hurried.returncode == 3 and len(answers) == len(notes) and any(low for low, _, _ in answers)
+for (low, high, moves), (par, noted) in zip(answers, notes):
+    assert high == par and (not low or (int(low) < int(par) and moves == noted))
+
 # It can be extended, even with the same seed.
 assert set(make(pack, [20, 40, 60, 80], 20)[1]).isdisjoint(scrambles)
 
@@ -96,7 +104,9 @@ make(grid(4, 8), [16, 30], 10_000)
 
 # The largest par, and more cells than a byte can number.
 ring = grid(3, 250, lambda row, column: row == 1 and 0 < column < 249)
-assert len(make(ring, [1000], 3, exit_code=1)[1]) == 2
+pack, scrambles = make(ring, [1000], 3, exit_code=1)
+assert len(scrambles) == 2
+assert run(pack, "--allowance", "1").stdout.count("par 1000, after 1 position\n  slide") == 2
 make(grid(17, 17), [5, 40], 5)
 
 # No scramble of the 15-puzzle has a par of over 80, but there are too many to list.
