@@ -49,11 +49,46 @@ pub fn solve(guide: Guide, scramble: Position, allowance: Allowance) -> Answer {
 
 // If a search ran out, the scramble's note gives it something to play, and may settle its par.
 pub fn with_note(board: Board, scramble: Scramble, take answer: Answer) -> Answer {
+  spec searched = old answer
+
+  // Nothing changes unless the search ran out and there's a note, and the count never does.
+  claim if searched.verdict is not :ran_out(_, _) or note.solution(board, scramble) is none {
+    result == searched
+  }
+
+  claim result.visited == searched.visited
+
+  // Otherwise it gives the note's moves, and a range only if they're more than the bound.
+  claim if searched.verdict is :ran_out(bound, _)
+      and note.solution(board, scramble) is some(noted) {
+    result.verdict == if noted.size > bound { :ran_out(bound, noted) } else { :solved(noted) }
+  }
+
+  // Whatever the comment says, it can't give moves that don't solve the scramble.
+  claim if result != searched {
+    result.verdict is :solved(played) | :ran_out(_, some(played))
+      and board.replays_to_goal(scramble.position, played)
+  }
+
+  // Nor can it make a par or a lower bound untrue.
+  claim every length: Size {
+    if searched.verdict.allows(length) { result.verdict.allows(length) }
+  }
+
   :ran_out(at_least, _) = answer.verdict else return answer
   moves = note.solution(board, scramble) else return answer
   if moves.size < at_least { panic("no solution is shorter than a lower bound") }
   verdict: Verdict = if moves.size == at_least { :solved(moves) } else { :ran_out(at_least, moves) }
   Answer { verdict, visited: answer.visited }
+}
+
+// Whether a solution of this many moves would leave the verdict true.
+spec fn Verdict.allows(self, length: Size) -> Bool {
+  match self {
+    :solved(moves) => moves.size <= length
+    :ran_out(at_least, _) => at_least <= length
+    :impossible(_) => false
+  }
 }
 
 // Solves the scrambles side by side. A core that has none left joins the crew of another.
