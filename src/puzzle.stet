@@ -45,7 +45,7 @@ const gap_number = 0
 const tab_width = 8
 
 // A drawing's open cells, in reading order.
-data Drawing { line: Int, comment: Text, cells: List<DrawnCell> = [] }
+data Drawing { line: Int, comment: Str, cells: List<DrawnCell> = [] }
 data DrawnCell { line: Int, place: Place, number: Int }
 
 // A row's first cell, which may be a wall, covers the columns of text in `start..end`.
