@@ -54,7 +54,35 @@ A search that runs out of allowance says what it has shown so far.
 | `--count N` | How many to make of each, up to 10,000 | 1 |
 | `--seed N` | A whole number from 0, which decides which are made | 1 |
 
-Name the file `-` to read standard input. The exit code is 3 if a scramble ran out of allowance, or else 1 if one is impossible, or else 0. It's 2 for a bad file or option.
+Name the file `-` to read standard input. The exit code is 3 if a scramble ran out of allowance and no note settled it, or else 1 if one is impossible, or else 0. It's 2 for a bad file or option.
+
+## Noting a solution
+A scramble's *note* is a comment that's alone on the line directly above its first row, in either of these forms, with nothing after the moves. Extra blanks don't matter, and nor does the number after "par".
+
+    // par 4: slide 4 5 3 3
+    // slide 4 5 3 3
+
+A note is only used if the search runs out. If it's longer than the lower bound, you get the range and its moves, and it still counts as running out. Otherwise it settles the par.
+
+    $ cat noted.txt
+    1 2 3
+    4 5 .
+
+    // slide 4 5 3 3
+    1 2 3
+    . 4 5
+
+    // par 1: slide 5
+    1 2 3
+    4 . 5
+    $ tmp/main noted.txt --allowance 1
+    ...
+    Scramble 1 (line 5): ran out of allowance after 1 position, so par is from 2 to 4
+      slide 4 5 3 3
+    Scramble 2 (line 9): par 1, after 1 position
+      slide 5
+
+A note whose moves don't solve its scramble is just a comment, so you get "2 or more" and no warning. In a comparison, notes apply to the best search for each scramble, and the rows count the searches alone. `--make` ignores the notes that it reads.
 
 ## Making a pack
 `--make` prints a puzzle file with the goal and the new scrambles, each below a shortest solution. The file that it reads may hold the goal alone. Pars come in the order given, and each par's scrambles are sorted by their cells.
@@ -75,6 +103,8 @@ Name the file `-` to read standard input. The exit code is 3 if a scramble ran o
     ...
 
 None *repeats* another, or one in the file, so you can give it a pack to get more. A scramble repeats another if it's the same, or its image under a flip or turn that takes the board to itself and leaves the gap's home in place. The file's scrambles aren't solved or printed.
+
+A pack reads back with its pars, given enough allowance. That may be more than it took to make, since a scramble that's picked from the list, as below, isn't solved as it's made. With less, the solution above each scramble serves as its note.
 
 A par that falls short ends in one of these lines. The exit code is 3 if a par ran out, or else 1 if one has no more, or else 0.
 
@@ -120,6 +150,7 @@ The claims are about calls that return. They go by the rule of the puzzle in src
 - **The fast searcher's packed bytes never overflow.** Every estimate that it holds can rise by one and still fit, and adding a rise or a fall is exact unless an estimate would go below 0 (`Searcher`, src/counts.stet).
 - **A batch of the fast searcher drops no move that keeps to the limit,** by the estimates that it's given, and doesn't pass over the goal. No move is lost between a batch and its stack, or when a stack is split (`move_on`, `resize_batch`, `split`). The loops that put those steps together are only tested.
 - **The answer that a comparison picks is the best that any grouping got:** it's one of theirs, and it only says that the allowance ran out if all of theirs did, with the highest bound (`best_of`).
+- **A note never gives moves that don't solve its scramble, and never makes a true par or lower bound untrue** (`with_note`). Using one changes no count, and no answer of a search that finished. After a search that ran out, a note that was found to solve its scramble gives the range or the par, as described above. Telling a note from another comment, reading its moves, accepting every note that does solve its scramble, and handing each answer its own note are only tested.
 - **A grouping is refused if the memory that's worked out for it is over the limit.** That the tables really take that much, and that a grouping that fits is accepted, are only tested.
 - **A par is only said to have no more if every scramble of that par is a repeat,** on any board and with any limits (`Job.work`, `Census.fill`). Finding the board's flips and turns and a scramble's images under them, passing on the file's scrambles, and printing the line are only tested.
 - **A scramble that's picked from the list has just the par that was asked for** (`Census.fill`). So does one that's found by walking, on the same conditions as any other par (`to_par`). Putting that one in the pack, and printing each below its solution, are only tested.
@@ -128,7 +159,7 @@ The claims are about calls that return. They go by the rule of the puzzle in src
 **Checked on every run**
 
 The proofs rely on these, and the program stops if one fails.
-- Each solution is replayed to the goal before it's printed, and is just as long as the limit that found it.
+- Each solution is replayed to the goal before it's printed, and is just as long as the limit that found it. A note is replayed too, and is left unused if that fails. One that's used is no shorter than the lower bound.
 - A scramble that's made has a solution of just its par, which is replayed too. It doesn't repeat an earlier one or one in the file, by the flips and turns that were found (`Haul`).
 - The first estimate is odd or even as the scramble's solutions are.
 - Each tile is in exactly one group.
@@ -147,7 +178,8 @@ The proofs rely on these, and the program stops if one fails.
 - Building the tables and the fast searcher's layout takes at least nine tenths of the memory that was worked out, and at most 384 KiB more than it. That's tried with and without twins.
 - Each size of group that fits is offered, and choosing the groups takes no more memory than the largest tables that fit.
 - The fast searcher has a form for each size of group from pairs up that fits in 16 GiB. That's tried on six boards, and on a random one of each size up to 32 cells. On the 15-puzzle, 2G gives the same pars as the default for fewer visits. Times are only measured by hand.
-- A pack that's made is read back with its pars. That's tried at full size, up to par 1,000 and 10,000 scrambles. On small random boards, with little memory or allowance too, its pars, repeats and shortfalls are compared with a plain model.
+- Notes change only the answers that ran out, and no search or row of a comparison. A pack's output with shortest, longer and wrong notes is compared with its output without them, and with its true pars.
+- A pack that's made is read back with its pars, given enough allowance. That's tried at full size, up to par 1,000 and 10,000 scrambles. On small random boards, with little memory or allowance too, its pars, repeats and shortfalls are compared with a plain model.
 - A par is listed whenever there's room for all the positions up to it, and by default there's room for two million of 32 cells. The list and the tables keep to `--memory` together.
 - A par that's walked to gets a new allowance with each scramble, and ends when that's used up. Its scrambles differ in many cells, and so do another seed's.
 - The output is the same on any number of cores.
@@ -156,6 +188,7 @@ The proofs rely on these, and the program stops if one fails.
 | In src/ | What it does |
 |-|-|
 | puzzle, board | Read and write the drawings, and replay a solution |
+| note | Reads the solution that's noted above a scramble |
 | solvable | Decides whether a scramble is possible |
 | grouping, plan | Divide the tiles, and work out the memory |
 | footprints, regions, shapes, orders | Number the ways that a group can stand, and the moves between them |
@@ -167,7 +200,7 @@ The proofs rely on these, and the program stops if one fails.
 | narrow | Visits one position at a time, on any board |
 | wide, batch, layout, counts, rows | Visit over a hundred positions at a time |
 | stances, spots, lookup, placements | Read the tables for a whole batch, for large groups and for small ones |
-| solver | Gives the verdicts, for a pack's scrambles side by side |
+| solver | Gives the verdicts, for a pack's scrambles side by side, and applies their notes |
 | shortcut | Tries small tables before large ones are built |
 | maker, haul | Make a pack par by par, and keep repeats out of it |
 | census, roster | List every position up to a par |
