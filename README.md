@@ -138,23 +138,28 @@ A par that can't be listed or found uses its whole allowance, which by default t
 With the default limit, the whole process takes up to about 30 MiB more than its tables and its list. The pack is extra: 180,000 scrambles of the 8-puzzle take about 130 MiB.
 
 ## How sure it is
-The claims are about calls that return. They go by the rule of the puzzle in src/board.stet, `is_solved_by`, and whatever replays to the goal is proved to follow that rule. Reading the drawings, and printing each answer beside its scramble, are only tested.
+"Impossible" is proved, and every solution is replayed before it's printed. That no shorter solution exists is proved only in part.
 
-**Proved, and where each proof stops**
+The proofs go by the rule of the puzzle in src/board.stet, `is_solved_by`, and whatever replays to the goal is proved to follow it. They don't say that a run ends. Reading the file and the options, printing the answers and choosing the exit code are only tested.
+
+**Proved of the answers**
 - **A scramble that has a solution is never called impossible,** on any board and with any allowance (`solve`, `find_obstacle`). That every other scramble is called so is only tested.
-- **A capped entry never stands for more moves than its group needs, and is exact up to 30 over the fewest that any order of those tiles on those cells needs** (`fill_with`, `capped`). This is about the code that counts up and stops the entries of a group of four or more. It takes for granted that the sweeps reach each order after the right number of moves, and that the fewest was found rightly. Those are only tested, and so are the tables of smaller groups, which have no cap.
-- **Reading an entry at the start of a search never gives more than it stands for,** if each move changes that number by one (`moves_from`). That it gives no less, and that it's the position's own entry, are only tested.
-- **The estimate that a search starts from is never more than a solution's length,** in the mirror too, if no table overstates its own group's moves (`Start.new`, `never_overstate`). That condition is only tested, since no proof ties a position to its entries.
-- **No solution is shorter than a par or a lower bound** (`solve`, `shortest`). This covers the first limit, its steps of two, the skipping of the last pass and the bound that's given. It takes for granted that same condition, and that a pass doesn't come up empty when its limit is a solution's length (`is_thorough`). Parts of that are proved below, but as a whole it's only tested.
-- **Both searchers follow an entry from move to move exactly,** if the move changes what the group needs by one. The fast one does it modulo 4 for large groups, and changes no other group's bits (`after_move`, `read_entry`, src/proofs/lookup.stet). For small groups it reads a table of rises, which is only tested. So is finding the tile and the entry that a move concerns.
-- **The fast searcher's packed bytes never overflow.** Every estimate that it holds can rise by one and still fit, and adding a rise or a fall is exact unless an estimate would go below 0 (`Searcher`, src/counts.stet).
-- **A batch of the fast searcher drops no move that keeps to the limit,** by the estimates that it's given, and doesn't pass over the goal. No move is lost between a batch and its stack, or when a stack is split (`move_on`, `resize_batch`, `split`). The loops that put those steps together are only tested.
-- **The answer that a comparison picks is the best that any grouping got:** it's one of theirs, and it only says that the allowance ran out if all of theirs did, with the highest bound (`best_of`).
-- **A note never gives moves that don't solve its scramble, and never makes a true par or lower bound untrue** (`with_note`). Using one changes no count, and no answer of a search that finished. After a search that ran out, a note that was found to solve its scramble gives the range or the par, as described above. Telling a note from another comment, reading its moves, accepting every note that does solve its scramble, and handing each answer its own note are only tested.
-- **A grouping is refused if the memory that's worked out for it is over the limit.** That the tables really take that much, and that a grouping that fits is accepted, are only tested.
-- **A par is only said to have no more if every scramble of that par is a repeat,** on any board and with any limits (`Job.work`, `Census.fill`). Finding the board's flips and turns and a scramble's images under them, passing on the file's scrambles, and printing the line are only tested.
-- **A scramble that's picked from the list has just the par that was asked for** (`Census.fill`). So does one that's found by walking, on the same conditions as any other par (`to_par`). Putting that one in the pack, and printing each below its solution, are only tested.
-- Writing one half-byte changes no other, and neither does counting one up.
+- **No solution is shorter than a par or a lower bound, if two things hold that are only tested** (`solve`, `shortest`, `is_thorough`). One is that no table overstates the moves that its group needs. The other is that a *pass*, which is the search at one limit, never finishes without a solution when that limit is the par. Every par rests on these two, except one that `--make` picks from its list.
+- **A note never gives moves that don't solve its scramble, or makes a true par or lower bound untrue** (`with_note`). It changes no count, and no answer of a search that finished. Once accepted, it gives the range or the par as described above. Finding each scramble's note, reading it and accepting every good one are only tested.
+- **A comparison gives each scramble the answer of one of its groupings,** before any note is used (`best_of`). It only says that the allowance ran out if they all did, and then gives the highest bound. That it picks the search with the fewest visits is only tested.
+- **A scramble that's made has just the par that was asked for** (`Census.fill`, `to_par`). For one that's found by walking, that rests on the two things above, and putting it in the pack is only tested.
+- **A par is only said to have no more if every scramble of that par is a repeat,** on any board and with any limits (`Job.work`, `Census.fill`). Finding a scramble's flips and turns, and passing on the file's scrambles, are only tested.
+- **A grouping is refused if the memory that's worked out for it is over the limit** (`Plan.new`). That the tables really keep to that figure, and that a grouping that fits is accepted, are only tested.
+
+**Proved of the tables and the search**
+
+These are parts of the two things that a par rests on. Finding a position's own entry in a table, and the loops that join these parts together, are only tested. The *fast searcher* visits a batch of positions at a time, and the other searcher visits one.
+- **Capping an entry never makes it too high** (`fill_with`, `capped`). For a group of four or more, an entry stops at 30 moves over the easiest order of those tiles on those cells, and is exact up to there. Counting the moves before they're capped is only tested, and so are the tables of smaller groups, which have no cap.
+- **Writing one half-byte changes no other,** and neither does counting one up.
+- **A search's first estimate is never more than a solution's length,** if no table overstates (`Start.new`, `never_overstate`). That includes the estimate in the board's *mirror*, which is a flip or turn of it.
+- **An entry is never read too high at the start of a search, and is followed exactly from move to move,** if each move changes it by one (`moves_from`, `after_move`, `read_entry`, src/proofs/lookup.stet). That it's never read too low is only tested, and so is the fast searcher's own way of following small groups.
+- **The fast searcher's estimates never outgrow their bytes,** and it adds to them exactly, unless one would go below 0 (`Searcher`, src/counts.stet). For large groups, a move changes no other group's bits.
+- **A batch drops no move that keeps to the limit, and doesn't pass over the goal,** by the estimates that it's given. No move is lost when work is put aside, or is split between cores (`move_on`, `resize_batch`, `split`).
 
 **Checked on every run**
 
@@ -169,8 +174,8 @@ The proofs rely on these, and the program stops if one fails.
 
 **Only tested**
 - A file is refused at its first indented row, and other spacing changes nothing. That's tried on drawings with random blanks, tabs and comments.
-- The tables hold the right numbers, and a move changes only its own group's. They're compared with a plain breadth-first search on small boards of random shapes, and on ones whose entries are capped, with a twin too. The networks that move a table's orders are tried on every move of every order.
-- A pass misses nothing. Each form of the fast searcher is compared, visit for visit, with a plain pass that works out every estimate afresh. That's on boards of up to 32 cells, with groups of up to eight, and with a capped twin, a mirror and a runner-up together. The other searcher, and the sharing of a pass among the cores, are compared with true pars and with the fast one.
+- The tables hold the right numbers, and a move changes only its own group's. They're compared with a plain breadth-first search on small boards of random shapes, and on ones whose entries are capped, with a *twin* too, which is a group that shares another's table. The code that reorders a group's tiles while its table is built is tried on every move of every order.
+- A pass misses nothing. Each form of the fast searcher is compared, visit for visit, with a plain pass that works out every estimate afresh. That's on boards of up to 32 cells, with groups of up to eight, and with a capped twin, a mirror and a solution just over the limit together. The other searcher, and the sharing of a pass among the cores, are compared with true pars and with the fast one.
 - Pars and lower bounds are compared with a breadth-first search on small boards, down to what's printed. Three 15-puzzles are compared with their published pars, and the largest tables with small ones.
 - A search only gives up when it has used its whole allowance, and never goes over it.
 - Skipping routes loses no shortest solution. Every state and barred move is checked, which covers routes of any length, on five boards with the program's own effort and on random ones with less.
