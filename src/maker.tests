@@ -92,10 +92,14 @@ test "with no room for a list, it still makes them, but can't say that there are
     == [(3, :ran_out), (0, :ran_out), (4, :all_made)]
 }
 
-test "a pack can be extended with its own seed, without first being made again" {
+test "a pack can be extended with its own seed again and again, without first being made again" {
   (board, order) = (grid(4, 4), order_of([20], 100, 5000, 100_000))
-  first = pack_for(board, [], order)[0].solutions.keys()
-  expect pack_for(board, first, order)[0].ending == :all_made
+  var last = List<Position>()
+  for _ in 0..3 {
+    made = pack_for(board, last, order)[0]
+    expect made.ending == :all_made
+    last = made.solutions.keys()
+  }
 }
 
 test "scrambles that are climbed to look unrelated, across pars and seeds too" {
