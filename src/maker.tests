@@ -2,7 +2,7 @@ import random
 import sim
 import tasks
 import ./board { Board, Tile }
-import ./model { grid, light_effort, random_board, repeats_of, true_pars }
+import ./model { grid, light_effort, random_board, repeats_of, scrambled, true_pars }
 import ./puzzle { Scramble }
 
 data Made { par: Size, solutions: Map<Position, List<Tile>>, ending: Ending }
@@ -99,6 +99,32 @@ test "a pack can be extended with its own seed again and again, without first be
     made = pack_for(board, last, order)[0]
     expect made.ending == :all_made
     last = made.solutions.keys()
+  }
+}
+
+// The board has so many scrambles of this par that packs don't share one by chance.
+test "files with the same scrambles give the same pack, and any others have no level in common" (
+  seed: Int,
+) {
+  board = grid(5, 5)
+  order = Order { ..order_of([24], 2, 1_000_000, 20_000), seed: "{seed}" }
+  own_pack = pack_for(board, [], order)[0].solutions.keys()
+
+  // Every choice of these is a file. Two have the par, and the others are a move apart.
+  var files: List<List<Position>> = [[]]
+  for scramble in own_pack + [scrambled(board, seed, 9), scrambled(board, seed, 10)] {
+    files += files.map(file => file + [scramble])
+  }
+
+  var rng = random.new(seed), levels = Set<Position>()
+  for file in files {
+    pack = pack_for(board, file, order)[0].solutions.keys()
+    expect pack.size == 2 and not levels.has_any(Set.of(pack))
+    levels.extend(pack)
+
+    var jumbled = file + rng.sample(file, 1)
+    rng.shuffle(edit jumbled)
+    expect pack_for(board, jumbled, order)[0].solutions.keys() == pack
   }
 }
 
