@@ -17,6 +17,8 @@
 11. Making always ends. By default, on a board of up to 32 cells, a par never runs out if at most two million positions have that par or less.
 12. A scramble with no note is answered by its search alone.
 13. So is one whose search finishes. A note never changes a search or its count.
+14. With any seed, a pack is extended as readily as the goal alone, so long as the par has plenty more.
+15. Packs that are made from different scrambles share a level only by chance. A file's comments, spacing and order of scrambles don't affect what's made.
 
 ## Other rules
 - A move slides one tile by one cell. Pushing a row of three tiles is three moves.
@@ -40,4 +42,4 @@
 - The list of positions stops at two million, at half of the allowance, or when it would take the memory that the smallest tables or `--groups` need. It needs about twice its size while it's made. Each par that it doesn't reach starts with those positions counted against its allowance. What's kept of the list can make the automatic groups smaller.
 - Without `--groups`, making starts with single tiles, and goes on to the largest groups that fit if that's slow. Unlike a trial in solving, those visits count against the allowance, and the scrambles are kept.
 - In making, `--memory` leaves out the pack itself, and about a MiB on each core for the walk in progress.
-- Which scrambles a seed gives also depends on the other options and on the file's scrambles, and may change from one version to the next.
+- Which scrambles a seed gives also depends on the other options, and on all of the file's scrambles, whatever their pars. One that's drawn twice counts once. They may change from one version to the next.

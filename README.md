@@ -93,13 +93,13 @@ A note whose moves don't solve its scramble is just a comment, so you get "2 or 
      9 10  # 11 12
     13 14 15 16  .
 
-    // par 20: slide 13 10 5 6 7 16 8 11 12 15 16 7 6 5 10 14 15 16 11 12
+    // par 20: slide 15 12 16 8 12 16 11 6 5 10 14 9 13 14 10 5 6 7 8 12
      #  1  2  3  #
-     4  5  6  7 16
-     9 10  # 15  8
-     . 13 14 12 11
+     4  5  6 11  7
+    14 10  # 12 16
+     9 13  . 15  8
 
-    // par 20: slide 3 2 5 6 8 16 15 14 10 9 4 5 6 11 7 8 11 7 8 12
+    // par 20: slide 10 9 13 5 4 13 9 10 13 9 10 14 15 11 12 7 8 12 11 16
     ...
 
 None *repeats* another, or one in the file, so you can give it a pack to get more. A scramble repeats another if it's the same, or its image under a flip or turn that takes the board to itself and leaves the gap's home in place. The file's scrambles aren't solved or printed.
@@ -187,6 +187,7 @@ The proofs rely on these, and the program stops if one fails.
 - A pack that's made is read back with its pars, given enough allowance. That's tried at full size, up to par 1,000 and 10,000 scrambles. On small random boards, with little memory or allowance too, its pars, repeats and shortfalls are compared with a plain model.
 - A par is listed whenever there's room for all the positions up to it, and by default there's room for two million of 32 cells. The list and the tables keep to `--memory` together.
 - A par that's walked to gets a new allowance with each scramble, and ends when that's used up. Its scrambles differ in many cells, and so do another seed's.
+- Files with different scrambles give unrelated packs, and the order of a file's scrambles doesn't matter. Making each pack from the last is tried at full size.
 - The output is the same on any number of cores.
 
 ## The code

@@ -49,11 +49,12 @@ pub fn make<E>(
 ) {
   mirrors = mirror.all(input.board)
   in_file = Set.of(input.scrambles.map(scramble => scramble.position))
+  file_hash = hash_of(in_file)
 
   // The list may be in vain, so it leaves half of the allowance for climbing.
   room = min(census.room_in(input.board, order.memory - plans[0].bytes), order.allowance / 2)
   listed = Census.new(input.board, order.pars, room)
-  var done = 0, job = Job.new(Haul.new(mirrors, in_file, order.pars[0]), order, in_file, listed)
+  var done = 0, job = Job.new(Haul.new(mirrors, in_file, order.pars[0]), order, file_hash, listed)
   for stage in stages(plans, order.memory - listed.bytes(), order.allowance) {
     // One stage's tables are dropped before the next are built.
     tables = Tables.new(input.board, stage.groups)
@@ -63,9 +64,17 @@ pub fn make<E>(
       report(job.haul, ending)
       done += 1
       par = order.pars.get(done) else return
-      job = Job.new(Haul.new(mirrors, in_file, par), order, in_file, listed)
+      job = Job.new(Haul.new(mirrors, in_file, par), order, file_hash, listed)
     }
   }
+}
+
+// Files with different scrambles need different random numbers, even from one seed. Otherwise
+// they'd give the same pack, and extending a pack could use up the allowance on making it again.
+fn hash_of(scrambles: Set<Position>) -> u64 {
+  var hash: u64 = 0
+  for scramble in scrambles.keys().sorted() { hash = fnv.hash_64("{scramble}", earlier: hash) }
+  hash
 }
 
 // Some tables, and how many positions may be visited with them in all.
@@ -95,9 +104,8 @@ type Job {
   fruitless: Int,  // The positions that have been visited since the last new scramble.
 }
 
-fn Job.new(take haul: Haul, order: Order, in_file: Set<Position>, listed: Census) -> Job {
-  // If the file didn't count, a pack that's extended with its own seed would first be made again.
-  rng = random.new(fnv.hash_64("{order.seed} {haul.par} {in_file.size}"))
+fn Job.new(take haul: Haul, order: Order, file_hash: u64, listed: Census) -> Job {
+  rng = random.new(fnv.hash_64("{order.seed} {haul.par} {file_hash}"))
   Job { order, haul, rng, fruitless: listed.visited }
 }
 
