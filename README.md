@@ -104,6 +104,14 @@ A note whose moves don't solve its scramble is just a comment, so you get "2 or 
 
 None *repeats* another, or one in the file, so you can give it a pack to get more. A scramble repeats another if it's the same, or its image under a flip or turn that takes the board to itself and leaves the gap's home in place. The file's scrambles aren't solved or printed.
 
+Only the file's own scrambles are kept out. If you make each pack from the last one, a level from an earlier pack can come again by chance, which is likely if the par has few. To rule that out, collect the packs in one file, and make each from that. The `sed` leaves out the new pack's goal.
+
+    $ tmp/main goal.txt --make 40 --count 5 > all.txt
+    $ tmp/main all.txt --make 40 --count 5 > more.txt
+    $ sed -n '/^$/,$p' more.txt >> all.txt
+
+Repeat the last two lines for each further pack. Packs that are made from different scrambles are unrelated, even with the same seed. A file's comments, spacing and order of scrambles don't affect what's made.
+
 A pack reads back with its pars, given enough allowance. That may be more than it took to make, since a scramble that's picked from the list, as below, isn't solved as it's made. With less, the solution above each scramble serves as its note.
 
 A par that falls short ends in one of these lines. The exit code is 3 if a par ran out, or else 1 if one has no more, or else 0.
@@ -187,7 +195,7 @@ The proofs rely on these, and the program stops if one fails.
 - A pack that's made is read back with its pars, given enough allowance. That's tried at full size, up to par 1,000 and 10,000 scrambles. On small random boards, with little memory or allowance too, its pars, repeats and shortfalls are compared with a plain model.
 - A par is listed whenever there's room for all the positions up to it, and by default there's room for two million of 32 cells. The list and the tables keep to `--memory` together.
 - A par that's walked to gets a new allowance with each scramble, and ends when that's used up. Its scrambles differ in many cells, and so do another seed's.
-- Files with different scrambles give unrelated packs, and the order of a file's scrambles doesn't matter. Making each pack from the last is tried at full size.
+- Files with different scrambles give unrelated packs, and the order of a file's scrambles doesn't matter. Making each pack from the last is tried at full size, and so is collecting them in one file.
 - The output is the same on any number of cores.
 
 ## The code

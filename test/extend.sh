@@ -33,3 +33,15 @@ expect_levels 50 fifteen.*
 # This par is picked from the list. It has 16,993 scrambles, so one seed in 20 has a level twice.
 make_chain eight 10 --make 20 --count 5
 expect_levels 50 eight.*
+
+# Collecting packs as README.md shows gives all 44 scrambles of this par, each of them once.
+printf '1 2 3\n4 5 .\n' > goal.txt
+"$PROGRAM" goal.txt --make 14 --count 4 > all.txt
+for _ in $(seq 10); do
+  "$PROGRAM" all.txt --make 14 --count 4 > more.txt
+  sed -n '/^$/,$p' more.txt >> all.txt
+done
+expect_levels 44 all.txt
+"$PROGRAM" all.txt > answers.txt
+[ "$(grep -c '^Scramble' answers.txt)" = 44 ]
+[ "$(grep -c ': par 14,' answers.txt)" = 44 ]
