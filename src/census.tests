@@ -65,6 +65,21 @@ test "each scramble of a par is about as likely as another" {
   expect counts.size == 10 and counts.all((_, count) => 65 <= count <= 135)
 }
 
+test "no scramble is favored, even when most of those that are left are wanted" {
+  board = grid(2, 3)
+  listed = Census.new(board, [6], 360)
+  scrambles = true_pars(board).filter((_, par) => par == 6).keys()
+  (taken, count) = each((0, 5), (0, 7), (0, 8), (0, 9), (4, 4), (7, 2), (8, 1))
+  var counts = Map<Position, Int>()
+  for seed in 0..2000 {
+    for made in drawn(listed, Set.of(scrambles[..taken]), 6, count, seed) { counts.increment(made) }
+  }
+
+  // Chance alone gives a standard deviation of at most 23.
+  even_share = 2000 * count / (10 - taken)
+  expect counts.size == 10 - taken and counts.all((_, own) => (own - even_share).abs() <= 90)
+}
+
 test "it takes no more memory than it's given" {
   (board, memory) = (each(grid(3, 3), grid(17, 17)), each(10_000, 300_000))
   room = room_in(board, memory)
