@@ -102,7 +102,7 @@ pub fn Census.fill(self, edit haul: Haul, count: Size, edit rng: Rng) {
 
   (start, end) = (@ends[haul.par - 1], @ends[haul.par])
 
-  // Picks at random can miss some, so it then goes through them all. By then, few are left.
+  // Picks at random can miss some, so it then shuffles all that are left. By then, that's few.
   proof @lists_par(haul.par)
   for _ in start..end {
     invariant haul.par == old haul.par and are_additions_true(@board, old haul, haul)
@@ -111,8 +111,20 @@ pub fn Census.fill(self, edit haul: Haul, count: Size, edit rng: Rng) {
     @offer(start + rng.below(end - start), edit haul)
   }
 
+  var left = List<Size>()
   for at in start..end {
-    invariant every done in start..at { haul.has_repeat_of(@positions.all[done]) }
+    invariant every kept in left { start <= kept < end }
+    invariant every done in start..at { left.has(done) or haul.has_repeat_of(@positions.all[done]) }
+
+    if not haul.is_repeat(@positions.get(at)) { left.push(at) }
+  }
+
+  rng.shuffle(edit left)
+  for turn, at in left {
+    invariant haul.par == old haul.par and are_additions_true(@board, old haul, haul)
+    invariant every other in start..end {
+      left[turn..].has(other) or haul.has_repeat_of(@positions.all[other])
+    }
 
     if haul.solutions.size >= count { return }
     @offer(at, edit haul)
