@@ -604,3 +604,55 @@ test "notes change just the answers that ran out, and only to true ones" with sc
     expect (ranges > 0 and settled > 0) == options.contains("-a")
   })
 }
+
+test "a goal whose rows end in carriage returns isn't a corridor" with scenarios {
+  with_tool(() => {
+    expect run_command("- --make 2 --count 3", input: "1 2 3\r4 5 .\r") == CommandResult {
+      stdout: "{goal}// par 2: slide 2 3\n1 . 2\n4 5 3\n\n// par 2: slide 2 5\n1 . 3\n4 2 5\n\n"
+        + "// par 2: slide 4 5\n1 2 3\n. 4 5\n",
+    }
+
+    expect run_command("- --make 6", input: "1 2 3\r4 5 .\r").stdout.contains("// par 6: slide")
+  })
+}
+
+test "line endings may be mixed" with scenarios {
+  with_tool(() => {
+    input = "1 2 3\r4 5 .\n\n1 2 .\r4 5 3\r\n\r\n1 2 3\r\r\n. 4 5\r"
+    expect run_command("- --groups '1 / 2 / 3 / 4 / 5'", input: input) == CommandResult {
+      stdout: """
+        Groups: 1 / 2 / 3 / 4 / 5
+        Memory: 446 B
+
+        Scramble 1 (line 4): par 1, after 3 positions
+          slide 3
+        Scramble 2 (line 7): par 2, after 5 positions
+          slide 4 5
+
+        """,
+    }
+  })
+}
+
+test "comments, notes and indented rows go by lines that end in carriage returns" with scenarios {
+  with_tool(() => {
+    input = "// the goal\r1 2 3\r4 5 .\r\r// slide 4 5\r1 2 3 // an easy one\r. 4 5\r\r"
+      + "// slide 5\r\r1 2 3\r4 . 5"
+    expect run_command("- --groups '1 / 2 / 3 / 4 / 5' --allowance 1", input: input)
+      == CommandResult {
+        exit_code: 3,
+        stdout: """
+          Groups: 1 / 2 / 3 / 4 / 5
+          Memory: 446 B
+
+          Scramble 1 (line 6): par 2, after 1 position
+            slide 4 5
+          Scramble 2 (line 11): ran out of allowance after 1 position, so par is 1 or more
+
+          """,
+      }
+
+    expect run_command("-", input: "1 2 3\r4 5 .\r\r1 2 3\r  4 . 5\r")
+      == refusal("line 5: this row is indented. Draw each wall on its left as #")
+  })
+}
