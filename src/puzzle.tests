@@ -127,6 +127,33 @@ test "blanks get a file refused if a row looks indented, and else change nothing
   }
 }
 
+// The first file is right, and the others have a mistake.
+const sample_files: List<Text> = [
+  "\n// goal\n1 2 // top\n\t// between\n3 .\n\n\n// slide 3\n1 2\n. 3 \n \n// a\n\n1 .\n3 2",
+  "1 2\n3 .\n\n\n\n1 2\n  . 3",
+  "1 2\n3 .\n\n// a\n1 2\n. x",
+  "\n\n1 2\n3 .\n\n1 2\n\n. 3",
+]
+
+const line_endings: List<Text> = ["\n", "\r\n", "\r", "\r\r\n", "\r\r\r\n"]
+
+test "a file is read the same, line numbers and all, however its lines end" (seed: Int) {
+  plain = sample_files[each(0..sample_files.size)]
+  var rng = random.new(seed)
+  var mixed: Text = ["", "\u{feff}"][rng.below(2)]
+  for line in plain.split('\n') {
+    mixed.add(line)
+
+    // A carriage return would join an empty line's line feed to make one ending.
+    mixed.add(if mixed.ends_with("\r") { "\r" } else { line_endings[rng.below(line_endings.size)] })
+  }
+
+  for text in line_endings.map(ending => plain.replace("\n", ending)) + [mixed] {
+    expect mistake_in(text) == mistake_in(plain)
+    if plain == sample_files[0] { expect read(text) == read(plain) }
+  }
+}
+
 test "the goal may be alone if no scramble is needed" {
   expect read("1 .", needs_scramble: false).scrambles == []
   expect read("// empty", needs_scramble: false) fails Mistake { problem: :no_goal, .. }
