@@ -19,6 +19,7 @@
 13. So is one whose search finishes. A note never changes a search or its count.
 14. With any seed, a pack is extended as readily as the goal alone, so long as the par has plenty more.
 15. Packs that are made from different scrambles share a level only by chance. A file's comments, spacing and order of scrambles don't affect what's made.
+16. A file's answers and line numbers are the same with `\n`, `\r\n` or `\r`.
 
 ## Other rules
 - A move slides one tile by one cell. Pushing a row of three tiles is three moves.

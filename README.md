@@ -12,6 +12,8 @@ Build it with `stet build`, which writes tmp/main. A puzzle file has a drawing o
 
 A short row ends in walls, but walls on the left have to be drawn, so a file with an *indented* row is refused. A row is indented if a whole column of text lies between the end of another row's first cell and the start of its own, be that a tile, a wall or the gap. A tab moves on to the next multiple of eight columns, and comments and a byte order mark don't count. Each drawing is judged alone, so you can indent a whole drawing, or line numbers up on the right. The rule only looks at first cells: blanks between cells are never walls, however wide they are.
 
+A line ends at a line feed, together with any carriage returns directly before it, or else at a single carriage return. One file may mix them.
+
 A solution lists the tiles to slide into the gap. The long lines are cut short here.
 
     $ tmp/main examples/courtyard.txt
@@ -182,6 +184,7 @@ The proofs rely on these, and the program stops if one fails.
 
 **Only tested**
 - A file is refused at its first indented row, and other spacing changes nothing. That's tried on drawings with random blanks, tabs and comments.
+- A file is read the same, line numbers and all, with each kind of line ending and with random mixes of them.
 - The tables hold the right numbers, and a move changes only its own group's. They're compared with a plain breadth-first search on small boards of random shapes, and on ones whose entries are capped, with a *twin* too, which is a group that shares another's table. The code that reorders a group's tiles while its table is built is tried on every move of every order.
 - A pass misses nothing. Each form of the fast searcher is compared, visit for visit, with a plain pass that works out every estimate afresh. That's on boards of up to 32 cells, with groups of up to eight, and with a capped twin, a mirror and a solution just over the limit together. The other searcher, and the sharing of a pass among the cores, are compared with true pars and with the fast one.
 - Pars and lower bounds are compared with a breadth-first search on small boards, down to what's printed. Three 15-puzzles are compared with their published pars, and the largest tables with small ones.

@@ -70,7 +70,7 @@ fn tiles_by_number(board: Board) -> Map<Int, Tile> {
 fn read_drawings(text: Str) -> List<Drawing> {
   var drawings = List<Drawing>()
   var first_cells = List<FirstCell>()  // By row, of the drawing that's being read.
-  lines = text.trim_prefix("\u{feff}").lines()
+  lines = split_lines(text.trim_prefix("\u{feff}"))
   for index, whole_line in lines {
     if whole_line.is_blank() {
       refuse_indented(first_cells)
@@ -101,6 +101,12 @@ fn read_drawings(text: Str) -> List<Drawing> {
 
   refuse_indented(first_cells)
   drawings
+}
+
+// A line ends at a line feed, together with any carriage returns directly before it, or else at a
+// single carriage return.
+fn split_lines(text: Str) -> List<Str> {
+  text.lines().flat_map(line => line.trim_end_chars("\r").split('\r').list())
 }
 
 // The line above a drawing's first row has no cells, so any comment there is alone.
