@@ -406,10 +406,14 @@ test "the seed is 1 by default, and any other number gives other scrambles" with
 const hardest_moves = "slide 5 4 1 2 4 5 3 4 2 1 5 2 4 3 2 5 1 4 5 2 3"
 const two_away = "1 2 3\n. 4 5\n\n"
 
+fn warning(line: Int) -> Text {
+  "slides: line {line}: this note doesn't solve its scramble, so it isn't used\n"
+}
+
 // Solves with single tiles, and gives what's printed below the plan.
-fn answers_for(scrambles: Str, options: Str = "--allowance 1") -> (Int, Text) {
+fn answers_for(scrambles: Str, options: Str = "--allowance 1", stderr: Str = "") -> (Int, Text) {
   result = run_command("- --groups '1 / 2 / 3 / 4 / 5' {options}", input: goal + scrambles)
-  expect result.stderr == ""
+  expect result.stderr == stderr
   answers = result.stdout.strip_prefix("Groups: 1 / 2 / 3 / 4 / 5\nMemory: 446 B\n\n")
   (result.exit_code, answers else panic("the plan comes first"))
 }
@@ -485,10 +489,13 @@ test "a note is alone on the line directly above the first row" with scenarios {
   })
 }
 
-test "a note that doesn't solve its scramble is just a comment" with scenarios {
+test "a note that doesn't solve its scramble isn't used, and gets a warning" with scenarios {
   moves = each("4", "5 4", "4 4", "4 5 3", "4 5 3 2", "4 9")
   with_tool(() => {
-    expect answers_for("// slide {moves}\n{two_away}// slide {moves}\n{swapped}")
+    expect answers_for(
+      "// slide {moves}\n{two_away}// slide {moves}\n{swapped}",
+      stderr: warning(4),
+    )
       == (
         3,
         """
@@ -497,6 +504,44 @@ test "a note that doesn't solve its scramble is just a comment" with scenarios {
 
           """,
       )
+
+    expect answers_for("// par 2: slide 4 5\n1 2 3\n4 . 5\n", stderr: warning(4))
+      == (3, "Scramble 1 (line 5): ran out of allowance after 1 position, so par is 1 or more\n")
+  })
+}
+
+test "a comparison warns of a wrong note once" with scenarios {
+  with_tool(() => {
+    input = "{goal}// slide 4 5\n{two_away}// slide 9\n1 2 3\n4 . 5\n"
+    expect run_command("- --compare --allowance 1", input: input) == CommandResult {
+      exit_code: 3,
+      stderr: warning(8),
+      stdout: """
+            Memory          Visited  Ran out  Groups
+             446 B                2        2  1 / 2 / 3 / 4 / 5
+           1.7 KiB                2        2  2 3 / 4 5 / 1
+           4.3 KiB                2        2  2 3 5 / 1 4
+          12.2 KiB                2        2  2 3 4 5 / 1
+          26.2 KiB                2        2  1 2 3 4 5
+
+        The best search for each scramble:
+        Scramble 1 (line 5): par 2, after 1 position
+          slide 4 5
+        Scramble 2 (line 9): ran out of allowance after 1 position, so par is 1 or more
+
+        """,
+    }
+  })
+}
+
+test "a no-break space is a blank in a note, but not between cells" with scenarios {
+  with_tool(() => {
+    expect answers_for("//\u{a0}par\u{a0}2:\u{a0}slide 4\u{a0}5\u{a0}\n{two_away}")
+      == (0, "Scramble 1 (line 5): par 2, after 1 position\n  slide 4 5\n")
+
+    result = run_command("-", input: "{goal}1 2 3\n. 4\u{a0}5\n")
+    expect result.exit_code == 2 and result.stdout == ""
+    expect result.stderr.starts_with("slides: line 5: ") and result.stderr.contains("isn't a cell")
   })
 }
 
