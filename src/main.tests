@@ -1,5 +1,5 @@
 // These tests run the real main on a simulated machine.
-import random
+import random { Rng }
 import server/scenarios { CommandResult, run_command, start_command }
 import ./board { Position, Tile }
 import ./model { board_of, moves_from, true_pars }
@@ -647,6 +647,50 @@ test "notes change just the answers that ran out, and only to true ones" with sc
     }
 
     expect (ranges > 0 and settled > 0) == options.contains("-a")
+  })
+}
+
+// Adds to a solution, to give either a wrong note or a comment that's only like a note.
+fn spoiled(solution: Str, is_note: Bool, edit rng: Rng) -> Text {
+  label = ["", "par 3: "][rng.below(2)]
+  faults = if is_note {
+    ["7", "7 7 7", "5", "9", "0", "18446744073709551617"]
+  } else {
+    ["and it is done", "9 or so", ".", "-7", "// 7"]
+  }
+
+  "{label}slide {solution} {faults[rng.below(faults.size)]}"
+}
+
+const note_blanks: List<Text> = [" ", "\t", "\u{a0}", " \u{a0}\u{a0}"]
+
+// The tidy file has only the right notes, with plain spaces. Some scrambles are impossible.
+test "a note above a search that ran out is used or warned of, and nothing else is" (seed: Int)
+    with scenarios {
+  options = each("", "-m 1K -a 1", "-m 1K -a 60", "--compare -m 2K -a 60", "--make 9 -m 1K -a 1")
+  board = board_of("7 . 30/2 11 5")
+  pars = true_pars(board)
+  var rng = random.new(seed), scramble = board.goal(), wrong_lines = List<Int>()
+  var tidy = "//\n" + drawing_of(board, scramble)
+  var messy = "// slide 9\n" + drawing_of(board, scramble)
+  for _ in 0..24 {
+    rng.shuffle(edit scramble)
+    tiles = descend(board, pars, scramble)
+    solution = (tiles else [0, 3]).map(tile => "{board.numbers[tile]}").join(" ")
+    kind = rng.below(3)
+    comment = if kind == 0 { "slide {solution}" } else { spoiled(solution, kind == 1, edit rng) }
+    if kind == 1 { wrong_lines.push(messy.count("\n") + 1) }
+    tidy.add("// {if kind == 0 { comment } else { "" }}\n{drawing_of(board, scramble)}")
+    blank = note_blanks[rng.below(note_blanks.size)]
+    messy.add("//{" {comment} ".replace(" ", blank)}\n{drawing_of(board, scramble)}")
+  }
+
+  with_tool(() => {
+    plain = run_command("- {options}", input: tidy)
+    warned = wrong_lines.filter(line => plain.stdout.contains("(line {line + 1}): ran out"))
+    expect plain.stderr == ""
+    expect run_command("- {options}", input: messy)
+      == CommandResult { ..plain, stderr: warned.map(line => warning(line)).join("") }
   })
 }
 
