@@ -1,7 +1,7 @@
 # Notes
 
 ## Open questions
-- What should happen to a note that doesn't solve its scramble, say because the drawing was edited? Using it would break rules 1 and 3, and refusing the file would break rule 13. For now it's just a comment, with no warning. That goes for a note with an illegal move, one with a number that isn't a tile, and one that ends anywhere but at the goal.
+None.
 
 ## Rules that must always hold
 1. A par is true: no shorter solution exists.
@@ -20,13 +20,15 @@
 14. With any seed, a pack is extended as readily as the goal alone, so long as the par has plenty more.
 15. Packs that are made from different scrambles share a level only by chance. A file's comments, spacing and order of scrambles don't affect what's made.
 16. A file's answers and line numbers are the same with `\n`, `\r\n` or `\r`.
+17. A warning never changes the standard output or the exit code.
 
 ## Other rules
 - A move slides one tile by one cell. Pushing a row of three tiles is three moves.
 - Tiles have different whole numbers from 1 up, in any order. A row that's shorter than the others ends in walls. In judging whether a row is indented, any blank but a tab is one column wide.
 - A board whose walls cut a tile off from the gap is refused.
 - A file with any mistake is refused whole, with the line of the mistake. An indented row is named before any other mistake, except a word that isn't a cell in the same drawing or an earlier one.
-- A note's words are in lower case, its numbers are bare digits, and the colon is joined to the number before it, with a blank after it. The number after "par" may have any number of digits.
+- A note's words are in lower case, its numbers are bare digits, and the colon is joined to the number before it, with a blank after it. Its numbers may have any number of digits. A comment of that form is a note even if a number isn't a tile's, so `// slide 0` can get a warning, and `// slide 4 .` can't.
+- A warning comes after the answers that its scramble is printed with. It's dropped if standard error can't be written.
 - Without `--groups`, it uses the largest groups that fit. But before it builds tables of 8 MiB or more, it gives the next smaller ones a brief trial, and keeps them if they settle every scramble. The trial starts with a sample of up to 32 scrambles, and ends there unless three quarters of those settle quickly. A trial that fails isn't shown, and doesn't use up any allowance. Notes play no part in a trial.
 - On a board of up to 32 cells, more memory never leads the automatic choice to groups that are searched one position at a time, up to a limit of 16G. So no size is passed over. Larger tables do take longer to build, which a pack of a few seconds may not win back.
 - A `--groups` that doesn't fit the memory limit is refused, even in a comparison. The refusal may give only a lower bound, so "at least 8.5 MiB" can turn out to be 20.7. Each grouping in a comparison has the whole limit, and the whole allowance for each scramble.

@@ -59,7 +59,7 @@ A search that runs out of allowance says what it has shown so far.
 Name the file `-` to read standard input. The exit code is 3 if a scramble ran out of allowance and no note settled it, or else 1 if one is impossible, or else 0. It's 2 for a bad file or option.
 
 ## Noting a solution
-A scramble's *note* is a comment that's alone on the line directly above its first row, in either of these forms, with nothing after the moves. Extra blanks don't matter, and nor does the number after "par".
+A scramble's *note* is a comment that's alone on the line directly above its first row, in either of these forms, with nothing after the moves. Extra blanks don't matter, and nor does the number after "par". After the `//`, a no-break space is a blank, though it's refused between cells.
 
     // par 4: slide 4 5 3 3
     // slide 4 5 3 3
@@ -84,7 +84,11 @@ A note is only used if the search runs out. If it's longer than the lower bound,
     Scramble 2 (line 9): par 1, after 1 position
       slide 5
 
-A note whose moves don't solve its scramble is just a comment, so you get "2 or more" and no warning. In a comparison, notes apply to the best search for each scramble, and the rows count the searches alone. `--make` ignores the notes that it reads.
+A note whose moves don't solve its scramble is never used. If the search runs out, you get "2 or more" as if there were no note, and a warning on standard error that gives the note's line. A warning never changes the standard output or the exit code.
+
+    slides: line 4: this note doesn't solve its scramble, so it isn't used
+
+In a comparison, notes apply to the best search for each scramble, so there's only a warning if every grouping ran out. The rows count the searches alone. `--make` ignores the notes that it reads.
 
 ## Making a pack
 `--make` prints a puzzle file with the goal and the new scrambles, each below a shortest solution. The file that it reads may hold the goal alone. Pars come in the order given, and each par's scrambles are sorted by their cells.
@@ -155,7 +159,7 @@ The proofs go by the rule of the puzzle in src/board.stet, `is_solved_by`, and w
 **Proved of the answers**
 - **A scramble that has a solution is never called impossible,** on any board and with any allowance (`solve`, `find_obstacle`). That every other scramble is called so is only tested.
 - **No solution is shorter than a par or a lower bound, if two things hold that are only tested** (`solve`, `shortest`, `is_thorough`). One is that no table overstates the moves that its group needs. The other is that a *pass*, which is the search at one limit, never finishes without a solution when that limit is the par. Every par rests on these two, except one that `--make` picks from its list.
-- **A note never gives moves that don't solve its scramble, or makes a true par or lower bound untrue** (`with_note`). It changes no count, and no answer of a search that finished. Once accepted, it gives the range or the par as described above. Finding each scramble's note, reading it and accepting every good one are only tested.
+- **A note never gives moves that don't solve its scramble, or makes a true par or lower bound untrue** (`with_note`). It changes no count, and no answer of a search that finished. Once accepted, it gives the range or the par as described above. It's picked out for a warning just if its search ran out and it wasn't accepted. Finding each scramble's note, reading it, accepting every good one and printing the warning are only tested.
 - **A comparison gives each scramble the answer of one of its groupings,** before any note is used (`best_of`). It only says that the allowance ran out if they all did, and then gives the highest bound. That it picks the search with the fewest visits is only tested.
 - **A scramble that's made has just the par that was asked for** (`Census.fill`, `to_par`). For one that's found by walking, that rests on the two things above, and putting it in the pack is only tested.
 - **A par is only said to have no more if every scramble of that par is a repeat,** on any board and with any limits (`Job.work`, `Census.fill`). Finding a scramble's flips and turns, and passing on the file's scrambles, are only tested.
@@ -195,6 +199,7 @@ The proofs rely on these, and the program stops if one fails.
 - Each size of group that fits is offered, and choosing the groups takes no more memory than the largest tables that fit.
 - The fast searcher has a form for each size of group from pairs up that fits in 16 GiB. That's tried on six boards, and on a random one of each size up to 32 cells. On the 15-puzzle, 2G gives the same pars as the default for fewer visits. Times are only measured by hand.
 - Notes change only the answers that ran out, and no search or row of a comparison. A pack's output with shortest, longer and wrong notes is compared with its output without them, and with its true pars.
+- Each wrong note whose search ran out gets one warning, in order, and nothing else does. That's tried on random packs with every kind of blank. The output and the exit code are the same without those notes, and when standard error is full or closed.
 - A pack that's made is read back with its pars, given enough allowance. That's tried at full size, up to par 1,000 and 10,000 scrambles. On small random boards, with little memory or allowance too, its pars, repeats and shortfalls are compared with a plain model.
 - A par is listed whenever there's room for all the positions up to it, and by default there's room for two million of 32 cells. The list and the tables keep to `--memory` together.
 - A par that's walked to gets a new allowance with each scramble, and ends when that's used up. Its scrambles differ in many cells, and so do another seed's.
@@ -217,7 +222,7 @@ The proofs rely on these, and the program stops if one fails.
 | narrow | Visits one position at a time, on any board |
 | wide, batch, layout, counts, rows | Visit over a hundred positions at a time |
 | stances, spots, lookup, placements | Read the tables for a whole batch, for large groups and for small ones |
-| solver | Gives the verdicts, for a pack's scrambles side by side, and applies their notes |
+| solver | Gives the verdicts, for a pack's scrambles side by side, applies their notes and picks out the wrong ones |
 | shortcut | Tries small tables before large ones are built |
 | maker, haul | Make a pack par by par, and keep repeats out of it |
 | census, roster | List every position up to a par |

@@ -75,6 +75,9 @@ fn complain(message: Str) -> u8 {
   io.report(Exit.trouble.code, "slides: {system.unquoted_line(message)}")
 }
 
+// A warning that can't be written is dropped, so it never changes the output or the exit code.
+fn warn(message: Str) { io.print_error("slides: {message}") }
+
 fn run(options: Options) -> Exit {
   limit = SizeBase.binary.parse_size(options.memory)
     else fail Refusal { message: "--memory has to be a size, such as 64M or 2G" }
@@ -186,13 +189,17 @@ fn make(input: Puzzle, routes: Routes, plans: [Plan], order: Order) -> Exit {
   }
 }
 
-// The answers are for the scrambles from `first` on.
+// The answers are for the scrambles from `first` on, and have had their notes applied.
 fn print_answers(input: Puzzle, first: Size, answers: [Answer]) {
   lines = List.filled_by(answers.size, at => {
     wording.for_answer(input.board, first + at + 1, input.scrambles[first + at], answers[at])
   })
 
   print(lines.join("\n"))
+  for at, answer in answers {
+    scramble = input.scrambles[first + at]
+    if solver.has_wrong_note(scramble, answer) { warn(wording.for_wrong_note(scramble)) }
+  }
 }
 
 fn exit_for(answers: [Answer]) -> Exit {

@@ -3,33 +3,40 @@
 import ./board { Board, Tile }
 import ./puzzle { Scramble }
 
+// Pasted text may have these for blanks.
+const no_break_space = "\u{a0}"
+
+// Whether a comment has a note's form, whatever its moves do.
+pub fn is_note(comment: Str) -> Bool { numbers_in(comment) is not none }
+
 // Returns the moves of a scramble's note, if it has one and they solve it. People write notes and
 // edit drawings by hand, so they may not.
 pub fn solution(board: Board, scramble: Scramble) -> List<Tile>? {
   claim if result is some(moves) { board.replays_to_goal(scramble.position, moves) }
 
-  moves = try read_moves(board, scramble.comment)
+  var moves = List<Tile>()
+  for number in try numbers_in(scramble.comment) {
+    moves.push(try board.numbers.find(try number.parse_digits(10)))
+  }
+
   if board.replays_to_goal(scramble.position, moves) { moves } else { none }
 }
 
-fn read_moves(board: Board, comment: Str) -> List<Tile>? {
-  words = comment.words().list()
+// Returns the numbers after "slide", or none if the comment isn't a note.
+fn numbers_in(comment: Str) -> List<Str>? {
+  words = comment.split_text(no_break_space).list().flat_map(part => part.words().list())
   numbers = match words {
     ["slide", _, ..] => words[1..]
     ["par", label, "slide", _, ..] if is_par_label(label) => words[3..]
     else => return none
   }
 
-  var moves = List<Tile>()
-  for number in numbers {
-    moves.push(try board.numbers.find(try number.parse_digits(10)))
-  }
-
-  moves
+  if numbers.all(number => is_number(number)) { numbers } else { none }
 }
 
-// The number is never used, so it needn't fit in an Int.
-fn is_par_label(word: Str) -> Bool {
-  digits = word.strip_suffix(":") else return false
-  not digits.is_empty() and digits.bytes.all(byte => byte.is_digit())
+fn is_par_label(word: Str) -> Bool { word.strip_suffix(":") is some(digits) and is_number(digits) }
+
+// It needn't fit in an Int.
+fn is_number(word: Str) -> Bool {
+  not word.is_empty() and word.bytes.all(byte => byte.is_digit())
 }

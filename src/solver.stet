@@ -64,6 +64,14 @@ pub fn with_note(board: Board, scramble: Scramble, take answer: Answer) -> Answe
     result.verdict == if noted.size > bound { :ran_out(bound, noted) } else { :solved(noted) }
   }
 
+  // A note gets a warning just if the search ran out and the note doesn't solve its scramble.
+  claim if searched.verdict is not :ran_out(_, some(_)) {
+    has_wrong_note(scramble, result)
+      == (searched.verdict is :ran_out(_, _)
+        and note.is_note(scramble.comment)
+        and note.solution(board, scramble) is none)
+  }
+
   // Whatever the comment says, it can't give moves that don't solve the scramble.
   claim if result != searched {
     result.verdict is :solved(played) | :ran_out(_, some(played))
@@ -80,6 +88,11 @@ pub fn with_note(board: Board, scramble: Scramble, take answer: Answer) -> Answe
   if moves.size < at_least { panic("no solution is shorter than a lower bound") }
   verdict: Verdict = if moves.size == at_least { :solved(moves) } else { :ran_out(at_least, moves) }
   Answer { verdict, visited: answer.visited }
+}
+
+// Whether an answer from `with_note` needed the scramble's note, and couldn't use it.
+pub fn has_wrong_note(scramble: Scramble, answer: Answer) -> Bool {
+  answer.verdict is :ran_out(_, none) and note.is_note(scramble.comment)
 }
 
 // Whether a solution of this many moves would leave the verdict true.

@@ -25,6 +25,11 @@ pub fn for_answer(board: Board, number: Int, scramble: Scramble, answer: Answer)
   "Scramble {number} (line {scramble.line}): {verdict}"
 }
 
+// A note is on the line directly above its scramble.
+pub fn for_wrong_note(scramble: Scramble) -> Text {
+  "line {scramble.line - 1}: this note doesn't solve its scramble, so it isn't used"
+}
+
 pub fn for_made(board: Board, scramble: Position, solution: [Tile]) -> Text {
   "// par {solution.size}: slide {for_tiles(board, solution)}\n{puzzle.draw(board, scramble)}"
 }
