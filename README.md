@@ -125,7 +125,15 @@ A par that falls short ends in one of these lines. The exit code is 3 if a par r
     // par 31: made 1 of 3, and there are no more
     // par 90: made 1 of 3, then ran out of allowance
 
-It first lists the positions nearest the goal, up to two million of them, and picks at random from the pars that it gets through. Only those can be said to have no more. For any other par it walks away from the goal, guided by the tables, and keeps a scramble if the solver gives it that par. So those lean toward scrambles that the tables estimate well, and the board's very hardest pars may run out even if they exist. The courtyard gives par 96, and runs out at 100.
+It first lists the positions nearest the goal, up to two million of them, and picks at random from the pars that it gets through. Only those can be said to have no more. For any other par it walks away from the goal, guided by the tables, and keeps a scramble if the solver gives it that par. So those lean toward scrambles that the tables estimate well.
+
+Making can run out well short of a board's hardest par, even where scrambles exist. With the default options the 24-puzzle runs out at 110, yet that board turned half way round gets "par is 138 or more". Near the limit it's a matter of luck, so another seed may succeed. This is how many of the seeds from 1 to 10 made one scramble from the goal alone, by default.
+
+| Board | All ten | Only some | None |
+|-|-|-|-|
+| The 15-puzzle | par 76 | par 80 (one) | |
+| The courtyard | par 96 | par 100 (one) | |
+| The 24-puzzle | par 106 | par 110 (nine), par 114 (five) | par 120 |
 
 ## How fast it is
 These are whole runs on four cores with AVX-512, with the building of the tables, and with the default options unless others are given. With only AVX2 they take about twice as long, and print the same.
