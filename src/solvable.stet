@@ -123,6 +123,7 @@ fn PathsHome.loops(self, board: Board) -> List<List<Cell>> {
 
   var loops = List<List<Cell>>()
   for cell, neighbors in board.neighbors {
+    // It has the loop for each move that closes one, from the cells so far.
     invariant every a in 0..cell {
       every b in 0..board.places.size {
         if board.touches(a, b) and @closes_loop(a, b) { loops.has(@loop_around(a, [], b)) }

@@ -189,7 +189,6 @@ proof fn walk_in_a_room(position: [Tile], cells: [Cell], rooms: [Cell], room: Ce
     (rest, a, b) = (cells[..cells.size - 1], cells[cells.size - 2], cells[cells.size - 1])
     before = walked(position, rest)
     walk_in_a_room(position, rest, rooms, room)
-    prove swapped(swapped(before, a, b), a, b) == before
     if is_in_rooms(before, rooms) { swap_in_a_room(before, a, b, rooms, room) }
   }
 }
@@ -201,7 +200,6 @@ proof fn swap_in_a_room(position: [Tile], a: Cell, b: Cell, rooms: [Cell], room:
       != has_odd_order(just_room(position, rooms, room)))
     == (rooms[a] == room)
 
-  swap_changes_parity(position, a, b)
   (before, after) =
     (just_room(position, rooms, room), just_room(swapped(position, a, b), rooms, room))
   if rooms[a] == room {

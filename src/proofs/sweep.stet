@@ -326,6 +326,8 @@ proof fn entry_stays_on_track<n>(
   if done > 0 {
     entry_stays_on_track<n>(history, even_count, goal, shape, order, needed, done - 1)
     (floor, moves) = (history[0].floors[shape], done - 1)
+
+    // The last step of the history is a sweep of one side.
     prove is_side_swept<n>(
       moves,
       even_count,

@@ -223,7 +223,6 @@ proof fn row_stays_in_range(
   prove every place in start..middle { counts.are_in_range(controls[place], trails[place]) } by {
     at = move_in(row, fates.has_child, place - start)
     prove has_lane(fates.has_child, at - row * lane_count)
-    prove is_judged(columns, count, effects, row, fates, at - row * lane_count)
   }
 
   prove every place in middle..end { counts.are_in_range(controls[place], trails[place]) }
