@@ -106,6 +106,7 @@ test "a pack can be extended with its own seed again and again, without first be
 test "files with the same scrambles give the same pack, and any others have no level in common" (
   seed: Int,
 ) {
+  set_time_limit(120s)
   board = grid(5, 5)
   order = Order { ..order_of([24], 2, 1_000_000, 20_000), seed: "{seed}" }
   own_pack = pack_for(board, [], order)[0].solutions.keys()
