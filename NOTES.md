@@ -1,26 +1,19 @@
 # Notes
 
-## Open questions
-None.
-
 ## Rules that must always hold
 1. A par is true: no shorter solution exists.
 2. The estimate never exceeds the true number of moves left, even when a table entry is capped.
 3. Every solution replays to the goal, including one that's taken from a note.
-4. A search that runs out of allowance says so, unless its scramble's note is as short as the lower bound, which settles the par. A scramble is only called impossible if it is.
-5. The tables are built within the memory limit, together with any list of positions.
-6. The same file, options and seed give the same output, on any number of cores.
-7. A drawing with an indented row never gets an answer.
-8. The program reads back whatever scrambles it makes, each with the par printed above it, given enough allowance.
-9. No scramble that's made repeats another that's made, or one in the file.
-10. It never says that there are no more scrambles of a par when another exists.
-11. Making always ends. By default, on a board of up to 32 cells, a par never runs out if at most two million positions have that par or less.
-12. A scramble with no note is answered by its search alone.
-13. So is one whose search finishes. A note never changes a search or its count.
-14. With any seed, a pack is extended as readily as the goal alone, so long as the par has plenty more.
-15. Packs that are made from different scrambles share a level only by chance. A file's comments, spacing and order of scrambles don't affect what's made.
-16. A file's answers and line numbers are the same with `\n`, `\r\n` or `\r`.
-17. A warning never changes the standard output or the exit code.
+4. A scramble is only called impossible if it is. A search that runs out of allowance says so, unless its scramble's note is as short as the lower bound, which settles the par.
+5. A note never changes a search or its count, and only changes an answer whose search ran out. A warning about one never changes the standard output or the exit code.
+6. The tables are built within the memory limit, together with any list of positions.
+7. The same file, options and seed give the same output, on any number of cores, and whether the file's lines end in `\n`, `\r\n` or `\r`.
+8. A drawing with an indented row never gets an answer.
+9. The program reads back whatever scrambles it makes, each with the par printed above it, given enough allowance.
+10. No scramble that's made repeats another that's made, or one in the file.
+11. It never says that there are no more scrambles of a par when another exists.
+12. Making always ends. By default, on a board of up to 32 cells, a par never runs out if at most two million positions have that par or less.
+13. A pack is decided by the goal, the options, the seed and the set of the file's scrambles, whatever their pars. Comments, spacing, order and drawing a scramble twice make no difference. Packs that are made from different scrambles share a level only by chance, so with any seed a pack is extended as readily as the goal alone, so long as the par has plenty more.
 
 ## Other rules
 - A move slides one tile by one cell. Pushing a row of three tiles is three moves.
@@ -35,14 +28,10 @@ None.
 - A position is visited each time that a search estimates it, in any pass and on any core. That's one visit even if it's also estimated in the board's mirror, and retracing a solution that's been found isn't counted. Positions are visited in batches, so even an easy scramble can take some hundreds. The allowance affects how the last of the work is shared out, so a long search may need a little more of it than the count that it printed.
 - Groups of six or more tiles that are images of each other, when the board is turned or flipped, usually share a table. Its memory is counted once.
 - Answers are printed in the file's order, about a second's work at a time.
-- Only the pars and the verdicts are answers. The positions visited, the automatic groups, the memory that a grouping needs, and which of several shortest solutions is printed may all change from one version to the next.
-- `--memory` covers all that grows with the groups: the tables, the maps that index them, and the scratch space for building them. It leaves out the searches' own stacks, and the few MiB for finding the routes that a search can skip.
-- `--memory` counts in powers of 1,024, and sizes that are printed are rounded up.
+- Only the pars and the verdicts are answers. The positions visited, the automatic groups, the memory that a grouping needs, which of several shortest solutions is printed and which scrambles a seed gives may all change from one version to the next.
+- `--memory` covers all that grows with the groups: the tables, the maps that index them, and the scratch space for building them. It leaves out the searches' own stacks, the few MiB for finding the routes that a search can skip, the pack itself, and in making about a MiB on each core for the walk in progress. It counts in powers of 1,024, and sizes that are printed are rounded up.
 - A group with more than about 500 million sets of cells and gap regions is refused under any limit, since they're numbered in 29 bits.
 - `--make` takes bare digits and commas, with no blanks or signs. A seed may have any number of digits, and zeros at its start don't count.
-- With `--make`, a file or a `--memory` that would be refused for solving is still refused, except that the goal may be alone.
 - A pack in which nothing was made is the goal alone, so only `--make` reads it.
 - The list of positions stops at two million, at half of the allowance, or when it would take the memory that the smallest tables or `--groups` need. It needs about twice its size while it's made. Each par that it doesn't reach starts with those positions counted against its allowance. What's kept of the list can make the automatic groups smaller.
 - Without `--groups`, making starts with single tiles, and goes on to the largest groups that fit if that's slow. Unlike a trial in solving, those visits count against the allowance, and the scrambles are kept.
-- In making, `--memory` leaves out the pack itself, and about a MiB on each core for the walk in progress.
-- Which scrambles a seed gives also depends on the other options, and on all of the file's scrambles, whatever their pars. One that's drawn twice counts once. They may change from one version to the next.
