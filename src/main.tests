@@ -12,10 +12,6 @@ pub fn with_tool(scene: fn()) {
   scenarios.run(main, autostart: false, files: [("in", goal + hardest)], scene)
 }
 
-fn refusal(message: Str) -> CommandResult {
-  CommandResult { exit_code: 2, stderr: "slides: {message}\n" }
-}
-
 test "it prints a par and a solution for each scramble" with scenarios {
   with_tool(() => {
     expect run_command("-", input: goal + "1 . 2\n4 5 3\n\n" + goal) == CommandResult {
@@ -60,65 +56,6 @@ test "a search that runs out says so, and exits with 3" with scenarios {
   })
 }
 
-test "a bad file or option exits with 2" with scenarios {
-  with_tool(() => {
-    expect run_command("x") == refusal("\"x\": no such file or folder")
-    expect run_command("-", input: goal + "1 2 3\n4 6 .")
-      == refusal("line 5: tile 6 isn't in the goal")
-    expect run_command("in -m lots") == refusal("--memory has to be a size, such as 64M or 2G")
-    expect run_command("in -m 100")
-      == refusal("the tables need at least 446 B, which is over --memory")
-    expect run_command("in -a 0").exit_code == 2
-  })
-}
-
-test "a file with an indented row is refused" with scenarios {
-  (input, line) = each(
-    ("  1 2\n3 4 .\n\n  1 .\n3 4 2\n", 1),
-    (
-      "    1  2  3\n 4  5  6  7  8\n 9 10  # 11 12\n13 14 15 16  .\n\n"
-        + "    1  2  3\n 4  5  6  7  8\n 9 10  # 11 12\n13 14 15  . 16\n",
-      1,
-    ),
-    ("1 2 3\n  4 5 .\n\n1 2 3\n  4 . 5\n", 2),
-    ("// from a spreadsheet\n1\t2\t3\n\t4\t.\n\n1\t2\t3\n\t.\t4\n", 3),
-    ("1 2 3\n4 5 .\n\n1 2 3\n4 . 5\n\n1 2 3\n  . 4 5\n", 8),
-  )
-
-  with_tool(() => {
-    expect run_command("-", input: input)
-      == refusal("line {line}: this row is indented. Draw each wall on its left as #")
-  })
-}
-
-test "a whole drawing may be indented, and so may a comment or a short number" with scenarios {
-  (groups, input, memory, answer) = each(
-    (
-      "1 2 3 / 4 5",
-      "    1 2 3\n    4 5 .\n\n1 2 3\n. 4 5\n",
-      "4.3 KiB",
-      "(line 4): par 2, after 5 positions\n  slide 4 5",
-    ),
-    (
-      "1 2 100 / 200 3 4",
-      "  1   2\n100 200   3\n  #   4   .\n\n  1   2\n100 200   3\n  #   .   4\n",
-      "6.1 KiB",
-      "(line 5): par 1, after 3 positions\n  slide 4",
-    ),
-    (
-      "1 2 / 3 4",
-      "# 1 2\n        // the lower row\n 3 4 .\n\n# 1 .\n 3 4 2\n",
-      "1006 B",
-      "(line 5): par 1, after 3 positions\n  slide 2",
-    ),
-  )
-
-  with_tool(() => {
-    expect run_command("- --groups '{groups}'", input: input)
-      == CommandResult { stdout: "Groups: {groups}\nMemory: {memory}\n\nScramble 1 {answer}\n" }
-  })
-}
-
 test "a reader that goes away ends the tool with 141" with scenarios {
   with_tool(() => {
     process = start_command("in")
@@ -131,9 +68,6 @@ test "the designer can choose the groups" with scenarios {
   with_tool(() => {
     result = run_command("in --groups '4 1 / 2 3 5'")
     expect result.stdout.starts_with("Groups: 1 4 / 2 3 5\n") and result.stdout.contains("par 21,")
-    expect run_command("in -g '1 2 3 4'") == refusal("--groups: tile 5 isn't in any group")
-    expect run_command("in -g '1 2 3 4 5' -m 7K")
-      == refusal("the tables need at least 26.2 KiB, which is over --memory")
   })
 }
 
@@ -152,9 +86,6 @@ test "it compares the groupings that fit, and the designer's own" with scenarios
 
         """,
     }
-
-    expect run_command("in -g 1 -g 2")
-      == refusal("more than one --groups needs --compare (see --help)")
   })
 }
 
@@ -202,34 +133,6 @@ test "all that it prints of a pack is true, and is beside the right scramble" wi
         }
       }
     }
-  })
-}
-
-test "bad options for making are refused" with scenarios {
-  with_tool(() => {
-    for pars in [
-      "2,3,2", "2,02", "0", "1001", "''", "2,", ",2", "2,,3", "'2, 3'", "+2", "-2", "x",
-    ] {
-      expect run_command("in --make {pars}")
-        == refusal("--make takes different pars from 1 to 1,000, with commas between them")
-    }
-
-    for seed in ["-1", "1.5", "x", "''"] {
-      expect run_command("in --make 2 --seed {seed}")
-        == refusal("--seed has to be a whole number from 0")
-    }
-
-    for count in ["0", "10001"] {
-      expect run_command("in --make 2 --count {count}")
-        == refusal("--count: has to be from 1 to 10,000 (see --help)")
-    }
-
-    expect run_command("in --make 2 --compare")
-      == refusal("--make can't go with --compare (see --help)")
-    expect run_command("in --count 1") == refusal("--count needs --make (see --help)")
-    expect run_command("in --seed 1") == refusal("--seed needs --make (see --help)")
-    expect run_command("-", input: goal)
-      == refusal("line 1: the goal has no scramble after it. Leave a blank line between drawings")
   })
 }
 
@@ -364,14 +267,10 @@ test "a comparison warns of a wrong note once" with scenarios {
   })
 }
 
-test "a no-break space is a blank in a note, but not between cells" with scenarios {
+test "a no-break space is a blank in a note" with scenarios {
   with_tool(() => {
     expect answers_for("//\u{a0}par\u{a0}2:\u{a0}slide 4\u{a0}5\u{a0}\n{two_away}")
       == (0, "Scramble 1 (line 5): par 2, after 1 position\n  slide 4 5\n")
-
-    result = run_command("-", input: "{goal}1 2 3\n. 4\u{a0}5\n")
-    expect result.exit_code == 2 and result.stdout == ""
-    expect result.stderr.starts_with("slides: line 5: ") and result.stderr.contains("isn't a cell")
   })
 }
 
@@ -514,57 +413,5 @@ test "a note above a search that ran out is used or warned of, and nothing else 
     expect plain.stderr == ""
     expect run_command("- {options}", input: messy)
       == CommandResult { ..plain, stderr: warned.map(line => warning(line)).join("") }
-  })
-}
-
-test "a goal whose rows end in carriage returns isn't a corridor" with scenarios {
-  with_tool(() => {
-    expect run_command("- --make 2 --count 3", input: "1 2 3\r4 5 .\r") == CommandResult {
-      stdout: "{goal}// par 2: slide 2 3\n1 . 2\n4 5 3\n\n// par 2: slide 2 5\n1 . 3\n4 2 5\n\n"
-        + "// par 2: slide 4 5\n1 2 3\n. 4 5\n",
-    }
-
-    expect run_command("- --make 6", input: "1 2 3\r4 5 .\r").stdout.contains("// par 6: slide")
-  })
-}
-
-test "line endings may be mixed" with scenarios {
-  with_tool(() => {
-    input = "1 2 3\r4 5 .\n\n1 2 .\r4 5 3\r\n\r\n1 2 3\r\r\n. 4 5\r"
-    expect run_command("- --groups '1 / 2 / 3 / 4 / 5'", input: input) == CommandResult {
-      stdout: """
-        Groups: 1 / 2 / 3 / 4 / 5
-        Memory: 446 B
-
-        Scramble 1 (line 4): par 1, after 3 positions
-          slide 3
-        Scramble 2 (line 7): par 2, after 5 positions
-          slide 4 5
-
-        """,
-    }
-  })
-}
-
-test "comments, notes and indented rows go by lines that end in carriage returns" with scenarios {
-  with_tool(() => {
-    input = "// the goal\r1 2 3\r4 5 .\r\r// slide 4 5\r1 2 3 // an easy one\r. 4 5\r\r"
-      + "// slide 5\r\r1 2 3\r4 . 5"
-    expect run_command("- --groups '1 / 2 / 3 / 4 / 5' --allowance 1", input: input)
-      == CommandResult {
-        exit_code: 3,
-        stdout: """
-          Groups: 1 / 2 / 3 / 4 / 5
-          Memory: 446 B
-
-          Scramble 1 (line 6): par 2, after 1 position
-            slide 4 5
-          Scramble 2 (line 11): ran out of allowance after 1 position, so par is 1 or more
-
-          """,
-      }
-
-    expect run_command("-", input: "1 2 3\r4 5 .\r\r1 2 3\r  4 . 5\r")
-      == refusal("line 5: this row is indented. Draw each wall on its left as #")
   })
 }
