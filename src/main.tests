@@ -5,11 +5,17 @@ import ./board { Position, Tile }
 import ./model { board_of, moves_from, true_pars }
 
 pub const goal = "1 2 3\n4 5 .\n\n"
-const hardest = "4 5 .\n1 2 3\n\n"
-const swapped = "2 1 3\n4 5 .\n\n"
+pub const hardest = "4 5 .\n1 2 3\n\n"
+pub const swapped = "2 1 3\n4 5 .\n\n"
+pub const two_away = "1 2 3\n. 4 5\n\n"
+pub const hardest_moves = "slide 5 4 1 2 4 5 3 4 2 1 5 2 4 3 2 5 1 4 5 2 3"
 
 pub fn with_tool(scene: fn()) {
   scenarios.run(main, autostart: false, files: [("in", goal + hardest)], scene)
+}
+
+pub fn warning(line: Int) -> Text {
+  "slides: line {line}: this note doesn't solve its scramble, so it isn't used\n"
 }
 
 test "it prints a par and a solution for each scramble" with scenarios {
@@ -71,24 +77,6 @@ test "the designer can choose the groups" with scenarios {
   })
 }
 
-test "it compares the groupings that fit, and the designer's own" with scenarios {
-  with_tool(() => {
-    expect run_command("in --compare -a 500 -m 2K -g '1 4 / 2 5 / 3'") == CommandResult {
-      stdout: """
-            Memory          Visited  Ran out  Groups
-             446 B              500        1  1 / 2 / 3 / 4 / 5
-           1.7 KiB              421        0  2 3 / 4 5 / 1
-           1.7 KiB              274        0  1 4 / 2 5 / 3
-
-        The best search for each scramble:
-        Scramble 1 (line 4): par 21, after 274 positions
-          slide 5 4 1 2 4 5 3 4 2 1 5 2 4 3 2 5 1 4 5 2 3
-
-        """,
-    }
-  })
-}
-
 // It's for a board of two rows and no walls.
 fn drawing_of(board: Board, position: Position) -> Text {
   cells = position.map(tile => if tile == board.gap { "." } else { "{board.numbers[tile]}" })
@@ -132,167 +120,6 @@ test "all that it prints of a pack is true, and is beside the right scramble" wi
           if par > 0 { expect_replays(board, scramble, lines[found + 1], par) }
         }
       }
-    }
-  })
-}
-
-const hardest_moves = "slide 5 4 1 2 4 5 3 4 2 1 5 2 4 3 2 5 1 4 5 2 3"
-const two_away = "1 2 3\n. 4 5\n\n"
-
-fn warning(line: Int) -> Text {
-  "slides: line {line}: this note doesn't solve its scramble, so it isn't used\n"
-}
-
-// Solves with single tiles, and gives what's printed below the plan.
-fn answers_for(scrambles: Str, options: Str = "--allowance 1", stderr: Str = "") -> (Int, Text) {
-  result = run_command("- --groups '1 / 2 / 3 / 4 / 5' {options}", input: goal + scrambles)
-  expect result.stderr == stderr
-  answers = result.stdout.strip_prefix("Groups: 1 / 2 / 3 / 4 / 5\nMemory: 446 B\n\n")
-  (result.exit_code, answers else panic("the plan comes first"))
-}
-
-test "a note that's longer than the bound gives a range, and still counts as running out"
-    with scenarios {
-  with_tool(() => {
-    expect answers_for("// slide 4 5 3 3\n{two_away}// par 21: {hardest_moves}\n{hardest}")
-      == (
-        3,
-        """
-          Scramble 1 (line 5): ran out of allowance after 1 position, so par is from 2 to 4
-            slide 4 5 3 3
-          Scramble 2 (line 9): ran out of allowance after 1 position, so par is from 5 to 21
-            {hardest_moves}
-
-          """,
-      )
-  })
-}
-
-test "a note that meets the bound settles the par" with scenarios {
-  with_tool(() => {
-    input = "// par 2: slide 4 5\n{two_away}// the first level\n  //slide   5  \n1 2 3\n4 . 5\n"
-    expect answers_for(input)
-      == (
-        0,
-        """
-          Scramble 1 (line 5): par 2, after 1 position
-            slide 4 5
-          Scramble 2 (line 10): par 1, after 1 position
-            slide 5
-
-          """,
-      )
-
-    expect answers_for("// par 9: slide 4 5\n" + two_away + swapped)
-      == (
-        1,
-        """
-          Scramble 1 (line 5): par 2, after 1 position
-            slide 4 5
-          Scramble 2 (line 8): impossible, because two tiles in tile 1's part of the board are swapped
-
-          """,
-      )
-  })
-}
-
-test "a search that finishes takes no notice of a note" with scenarios {
-  moves = each("4 5 3 3", "4 5", "4", "9")
-  with_tool(() => {
-    expect answers_for("// par 4: slide {moves}\n{two_away}", options: "")
-      == (0, "Scramble 1 (line 5): par 2, after 5 positions\n  slide 4 5\n")
-  })
-}
-
-test "a note is alone on the line directly above the first row" with scenarios {
-  with_tool(() => {
-    input = "// slide 4 5\n\n{two_away}// slide 4 5\n// an easy one\n{two_away}"
-      + "1 2 3 // slide 4 5\n. 4 5\n\n// slide 4 5 and it is done\n{two_away}"
-    expect answers_for(input)
-      == (
-        3,
-        """
-          Scramble 1 (line 6): ran out of allowance after 1 position, so par is 2 or more
-          Scramble 2 (line 11): ran out of allowance after 1 position, so par is 2 or more
-          Scramble 3 (line 14): ran out of allowance after 1 position, so par is 2 or more
-          Scramble 4 (line 18): ran out of allowance after 1 position, so par is 2 or more
-
-          """,
-      )
-  })
-}
-
-test "a note that doesn't solve its scramble isn't used, and gets a warning" with scenarios {
-  moves = each("4", "5 4", "4 4", "4 5 3", "4 5 3 2", "4 9")
-  with_tool(() => {
-    expect answers_for(
-      "// slide {moves}\n{two_away}// slide {moves}\n{swapped}",
-      stderr: warning(4),
-    )
-      == (
-        3,
-        """
-          Scramble 1 (line 5): ran out of allowance after 1 position, so par is 2 or more
-          Scramble 2 (line 9): impossible, because two tiles in tile 1's part of the board are swapped
-
-          """,
-      )
-
-    expect answers_for("// par 2: slide 4 5\n1 2 3\n4 . 5\n", stderr: warning(4))
-      == (3, "Scramble 1 (line 5): ran out of allowance after 1 position, so par is 1 or more\n")
-  })
-}
-
-test "a comparison warns of a wrong note once" with scenarios {
-  with_tool(() => {
-    input = "{goal}// slide 4 5\n{two_away}// slide 9\n1 2 3\n4 . 5\n"
-    expect run_command("- --compare --allowance 1", input: input) == CommandResult {
-      exit_code: 3,
-      stderr: warning(8),
-      stdout: """
-            Memory          Visited  Ran out  Groups
-             446 B                2        2  1 / 2 / 3 / 4 / 5
-           1.7 KiB                2        2  2 3 / 4 5 / 1
-           4.3 KiB                2        2  2 3 5 / 1 4
-          12.2 KiB                2        2  2 3 4 5 / 1
-          26.2 KiB                2        2  1 2 3 4 5
-
-        The best search for each scramble:
-        Scramble 1 (line 5): par 2, after 1 position
-          slide 4 5
-        Scramble 2 (line 9): ran out of allowance after 1 position, so par is 1 or more
-
-        """,
-    }
-  })
-}
-
-test "a no-break space is a blank in a note" with scenarios {
-  with_tool(() => {
-    expect answers_for("//\u{a0}par\u{a0}2:\u{a0}slide 4\u{a0}5\u{a0}\n{two_away}")
-      == (0, "Scramble 1 (line 5): par 2, after 1 position\n  slide 4 5\n")
-  })
-}
-
-test "in a comparison, notes only apply to the best searches" with scenarios {
-  with_tool(() => {
-    input = "{goal}// {hardest_moves}\n{hardest}// slide 4 5\n{two_away}"
-    expect run_command("- --compare --allowance 1", input: input) == CommandResult {
-      stdout: """
-            Memory          Visited  Ran out  Groups
-             446 B                2        2  1 / 2 / 3 / 4 / 5
-           1.7 KiB                2        2  2 3 / 4 5 / 1
-           4.3 KiB                2        2  2 3 5 / 1 4
-          12.2 KiB                2        2  2 3 4 5 / 1
-          26.2 KiB                2        2  1 2 3 4 5
-
-        The best search for each scramble:
-        Scramble 1 (line 5): par 21, after 1 position
-          {hardest_moves}
-        Scramble 2 (line 9): par 2, after 1 position
-          slide 4 5
-
-        """,
     }
   })
 }
