@@ -51,6 +51,21 @@ test "an impossible scramble exits with 1, and the others are still solved" with
   })
 }
 
+test "it says what makes a scramble impossible in a corridor, and on a loop" with scenarios {
+  (groups, input, memory, line, reason) = each(
+    ("1 / 2", "1 2 .\n\n2 1 .\n", 238, 3, "tile 2 can't get past the others"),
+    ("1 / 2 / 3", "1 2\n3 .\n\n2 1\n3 .\n", 282, 4, "the tiles on tile 1's loop are out of order"),
+  )
+
+  with_tool(() => {
+    expect run_command("- --groups '{groups}'", input: input) == CommandResult {
+      exit_code: 1,
+      stdout: "Groups: {groups}\nMemory: {memory} B\n\n"
+        + "Scramble 1 (line {line}): impossible, because {reason}\n",
+    }
+  })
+}
+
 test "a search that runs out says so, and exits with 3" with scenarios {
   with_tool(() => {
     result = run_command("- --allowance 5", input: goal + hardest + swapped)

@@ -178,3 +178,12 @@ test "the seed is 1 by default, and any other number gives other scrambles" with
     expect packs.all(pack => pack.count("// par 14: slide") == 5)
   })
 }
+
+test "a seed may start with zeros, and be too large for an Int" with scenarios {
+  with_tool(() => {
+    expect run_command("- --make 1 --count 2 --seed 0018446744073709551617", input: goal)
+      == CommandResult {
+        stdout: "{goal}// par 1: slide 3\n1 2 .\n4 5 3\n\n// par 1: slide 5\n1 2 3\n4 . 5\n",
+      }
+  })
+}

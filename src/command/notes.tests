@@ -108,3 +108,20 @@ test "a note that doesn't solve its scramble isn't used, and gets a warning" wit
       == (3, "Scramble 1 (line 5): ran out of allowance after 1 position, so par is 1 or more\n")
   })
 }
+
+test "a comment is a note by its form, whatever its numbers are" with scenarios {
+  with_tool(() => {
+    input = "// slide 4 .\n{two_away}// slide 0\n1 2 3\n4 . 5\n\n// slide 004 05\n{two_away}"
+    expect answers_for(input, stderr: warning(8))
+      == (
+        3,
+        """
+          Scramble 1 (line 5): ran out of allowance after 1 position, so par is 2 or more
+          Scramble 2 (line 9): ran out of allowance after 1 position, so par is 1 or more
+          Scramble 3 (line 13): par 2, after 1 position
+            slide 4 5
+
+          """,
+      )
+  })
+}

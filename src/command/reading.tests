@@ -1,6 +1,6 @@
 // How a puzzle file may be laid out. What it may not have is in refusals.tests.
-import server/scenarios { CommandResult, run_command }
-import ../main { goal, with_tool }
+import server/scenarios { CommandResult, run_command, write_file }
+import ../main { goal, swapped, two_away, with_tool }
 
 test "a whole drawing may be indented, and so may a comment or a short number" with scenarios {
   (groups, input, memory, answer) = each(
@@ -73,6 +73,25 @@ test "comments and notes go by lines that end in carriage returns" with scenario
           Scramble 1 (line 6): par 2, after 1 position
             slide 4 5
           Scramble 2 (line 11): ran out of allowance after 1 position, so par is 1 or more
+
+          """,
+      }
+  })
+}
+
+test "a file may start with a byte order mark" with scenarios {
+  with_tool(() => {
+    write_file("pack.txt", "\u{feff}" + goal + goal + swapped + two_away)
+    expect run_command("pack.txt --groups '1 / 2 / 3 / 4 / 5' --allowance 1 --memory 446")
+      == CommandResult {
+        exit_code: 3,
+        stdout: """
+          Groups: 1 / 2 / 3 / 4 / 5
+          Memory: 446 B
+
+          Scramble 1 (line 4): par 0, since it's the goal
+          Scramble 2 (line 7): impossible, because two tiles in tile 1's part of the board are swapped
+          Scramble 3 (line 10): ran out of allowance after 1 position, so par is 2 or more
 
           """,
       }

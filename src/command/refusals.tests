@@ -1,6 +1,6 @@
 // A bad file or option gets one line on standard error, no answers and exit code 2.
 import server/scenarios { CommandResult, run_command }
-import ../main { goal, with_tool }
+import ../main { goal, two_away, with_tool }
 
 fn refusal(message: Str) -> CommandResult {
   CommandResult { exit_code: 2, stderr: "slides: {message}\n" }
@@ -28,6 +28,7 @@ test "a file with an indented row is refused" with scenarios {
     ("// from a spreadsheet\n1\t2\t3\n\t4\t.\n\n1\t2\t3\n\t.\t4\n", 3),
     ("1 2 3\n4 5 .\n\n1 2 3\n4 . 5\n\n1 2 3\n  . 4 5\n", 8),
     ("1 2 3\r4 5 .\r\r1 2 3\r  4 . 5\r", 5),
+    ("1 . # 2\n\n. 1 # 2\n   3\n", 4),  // It's named before the goal's tile that's cut off.
   )
 
   with_tool(() => {
@@ -55,6 +56,8 @@ test "tables that don't fit in --memory are refused" with scenarios {
   with_tool(() => {
     expect run_command("in -m 100")
       == refusal("the tables need at least 446 B, which is over --memory")
+    expect run_command("- --groups '1 / 2 / 3 / 4 / 5' --memory 445", input: goal + two_away)
+      == refusal("the tables need at least 446 B, which is over --memory")
     expect run_command("in -g '1 2 3 4 5' -m 7K")
       == refusal("the tables need at least 26.2 KiB, which is over --memory")
   })
@@ -63,6 +66,8 @@ test "tables that don't fit in --memory are refused" with scenarios {
 test "a bad --groups is refused" with scenarios {
   with_tool(() => {
     expect run_command("in -g '1 2 3 4'") == refusal("--groups: tile 5 isn't in any group")
+    expect run_command("- --groups '1 2 3 / 4 5 0'", input: goal + two_away)
+      == refusal("--groups: \"0\" isn't one of the tiles")
     expect run_command("in -g 1 -g 2")
       == refusal("more than one --groups needs --compare (see --help)")
   })
