@@ -4,6 +4,7 @@
 // ways of grouping the tiles, or make scrambles of a given par.
 import cli
 import io
+import parallel
 import settings { SizeBase }
 import system
 import ./board { Board }
@@ -12,9 +13,10 @@ import ./maker { Count, Order }
 import ./plan { Plan }
 import ./puzzle { Puzzle }
 import ./routes { Routes }
+import ./ruling { Ruling }
 import ./search { Allowance, Guide }
 import ./shortcut
-import ./solver { Answer }
+import ./solver { Answer, Verdict }
 import ./tables { Tables }
 import ./wording
 
@@ -83,26 +85,15 @@ fn run(options: Options) -> Exit {
     else fail Refusal { message: "--memory has to be a size, such as 64M or 2G" }
   order = read_order(options, limit)
   input = read_puzzle(options.file, needs_scramble: order is none)
-  own_plans = options.groups.map(text => own_plan(input.board, text, limit))
+  plans = read_plans(options, input.board, limit)
   routes = Routes.new(input.board)
-  if options.compare {
-    return compare(
-      input,
-      routes,
-      automatic_plans(input.board, limit) + own_plans,
-      options.allowance,
-    )
+  if order is some(wanted) {
+    make(input, routes, plans, wanted)
+  } else if options.compare {
+    compare(input, routes, plans, options.allowance)
+  } else {
+    solve(input, routes, plans, options.allowance)
   }
-
-  plans = if own_plans.is_empty() { automatic_plans(input.board, limit) } else { own_plans }
-  if order is some(wanted) { return make(input, routes, plans, wanted) }
-  if shortcut.try_smaller_plans(input, routes, plans, options.allowance) is some(settled) {
-    print(wording.for_plan(input.board, settled.plan))
-    print_answers(input, 0, settled.answers)
-    return exit_for(settled.answers)
-  }
-
-  solve_all(input, routes, plans[plans.size - 1], options.allowance)
 }
 
 fn read_order(options: Options, memory: Int) -> Order? {
@@ -115,8 +106,16 @@ fn read_order(options: Options, memory: Int) -> Order? {
   Order { pars, count: options.count else 1, seed, allowance: options.allowance, memory }
 }
 
-fn automatic_plans(board: Board, limit: Int) -> List<Plan> {
-  plan.all_that_fit(board, limit) catch e { fail Refusal { message: wording.for_misfit(e) } }
+// The designer's own groups take the place of the automatic ones, except in a comparison.
+fn read_plans(options: Options, board: Board, limit: Int) -> List<Plan> {
+  own = options.groups.map(text => own_plan(board, text, limit))
+  if not own.is_empty() and not options.compare { return own }
+
+  automatic = plan.all_that_fit(board, limit) catch e {
+    fail Refusal { message: wording.for_misfit(e) }
+  }
+
+  automatic + own
 }
 
 fn own_plan(board: Board, text: Str, limit: Int) -> Plan {
@@ -134,16 +133,23 @@ fn read_puzzle(file: cli.FileOrDash, needs_scramble: Bool) -> Puzzle {
   }
 }
 
-// Prints the answers as they come.
-fn solve_all(input: Puzzle, routes: Routes, chosen: Plan, allowance: Allowance) -> Exit {
-  print(wording.for_plan(input.board, chosen))
-  tables = Tables.new(input.board, chosen.groups)
+// The plans are from the smallest up.
+fn solve(input: Puzzle, routes: Routes, plans: [Plan], allowance: Allowance) -> Exit {
+  if shortcut.try_smaller_plans(input, routes, plans, allowance) is some(settled) {
+    print(wording.for_plan(input.board, settled.plan))
+    return report(input, 0, settled.answers)
+  }
+
+  largest = plans[plans.size - 1]
+  print(wording.for_plan(input.board, largest))
+  tables = Tables.new(input.board, largest.groups)
   guide = Guide.new(input.board, routes, tables)
-  answers = solver.solve_in_turn(guide, input.scrambles, allowance, (first, lot) => {
-    print_answers(input, first, lot)
+  var exit = Exit.all_solved
+  solver.solve_in_turn(guide, input.scrambles, allowance, (first, lot) => {
+    exit = worse(exit, report(input, first, lot))
   })
 
-  exit_for(answers)
+  exit
 }
 
 fn compare(input: Puzzle, routes: Routes, plans: [Plan], allowance: Allowance) -> Exit {
@@ -159,13 +165,44 @@ fn compare(input: Puzzle, routes: Routes, plans: [Plan], allowance: Allowance) -
   }
 
   print("\nThe best search for each scramble:")
-  best = List.filled_by(input.scrambles.size, at => {
-    searched = solver.best_of(trials.map(trial => trial[at]))
-    solver.with_note(input.board, input.scrambles[at], searched)
-  })
+  best = List.filled_by(input.scrambles.size, at => solver.best_of(trials.map(trial => trial[at])))
+  report(input, 0, best)
+}
 
-  print_answers(input, 0, best)
-  exit_for(best)
+// Every way of solving ends here, with its searches' answers for the scrambles from `first` on.
+fn report(input: Puzzle, first: Size, searched: [Answer]) -> Exit {
+  printouts = parallel.filled_by(searched.size, at => printout_for(input, first + at, searched[at]))
+  print(printouts.map(printout => printout.text[..]).join("\n"))
+  var exit = Exit.all_solved
+  for printout in printouts {
+    if printout.warning is some(message) { warn(message) }
+    exit = worse(exit, printout.exit)
+  }
+
+  exit
+}
+
+data Printout { text: Text, warning: Text?, exit: Exit }
+
+// Applies a scramble's note to its search's answer, and puts the ruling into words.
+fn printout_for(input: Puzzle, at: Size, searched: Answer) -> Printout {
+  scramble = input.scrambles[at]
+  ruling = Ruling.new(input.board, scramble, searched)
+  Printout {
+    text: wording.for_ruling(input.board, at + 1, scramble, ruling),
+    warning: if ruling.has_wrong_note { wording.for_wrong_note(scramble) } else { none },
+    exit: exit_for(ruling.answer.verdict),
+  }
+}
+
+table exit_for(verdict: Verdict) -> Exit {
+  :solved(_)     => :all_solved
+  :impossible(_) => :impossible
+  :ran_out(_)    => :ran_out
+}
+
+fn worse(a: Exit, b: Exit) -> Exit {
+  if b.code > a.code { b } else { a }
 }
 
 fn make(input: Puzzle, routes: Routes, plans: [Plan], order: Order) -> Exit {
@@ -187,24 +224,6 @@ fn make(input: Puzzle, routes: Routes, plans: [Plan], order: Order) -> Exit {
   } else {
     :all_made
   }
-}
-
-// The answers are for the scrambles from `first` on, and have had their notes applied.
-fn print_answers(input: Puzzle, first: Size, answers: [Answer]) {
-  lines = List.filled_by(answers.size, at => {
-    wording.for_answer(input.board, first + at + 1, input.scrambles[first + at], answers[at])
-  })
-
-  print(lines.join("\n"))
-  for at, answer in answers {
-    scramble = input.scrambles[first + at]
-    if solver.has_wrong_note(scramble, answer) { warn(wording.for_wrong_note(scramble)) }
-  }
-}
-
-fn exit_for(answers: [Answer]) -> Exit {
-  if answers.any(answer => answer.verdict is :ran_out(_, _)) { return :ran_out }
-  if answers.any(answer => answer.verdict is :impossible(_)) { :impossible } else { :all_solved }
 }
 
 // The next line may be minutes away, so this one isn't left in a buffer.

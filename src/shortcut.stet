@@ -21,7 +21,8 @@ const lot_size = 8
 pub data Settled { plan: Plan, answers: List<Answer> }
 
 // Tries each plan but the last, from the smallest up, and returns the first that settles every
-// scramble in less time than the next would take to build.
+// scramble in less time than the next would take to build. Notes play no part, so that they can't
+// change the groups or the counts: a scramble is only settled here if its search finishes.
 pub fn try_smaller_plans(
   input: Puzzle,
   routes: Routes,
@@ -61,7 +62,7 @@ fn settle_all(
     if share <= 2 * last_share { return none }
     for at, answer in solver.solve_all(guide, open.map(at => input.scrambles[at]), share) {
       left -= answer.visited
-      if answer.verdict is not :ran_out(_, _) { answers[open[at]] = answer }
+      if answer.verdict is not :ran_out(_) { answers[open[at]] = answer }
     }
 
     last_share = share
@@ -74,8 +75,7 @@ fn looks_easy(guide: Guide, scrambles: [Scramble], allowance: Allowance, budget:
   share = (budget / scrambles.size / sample_share).clamp(1, allowance)
   var unsettled = 0
   for lot in sample.chunks(lot_size) {
-    unsettled += solver.solve_all(guide, lot, share)
-      .count(answer => answer.verdict is :ran_out(_, _))
+    unsettled += solver.solve_all(guide, lot, share).count(answer => answer.verdict is :ran_out(_))
     if 4 * unsettled > count { return false }
   }
 

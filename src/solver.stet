@@ -1,15 +1,11 @@
-// Gives the verdict on each scramble.
+// Gives the verdict on each scramble, by searching alone. Notes come later, in ruling.
 import parallel
-import ./board { Board, Cell, Position, Tile }
-import ./note
+import ./board { Cell, Position, Tile }
 import ./puzzle { Scramble }
 import ./search { Allowance, Guide }
 import ./solvable { Obstacle, find_obstacle }
 
-pub type Verdict =
-  | solved(List<Tile>)
-  | ran_out(at_least: Size, noted: List<Tile>?)  // A note's solution may not be a shortest one.
-  | impossible(Obstacle)
+pub type Verdict = solved(List<Tile>) | ran_out(at_least: Size) | impossible(Obstacle)
 
 pub data Answer { verdict: Verdict, visited: Int }
 
@@ -21,7 +17,7 @@ pub fn solve(guide: Guide, scramble: Position, allowance: Allowance) -> Answer {
   claim every path: List<Cell> {
     if guide.board.is_solved_by(scramble, path) and guide.is_thorough(scramble, path.size) {
       (if result.verdict is :solved(moves) { moves.size <= path.size })
-        and if result.verdict is :ran_out(at_least, _) { at_least <= path.size }
+        and if result.verdict is :ran_out(at_least) { at_least <= path.size }
     }
   }
 
@@ -41,67 +37,10 @@ pub fn solve(guide: Guide, scramble: Position, allowance: Allowance) -> Answer {
   verdict: Verdict = match report.ending {
     :found(moves) if guide.board.replays_to_goal(scramble, moves) => :solved(moves)
     :found(_) => panic("the search's solution doesn't replay to the goal")
-    :ran_out(at_least) => :ran_out(at_least, none)
+    :ran_out(at_least) => :ran_out(at_least)
   }
 
   Answer { verdict, visited: report.visited }
-}
-
-// If a search ran out, the scramble's note gives it something to play, and may settle its par.
-pub fn with_note(board: Board, scramble: Scramble, take answer: Answer) -> Answer {
-  spec searched = old answer
-
-  // Nothing changes unless the search ran out and there's a note, and the count never does.
-  claim if searched.verdict is not :ran_out(_, _) or note.solution(board, scramble) is none {
-    result == searched
-  }
-
-  claim result.visited == searched.visited
-
-  // Otherwise it gives the note's moves, and a range only if they're more than the bound.
-  claim if searched.verdict is :ran_out(bound, _)
-      and note.solution(board, scramble) is some(noted) {
-    result.verdict == if noted.size > bound { :ran_out(bound, noted) } else { :solved(noted) }
-  }
-
-  // A note gets a warning just if the search ran out and the note doesn't solve its scramble.
-  claim if searched.verdict is not :ran_out(_, some(_)) {
-    has_wrong_note(scramble, result)
-      == (searched.verdict is :ran_out(_, _)
-        and note.is_note(scramble.comment)
-        and note.solution(board, scramble) is none)
-  }
-
-  // Whatever the comment says, it can't give moves that don't solve the scramble.
-  claim if result != searched {
-    result.verdict is :solved(played) | :ran_out(_, some(played))
-      and board.replays_to_goal(scramble.position, played)
-  }
-
-  // Nor can it make a par or a lower bound untrue.
-  claim every length: Size {
-    if searched.verdict.allows(length) { result.verdict.allows(length) }
-  }
-
-  :ran_out(at_least, _) = answer.verdict else return answer
-  moves = note.solution(board, scramble) else return answer
-  if moves.size < at_least { panic("no solution is shorter than a lower bound") }
-  verdict: Verdict = if moves.size == at_least { :solved(moves) } else { :ran_out(at_least, moves) }
-  Answer { verdict, visited: answer.visited }
-}
-
-// Whether an answer from `with_note` needed the scramble's note, and couldn't use it.
-pub fn has_wrong_note(scramble: Scramble, answer: Answer) -> Bool {
-  answer.verdict is :ran_out(_, none) and note.is_note(scramble.comment)
-}
-
-// Whether a solution of this many moves would leave the verdict true.
-spec fn Verdict.allows(self, length: Size) -> Bool {
-  match self {
-    :solved(moves) => moves.size <= length
-    :ran_out(at_least, _) => at_least <= length
-    :impossible(_) => false
-  }
 }
 
 // Solves the scrambles side by side. A core that has none left joins the crew of another.
@@ -112,42 +51,35 @@ pub fn solve_all(guide: Guide, scrambles: [Scramble], allowance: Allowance) -> L
 // About a second's work.
 const visits_per_lot = 300_000_000
 
-// The same, but with their notes, and in lots, so that `report` gets the first answers long before
-// the last of a hard pack.
+// The same, but in lots, so that `report` gets the first answers long before the last of a hard
+// pack. With each lot, it gets the index of its first scramble.
 pub fn solve_in_turn<E>(
   guide: Guide,
   scrambles: [Scramble],
   allowance: Allowance,
   report: fn(Size, [Answer]) fails E,
-) -> List<Answer> {
-  var answers = List<Answer>(), lot_size = 8
-  while answers.size < scrambles.size {
-    lot = parallel.map(scrambles[answers.size..].first_items(lot_size), scramble => {
-      with_note(guide.board, scramble, solve(guide, scramble.position, allowance))
-    })
-
-    report(answers.size, lot)
+) {
+  var done = 0, lot_size = 8
+  while done < scrambles.size {
+    lot = solve_all(guide, scrambles[done..].first_items(lot_size), allowance)
+    report(done, lot)
     average = lot.sum(answer => answer.visited) / lot.size
     lot_size = (visits_per_lot / (average + 1)).clamp(1, 16 * lot.size)
-    answers.append(lot)
+    done += lot.size
   }
-
-  answers
 }
 
 // Of several answers for one scramble, returns the quickest that settled it, or else the one that
 // got furthest.
 pub fn best_of(answers: [Answer]) -> Answer {
   claim answers.has(result)
-  claim if result.verdict is :ran_out(highest, _) {
-    every answer in answers {
-      answer.verdict is :ran_out(at_least, _) and at_least <= highest
-    }
+  claim if result.verdict is :ran_out(highest) {
+    every answer in answers { answer.verdict is :ran_out(at_least) and at_least <= highest }
   }
 
   best = answers.min_by(answer => match answer.verdict {
     :solved(_) | :impossible(_) => (0, answer.visited)
-    :ran_out(at_least, _) => (1, -at_least)
+    :ran_out(at_least) => (1, -at_least)
   })
 
   best else panic("there's an answer")

@@ -23,7 +23,7 @@ test "whatever the allowance, the verdict is true" (
     expect answer.visited <= allowance
     match answer.verdict {
       :solved(moves) => expect pars.get(scramble) == moves.size
-      :ran_out(at_least, _) => expect pars.get(scramble) is some(par) and at_least <= par
+      :ran_out(at_least) => expect pars.get(scramble) is some(par) and at_least <= par
       :impossible(_) => expect not pars.has(scramble)
     }
   }
@@ -32,8 +32,8 @@ test "whatever the allowance, the verdict is true" (
 test "the best answer is the quickest solution, or else the highest bound" {
   slow = Answer { verdict: :solved([1]), visited: 9 }
   quick = Answer { verdict: :solved([1]), visited: 7 }
-  near = Answer { verdict: :ran_out(10, none), visited: 5 }
-  far = Answer { verdict: :ran_out(12, none), visited: 5 }
+  near = Answer { verdict: :ran_out(10), visited: 5 }
+  far = Answer { verdict: :ran_out(12), visited: 5 }
   expect best_of([far, slow, quick, near]) == quick
   expect best_of([near, far, near]) == far
 }
@@ -44,11 +44,10 @@ test "a pack's answers are those of its scrambles alone, and come in order" {
   guide = Guide.new(board, routes, tables)
   scrambles = true_pars(board).keys().map(position => Scramble { line: 1, position })
   var reported = List<Answer>()
-  answers = solve_in_turn(guide, scrambles[..150], 100, (first, lot) => {
+  solve_in_turn(guide, scrambles[..150], 100, (first, lot) => {
     expect first == reported.size
     reported.extend(lot)
   })
 
-  expect answers == reported
-  expect answers == scrambles[..150].map(scramble => solve(guide, scramble.position, 100))
+  expect reported == scrambles[..150].map(scramble => solve(guide, scramble.position, 100))
 }

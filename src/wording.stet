@@ -4,6 +4,7 @@ import ./haul { Haul }
 import ./maker { Ending }
 import ./plan { Misfit, Plan }
 import ./puzzle { Scramble }
+import ./ruling { Ruling }
 import ./solver { Answer }
 import ./tables { Grouping }
 
@@ -11,14 +12,16 @@ pub fn for_plan(board: Board, chosen: Plan) -> Text {
   "Groups: {for_groups(board, chosen.groups)}\nMemory: {for_bytes(chosen.bytes)}\n"
 }
 
-pub fn for_answer(board: Board, number: Int, scramble: Scramble, answer: Answer) -> Text {
-  visited = answer.visited.with_noun("position")
-  verdict = match answer.verdict {
+pub fn for_ruling(board: Board, number: Int, scramble: Scramble, ruling: Ruling) -> Text {
+  visited = ruling.answer.visited.with_noun("position")
+  verdict = match ruling.answer.verdict {
     :solved(moves) if moves.is_empty() => "par 0, since it's the goal"
     :solved(moves) => "par {moves.size}, after {visited}\n  slide {for_tiles(board, moves)}"
-    :ran_out(at_least, none) => "ran out of allowance after {visited}, so par is {at_least} or more"
-    :ran_out(at_least, some(moves)) => "ran out of allowance after {visited}, "
-      + "so par is from {at_least} to {moves.size}\n  slide {for_tiles(board, moves)}"
+    :ran_out(at_least) => "ran out of allowance after {visited}, so par is "
+      + match ruling.longer_solution {
+        none => "{at_least} or more"
+        some(moves) => "from {at_least} to {moves.size}\n  slide {for_tiles(board, moves)}"
+      }
     :impossible(obstacle) => "impossible, because {obstacle.message(board)}"
   }
 
@@ -50,7 +53,7 @@ pub fn comparison_row(board: Board, tried: Plan, answers: [Answer]) -> Text {
   columns(
     for_bytes(tried.bytes),
     answers.sum(answer => answer.visited).with_commas(),
-    "{answers.count(answer => answer.verdict is :ran_out(_, _))}",
+    "{answers.count(answer => answer.verdict is :ran_out(_))}",
     for_groups(board, tried.groups),
   )
 }
