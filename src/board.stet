@@ -78,6 +78,18 @@ pub fn Board.goal(self) -> Position { List.filled_by(@cell_count(), cell => cell
 // Returns every tile but the gap.
 pub fn Board.tiles(self) -> List<Tile> { @goal().filter(tile => tile != @gap) }
 
+pub fn Board.gap_in(self, position: Position) -> Cell {
+  claim position.find(@gap) == result
+
+  position.find(@gap) else panic("a position has a gap")
+}
+
+// Returns the tile whose number is written in `word`. The gap isn't one.
+pub fn Board.find_tile(self, word: Str) -> Tile? {
+  tile = try @numbers.find(try word.parse_digits(10))
+  if tile == @gap { none } else { tile }
+}
+
 // Returns the fewest steps from `start` to each cell, or none where walls shut the way.
 pub fn Board.find_distances(self, start: Cell) -> List<Size?> {
   var distances = List<Size?>.filled(@cell_count(), none), queue = Deque<(Cell, Size)>()
@@ -174,7 +186,7 @@ pub fn Board.parity_of(self, position: Position) -> Int {
     if @is_solved_by(position, path) { path.size % 2 == result }
   }
 
-  gap = position.find(@gap) else panic("a position has a gap")
+  gap = @gap_in(position)
   prove every path: List<Cell> {
     if @leads_home(position, gap, path) { path.size % 2 == Int(@is_dark(gap) != @is_dark(@gap)) }
   } by {

@@ -152,15 +152,11 @@ fn Census.offer(self, at: Size, edit haul: Haul) {
 fn Census.solution_for(self, first: Size) -> List<Tile> {
   var moves = List<Tile>(), at = first
   while at != 0 {
-    moves.push(@positions.get(@parents[at])[gap_in(@board, @positions.get(at))])
+    moves.push(@positions.get(@parents[at])[@board.gap_in(@positions.get(at))])
     at = @parents[at]
   }
 
   moves
-}
-
-fn gap_in(board: Board, position: Position) -> Size {
-  position.find(board.gap) else panic("a position has a gap")
 }
 
 // The positions that have been reached so far. A slot has one more than an index, or 0 if it's
@@ -197,7 +193,7 @@ fn Listing.add_all_moves(edit self, board: Board, start: Size, end: Size) -> Boo
 
   for at in start..end {
     var position = @positions.get(at)
-    gap = gap_in(board, position)
+    gap = board.gap_in(position)
     spec parent = position
     for direction, neighbor in board.neighbors[gap] {
       invariant @positions.width == old @positions.width and position == parent

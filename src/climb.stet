@@ -59,7 +59,7 @@ pub fn to_par(guide: Guide, par: Size, quota: Int, seed: u64) -> Climb {
 }
 
 fn after_moves(board: Board, start: Position, moves: [Tile]) -> Position {
-  var position = copy start, gap = start.find(board.gap) else panic("a position has a gap")
+  var position = copy start, gap = board.gap_in(start)
   for tile in moves {
     from = position.find(tile) else panic("a position has every tile")
     position.swap(gap, from)

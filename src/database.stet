@@ -159,7 +159,7 @@ inline fn Index.after(self, stance: Stance, slot: Slot, move: Move) -> Stance {
 fn Index.stance_in(self, board: Board, members: [Tile], position: Position) -> Stance {
   cells: List<Cell> =
     members.map(tile => position.find(tile) else panic("a position has every tile"))
-  gap = position.find(board.gap) else panic("a position has a gap")
+  gap = board.gap_in(position)
   footprint: List<Cell> = cells.sorted()
   Stance {
     shape: @links.shapes.find(board, footprint, gap),

@@ -23,7 +23,7 @@ pub fn read(board: Board, text: Str) -> Grouping {
   for part in text.split('/') {
     var group = List<Tile>()
     for word in part.words() {
-      tile = find_tile(board, word) else fail Mistake.not_a_tile(word)
+      tile = board.find_tile(word) else fail Mistake.not_a_tile(word)
       if listed.has(tile) { fail Mistake.repeated(board.numbers[tile]) }
       listed.add(tile)
       group.push(tile)
@@ -38,11 +38,6 @@ pub fn read(board: Board, text: Str) -> Grouping {
   }
 
   groups
-}
-
-fn find_tile(board: Board, word: Str) -> Tile? {
-  tile = try board.numbers.find(try Int.of(try word.parse_digits(10)))
-  if tile == board.gap { none } else { tile }
 }
 
 // Returns the sizes of as many full groups as there can be, and then of one for the other tiles.

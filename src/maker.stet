@@ -5,6 +5,7 @@ import random { Rng }
 import ./board { Position }
 import ./census { Census }
 import ./climb { Climb }
+import ./digits
 import ./haul { Haul }
 import ./mirror
 import ./plan { Plan }
@@ -35,7 +36,7 @@ pub fn read_pars(text: Str) -> List<Size>? {
 }
 
 pub fn read_seed(text: Str) -> Text? {
-  if text.is_empty() or not text.bytes.all(byte => byte.is_digit()) { return none }
+  if not digits.is_number(text) { return none }
   text[text.skip(0, "0")..]
 }
 

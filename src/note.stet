@@ -1,6 +1,7 @@
 // A note is a comment above a scramble that gives a solution, as in "par 2: slide 4 5" or just
 // "slide 4 5". Few are needed, so each is only read when it's asked for.
 import ./board { Board, Tile }
+import ./digits { is_number }
 import ./puzzle { Scramble }
 
 // Pasted text may have these for blanks.
@@ -15,9 +16,7 @@ pub fn solution(board: Board, scramble: Scramble) -> List<Tile>? {
   claim if result is some(moves) { board.replays_to_goal(scramble.position, moves) }
 
   var moves = List<Tile>()
-  for number in try numbers_in(scramble.comment) {
-    moves.push(try board.numbers.find(try number.parse_digits(10)))
-  }
+  for number in try numbers_in(scramble.comment) { moves.push(try board.find_tile(number)) }
 
   if board.replays_to_goal(scramble.position, moves) { moves } else { none }
 }
@@ -34,9 +33,4 @@ fn numbers_in(comment: Str) -> List<Str>? {
   if numbers.all(number => is_number(number)) { numbers } else { none }
 }
 
-fn is_par_label(word: Str) -> Bool { word.strip_suffix(":") is some(digits) and is_number(digits) }
-
-// It needn't fit in an Int.
-fn is_number(word: Str) -> Bool {
-  not word.is_empty() and word.bytes.all(byte => byte.is_digit())
-}
+fn is_par_label(word: Str) -> Bool { word.strip_suffix(":") is some(par) and is_number(par) }

@@ -30,7 +30,7 @@ pub fn find_obstacle(board: Board, scramble: Position) -> Obstacle? {
   }
 
   paths = PathsHome.new(board)
-  gap = scramble.find(board.gap) else panic("a position has a gap")
+  gap = board.gap_in(scramble)
   position = paths.bring_gap_home(board, scramble, gap)
   loops = paths.loops(board)
   rooms = room_of_each_cell(board, loops)

@@ -67,7 +67,7 @@ fn View.new(board: Board, tables: Tables, take position: Position) -> View {
     tables.estimate_is_never_too_high(board, position, path)
   }
 
-  gap = position.find(board.gap) else panic("a position has a gap")
+  gap = board.gap_in(position)
   View { gap, standings: tables.standings(board, position), position }
 }
 

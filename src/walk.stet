@@ -44,7 +44,7 @@ pub fn away(
   require quota >= 1
 
   standings = guide.tables.standings(guide.board, start)
-  route = start.find(guide.board.gap) else panic("a position has a gap")
+  route = guide.board.gap_in(start)
   var lines: List<Line> = [
     Line { position: start, route, estimate: standings.sum(standing => standing.moves), standings },
   ]
