@@ -44,8 +44,11 @@ pub fn Problem.message(self) -> Text {
 const gap_number = 0
 const tab_width = 8
 
+// A line of the file, cut at its first //. The number counts from 1.
+data Line { number: Int, content: Str, comment: Str? }
+
 // A drawing's open cells, in reading order.
-data Drawing { line: Int, comment: Str, cells: List<DrawnCell> = [] }
+data Drawing { line: Int, comment: Str, cells: List<DrawnCell> }
 data DrawnCell { line: Int, place: Place, number: Int }
 
 // A row's first cell, which may be a wall, covers the columns of text in `start..end`.
@@ -68,39 +71,16 @@ fn tiles_by_number(board: Board) -> Map<Int, Tile> {
 }
 
 fn read_drawings(text: Str) -> List<Drawing> {
-  var drawings = List<Drawing>()
-  var first_cells = List<FirstCell>()  // By row, of the drawing that's being read.
+  lines = read_lines(text)
+  lines.split_where(line => line.is_blank()).filter_map(paragraph => read_drawing(paragraph))
+}
+
+fn read_lines(text: Str) -> List<Line> {
   lines = split_lines(text.trim_prefix("\u{feff}"))
-  for index, whole_line in lines {
-    if whole_line.is_blank() {
-      refuse_indented(first_cells)
-      first_cells.clear()
-    }
-
-    (content, _) = whole_line.cut_text("//")
-    if content.is_blank() { continue }
-
-    (line, row, words) = (index + 1, first_cells.size, content.words().list())
-    if row == 0 {
-      drawings.push(Drawing { line, comment: comment_above(lines, index) })
-    }
-
-    for column, word in words {
-      if word == "#" { continue }
-      number = read_number(word) else fail Mistake { line, problem: :not_a_cell(word) }
-      drawings[drawings.size - 1].cells.push(DrawnCell {
-        line,
-        place: Place { row, column },
-        number,
-      })
-    }
-
-    start = margin_width(content)
-    first_cells.push(FirstCell { line, start, end: start + words[0].size })
-  }
-
-  refuse_indented(first_cells)
-  drawings
+  List.filled_by(lines.size, index => {
+    (content, comment) = lines[index].cut_text("//")
+    Line { number: index + 1, content, comment }
+  })
 }
 
 // A line ends at a line feed, together with any carriage returns directly before it, or else at a
@@ -109,10 +89,51 @@ fn split_lines(text: Str) -> List<Str> {
   text.lines().flat_map(line => line.trim_end_chars("\r").split('\r').list())
 }
 
-// The line above a drawing's first row has no cells, so any comment there is alone.
-fn comment_above(lines: [Str], first_row: Size) -> Str {
-  above = lines.get(first_row - 1) else return ""
-  above.cut_text("//").1 else ""
+fn Line.is_row(self) -> Bool { not @content.is_blank() }
+
+fn Line.is_blank(self) -> Bool { not @is_row() and @comment is none }
+
+// Reads the lines between two blank ones. Returns none if they're only comments.
+fn read_drawing(paragraph: [Line]) -> Drawing? {
+  top = try paragraph.find_where(line => line.is_row())
+  rows = paragraph.filter(line => line.is_row())
+  cells = read_cells(rows)
+  refuse_indented(rows)
+  Drawing { line: paragraph[top].number, comment: paragraph.get(top - 1)?.comment else "", cells }
+}
+
+fn read_cells(rows: [Line]) -> List<DrawnCell> {
+  var cells = List<DrawnCell>()
+  for row, line in rows {
+    for column, word in line.content.words().list() {
+      if word == "#" { continue }
+      number = read_number(word) else fail Mistake { line: line.number, problem: :not_a_cell(word) }
+      cells.push(DrawnCell { line: line.number, place: Place { row, column }, number })
+    }
+  }
+
+  cells
+}
+
+fn read_number(word: Str) -> Int? {
+  if word == "." { return gap_number }
+  number = try Int.of(try word.parse_digits(10))
+  if number == gap_number { none } else { number }
+}
+
+// A cell's place goes by the cells before it, so a row with blanks for walls would be misread.
+fn refuse_indented(rows: [Line]) {
+  first_cells = rows.map(row => row.first_cell())
+  earliest_end = first_cells.map(cell => cell.end).min() else return
+  if first_cells.first_where(cell => cell.start > earliest_end) is some(indented) {
+    fail Mistake { line: indented.line, problem: :indented }
+  }
+}
+
+fn Line.first_cell(self) -> FirstCell {
+  start = margin_width(@content)
+  word = @content.words().first() else panic("a row has a cell")
+  FirstCell { line: @number, start, end: start + word.size }
 }
 
 fn margin_width(row: Str) -> Int {
@@ -123,20 +144,6 @@ fn margin_width(row: Str) -> Int {
   }
 
   width
-}
-
-// A cell's place goes by the cells before it, so a row with blanks for walls would be misread.
-fn refuse_indented(first_cells: [FirstCell]) {
-  earliest_end = first_cells.map(cell => cell.end).min() else return
-  if first_cells.first_where(cell => cell.start > earliest_end) is some(indented) {
-    fail Mistake { line: indented.line, problem: :indented }
-  }
-}
-
-fn read_number(word: Str) -> Int? {
-  if word == "." { return gap_number }
-  number = try Int.of(try word.parse_digits(10))
-  if number == gap_number { none } else { number }
 }
 
 // Checks that nothing is drawn twice, and returns the gap's cell.
