@@ -2,7 +2,7 @@
 //
 // The arithmetic is on whole words, and may wrap, so that it needs no guards. The claims say when
 // it's exact, and that no byte carries into another.
-import ./layout { edge_bits, edge_mask, has_sibling }
+import ./edges { edge_bits, edge_mask, first_after, sibling_bit }
 
 pub spec fn edge_in(control: u32) -> Int { control % 0x1_0000 }
 pub spec fn first_estimate(control: u32) -> Int { control / 0x1_0000 % 256 }
@@ -68,7 +68,7 @@ pub inline fn after_step(control: u32, edge: u32, step: u32) -> u32 {
     }
   }
 
-  ((control & ~edge_mask) | (edge & edge_mask)) +% step
+  ((control & ~edge_mask) | first_after(edge)) +% step
 }
 
 // Returns the control word of a move's sibling.
@@ -102,7 +102,7 @@ pub inline fn is_within(control: u32, trail: u32, reach: u32) -> Bool {
 pub inline fn after_choice(trail: u32, edge: u32, choice: u32) -> u32 {
   claim room_in(result) == room_in(trail)
 
-  if edge & ~trail & has_sibling != 0 { trail +% (trail & ~0xff) +% (choice <<% 8) } else { trail }
+  if edge & ~trail & sibling_bit != 0 { trail +% (trail & ~0xff) +% (choice <<% 8) } else { trail }
 }
 
 pub inline fn after_move(trail: u32) -> u32 {

@@ -8,6 +8,7 @@
 // The other columns hold the position itself, in one of two schemes.
 import ./board { Board, opposite }
 import ./counts
+import ./edges { max_edges, new_edge, with_first_after, with_sibling }
 import ./mirror { Mirror }
 import ./orders { GroupSize }
 import ./placements
@@ -20,21 +21,8 @@ pub const control_column = 0
 pub const trail_column = 1
 pub const first_position_column = 2
 
-pub const edge_bits = 16
-pub const edge_mask: u32 = 0xffff
-
 // A searcher's counts fit in a byte with this limit, even while a runner-up is retraced.
 pub const max_limit = 250
-
-// An edge is a move that the routes allow. Its low bits are the first edge after it, or 0 if
-// there's none. Above those are the cell of the tile that slides, the gap's cell and the tile's
-// direction.
-pub const from_shift = 16
-pub const gap_shift = 21
-pub const direction_shift = 26
-
-// The next edge is another move from the same position.
-pub const has_sibling: u32 = 1 << 31
 
 pub const max_cells = 32
 
@@ -45,7 +33,7 @@ pub type Layout {
   pub readonly edges: List<u32>,
   pub readonly scheme: Scheme,
 }
-  claim @edges.size <= edge_mask
+  claim @edges.size <= max_edges
 
 // Returns the size of the part that grows with the groups.
 pub fn bytes_for(board: Board, sizes: [GroupSize]) -> Int {
@@ -84,7 +72,7 @@ pub fn Layout.mirror(self) -> Mirror? {
 }
 
 fn find_edges(board: Board, allowed: Routes) -> (List<u32>, List<u32>)? {
-  claim if result is some((_, all)) { all.size <= edge_mask }
+  claim if result is some((_, all)) { all.size <= max_edges }
 
   var first_edges = List<u32>(), edges: List<u32> = [0], afters: List<Int> = [0]
   for state in 0..allowed.state_count() {
@@ -92,18 +80,19 @@ fn find_edges(board: Board, allowed: Routes) -> (List<u32>, List<u32>)? {
     for direction, neighbor in board.neighbors[gap] {
       after = allowed.after_move(state, direction) else continue
       from = neighbor else panic("the routes bar walls")
-      if edges.size > first { edges[edges.size - 1] |= has_sibling }
+      if edges.size > first { edges[edges.size - 1] = with_sibling(edges[edges.size - 1]) }
       afters.push(after)
-      edges.push(
-        u32((from << from_shift) | (gap << gap_shift) | (opposite(direction) << direction_shift))
-      )
+      edges.push(new_edge(from, gap, opposite(direction)))
     }
 
     first_edges.push(if edges.size > first { u32(first) } else { 0 })
   }
 
-  if edges.size > edge_mask { return none }
-  for at in 1..edges.size { edges[at] |= first_edges[afters[at]] }
+  if edges.size > max_edges { return none }
+  for at in 1..edges.size {
+    edges[at] = with_first_after(edges[at], first_edges[afters[at]])
+  }
+
   (first_edges, edges)
 }
 

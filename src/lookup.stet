@@ -6,11 +6,12 @@ part proofs/lookup
 
 import ./batch { Column, Effects, RowCount, Rows, no_rows }
 import ./counts { amount, fall, is_change }
+import ./edges { direction_of, from_cell, gap_cell }
 import ./entries
 import ./layout { first_position_column }
 import ./rows { Row, gather, lane_count, load, pick, row_of }
 import ./spots
-import ./stances { Fields, Geometry, Scheme }
+import ./stances { Fields, Geometry, Scheme, direction_in_view }
 import ./tables { Tables }
 
 // What each stage leaves for the next.
@@ -85,8 +86,8 @@ inline fn Stages.find_move<planes, stance_count>(
   edit flips: [Rows],
 ) {
   (at, cell_bits) = (row * lane_count, geometry.cell_bits)
-  from = row_of(lane => cell_bits[Int((edges[lane] >> layout.from_shift) & 31)])
-  gap = row_of(lane => cell_bits[Int((edges[lane] >> layout.gap_shift) & 31)])
+  from = row_of(lane => cell_bits[Int(from_cell(edges[lane]))])
+  gap = row_of(lane => cell_bits[Int(gap_cell(edges[lane]))])
 
   // The group's tiles are those that agree with this tile in every plane.
   var groups = rows.zeros, footprints = row_of(lane => ~gap[lane])
@@ -102,10 +103,7 @@ inline fn Stages.find_move<planes, stance_count>(
   earlier = if geometry.earlier.is_empty() {
     row_of(lane => from[lane] -% 1)
   } else {
-    gather(
-      geometry.earlier,
-      row_of(lane => (groups[lane] <<% 5) | ((edges[lane] >> layout.from_shift) & 31)),
-    )
+    gather(geometry.earlier, row_of(lane => (groups[lane] <<% 5) | from_cell(edges[lane])))
   }
 
   slots = row_of(lane => u32((footprints[lane] & earlier[lane]).count_ones()))
@@ -118,7 +116,7 @@ inline fn Stages.find_move<planes, stance_count>(
   (each, first) = (pick(scheme.fields.moves_each, groups), pick(scheme.fields.first_move, groups))
   @indexes[row] = row_of(lane => {
     shape = if is_split { own_shapes[lane] } else { fields[lane] >> Int(shape_shifts[lane] & 31) }
-    direction = (directions[lane] >> Int((edges[lane] >> (layout.direction_shift - 1)) & 6)) & 3
+    direction = direction_in_view(directions[lane], direction_of(edges[lane]))
     move_number(first[lane], shape, each[lane], slots[lane], direction)
   })
 

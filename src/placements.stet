@@ -8,6 +8,7 @@ import ./batch { Column, Effects, RowCount }
 import ./board { Board, Cell, direction_count }
 import ./counts
 import ./database { Database }
+import ./edges { direction_of, from_cell, gap_cell }
 import ./layout { first_position_column, max_cells }
 import ./mirror
 import ./orders { GroupSize }
@@ -157,8 +158,8 @@ pub inline fn Scheme.estimate<n>(
   edit flips = effects.flips[first_position_column..first_position_column + n]
   for row in 0..row_count {
     edges = effects.edges[row]
-    from = row_of(lane => in_every_field[Int((edges[lane] >> layout.from_shift) & 31)])
-    gap = row_of(lane => in_every_field[Int((edges[lane] >> layout.gap_shift) & 31)])
+    from = row_of(lane => in_every_field[Int(from_cell(edges[lane]))])
+    gap = row_of(lane => in_every_field[Int(gap_cell(edges[lane]))])
 
     // The tile that slides has the only field that's the same as its cell.
     var mark_bits = rows.zeros, words = rows.zeros
@@ -198,7 +199,7 @@ inline fn Scheme.bits_for(self, words: Row, marks: Row, edges: Row) -> Row {
     mark = Int(marks[lane] & 31)
     cells = (words[lane] >> Int(shifts[mark] & 31)) & field_masks[mark]
     placement = placement_for(cells, cell_count)
-    first_bits[mark] +% placement *% placement_bits +% ((edges[lane] >> layout.direction_shift) & 3)
+    first_bits[mark] +% placement *% placement_bits +% direction_of(edges[lane])
   })
 }
 

@@ -9,6 +9,7 @@
 // (L. A. Taylor and R. E. Korf, "Pruning duplicate nodes in depth-first search", 1993).
 import parallel
 import ./board { Board, Cell, direction_count, opposite }
+import ./edges { max_edges }
 
 // Stands for the gap's cell and its latest moves. With no moves yet, it's the cell's own number.
 pub type State = Size
@@ -25,15 +26,9 @@ pub const usual_effort = 1 << 18
 // A larger board has too many cells to start from, so only a move that's taken back is barred.
 const max_explored_cells = 32
 
-// A wide searcher numbers the moves in 16 bits.
-const usual_max_moves = 0xffff
-
-// It looks less hard if the routes would have more than `max_moves` in all their states.
-pub fn Routes.new(
-  board: Board,
-  effort: Size = usual_effort,
-  max_moves: Int = usual_max_moves,
-) -> Routes {
+// It looks less hard if the routes would have more than `max_moves` in all their states. A wide
+// searcher needs an edge for each.
+pub fn Routes.new(board: Board, effort: Size = usual_effort, max_moves: Int = max_edges) -> Routes {
   found = Routes.find(board, effort)
   total = found.junctions.sum(junction => junction.after.count(next => next != barred))
   if total < max_moves or effort == 0 or board.cell_count() > max_explored_cells {

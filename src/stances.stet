@@ -68,6 +68,11 @@ pub data Geometry {
   earlier: List<u32> = [],
 }
 
+// Looks a direction up in one group's lane of `directions`.
+pub inline fn direction_in_view(directions: u32, direction: u32) -> u32 {
+  (directions >> Int(direction <<% 1)) & 3
+}
+
 fn Geometry.new(board: Board, tables: Tables, view: Symmetry) -> Geometry {
   var geometry = Geometry {}
   for cell, image in view.cells { geometry.cell_bits[cell] = u32(1) << image }

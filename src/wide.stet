@@ -14,9 +14,8 @@ import ./batch { Column, Effects, RowCount, batch_size }
 import ./board { Board, Position, Tile, direction_count }
 import ./counts
 import ./crew { Turn }
-import ./layout {
-  Layout, control_column, edge_mask, first_position_column, has_sibling, trail_column,
-}
+import ./edges { edge_mask, first_after, has_sibling, sibling_bit }
+import ./layout { Layout, control_column, first_position_column, trail_column }
 import ./lookup
 import ./placements
 import ./routes { Routes, State }
@@ -348,11 +347,11 @@ inline fn judge(columns: [Column], count: Size, effects: Effects, row: Size, rea
   real = first_lanes(min(count - at, lane_count))
   within = both(real, masks.bitmask_x16(lane => counts.is_within(moved[lane], trails[lane], reach)))
   is_home = masks.bitmask_x16(lane => counts.estimate(moved[lane]) == 0)
-  has_edge = masks.bitmask_x16(lane => edges[lane] & edge_mask != 0)
+  has_edge = masks.bitmask_x16(lane => first_after(edges[lane]) != 0)
   Fates {
     at_goal: both(within, is_home),
     has_child: both(without(within, is_home), has_edge),
-    has_next: both(real, masks.bitmask_x16(lane => edges[lane] & has_sibling != 0)),
+    has_next: both(real, masks.bitmask_x16(lane => has_sibling(edges[lane]))),
   }
 }
 

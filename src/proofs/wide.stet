@@ -95,7 +95,7 @@ spec fn is_handed_on(
   end: Int,
 ) -> Bool {
   (edge, estimate) = (lane_of(effects.edges, at), estimate_after(columns, effects, at))
-  (if edge & has_sibling != 0 {
+  (if edge & sibling_bit != 0 {
     any place in 0..end { is_sibling(columns, effects, at, next, place) }
   })
     and if 1 + estimate <= moves_left(columns, at) {
@@ -115,7 +115,7 @@ spec fn is_judged(
 ) -> Bool {
   at = row * lane_count + lane
   (edge, estimate) = (lane_of(effects.edges, at), estimate_after(columns, effects, at))
-  has_lane(fates.has_next, lane) == (at < count and edge & has_sibling != 0)
+  has_lane(fates.has_next, lane) == (at < count and edge & sibling_bit != 0)
     and (if has_lane(fates.has_child, lane) {
       at < count and 1 + estimate <= moves_left(columns, at) + 2
     })
