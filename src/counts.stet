@@ -1,14 +1,30 @@
-// The small numbers that a wide searcher packs into its control and trail columns (see layout).
+// The small numbers that a wide searcher packs into its control and trail columns. From the lowest
+// bit, they have:
+//
+//     control  16 for the move, which is an edge's number, and 8 for each view's estimate.
+//     trail    8 for the *room*, which is two more than the moves that the limit leaves, and 24 for
+//              the choices that led here.
+//
+// The choices are a 1, and below it a bit for each edge on the way that had a sibling, with the
+// latest lowest. That bit is 1 if the edge was passed over.
 //
 // The arithmetic is on whole words, and may wrap, so that it needs no guards. The claims say when
 // it's exact, and that no byte carries into another.
 import ./edges { edge_bits, edge_mask, first_after, sibling_bit }
 
+const estimate_bits = 8
+const estimate_mask: u32 = (1 << estimate_bits) - 1
+
+const room_bits = 8
+const room_mask: u32 = (1 << room_bits) - 1
+const no_choices: u32 = 1 << room_bits
+
+// The room allows for a runner-up, which is this many moves over the limit.
+const spare_room = 2
+
 pub spec fn edge_in(control: u32) -> Int { control % 0x1_0000 }
 pub spec fn first_estimate(control: u32) -> Int { control / 0x1_0000 % 256 }
 pub spec fn second_estimate(control: u32) -> Int { control / 0x100_0000 }
-
-// Two more than the moves that the limit leaves.
 pub spec fn room_in(trail: u32) -> Int { trail % 256 }
 
 // This holds of every move that a searcher has, so an estimate can rise by one and still fit.
@@ -21,7 +37,13 @@ pub fn new_control(edge: u16, first: u8, second: u8) -> u32 {
     and first_estimate(result) == first
     and second_estimate(result) == second
 
-  u32(edge) | (u32(first) << edge_bits) | (u32(second) << (edge_bits + 8))
+  u32(edge) | (u32(first) << edge_bits) | (u32(second) << (edge_bits + estimate_bits))
+}
+
+pub inline fn edge_number(control: u32) -> u32 {
+  claim result == edge_in(control)
+
+  control & edge_mask
 }
 
 // Whether adding this to a control word is meant to change its estimates by these amounts.
@@ -51,7 +73,7 @@ pub inline fn with_change(step: u32, view: Int, change: u32) -> u32 {
     }
   }
 
-  step +% (change <<% (edge_bits + 8 * view))
+  step +% (change <<% (edge_bits + estimate_bits * view))
 }
 
 // Returns the control word of a move's child.
@@ -85,7 +107,7 @@ pub inline fn next_edge(control: u32) -> u32 {
 pub inline fn estimate(control: u32) -> u32 {
   claim result == max(first_estimate(control), second_estimate(control))
 
-  max((control >> edge_bits) & 0xff, control >> (edge_bits + 8))
+  max((control >> edge_bits) & estimate_mask, control >> (edge_bits + estimate_bits))
 }
 
 // Whether a move and then the estimate stay within the limit, or two over it if that's in reach.
@@ -94,15 +116,34 @@ pub inline fn is_within(control: u32, trail: u32, reach: u32) -> Bool {
     == (1 + estimate(control) <= room_in(trail) - if estimate(control) > reach { 2 } else { 0 })
 
   own = estimate(control)
-  (if own > reach { own +% 2 } else { own }) < trail & 0xff
+  (if own > reach { own +% spare_room } else { own }) < trail & room_mask
 }
 
-// Above its low byte, a trail has a 1 and then a bit for each edge that had a sibling, which is 1
-// if the edge was passed over. Once it's full, it stays as it is.
+pub fn new_trail(limit: Int) -> u32 {
+  require 0 <= limit <= room_mask - spare_room
+  claim room_in(result) == limit + 2
+
+  no_choices + u32(limit + spare_room)
+}
+
+// Whether one more move keeps to the limit itself, and so isn't just a runner-up's.
+pub inline fn has_move_left(trail: u32) -> Bool {
+  claim result == (room_in(trail) > 2)
+
+  trail & room_mask > spare_room
+}
+
+// Notes the choice, if the edge has a sibling. A trail that's full stays as it is.
 pub inline fn after_choice(trail: u32, edge: u32, choice: u32) -> u32 {
   claim room_in(result) == room_in(trail)
 
-  if edge & ~trail & sibling_bit != 0 { trail +% (trail & ~0xff) +% (choice <<% 8) } else { trail }
+  // A full trail's leading 1 is in the same bit as an edge's sibling is, so one test covers both.
+  // Adding the choices to themselves moves them up by a bit, and leaves the room alone.
+  if edge & ~trail & sibling_bit != 0 {
+    trail +% (trail & ~room_mask) +% (choice <<% room_bits)
+  } else {
+    trail
+  }
 }
 
 pub inline fn after_move(trail: u32) -> u32 {
@@ -111,4 +152,11 @@ pub inline fn after_move(trail: u32) -> u32 {
   }
 
   trail -% 1
+}
+
+pub fn choice_count(trail: u32) -> Int { (trail >> room_bits).bit_width() - 1 }
+
+// Whether a choice passed over its edge, given how many of the trail's choices came after it.
+pub fn was_passed_over(trail: u32, choices_later: Int) -> Bool {
+  (trail >> (room_bits + choices_later)) & 1 == 1
 }

@@ -1,11 +1,7 @@
 // How a wide searcher packs a position, and a move to try from it, into a few 32-bit *columns*.
 //
-//     control  From the lowest bit: 16 for the move, which is an index into `edges`, and 8 for
-//              each view's estimate.
-//     trail    8 for two more than the moves that the limit leaves, and 24 for the choices that led
-//              here.
-//
-// The other columns hold the position itself, in one of two schemes.
+// The first two are the control and the trail (see counts). The others hold the position itself, in
+// one of two schemes.
 import ./board { Board, opposite }
 import ./counts
 import ./edges { max_edges, new_edge, with_first_after, with_sibling }
@@ -106,7 +102,7 @@ pub fn Layout.pack(self, tables: Tables, start: Start, limit: Int) -> List<u32> 
   first = start.views[0].estimate()
   second = if start.views.size > 1 { start.views[1].estimate() } else { 0 }
   control = counts.new_control(u16(@first_edges[start.route]), u8(first), u8(second))
-  var columns: List<u32> = [control, u32(256 + limit + 2)]
+  var columns: List<u32> = [control, counts.new_trail(limit)]
   for view in start.views {
     columns.append(match @scheme {
       :by_placement(scheme) => scheme.columns_for(view)

@@ -43,7 +43,7 @@ pub fn Searcher.new(
   reach: Int,
 ) -> Searcher {
   columns = packing.pack(tables, start, limit)
-  has_move = columns[control_column] & edge_mask != 0
+  has_move = counts.edge_number(columns[control_column]) != 0
   Searcher { stack: columns.map(number => [number]), depth: Int(has_move), reach: u32(reach) }
 }
 
@@ -199,7 +199,7 @@ inline fn find_edges(
 
   for row in 0..row_count {
     own = load(controls, row * lane_count)
-    numbers = row_of(lane => own[lane] & edge_mask)
+    numbers = row_of(lane => counts.edge_number(own[lane]))
     edges[row] = gather(packing.edges, numbers)
     prove every lane in 0..lane_count {
       numbers[lane] < edge_mask
@@ -315,7 +315,7 @@ inline fn move_on(
     if fates.at_goal != 0 {
       (trails, edges) = (load(columns[trail_column], row * lane_count), effects.edges[row])
       taken = row_of(lane => counts.after_choice(trails[lane], edges[lane], 0))
-      in_time = fates.at_goal & masks.bitmask_x16(lane => trails[lane] & 0xff > 2)
+      in_time = fates.at_goal & masks.bitmask_x16(lane => counts.has_move_left(trails[lane]))
       if in_time != 0 { return :found(pick(taken, lanes_in(in_time))[0]) }
       prove every lane in 0..lane_count {
         if has_lane(fates.at_goal, lane) { counts.room_in(trails[lane]) <= 2 }
@@ -476,14 +476,14 @@ pub fn follow(
   edit position: Position,
   edit moves: List<Tile>,
 ) -> State {
-  var route = start, choices_left = (trail >> 8).bit_width() - 1
+  var route = start, choices_left = counts.choice_count(trail)
   while moves.size < par {
     var open = List.filled_by(direction_count, direction => direction)
     open.retain(direction => allowed.after_move(route, direction) is not none)
     while open.size > 1 {
       if choices_left == 0 { return route }
       choices_left -= 1
-      if (trail >> (8 + choices_left)) & 1 == 0 { break }
+      if not counts.was_passed_over(trail, choices_left) { break }
       _ = open.remove(0)
     }
 
