@@ -72,7 +72,10 @@ pub inline fn Database.each_rise(self, board: Board, visit: fn([Cell], Member, I
     footprint = map.cells_of(shape)
     for order in 0..all.count {
       stance = Stance { shape, order: Order(order) }
-      before = Standing { stance, moves: 32 + @remainder(stance, goal) }
+
+      // The remainder is enough to tell a rise from a fall. But a fall from a remainder of 0 would
+      // go below no moves, so this adds a whole period, which leaves the entry the same.
+      before = Standing { stance, moves: entries.period + @remainder(stance, goal) }
       var cells = copy footprint, in_slot = [0; max_group_size]
       for member in 0..map.size {
         cells[member] = footprint[all.slot_of(stance.order, member)]
@@ -88,7 +91,7 @@ pub inline fn Database.each_rise(self, board: Board, visit: fn([Cell], Member, I
   }
 }
 
-// Returns the moves that the group needs, modulo 32.
+// Returns the moves that the group needs, modulo the period.
 inline fn Database.remainder(self, stance: Stance, goal: Shape) -> Size {
   2 * @entry(stance)
     + Int(@index.links.shapes.is_odd(stance.shape) != @index.links.shapes.is_odd(goal))
@@ -98,7 +101,7 @@ inline fn Database.entry(self, stance: Stance) -> entries.Entry {
   entries.get(@words, @index.number_of(stance))
 }
 
-// An entry only gives the moves modulo 32, so this counts the moves that lower it. That leads to
+// An entry only gives the remainder, so this counts the moves that lower it. That leads to
 // the goal, or else to a capped stance of the goal's shape, and an entry gives either one in full.
 fn Database.moves_from(self, start: Stance, goal: Shape) -> Size {
   // It never gives more than the entry stands for.
@@ -115,13 +118,16 @@ fn Database.moves_from(self, start: Stance, goal: Shape) -> Size {
     }
 
     remainder = @remainder(stance, goal)
+
+    // A remainder of 0 comes just after the highest one, so the period is added before the fall.
+    lower_entry = entries.for_moves(entries.period + remainder - 1)
     var lower: Stance? = none
     @index.each_neighbor(stance, next => {
       invariant if lower is some(found) {
-        @index.are_neighbors(stance, found) and @entry(found) == entries.for_moves(remainder + 31)
+        @index.are_neighbors(stance, found) and @entry(found) == lower_entry
       }
 
-      if @entry(next) == entries.for_moves(remainder + 31) { lower = next }
+      if @entry(next) == lower_entry { lower = next }
     })
 
     stance = lower else return steps + remainder

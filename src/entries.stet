@@ -9,6 +9,9 @@ pub const per_word = 8
 
 pub type Entry = Int where 0 <= it < 16
 
+// An entry starts again from 0 after this many moves, so it only gives the moves modulo this.
+pub const period = 32
+
 pub inline fn get(words: [u32], index: Size) -> Entry {
   require index / per_word < words.size
 
