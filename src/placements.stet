@@ -13,14 +13,15 @@ import ./layout { first_position_column, max_cells }
 import ./mirror
 import ./orders { GroupSize }
 import ./rows { Row, gather, lane_count, load, row_of }
+import ./spots { Spot }
 import ./start { View }
 import ./tables { Tables }
 
 const max_size = 4
 const cell_bits = 5
-const tiles_per_column = 6
+const cell_mask: u32 = (1 << cell_bits) - 1
 
-// The lowest bit of each tile's field in a column, and all but the highest.
+// The lowest bit of each of the six tiles' fields in a column, and all but the highest.
 const ones: u32 = 0x0210_8421
 const low_bits: u32 = 15 * ones
 
@@ -51,12 +52,10 @@ pub type Scheme {
   rises: List<u32>,              // By group, placement, member and direction.
 }
 
-data Spot { column: Size, shift: Size }
-
 // On a board with a mirror, the second estimate saves more than this scheme would.
 pub fn suits(board: Board, sizes: [GroupSize]) -> Bool {
   sizes.all(size => size <= max_size)
-    and arrange(sizes).all(spot => spot.column < max_columns)
+    and arrange(sizes) is not none
     and (sizes.all(size => size == 1) or mirror.all(board).is_empty())
 }
 
@@ -68,22 +67,14 @@ fn words_for(board: Board, size: Size) -> Size {
   (board.cell_count().pow(size) * placement_bits).ceil_div(32)
 }
 
-// Returns where each group's placement is.
-fn arrange(sizes: [GroupSize]) -> List<Spot> {
-  var used = List<Size>(), spots = List<Spot>()
-  for size in sizes {
-    column = used.find_where(tiles => tiles + size <= tiles_per_column) else used.size
-    used.grow_to(column + 1, 0)
-    spots.push(Spot { column, shift: cell_bits * used[column] })
-    used[column] += size
-  }
-
-  spots
+// Returns where each group's placement is, or none if they need too many columns.
+fn arrange(sizes: [GroupSize]) -> List<Spot>? {
+  spots.arrange(sizes.map(size => cell_bits * size), max_columns)
 }
 
 pub fn Scheme.new(board: Board, tables: Tables) -> Scheme {
   sizes = tables.groups.map(group => GroupSize(group.members.size))
-  starts = arrange(sizes)
+  starts = arrange(sizes) else panic("the scheme suits the groups")
   var bounds: List<Int> = [0]
   for size in sizes {
     bounds.push(bounds[bounds.size - 1] + words_for(board, size))
@@ -98,7 +89,7 @@ pub fn Scheme.new(board: Board, tables: Tables) -> Scheme {
 
   form = Form.all.first_where(each => starts.all(spot => spot.column < each.columns))
   var scheme = Scheme {
-    form: form else panic("the scheme suits the groups"),
+    form: form else panic("the last form has the most columns"),
     cell_count: u32(board.cell_count()),
     spots: List.filled(board.cell_count(), none),
     rises,
@@ -106,14 +97,14 @@ pub fn Scheme.new(board: Board, tables: Tables) -> Scheme {
 
   for group, start in starts {
     for member, tile in tables.groups[group].members {
-      spot = Spot { ..start, shift: start.shift + cell_bits * member }
+      spot = Spot { ..start, shift: start.shift + u32(cell_bits * member), mask: cell_mask }
       highest_bit = spot.shift + cell_bits - 1
       scheme.spots[tile] = spot
       scheme.used_fields[spot.column] |= u32(1) << highest_bit
 
       mark = highest_bit - spot.column
-      scheme.shifts[mark] = u32(start.shift)
-      scheme.masks[mark] = (u32(1) << (cell_bits * sizes[group])) - 1
+      scheme.shifts[mark] = start.shift
+      scheme.masks[mark] = start.mask
       scheme.first_bits[mark] = u32(32 * bounds[group] + direction_count * member)
     }
   }

@@ -1,4 +1,4 @@
-// Where a wide searcher keeps a field for each group, among the bits of its columns.
+// Where a wide searcher keeps a field for each group or tile, among the bits of its columns.
 import ./batch { Column }
 import ./rows { Lane, Row, load, pick, row_of }
 
