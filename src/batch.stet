@@ -9,8 +9,8 @@ pub type Rows = [Row; max_rows]
 
 pub const no_rows: Rows = [rows.zeros; max_rows]
 
-// Each move may give way to two, and a whole row can be stored at any place.
-pub type Place = Int where 0 <= it <= 2 * batch_size
+// Each move may give way to two, and a whole row can be stored at any offset.
+pub type Offset = Int where 0 <= it <= 2 * batch_size
 pub type Column = [u32; 2 * batch_size + lane_count]
 
 pub fn columns(count: Size) -> List<Column> { List.filled(count, [0; 2 * batch_size + lane_count]) }

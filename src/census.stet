@@ -29,7 +29,7 @@ const slots_each = 2
 // Returns how many positions a census can list in this much memory. Those that it keeps are copied
 // at the end, so each needs room twice.
 pub fn room_in(board: Board, memory: Int) -> Size {
-  if board.cell_count() > roster.max_cells { return 0 }
+  if board.cell_count() > roster.max_packed_cells { return 0 }
   min(memory / (2 * bytes_each(board) + 4 * slots_each), max_positions)
 }
 

@@ -9,7 +9,7 @@ pub type Outcome = paused | exhausted | found
 pub data Turn { visited: Int, outcome: Outcome, runner_up: u32? = none }
 
 // The searcher is the one that found the goal.
-pub type Ending<S> = found(S) | exhausted(runner_up: u32?) | ran_out
+pub type PassEnding<S> = found(S) | exhausted(runner_up: u32?) | ran_out
 
 const max_size = 32
 
@@ -28,7 +28,7 @@ pub inline fn run_pass<S: Owned + Copy>(
   take_turn: pure fn(edit S, Int, Bool) -> Turn,
   spare_work: fn(S) -> Int?,
   split: fn(edit S) -> S,
-) -> Ending<S> {
+) -> PassEnding<S> {
   var crew: List<(S, Turn)> = [(first, Turn { visited: 0, outcome: :paused })]
   var runner_up: u32? = none
   while visited < allowance {
@@ -58,7 +58,7 @@ pub inline fn run_pass<S: Owned + Copy>(
   :ran_out
 }
 
-pub fn Ending.map<S, T: Owned>(self, convert: fn(S) -> T) -> Ending<T> {
+pub fn PassEnding.map<S, T: Owned>(self, convert: fn(S) -> T) -> PassEnding<T> {
   match self {
     :found(searcher) => :found(convert(searcher))
     :exhausted(runner_up) => :exhausted(runner_up)

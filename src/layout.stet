@@ -20,7 +20,7 @@ pub const first_position_column = 2
 // A searcher's counts fit in a byte with this limit, even while a runner-up is retraced.
 pub const max_limit = 250
 
-pub const max_cells = 32
+pub const max_wide_cells = 32
 
 pub type Scheme = by_placement(placements.Scheme) | by_stance(stances.Scheme)
 
@@ -33,7 +33,7 @@ pub type Layout {
 
 // Returns the size of the part that grows with the groups.
 pub fn bytes_for(board: Board, sizes: [GroupSize]) -> Int {
-  if board.cell_count() > max_cells { return 0 }
+  if board.cell_count() > max_wide_cells { return 0 }
   if placements.suits(board, sizes) { return placements.bytes_for(board, sizes) }
   Set.of(sizes).keys().sum(size => stances.bytes_for(size))
 }
@@ -46,7 +46,7 @@ pub fn find(
   tables: Tables,
   forms: [stances.Form] = stances.Form.all,
 ) -> Layout? {
-  if board.cell_count() > max_cells { return none }
+  if board.cell_count() > max_wide_cells { return none }
 
   (first_edges, edges) = try find_edges(board, allowed)
   if placements.suits(board, tables.groups.map(group => GroupSize(group.members.size))) {

@@ -207,7 +207,7 @@ fn worse(a: Exit, b: Exit) -> Exit {
 
 fn make(input: Puzzle, routes: Routes, plans: [Plan], order: Order) -> Exit {
   print(puzzle.draw(input.board, input.board.goal()))
-  var endings = List<maker.Ending>()
+  var endings = List<maker.ParEnding>()
   maker.make(input, routes, plans, order, (haul, ending) => {
     for scramble in haul.sorted(input.board) {
       print("\n{wording.for_made(input.board, scramble, haul.solutions[scramble])}")

@@ -21,7 +21,7 @@ pub type Count = Int where 1 <= it <= 10_000, "has to be from 1 to 10,000"
 // The seed is a number's digits, of which there may be more than an Int has.
 pub data Order { pars: List<Size>, count: Count, seed: Text, allowance: Allowance, memory: Int }
 
-pub type Ending = all_made | no_more | ran_out
+pub type ParEnding = all_made | no_more | ran_out
 
 // Reads a list such as "20,40,60".
 pub fn read_pars(text: Str) -> List<Size>? {
@@ -46,7 +46,7 @@ pub fn make<E>(
   routes: Routes,
   plans: [Plan],
   order: Order,
-  report: fn(Haul, Ending) fails E,
+  report: fn(Haul, ParEnding) fails E,
 ) {
   mirrors = mirror.all(input.board)
   in_file = Set.of(input.scrambles.map(scramble => scramble.position))
@@ -113,7 +113,7 @@ fn Job.new(take haul: Haul, order: Order, file_hash: u64, listed: Census) -> Job
 fn Job.is_done(self) -> Bool { @haul.solutions.size >= @order.count }
 
 // Returns none if the budget is spent first.
-fn Job.work(edit self, listed: Census, guide: Guide, edit budget: Int) -> Ending? {
+fn Job.work(edit self, listed: Census, guide: Guide, edit budget: Int) -> ParEnding? {
   // It only says that there are no more if every scramble of that par is a repeat.
   claim if result == :no_more {
     every scramble: Position {
@@ -132,7 +132,7 @@ const first_quota_per_move = 1000
 
 // Each climb starts afresh from the goal, so the scrambles are unrelated. One that's unlucky is
 // dropped at its quota, which doubles whenever most of a lot need more.
-fn Job.climb(edit self, guide: Guide, edit budget: Int) -> Ending? {
+fn Job.climb(edit self, guide: Guide, edit budget: Int) -> ParEnding? {
   claim result != :no_more
   claim if result == :ran_out { @fruitless >= @order.allowance }
 

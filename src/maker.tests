@@ -5,7 +5,7 @@ import ./board { Board, Tile }
 import ./model { grid, light_effort, random_board, repeats_of, scrambled, true_pars }
 import ./puzzle { Scramble }
 
-data Made { par: Size, solutions: Map<Position, List<Tile>>, ending: Ending }
+data Made { par: Size, solutions: Map<Position, List<Tile>>, ending: ParEnding }
 
 fn order_of(pars: List<Size>, count: Count, allowance: Allowance, memory: Int = 1 << 20) -> Order {
   Order { pars, count, seed: "1", allowance, memory }

@@ -19,12 +19,12 @@ pub fn block_count(size: GroupSize) -> Size {
 }
 
 // Where an order's bit is. The bits of one third are four apart, just as their entries are.
-pub data Spot { block: Size, family: Size, bit: Int }
+pub data Address { block: Size, family: Size, bit: Int }
 
-pub fn spot_for(order: Order, size: GroupSize) -> Spot {
+pub fn address_of(order: Order, size: GroupSize) -> Address {
   (word, families) = (Int(order) / entries.per_word, orders.block_families(size))
   bit = word / families % 3 + 4 * (Int(order) % entries.per_word)
-  Spot { block: word / families / 3, family: word % families, bit }
+  Address { block: word / families / 3, family: word % families, bit }
 }
 
 // Returns the family that a lane has. The spare lanes of a small block repeat its last.
@@ -33,10 +33,10 @@ fn family_in(size: GroupSize, row: Int, lane: Int) -> Size {
 }
 
 // Returns the set of a block's orders that has just this one.
-pub fn only<n>(spot: Spot, size: GroupSize) -> [Row; n] {
+pub fn only<n>(address: Address, size: GroupSize) -> [Row; n] {
   var set = [rows.zeros; n]
   for row in 0..n {
-    set[row] = row_of(lane => u32(family_in(size, row, lane) == spot.family) << spot.bit)
+    set[row] = row_of(lane => u32(family_in(size, row, lane) == address.family) << address.bit)
   }
 
   set
@@ -77,7 +77,7 @@ pub fn Networks.new<n>(all: Orders, size: GroupSize) -> Networks<n> {
 
   Networks {
     all: parallel.map(after, own => Network<n>.new(own, size)),
-    source_blocks: after.map(own => u8(spot_for(own[0], size).block)),
+    source_blocks: after.map(own => u8(address_of(own[0], size).block)),
   }
 }
 
@@ -90,7 +90,7 @@ fn Network.new<n>(after: [Order], size: GroupSize) -> Network<n> {
       for third in 0..3 {
         word = third * orders.block_families(size) + family_in(size, row, lane)
         for low in 0..entries.per_word {
-          source = spot_for(after[word * entries.per_word + low], size)
+          source = address_of(after[word * entries.per_word + low], size)
           network.sources[row][lane] = u32(
             source.family + if source.family < lane_count { 0 } else { lane_count - second_row }
           )

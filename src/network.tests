@@ -1,7 +1,7 @@
-// Returns a set of a block's orders, given each one's spot.
-fn set_of<n>(spots: [Spot], has: fn(Size) -> Bool, size: GroupSize) -> [Row; n] {
+// Returns a set of a block's orders, given each one's address.
+fn set_of<n>(addresses: [Address], has: fn(Size) -> Bool, size: GroupSize) -> [Row; n] {
   var by_family = [u32(0); max_block_families], set = [rows.zeros; n]
-  for at, spot in spots { by_family[spot.family] |= u32(has(at)) << spot.bit }
+  for at, address in addresses { by_family[address.family] |= u32(has(at)) << address.bit }
   for row in 0..n {
     set[row] = row_of(lane => by_family[family_in(size, row, lane)])
   }
@@ -15,14 +15,14 @@ fn expect_taken_back<n>(size: GroupSize) {
   all = Orders.new(size)
   (networks, blocks) = (Networks<n>.new(all, size), block_count(size))
   block_size = all.count / blocks
-  spots = List.filled_by(block_size, at => spot_for(Order(at), size))
-  sources = List.filled_by(10, bit => set_of<n>(spots, at => ((at + 1) >> bit) & 1 == 1, size))
+  addresses = List.filled_by(block_size, at => address_of(Order(at), size))
+  sources = List.filled_by(10, bit => set_of<n>(addresses, at => ((at + 1) >> bit) & 1 == 1, size))
   for number, network in networks.all {
     (move, block) = (number / blocks, number % blocks)
     after = all.after_move(move / size, move % size)[block * block_size..(block + 1) * block_size]
     expect after.all(order => order / block_size == networks.source_blocks[number])
     for bit, source in sources {
-      before = set_of<n>(spots, at => ((after[at] % block_size + 1) >> bit) & 1 == 1, size)
+      before = set_of<n>(addresses, at => ((after[at] % block_size + 1) >> bit) & 1 == 1, size)
       for row in 0..n { expect network.take_back(source, row) == before[row] }
     }
   }
@@ -37,14 +37,14 @@ test "a network takes back every move of every order" {
 test "a set of one order has just that order's bit" {
   size = each(4..=8)
   block_size = orders.count_for(size) / block_count(size)
-  spots = List.filled_by(block_size, at => spot_for(Order(at), size))
+  addresses = List.filled_by(block_size, at => address_of(Order(at), size))
   for order in 0..orders.count_for(size) by 7 {
-    (spot, place) = (spot_for(Order(order), size), order % block_size)
-    expect spot == Spot { ..spots[place], block: order / block_size }
+    (address, place) = (address_of(Order(order), size), order % block_size)
+    expect address == Address { ..addresses[place], block: order / block_size }
     if rows_for(size) == 1 {
-      expect only<1>(spot, size) == set_of<1>(spots, at => at == place, size)
+      expect only<1>(address, size) == set_of<1>(addresses, at => at == place, size)
     } else {
-      expect only<2>(spot, size) == set_of<2>(spots, at => at == place, size)
+      expect only<2>(address, size) == set_of<2>(addresses, at => at == place, size)
     }
   }
 }

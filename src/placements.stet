@@ -9,7 +9,7 @@ import ./board { Board, Cell, direction_count }
 import ./counts
 import ./database { Database }
 import ./edges { direction_of, from_cell, gap_cell }
-import ./layout { first_position_column, max_cells }
+import ./layout { first_position_column, max_wide_cells }
 import ./mirror
 import ./orders { GroupSize }
 import ./rows { Row, gather, lane_count, load, row_of }
@@ -130,11 +130,11 @@ pub fn Scheme.columns_for(self, view: View) -> List<u32> {
   columns
 }
 
-const in_every_field: [u32; max_cells] = each_cell_repeated()
+const in_every_field: [u32; max_wide_cells] = each_cell_repeated()
 
-fn each_cell_repeated() -> [u32; max_cells] {
-  var words = [u32(0); max_cells]
-  for cell in 0..max_cells { words[cell] = u32(cell) * ones }
+fn each_cell_repeated() -> [u32; max_wide_cells] {
+  var words = [u32(0); max_wide_cells]
+  for cell in 0..max_wide_cells { words[cell] = u32(cell) * ones }
   words
 }
 
@@ -196,7 +196,7 @@ inline fn Scheme.bits_for(self, words: Row, marks: Row, edges: Row) -> Row {
 
 // The cells are digits in base 32. This makes the number of cells their base, a pair at a time.
 inline fn placement_for(cells: u32, base: u32) -> u32 {
-  claim if base <= max_cells and cells < 1 << (cell_bits * max_size) {
+  claim if base <= max_wide_cells and cells < 1 << (cell_bits * max_size) {
     result
       == cells % 32
         + base * (cells / 32 % 32 + base * (cells / 1024 % 32 + base * (cells / 32_768)))

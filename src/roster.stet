@@ -1,7 +1,7 @@
 // Positions that are kept end to end, so that their memory is known and is all given back at once.
 import ./board { Position, Tile }
 
-pub const max_cells = 1 << 16
+pub const max_packed_cells = 1 << 16
 
 pub type Roster {
   pub readonly width: Size,

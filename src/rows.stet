@@ -20,9 +20,9 @@ pub inline fn load(numbers: [u32], at: Size) -> Row {
 
 pub inline fn store(edit numbers: [u32], at: Size, row: Row) {
   claim numbers.size == (old numbers).size and at + lane_count <= numbers.size
-  claim every place in 0..numbers.size {
-    numbers[place]
-      == if at <= place < at + lane_count { row[place - at] } else { (old numbers)[place] }
+  claim every offset in 0..numbers.size {
+    numbers[offset]
+      == if at <= offset < at + lane_count { row[offset - at] } else { (old numbers)[offset] }
   }
 
   edit part = numbers[at..at + lane_count]

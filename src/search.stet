@@ -21,9 +21,9 @@ import ./wide
 pub type Allowance = Int where it >= 1, "has to be at least 1"
 
 // A search can't tell that a scramble is impossible, so that isn't one of its endings.
-pub type Ending = found(List<Tile>) | ran_out(at_least: Size)
+pub type SearchEnding = found(List<Tile>) | ran_out(at_least: Size)
 
-pub data Report { ending: Ending, visited: Int }
+pub data Report { ending: SearchEnding, visited: Int }
 
 // All that a search reads.
 pub data Guide {
@@ -110,7 +110,8 @@ fn Guide.start_at(self, position: Position, route: State? = none) -> Start {
   Start.new(@board, @tables, @mirror(), position, route)
 }
 
-data Pass { ending: crew.Ending<List<Tile>>, visited: Int }  // The count includes earlier passes.
+// The count includes earlier passes.
+data Pass { ending: crew.PassEnding<List<Tile>>, visited: Int }
 
 // It looks for a runner-up where the estimate is at most `reach`.
 fn Guide.run_pass(

@@ -8,7 +8,7 @@
 //
 // If there's a mirror, the position's image is a second *view*, with planes and stances of its own.
 import ./board { Board }
-import ./layout { max_cells }
+import ./layout { max_wide_cells }
 import ./mirror { Mirror }
 import ./orders { max_group_size }
 import ./rows { Row, lane_count }
@@ -60,7 +60,7 @@ pub table Form   | planes: Size | stances: Size | is_split: Bool {
 
 // What a view makes of an edge's cells and direction. A twin sees them through its symmetry too.
 pub data Geometry {
-  cell_bits: [u32; max_cells] = [0; max_cells],
+  cell_bits: [u32; max_wide_cells] = [0; max_wide_cells],
   directions: Row = rows.zeros,  // By group: two bits for each.
 
   // By group and cell: the cells that come before it. With no twins it's empty, as they're just the
@@ -79,7 +79,7 @@ fn Geometry.new(board: Board, tables: Tables, view: Symmetry) -> Geometry {
 
   has_twins = tables.groups.any(group => group.twin is not none)
   if has_twins {
-    geometry.earlier = List.filled(tables.groups.size * max_cells, 0)
+    geometry.earlier = List.filled(tables.groups.size * max_wide_cells, 0)
   }
 
   for at, group in tables.groups {
@@ -91,7 +91,8 @@ fn Geometry.new(board: Board, tables: Tables, view: Symmetry) -> Geometry {
     if not has_twins { continue }
     for cell, image in view.cells {
       for other in view.cells {
-        geometry.earlier[at * max_cells + cell] |= u32(own.cells[other] < own.cells[image]) << other
+        geometry.earlier[at * max_wide_cells + cell] |= u32(own.cells[other] < own.cells[image])
+          << other
       }
     }
   }

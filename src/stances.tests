@@ -63,6 +63,6 @@ test "no limit up to 16 GiB leads to groups that can only be searched slowly" {
 
 test "nor does it on a random board of any size that a wide searcher takes" {
   set_time_limit(120s)
-  cell_count = each(2..=max_cells)
+  cell_count = each(2..=max_wide_cells)
   expect slow_sizes(random_board(cell_count, cell_count, side: 7), 16 << 30) == []
 }

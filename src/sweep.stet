@@ -77,8 +77,8 @@ fn fill_with<n>(
   sweep_count = highest_floor(floors) + max_over_floor
 
   var reached = List.filled(map.count * blocks, [rows.zeros; n])
-  spot = network.spot_for(goal_order, map.size)
-  reached[goal * blocks + spot.block] = network.only<n>(spot, map.size)
+  address = network.address_of(goal_order, map.size)
+  reached[goal * blocks + address.block] = network.only<n>(address, map.size)
 
   networks = Networks<n>.new(all, map.size)
   spec var history: List<State<n>> = [State { blocks, width, floors, sets: reached, words }]

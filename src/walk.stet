@@ -10,7 +10,7 @@ import ./routes { State }
 import ./search { Guide }
 
 // The lines that are followed at once hold this many cells in all, which takes about a MiB.
-const max_cells = 1 << 14
+const cells_in_all_lines = 1 << 14
 
 // A point of the estimate is worth this much in a score, and luck adds the rest.
 const point = 256
@@ -20,7 +20,7 @@ pub type Style { width: Size, luck: Int }
 
 // A move that falls is two points behind one that rises, so it's seldom ahead.
 pub fn Style.guided(board: Board, width: Size) -> Style {
-  Style { width: min(width, max_cells.ceil_div(board.cell_count())), luck: 5 * point / 2 }
+  Style { width: min(width, cells_in_all_lines.ceil_div(board.cell_count())), luck: 5 * point / 2 }
 }
 
 // This reaches the positions that the tables think little of.

@@ -384,9 +384,9 @@ inline fn write_row(
   effects: Effects,
   row: Size,
   fates: Fates,
-  end: batch.Place,
+  end: batch.Offset,
   edit next: [Column],
-) -> batch.Place {
+) -> batch.Offset {
   proved require next.size == columns.size
     and columns.size >= first_position_column
     and row < batch.max_rows
@@ -398,7 +398,7 @@ inline fn write_row(
 
   (at, edges, steps) = (row * lane_count, effects.edges[row], effects.steps[row])
   (controls, trails) = (load(columns[control_column], at), load(columns[trail_column], at))
-  first_sibling = batch.Place(end + fates.has_child.count_ones())
+  first_sibling = batch.Offset(end + fates.has_child.count_ones())
   targets = Targets {
     first_child: end,
     children: lanes_in(fates.has_child),
@@ -447,15 +447,20 @@ inline fn write_row(
     prove is_written(columns, effects, row, fates, column, before[column], end, next[column])
   }
 
-  batch.Place(first_sibling + fates.has_next.count_ones())
+  batch.Offset(first_sibling + fates.has_next.count_ones())
 }
 
 // Where a row's children and siblings go, and the lanes that they come from.
-data Targets { first_child: batch.Place, children: Row, first_sibling: batch.Place, siblings: Row }
+data Targets {
+  first_child: batch.Offset,
+  children: Row,
+  first_sibling: batch.Offset,
+  siblings: Row,
+}
 
 inline fn Targets.put(self, edit column: Column, children: Row, siblings: Row) {
   proved require @first_child <= @first_sibling <= @first_child + lane_count
-  claim every place in 0..@first_child { column[place] == (old column)[place] }
+  claim every offset in 0..@first_child { column[offset] == (old column)[offset] }
   claim every at in 0..@first_sibling - @first_child {
     column[@first_child + at] == children[@children[at] & 15]
   }

@@ -1,7 +1,7 @@
 // The text that the command prints.
 import ./board { Board, Position, Tile }
 import ./haul { Haul }
-import ./maker { Ending }
+import ./maker { ParEnding }
 import ./plan { Misfit, Plan }
 import ./puzzle { Scramble }
 import ./ruling { Ruling }
@@ -37,7 +37,7 @@ pub fn for_made(board: Board, scramble: Position, solution: [Tile]) -> Text {
   "// par {solution.size}: slide {for_tiles(board, solution)}\n{puzzle.draw(board, scramble)}"
 }
 
-pub fn for_shortfall(haul: Haul, count: Size, ending: Ending) -> Text? {
+pub fn for_shortfall(haul: Haul, count: Size, ending: ParEnding) -> Text? {
   reason = match ending {
     :all_made => return none
     :no_more => "and there are no more"

@@ -62,7 +62,7 @@ spec fn PathsHome.are_loops(self, board: Board, loops: [List<Cell>]) -> Bool {
 }
 
 spec fn are_rooms(loops: [List<Cell>], rooms: [Cell]) -> Bool {
-  rooms.size <= max_cells and every cells in loops {
+  rooms.size <= max_list_size and every cells in loops {
     is_loop(cells, rooms.size) and every cell in cells { rooms[cell] == rooms[cells[0]] }
   }
 }
@@ -85,12 +85,12 @@ spec fn is_some_turn(position: [Tile], cells: [Cell]) -> Bool {
 }
 
 // No list is longer than this when the program runs.
-const max_cells = 1 << 56
+const max_list_size = 1 << 56
 
 spec fn just_room(position: [Tile], rooms: [Cell], room: Cell) -> [Tile] {
   claim result.size == position.size
   claim every cell, tile in position {
-    if cell < max_cells {
+    if cell < max_list_size {
       result[cell] == if rooms.get(cell) == room { tile } else { cell }
     }
   }
@@ -102,7 +102,7 @@ spec fn just_room(position: [Tile], rooms: [Cell], room: Cell) -> [Tile] {
 }
 
 spec fn is_in_rooms(position: [Tile], rooms: [Cell]) -> Bool {
-  position.size == rooms.size <= max_cells
+  position.size == rooms.size <= max_list_size
     and is_shuffle(position)
     and every cell, tile in position { rooms[tile] == rooms[cell] }
 }

@@ -58,9 +58,15 @@ spec fn sibling_word(columns: [Column], effects: Effects, column: Int, at: Int) 
   if column == trail_column { counts.after_choice(word, edge, 1) } else { word }
 }
 
-spec fn is_child(columns: [Column], effects: Effects, at: Int, next: [Column], place: Int) -> Bool {
+spec fn is_child(
+  columns: [Column],
+  effects: Effects,
+  at: Int,
+  next: [Column],
+  offset: Int,
+) -> Bool {
   every column in 0..columns.size {
-    word_in(next, column, place) == child_word(columns, effects, column, at)
+    word_in(next, column, offset) == child_word(columns, effects, column, at)
   }
 }
 
@@ -69,10 +75,10 @@ spec fn is_sibling(
   effects: Effects,
   at: Int,
   next: [Column],
-  place: Int,
+  offset: Int,
 ) -> Bool {
   every column in 0..columns.size {
-    word_in(next, column, place) == sibling_word(columns, effects, column, at)
+    word_in(next, column, offset) == sibling_word(columns, effects, column, at)
   }
 }
 
@@ -96,12 +102,12 @@ spec fn is_handed_on(
 ) -> Bool {
   (edge, estimate) = (lane_of(effects.edges, at), estimate_after(columns, effects, at))
   (if edge & sibling_bit != 0 {
-    any place in 0..end { is_sibling(columns, effects, at, next, place) }
+    any offset in 0..end { is_sibling(columns, effects, at, next, offset) }
   })
     and if 1 + estimate <= moves_left(columns, at) {
       estimate > 0
         and (edge & edge_mask == 0
-          or any place in 0..end { is_child(columns, effects, at, next, place) })
+          or any offset in 0..end { is_child(columns, effects, at, next, offset) })
     }
 }
 
@@ -147,14 +153,14 @@ spec fn is_written(
   fates: Fates,
   column: Int,
   before: Column,
-  start: batch.Place,
+  start: batch.Offset,
   after: Column,
 ) -> Bool {
   opaque
 
   children = fates.has_child.count_ones()
   start + children <= 2 * batch_size
-    and (every place in 0..start { after[place] == before[place] })
+    and (every offset in 0..start { after[offset] == before[offset] })
     and (every rank in 0..children {
       after[start + rank]
         == child_word(columns, effects, column, move_in(row, fates.has_child, rank))
@@ -173,7 +179,7 @@ spec fn has_done_row(
   row: Int,
   fates: Fates,
   before: [Column],
-  start: batch.Place,
+  start: batch.Offset,
   next: [Column],
   end: Int,
 ) -> Bool {
@@ -196,7 +202,7 @@ proof fn row_stays_in_range(
   row: Int,
   fates: Fates,
   before: [Column],
-  start: batch.Place,
+  start: batch.Offset,
   next: [Column],
   end: Int,
 ) {
@@ -219,13 +225,13 @@ proof fn row_stays_in_range(
     controls,
   )
   prove is_written(columns, effects, row, fates, trail_column, before[trail_column], start, trails)
-  prove every place in 0..start { counts.are_in_range(controls[place], trails[place]) }
-  prove every place in start..middle { counts.are_in_range(controls[place], trails[place]) } by {
-    at = move_in(row, fates.has_child, place - start)
+  prove every offset in 0..start { counts.are_in_range(controls[offset], trails[offset]) }
+  prove every offset in start..middle { counts.are_in_range(controls[offset], trails[offset]) } by {
+    at = move_in(row, fates.has_child, offset - start)
     prove has_lane(fates.has_child, at - row * lane_count)
   }
 
-  prove every place in middle..end { counts.are_in_range(controls[place], trails[place]) }
+  prove every offset in middle..end { counts.are_in_range(controls[offset], trails[offset]) }
 }
 
 proof fn stays_handed_on(
@@ -239,8 +245,8 @@ proof fn stays_handed_on(
 ) {
   require is_handed_on(columns, effects, at, before, start), start <= end
   require every column in 0..columns.size {
-    every place in 0..start {
-      word_in(next, column, place) == word_in(before, column, place)
+    every offset in 0..start {
+      word_in(next, column, offset) == word_in(before, column, offset)
     }
   }
 
@@ -254,7 +260,7 @@ proof fn lane_is_handed_on(
   row: Int,
   fates: Fates,
   before: [Column],
-  start: batch.Place,
+  start: batch.Offset,
   next: [Column],
   end: Int,
   lane: rows.Lane,
@@ -288,7 +294,7 @@ proof fn row_is_handed_on(
   row: Int,
   fates: Fates,
   before: [Column],
-  start: batch.Place,
+  start: batch.Offset,
   next: [Column],
   end: Int,
 ) {
