@@ -169,8 +169,8 @@ The proofs go by the rule of the puzzle in src/board.stet, `is_solved_by`, and w
 - **No solution is shorter than a par or a lower bound, if two things hold that are only tested** (`solve`, `shortest`, `is_thorough`). One is that no table overstates the moves that its group needs. The other is that a *pass*, which is the search at one limit, never finishes without a solution when that limit is the par. Every par rests on these two, except one that `--make` picks from its list.
 - **A note never gives moves that don't solve its scramble, or makes a true par or lower bound untrue** (`with_note`). It changes no count, and no answer of a search that finished. Once accepted, it gives the range or the par as described above. It's picked out for a warning just if its search ran out and it wasn't accepted. Finding each scramble's note, reading it, accepting every good one and printing the warning are only tested.
 - **A comparison gives each scramble the answer of one of its groupings,** before any note is used (`best_of`). It only says that the allowance ran out if they all did, and then gives the highest bound. That it picks the search with the fewest visits is only tested.
-- **A scramble that's made has just the par that was asked for** (`Census.fill`, `to_par`). For one that's found by walking, that rests on the two things above, and putting it in the pack is only tested.
-- **A par is only said to have no more if every scramble of that par is a repeat,** on any board and with any limits (`Job.work`, `Census.fill`). Finding a scramble's flips and turns, and passing on the file's scrambles, are only tested.
+- **A scramble that's made has just the par that was asked for** (`PositionList.fill`, `to_par`). For one that's found by walking, that rests on the two things above, and putting it in the pack is only tested.
+- **A par is only said to have no more if every scramble of that par is a repeat,** on any board and with any limits (`Job.work`, `PositionList.fill`). Finding a scramble's flips and turns, and passing on the file's scrambles, are only tested.
 - **A grouping is refused if the memory that's worked out for it is over the limit** (`Plan.new`). That the tables really keep to that figure, and that a grouping that fits is accepted, are only tested.
 
 **Proved of the tables and the search**
@@ -233,7 +233,7 @@ The proofs rely on these, and the program stops if one fails.
 | solver | Gives the verdicts, for a pack's scrambles side by side, applies their notes and picks out the wrong ones |
 | shortcut | Tries small tables before large ones are built |
 | maker, haul | Make a pack par by par, and keep repeats out of it |
-| census, roster | List every position up to a par |
+| position_list, packed_positions | List every position up to a par |
 | climb, walk | Find a scramble of a par that isn't listed |
 | main, wording | The command line and the output |
 | proofs/ | The longer proofs, each a part of the module that it's about |

@@ -3,7 +3,7 @@ import fnv
 import parallel
 import random { Rng }
 import ./board { Position }
-import ./census { Census }
+import ./position_list { PositionList }
 import ./climb { Climb }
 import ./digits
 import ./haul { Haul }
@@ -53,8 +53,8 @@ pub fn make<E>(
   file_hash = hash_of(in_file)
 
   // The list may be in vain, so it leaves half of the allowance for climbing.
-  room = min(census.room_in(input.board, order.memory - plans[0].bytes), order.allowance / 2)
-  listed = Census.new(input.board, order.pars, room)
+  room = min(position_list.room_in(input.board, order.memory - plans[0].bytes), order.allowance / 2)
+  listed = PositionList.new(input.board, order.pars, room)
   var done = 0, job = Job.new(Haul.new(mirrors, in_file, order.pars[0]), order, file_hash, listed)
   for stage in stages(plans, order.memory - listed.bytes(), order.allowance) {
     // One stage's tables are dropped before the next are built.
@@ -105,7 +105,7 @@ type Job {
   fruitless: Int,  // The positions that have been visited since the last new scramble.
 }
 
-fn Job.new(take haul: Haul, order: Order, file_hash: u64, listed: Census) -> Job {
+fn Job.new(take haul: Haul, order: Order, file_hash: u64, listed: PositionList) -> Job {
   rng = random.new(fnv.hash_64("{order.seed} {haul.par} {file_hash}"))
   Job { order, haul, rng, fruitless: listed.visited }
 }
@@ -113,11 +113,11 @@ fn Job.new(take haul: Haul, order: Order, file_hash: u64, listed: Census) -> Job
 fn Job.is_done(self) -> Bool { @haul.solutions.size >= @order.count }
 
 // Returns none if the budget is spent first.
-fn Job.work(edit self, listed: Census, guide: Guide, edit budget: Int) -> ParEnding? {
+fn Job.work(edit self, listed: PositionList, guide: Guide, edit budget: Int) -> ParEnding? {
   // It only says that there are no more if every scramble of that par is a repeat.
   claim if result == :no_more {
     every scramble: Position {
-      if census.has_par(listed.board, scramble, @haul.par) { @haul.has_repeat_of(scramble) }
+      if position_list.has_par(listed.board, scramble, @haul.par) { @haul.has_repeat_of(scramble) }
     }
   }
 

@@ -4,7 +4,7 @@ import ./mirror
 import ./model { board_of, grid, random_board, repeats_of, true_pars }
 
 fn drawn(
-  listed: Census,
+  listed: PositionList,
   in_file: Set<Position>,
   par: Size,
   count: Size,
@@ -29,7 +29,7 @@ test "it gives as many new scrambles of a par as are wanted, or else all of them
   pars = true_pars(board)
   var rng = random.new(seed)
   in_file = Set.of(rng.sample(pars.keys(), rng.below(pars.size)))
-  made = drawn(Census.new(board, [par], 3000), in_file, par, count, seed)
+  made = drawn(PositionList.new(board, [par], 3000), in_file, par, count, seed)
 
   var used = Set.of(in_file.keys().flat_map(scramble => repeats_of(board, scramble).keys()))
   for scramble in made {
@@ -46,20 +46,20 @@ test "it covers just the pars that it has room for, and only keeps what they nee
   (pars, room) = (true_pars(board), each(0, 1, 2, 3, 5, 6, 100, 359, 360))
   within = List.filled_by(24, par => pars.count((_, own) => own <= par))
   for par in 1..24 {
-    listed = Census.new(board, [par, 1000, 1], room)
+    listed = PositionList.new(board, [par, 1000, 1], room)
     expect listed.covers(par) == (within[par] <= room) and listed.visited == room
     if listed.covers(par) and not listed.covers(1000) {
       expect listed.positions.size == within[par]
     }
   }
 
-  expect Census.new(board, [1000], 359).bytes() == 0
-  expect Census.new(board, [2], 360).visited == within[2]
+  expect PositionList.new(board, [1000], 359).bytes() == 0
+  expect PositionList.new(board, [2], 360).visited == within[2]
 }
 
 test "each scramble of a par is about as likely as another" {
   board = grid(2, 3)
-  listed = Census.new(board, [6], 360)
+  listed = PositionList.new(board, [6], 360)
   var counts = Map<Position, Int>()
   for seed in 0..1000 { counts.increment(drawn(listed, Set(), 6, 1, seed)[0]) }
   expect counts.size == 10 and counts.all((_, count) => 65 <= count <= 135)
@@ -67,7 +67,7 @@ test "each scramble of a par is about as likely as another" {
 
 test "no scramble is favored, even when most of those that are left are wanted" {
   board = grid(2, 3)
-  listed = Census.new(board, [6], 360)
+  listed = PositionList.new(board, [6], 360)
   scrambles = true_pars(board).filter((_, par) => par == 6).keys()
   (taken, count) = each((0, 5), (0, 7), (0, 8), (0, 9), (4, 4), (7, 2), (8, 1))
   var counts = Map<Position, Int>()
@@ -86,7 +86,7 @@ test "it takes no more memory than it's given" {
 
   // Tests count the memory that's freed too, which here is a position for each that's moved from.
   allocated = sim.bytes_allocated(() => {
-    expect Census.new(board, List.filled_by(30, par => par), room).visited == room
+    expect PositionList.new(board, List.filled_by(30, par => par), room).visited == room
   })
 
   expect allocated <= memory + room * 8 * board.cell_count() + 4000

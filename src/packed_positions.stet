@@ -3,7 +3,7 @@ import ./board { Position, Tile }
 
 pub const max_packed_cells = 1 << 16
 
-pub type Roster {
+pub type PackedPositions {
   pub readonly width: Size,
   pub readonly size: Size = 0,
   tiles: List<u16>,
@@ -20,15 +20,15 @@ spec fn is_stored(tiles: [u16], start: Int, width: Int, position: [Tile]) -> Boo
 
 pub fn bytes_each(cell_count: Size) -> Int { 2 * cell_count }
 
-pub fn Roster.new(cell_count: Size, room: Size) -> Roster {
+pub fn PackedPositions.new(cell_count: Size, room: Size) -> PackedPositions {
   claim result.size == 0 and result.width == cell_count
 
   var tiles = List<u16>()
   tiles.reserve(room * cell_count)
-  Roster { width: cell_count, tiles }
+  PackedPositions { width: cell_count, tiles }
 }
 
-pub fn Roster.push(edit self, position: Position) {
+pub fn PackedPositions.push(edit self, position: Position) {
   require position.size == @width
   claim @all == old @all + [position] and @width == old @width
 
@@ -37,14 +37,14 @@ pub fn Roster.push(edit self, position: Position) {
   @size += 1
 }
 
-pub fn Roster.get(self, at: Size) -> Position {
+pub fn PackedPositions.get(self, at: Size) -> Position {
   require at < @size
   claim result == @all[at]
 
   @tiles_of(at).map(tile => Size(tile))
 }
 
-pub fn Roster.has_at(self, at: Size, position: Position) -> Bool {
+pub fn PackedPositions.has_at(self, at: Size, position: Position) -> Bool {
   require at < @size, position.size == @width
   claim result == (@all[at] == position)
 
@@ -55,10 +55,10 @@ pub fn Roster.has_at(self, at: Size, position: Position) -> Bool {
   true
 }
 
-inline fn Roster.tiles_of(self, at: Size) -> [u16] { @tiles[at * @width..][..@width] }
+inline fn PackedPositions.tiles_of(self, at: Size) -> [u16] { @tiles[at * @width..][..@width] }
 
 // Frees the rest, by way of a copy.
-pub fn Roster.keep_first(edit self, count: Size) {
+pub fn PackedPositions.keep_first(edit self, count: Size) {
   require count <= @size
   claim @all == (old @all)[..count] and @width == old @width
 

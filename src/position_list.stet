@@ -1,17 +1,17 @@
 // A list of every position up to some par, from a breadth-first search. It's the only way to be
 // certain that a par has no more scrambles.
-part proofs/census
+part proofs/position_list
 
 import random { Rng }
 import ./board { Board, Cell, Position, Tile, swapped }
 import ./haul { Haul }
-import ./roster { Roster }
+import ./packed_positions { PackedPositions }
 
 pub const max_positions = 2_000_000
 
-pub type Census {
+pub type PositionList {
   pub readonly board: read Board,
-  positions: Roster,           // By par, from the goal on.
+  positions: PackedPositions,  // By par, from the goal on.
   parents: List<u32>,          // For each position, one that's a move nearer to the goal.
   ends: List<Size>,            // How many positions have each par or less.
   pub readonly visited: Size,  // With those that it didn't keep.
@@ -26,22 +26,22 @@ pub type Census {
 // While it's being made, a hash table has this many slots for each position.
 const slots_each = 2
 
-// Returns how many positions a census can list in this much memory. Those that it keeps are copied
+// Returns how many positions can be listed in this much memory. Those that it keeps are copied
 // at the end, so each needs room twice.
 pub fn room_in(board: Board, memory: Int) -> Size {
-  if board.cell_count() > roster.max_packed_cells { return 0 }
+  if board.cell_count() > packed_positions.max_packed_cells { return 0 }
   min(memory / (2 * bytes_each(board) + 4 * slots_each), max_positions)
 }
 
-fn bytes_each(board: Board) -> Int { roster.bytes_each(board.cell_count()) + 4 }
+fn bytes_each(board: Board) -> Int { packed_positions.bytes_each(board.cell_count()) + 4 }
 
-pub fn Census.bytes(self) -> Int { @positions.size * bytes_each(@board) }
+pub fn PositionList.bytes(self) -> Int { @positions.size * bytes_each(@board) }
 
 // Lists up to `room` positions, and keeps those that it needs for the pars that it has finished.
-pub fn Census.new(board: Board, pars: [Size], room: Size) -> Census {
+pub fn PositionList.new(board: Board, pars: [Size], room: Size) -> PositionList {
   require room <= max_positions
 
-  var list = Listing.new(board, room), ends = List<Size>()
+  var list = Draft.new(board, room), ends = List<Size>()
   deepest = pars.max() else 0
   var is_whole = list.add(board.goal(), 0), start = 0
   proof goal_is_ball(board, list.positions.all)
@@ -74,7 +74,7 @@ pub fn Census.new(board: Board, pars: [Size], room: Size) -> Census {
   spec whole = list.positions.all
   list.positions.keep_first(kept)
   prove every end in ends { list.positions.all[..end] == whole[..end] }
-  Census {
+  PositionList {
     board,
     parents: copy list.parents[..kept],
     positions: take list.positions,
@@ -83,10 +83,10 @@ pub fn Census.new(board: Board, pars: [Size], room: Size) -> Census {
   }
 }
 
-pub fn Census.covers(self, par: Size) -> Bool { par < @ends.size }
+pub fn PositionList.covers(self, par: Size) -> Bool { par < @ends.size }
 
 // Adds scrambles until the haul has `count`, or there are no more.
-pub fn Census.fill(self, edit haul: Haul, count: Size, edit rng: Rng) {
+pub fn PositionList.fill(self, edit haul: Haul, count: Size, edit rng: Rng) {
   require haul.par >= 1 and @covers(haul.par)
   claim haul.par == old haul.par
 
@@ -131,7 +131,7 @@ pub fn Census.fill(self, edit haul: Haul, count: Size, edit rng: Rng) {
   }
 }
 
-fn Census.offer(self, at: Size, edit haul: Haul) {
+fn PositionList.offer(self, at: Size, edit haul: Haul) {
   require at < @positions.size
   claim haul.par == old haul.par and haul.has_repeat_of(@positions.all[at])
   claim every other: Position {
@@ -149,7 +149,7 @@ fn Census.offer(self, at: Size, edit haul: Haul) {
   haul.add(scramble, solution)
 }
 
-fn Census.solution_for(self, first: Size) -> List<Tile> {
+fn PositionList.solution_for(self, first: Size) -> List<Tile> {
   var moves = List<Tile>(), at = first
   while at != 0 {
     moves.push(@positions.get(@parents[at])[@board.gap_in(@positions.get(at))])
@@ -159,29 +159,28 @@ fn Census.solution_for(self, first: Size) -> List<Tile> {
   moves
 }
 
-// The positions that have been reached so far. A slot has one more than an index, or 0 if it's
-// free.
-type Listing {
-  positions: Roster,
+// A list while it's being made. A slot has one more than an index, or 0 if it's free.
+type Draft {
+  positions: PackedPositions,
   parents: List<u32>,
   slots: List<u32>,
   room: Size,
-  places: ProofOnly<List<Size>> = proof_only([]),  // Each position's slot.
+  own_slots: ProofOnly<List<Size>> = proof_only([]),  // Each position's slot.
 }
-  claim @places.size == @positions.all.size and are_distinct(@positions.all)
-  claim every at, position in @positions.all { is_filed(@slots, position, at, @places[at]) }
+  claim @own_slots.size == @positions.all.size and are_distinct(@positions.all)
+  claim every at, position in @positions.all { is_filed(@slots, position, at, @own_slots[at]) }
 
-fn Listing.new(board: Board, room: Size) -> Listing {
+fn Draft.new(board: Board, room: Size) -> Draft {
   claim result.positions.size == 0 and result.positions.width == board.places.size
 
   var parents = List<u32>()
   parents.reserve(room)
   slots = List.filled(slots_each * room + 1, u32(0))
-  Listing { positions: Roster.new(board.cell_count(), room), parents, slots, room }
+  Draft { positions: PackedPositions.new(board.cell_count(), room), parents, slots, room }
 }
 
 // Adds all that's one move from the positions in `start..end`. Returns whether there was room.
-fn Listing.add_all_moves(edit self, board: Board, start: Size, end: Size) -> Bool {
+fn Draft.add_all_moves(edit self, board: Board, start: Size, end: Size) -> Bool {
   proved require start <= end and end == @positions.size and @positions.width == board.places.size
   claim @positions.width == old @positions.width
   claim only_adds_moves(board, old @positions.all, @positions.all)
@@ -219,7 +218,7 @@ fn Listing.add_all_moves(edit self, board: Board, start: Size, end: Size) -> Boo
 }
 
 // Returns false if the position is new, and there's no room for it.
-fn Listing.add(edit self, position: Position, parent: Size) -> Bool {
+fn Draft.add(edit self, position: Position, parent: Size) -> Bool {
   claim @positions.width == old @positions.width and result == @positions.all.has(position)
   claim @positions.all == old @positions.all or @positions.all == old @positions.all + [position]
 
@@ -239,7 +238,7 @@ fn Listing.add(edit self, position: Position, parent: Size) -> Bool {
   // If it were listed, the way to its slot would have had no free one.
   prove every other in @positions.all { other != position }
   if @positions.size == @room { return false }
-  @places = proof_only(@places + [slot])
+  @own_slots = proof_only(@own_slots + [slot])
   @positions.push(position)
   @parents.push(u32(parent))
   @slots[slot] = u32(@positions.size)

@@ -1,5 +1,5 @@
-// Why a census has every position of a par, and no other.
-part of census
+// Why a list has every position of a par, and no other.
+part of position_list
 
 // Whether a position has a solution of this many moves or fewer.
 spec fn is_within(board: Board, position: [Tile], moves: Int) -> Bool {
@@ -149,7 +149,7 @@ proof fn ball_grows(board: Board, before: [Position], start: Size, after: [Posit
   }
 }
 
-proof fn Census.lists_par(self, par: Size) {
+proof fn PositionList.lists_par(self, par: Size) {
   require 1 <= par < @ends.size
   claim every at in @ends[par - 1]..@ends[par] { has_par(@board, @positions.all[at], par) }
   claim every position: Position {
