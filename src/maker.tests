@@ -1,7 +1,7 @@
 import random
 import sim
-import tasks
 import ./board { Board, Tile }
+import ./helpers { fits_in, leeway }
 import ./model { grid, light_effort, random_board, repeats_of, scrambled, true_pars }
 import ./puzzle { Scramble }
 
@@ -141,23 +141,15 @@ test "scrambles that are climbed to look unrelated, across pars and seeds too" {
   }
 }
 
-// The runtime stops a call that holds more than it's allowed.
 fn makes_within(board: Board, order: Order, memory: Int) -> Bool {
   (input, routes) = (Puzzle { board, scrambles: [] }, Routes.new(board, effort: 0))
   plans = plan.all_that_fit(board, order.memory)
-  _ = tasks.isolated(limits: tasks.Limits { memory }, () => {
+  fits_in(memory, () => {
     var endings = 0
     make(input, routes, plans, order, (_, _) => { endings += 1 })
     endings
-  }) catch tasks.StopReport(_) {
-    return false
-  }
-
-  true
+  })
 }
-
-// The runtime counts memory in blocks, and a little of it doesn't grow with the limit.
-const leeway = 384 << 10
 
 test "the list and the tables keep to the memory limit together" {
   // The tables for groups of five would fit alone, but not beside the positions up to par 13.

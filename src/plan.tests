@@ -1,5 +1,5 @@
 import sim
-import tasks
+import ./helpers { fits_in, leeway }
 import ./model { board_of }
 import ./routes { Routes }
 import ./search { Guide }
@@ -32,27 +32,18 @@ test "groups that are too large to number are refused under any limit" {
   expect Plan.new(board, groups, Int.max_value()) fails :too_many_shapes(8)
 }
 
-// Builds all that a search reads. The runtime stops a call that holds more than it's allowed.
-fn builds_within(board: Board, groups: Grouping, memory: Int) -> Bool {
-  routes = Routes.new(board, effort: 0)
-  _ = tasks.isolated(limits: tasks.Limits { memory }, () => {
-    tables = Tables.new(board, groups)
-    Guide.new(board, routes, tables).layout?.edges.size
-  }) catch tasks.StopReport(_) {
-    return false
-  }
-
-  true
+// Builds all that a search reads, but for its routes, which --memory leaves out.
+fn build(board: Board, routes: Routes, groups: Grouping) -> Size? {
+  tables = Tables.new(board, groups)
+  Guide.new(board, routes, tables).layout?.edges.size
 }
-
-// The runtime counts memory in blocks, and a little of it doesn't grow with the groups.
-const leeway = 384 << 10
 
 fn expect_planned_peak(board: Board, groups: Grouping) {
   planned = Plan.new(board, groups, 1 << 40).bytes
-  expect builds_within(board, groups, planned + leeway)
+  routes = Routes.new(board, effort: 0)
+  expect fits_in(planned + leeway, () => build(board, routes, groups))
   sim.allow_panics(1)
-  expect not builds_within(board, groups, planned - planned / 10)
+  expect not fits_in(planned - planned / 10, () => build(board, routes, groups))
 }
 
 test "the tables really take about what was planned" {
@@ -79,18 +70,9 @@ test "so they do when twins share a table, which saves all of its memory" {
   expect Plan.new(board, apart, 1 << 40).bytes - Plan.new(board, shared, 1 << 40).bytes == saved
 }
 
-fn plans_within(board: Board, limit: Int, memory: Int) -> Bool {
-  _ = tasks.isolated(limits: tasks.Limits { memory }, () => {
-    all_that_fit(board, limit).size
-  }) catch tasks.StopReport(_) {
-    return false
-  }
-
-  true
-}
-
 test "a large board with no room for pairs is planned in little memory" {
-  expect plans_within(model.grid(40, 40), 512 << 20, 2 << 20)
+  board = model.grid(40, 40)
+  expect fits_in(2 << 20, () => all_that_fit(board, 512 << 20).size)
 }
 
 // A limit that pairs just miss is the hardest case, since the tables are then at their smallest.
@@ -100,7 +82,7 @@ test "choosing the groups takes no more memory than the tables that are chosen" 
   for_pairs = for_size(board, 2, 1 << 40).bytes
   limit = each(for_pairs / 2, for_pairs - 1, for_pairs, 4 * for_pairs)
   largest = all_that_fit(board, limit).map(plan => plan.bytes).max() else panic("one fits")
-  expect plans_within(board, limit, largest + leeway)
+  expect fits_in(largest + leeway, () => all_that_fit(board, limit).size)
 }
 
 test "one group of three is offered where a pair and a single tile don't fit" {

@@ -1,16 +1,16 @@
 import random
+import ./helpers { with_guide }
 import ./model { board_of, light_effort, random_board, random_grouping, scrambled, true_pars }
 
 const plenty = 1_000_000_000
 
 type Width = narrow | wide
 
-fn with_guide(board: Board, grouping: tables.Grouping, width: Width, use: fn(Guide)) {
-  (allowed, built) = (Routes.new(board, light_effort), Tables.new(board, grouping))
-  var guide = Guide.new(board, allowed, built)
-  expect guide.layout is not none
-  if width == :narrow { guide.layout = none }
-  use(guide)
+fn with_searcher(board: Board, grouping: tables.Grouping, width: Width, use: fn(Guide)) {
+  with_guide(board, grouping, light_effort, guide => {
+    expect guide.layout is not none
+    use(if width == :narrow { Guide { ..guide, layout: none } } else { guide })
+  })
 }
 
 // Tries about 40 of the positions, from the nearest to the farthest.
@@ -30,19 +30,19 @@ test "its solutions are as short as the model's" (seed: Int, cells: CellCount) {
   board = random_board(seed, cells)
   pars = true_pars(board)
   for width in Width.all {
-    with_guide(board, random_grouping(seed, board), width, guide => expect_shortest(guide, pars))
+    with_searcher(board, random_grouping(seed, board), width, guide => expect_shortest(guide, pars))
   }
 }
 
 test "they're still as short when entries are capped" {
   board = board_of("1 2 3 4/5 # 6 7/8 9 . #")
-  with_guide(board, [[0, 1, 2, 3, 4, 5, 7], [6, 8]], each(Width.all), guide => {
+  with_searcher(board, [[0, 1, 2, 3, 4, 5, 7], [6, 8]], each(Width.all), guide => {
     expect_shortest(guide, true_pars(board, max_par: 70))
   })
 }
 
 test "with any allowance, it finds the par or gives a true lower bound" {
-  with_guide(board_of("1 2 3/4 5 ."), [[0, 1], [2], [3, 4]], each(Width.all), guide => {
+  with_searcher(board_of("1 2 3/4 5 ."), [[0, 1], [2], [3, 4]], each(Width.all), guide => {
     hardest: Position = [3, 4, 5, 0, 1, 2]
     full = shortest(guide, hardest, plenty)
     expect full.ending is :found(moves) and moves.size == 21
@@ -56,7 +56,7 @@ test "with any allowance, it finds the par or gives a true lower bound" {
 }
 
 test "the goal takes no moves and one visit" {
-  with_guide(board_of("1 2/3 ."), [[0, 1, 2]], each(Width.all), guide => {
+  with_searcher(board_of("1 2/3 ."), [[0, 1, 2]], each(Width.all), guide => {
     expect shortest(guide, guide.board.goal(), 1) == Report { ending: :found([]), visited: 1 }
   })
 }
@@ -71,7 +71,7 @@ test "a crew misses nothing, whatever its allowance" (
 ) {
   board = board_of("1 2 3/4 5 6/# 7 .")
   pars = true_pars(board)
-  with_guide(board, [[0, 1], [2], [3, 4], [5], [6]], width, guide => {
+  with_searcher(board, [[0, 1], [2], [3, 4], [5], [6]], width, guide => {
     var rng = random.new(seed)
     for scramble in rng.sample(pars.keys(), 10) {
       allowance = if rng.chance(0.5) { plenty } else { 1 + rng.below(2000) }
@@ -106,7 +106,7 @@ fn passes(guide: Guide, scramble: Position, turn_size: Int) -> List<Int> {
 }
 
 fn expect_widths_agree(board: Board, grouping: tables.Grouping, scrambles: [Position]) {
-  with_guide(board, grouping, :wide, guide => {
+  with_searcher(board, grouping, :wide, guide => {
     plain = Guide { ..guide, layout: none }
     for scramble in scrambles {
       (counts, plain_counts) = (passes(guide, scramble, 700), passes(plain, scramble, 50_000))
@@ -149,7 +149,7 @@ test "a par that's too long for a wide searcher is left to a narrow one" {
   board = board_of(
     "1 2 3 4 5 6 7 8 9 10 11 12/13 # # # # # # # # # # 14/15 16 17 18 19 20 21 22 23 24 25 ."
   )
-  with_guide(board, board.tiles().chunks(2).map(group => copy group), :wide, guide => {
+  with_searcher(board, board.tiles().chunks(2).map(group => copy group), :wide, guide => {
     move_count = each(250, 251, 256)
     expect passes(guide, scrambled(board, 1, move_count), 50_000).last() == move_count
   })
@@ -162,7 +162,7 @@ test "a mirror saves visits, and keeps the par" {
   grouping = board.tiles().reversed().chunks(4).map(group => group.sorted())
   scrambles = List.filled_by(10, seed => scrambled(board, seed, 40))
   expect_widths_agree(board, grouping, scrambles)
-  with_guide(board, grouping, :wide, guide => {
+  with_searcher(board, grouping, :wide, guide => {
     plain = Guide { ..guide, layout: none }
     expect guide.mirror() is not none
     expect scrambles.sum(each => passes(guide, each, 700).sum())
@@ -172,7 +172,7 @@ test "a mirror saves visits, and keeps the par" {
 
 test "a runner-up saves the last pass, but never wins over a shorter solution" {
   board = board_of("1 2 3/4 5 6/7 8 .")
-  with_guide(board, [[0, 1], [2, 5], [3, 4], [6, 7]], :wide, guide => {
+  with_searcher(board, [[0, 1], [2, 5], [3, 4], [6, 7]], :wide, guide => {
     var saved = 0
     for seed in 0..20 {
       scramble = scrambled(board, seed, 60)
@@ -216,7 +216,7 @@ test "a twin may have the gap's home elsewhere, and be read in a mirror too" {
     expect first.estimate(board, scramble) == second.estimate(board, scramble)
   }
 
-  with_guide(board, [top, bottom, [3, 7, 11]], :wide, guide => {
+  with_searcher(board, [top, bottom, [3, 7, 11]], :wide, guide => {
     expect guide.mirror() is not none
   })
 

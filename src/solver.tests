@@ -1,7 +1,7 @@
 import random
+import ./helpers { with_guide }
 import ./model { board_of, light_effort, random_board, random_grouping, true_pars }
-import ./routes { Routes }
-import ./tables { Tables }
+import ./routes { usual_effort }
 
 type CellCount = Int where 1 <= it <= 7
 type Meager = Int where 1 <= it <= 60
@@ -12,21 +12,20 @@ test "whatever the allowance, the verdict is true" (
   allowance: Meager,
 ) {
   board = random_board(seed, cells)
-  tables = Tables.new(board, random_grouping(seed, board))
-  routes = Routes.new(board, light_effort)
-  guide = Guide.new(board, routes, tables)
-  pars = true_pars(board)
-  var rng = random.new(seed), scramble = board.goal()
-  for _ in 0..30 {
-    rng.shuffle(edit scramble)
-    answer = solve(guide, scramble, allowance)
-    expect answer.visited <= allowance
-    match answer.verdict {
-      :solved(moves) => expect pars.get(scramble) == moves.size
-      :ran_out(at_least) => expect pars.get(scramble) is some(par) and at_least <= par
-      :impossible(_) => expect not pars.has(scramble)
+  with_guide(board, random_grouping(seed, board), light_effort, guide => {
+    pars = true_pars(board)
+    var rng = random.new(seed), scramble = board.goal()
+    for _ in 0..30 {
+      rng.shuffle(edit scramble)
+      answer = solve(guide, scramble, allowance)
+      expect answer.visited <= allowance
+      match answer.verdict {
+        :solved(moves) => expect pars.get(scramble) == moves.size
+        :ran_out(at_least) => expect pars.get(scramble) is some(par) and at_least <= par
+        :impossible(_) => expect not pars.has(scramble)
+      }
     }
-  }
+  })
 }
 
 test "the best answer is the quickest solution, or else the highest bound" {
@@ -40,14 +39,14 @@ test "the best answer is the quickest solution, or else the highest bound" {
 
 test "a pack's answers are those of its scrambles alone, and come in order" {
   board = board_of("1 2 3/4 5 .")
-  (routes, tables) = (Routes.new(board), Tables.new(board, [[0, 1], [2], [3, 4]]))
-  guide = Guide.new(board, routes, tables)
-  scrambles = true_pars(board).keys().map(position => Scramble { line: 1, position })
-  var reported = List<Answer>()
-  solve_in_turn(guide, scrambles[..150], 100, (first, lot) => {
-    expect first == reported.size
-    reported.extend(lot)
-  })
+  with_guide(board, [[0, 1], [2], [3, 4]], usual_effort, guide => {
+    scrambles = true_pars(board).keys().map(position => Scramble { line: 1, position })
+    var reported = List<Answer>()
+    solve_in_turn(guide, scrambles[..150], 100, (first, lot) => {
+      expect first == reported.size
+      reported.extend(lot)
+    })
 
-  expect reported == scrambles[..150].map(scramble => solve(guide, scramble.position, 100))
+    expect reported == scrambles[..150].map(scramble => solve(guide, scramble.position, 100))
+  })
 }

@@ -1,6 +1,7 @@
 // These compare a wide searcher with a plain pass, visit for visit.
 import random
 import ./database { Database }
+import ./helpers { with_guide }
 import ./model { board_of, grid, light_effort, random_board, scrambled }
 import ./search { Guide }
 import ./tables { Grouping }
@@ -76,11 +77,6 @@ fn expect_plain_passes(guide: Guide, scramble: Position, edit seen: Seen) {
   }
 }
 
-fn with_guide(board: Board, groups: Grouping, use: fn(Guide)) {
-  (allowed, built) = (Routes.new(board, light_effort), Tables.new(board, groups))
-  use(Guide.new(board, allowed, built))
-}
-
 // Deals the tiles at random into groups of these sizes, and the rest into groups of the last size.
 fn dealt(board: Board, sizes: [Size], seed: Int) -> Grouping {
   var rng = random.new(seed), tiles = board.tiles(), groups = Grouping()
@@ -126,7 +122,7 @@ test "each form of the searcher visits just what a plain pass does" {
   set_time_limit(120s)
   sample = each(samples)
   board = grid(sample.height, sample.width)
-  with_guide(board, dealt(board, sample.sizes, 1), guide => {
+  with_guide(board, dealt(board, sample.sizes, 1), light_effort, guide => {
     expect_plain_in_form(guide, sample.form)
   })
 }
@@ -156,13 +152,13 @@ test "so does the form for the largest groups" {
   set_time_limit(120s)
   sample = each(split_samples)
   board = grid(sample.height, sample.width)
-  with_guide(board, dealt(board, sample.sizes, 1), guide => {
+  with_guide(board, dealt(board, sample.sizes, 1), light_effort, guide => {
     expect_plain_in_form(with_split_fields(guide), sample.form)
   })
 }
 
 fn expect_plain_on(board: Board, sizes: [Size], seed: Int) {
-  with_guide(board, dealt(board, sizes, seed), guide => {
+  with_guide(board, dealt(board, sizes, seed), light_effort, guide => {
     var seen = Seen {}
     for move_count in [25, 100] {
       expect_plain_passes(guide, scrambled(board, seed, move_count), edit seen)
@@ -202,7 +198,7 @@ fn is_capped(guide: Guide, view: start.View, group: Size) -> Bool {
 
 test "so it does where a twin's table is capped, in a mirror and with a runner-up" {
   board = board_of("1 2 3 4 5/6 # . # 7/8 9 10 11 12")
-  with_guide(board, [[0, 1, 2, 5, 8, 9], [3, 4, 7, 10, 11, 12]], usual => {
+  with_guide(board, [[0, 1, 2, 5, 8, 9], [3, 4, 7, 10, 11, 12]], light_effort, usual => {
     guide = if each(false, true) { with_split_fields(usual) } else { usual }
     expect guide.tables.groups[1].twin is not none and guide.mirror() is not none
     var seen = Seen {}
@@ -220,7 +216,7 @@ test "so it does where a twin's table is capped, in a mirror and with a runner-u
 test "so it does when both estimates nearly fill their bytes" {
   board =
     board_of("1 2 3 4 5 6 7 8 9 10 11/12 # # # # # # # # # 13/14 15 16 17 18 . 19 20 21 22 23")
-  with_guide(board, dealt(board, [2], 1), guide => {
+  with_guide(board, dealt(board, [2], 1), light_effort, guide => {
     move_count = each(249, 250, 251, 252)
     scramble = scrambled(board, 1, move_count)
     expect start_at(guide, scramble).views.map(view => view.estimate()) == [move_count, move_count]
