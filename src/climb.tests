@@ -6,7 +6,7 @@ type CellCount = Int where 1 <= it <= 7
 type Par = Int where 1 <= it <= 24
 type Quota = Int where 1 <= it <= 2000
 
-test "what it finds has the par, and it only gives up when it has used its whole quota" (
+test "what a climb finds has the par, and it only gives up when it has used its whole quota" (
   seed: Int,
   cells: CellCount,
   par: Par,
@@ -25,7 +25,7 @@ test "what it finds has the par, and it only gives up when it has used its whole
   })
 }
 
-test "it finds the one hardest scramble, even with tables that fall far short of it" {
+test "a climb finds the one hardest scramble, even with tables that fall far short of it" {
   board = grid(2, 3)
   with_guide(board, board.tiles().map(tile => [tile]), usual_effort, guide => {
     climbed = to_par(guide, 21, 100_000, u64(each(0..10)))
@@ -33,7 +33,7 @@ test "it finds the one hardest scramble, even with tables that fall far short of
   })
 }
 
-test "it can find every scramble of a par" {
+test "a climb can find every scramble of a par" {
   board = grid(2, 3)
   with_guide(board, [[0, 1], [2], [3, 4]], usual_effort, guide => {
     found = List.filled_by(2000, seed => to_par(guide, 10, 10_000, u64(seed)).found?.scramble)

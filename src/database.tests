@@ -86,21 +86,21 @@ test "every entry agrees with the plain version" (seed: Int, size: Small, spare:
 
 type Few = Int where 1 <= it <= 3
 
-test "so does every entry of a group that's swept" (seed: Int, is_five: Bool, spare: Few) {
+test "a swept group's entries agree with the plain version" (seed: Int, is_five: Bool, spare: Few) {
   size = 4 + Int(is_five)
   board = random_board(seed, size + spare)
   var rng = random.new(seed)
   _ = expect_same_as_plain(board, rng.sample(board.tiles(), size).sorted())
 }
 
-test "so they do when there are many words of orders, or many batches of shapes" {
+test "entries agree with the plain version over many words of orders, or many batches of shapes" {
   _ = expect_same_as_plain(board_of("1 2 3/4 5 6/7 . #"), [0, 1, 3, 4, 5, 6])
   _ = expect_same_as_plain(board_of("1 2 3 4/5 6 7 8/9 10 . #"), [0, 3, 5, 8])
   _ = expect_same_as_plain(board_of("1 2 3 4/5 6 7 ."), [0, 1, 2, 3, 4, 5, 6])
   _ = expect_same_as_plain(board_of("1 2 3 4/5 6 7 8/9 10 11 12/13 14 15 ."), [0, 5, 14])
 }
 
-test "so they do on a tight board, where some are capped" {
+test "entries agree with the plain version on a tight board, where some are capped" {
   board = board_of("1 2 3 4/5 # 6 7/8 9 . #")
   expect expect_same_as_plain(board, [0, 1, 2, 4, 7]) > 0
 }
@@ -116,7 +116,7 @@ test "a small group's moves can be far more than an entry holds" {
   _ = expect_same_as_plain(board_of("{row}."), [0, 1])
 }
 
-test "it takes the memory that it says" {
+test "filling a database takes the memory that it says" {
   size = each(1..=5)
   board = board_of("1 2 3 4/5 # 6 7/8 9 10 .")
   with_index(board, size, (index, edit words) => {

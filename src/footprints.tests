@@ -1,4 +1,4 @@
-test "it counts footprints, up to the most that can be numbered" {
+test "footprints are counted, up to the most that can be numbered" {
   expect count_for(25, 6) == 177_100
   expect count_for(9, 8) == 9
   expect count_for(2, 3) == 0

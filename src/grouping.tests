@@ -37,7 +37,7 @@ test "a designer's grouping has to have each tile once" {
   expect read(board, each("", "1 // 2", "1 2 3 4 5 6 7 8 9 / 10")) fails :bad_size
 }
 
-test "it finds tight patches around a pillar" {
+test "the patches around a pillar are tight" {
   expect numbers_in_patches("# 1 2 3 #/4 5 6 7 8/9 10 # 11 12/13 14 15 16 .", 4)
     == [[2, 3, 6, 7], [1, 4, 5, 9], [10, 13, 14, 15], [8, 11, 12, 16]]
 }

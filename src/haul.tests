@@ -30,7 +30,7 @@ test "the repeats are those of a plain model" (seed: Int, cells: CellCount) {
   expect_models_repeats(random_board(seed, cells, side: 3), seed)
 }
 
-test "so they are on a board with eight symmetries, and on one that only turns" {
+test "the repeats are the model's on a board with eight symmetries, and on one that only turns" {
   drawing = each("1 2 3/4 . 5/6 7 8", "# 1/# 2 3 4 5/# 6 . 7/8 9 10 11/# # # 12", "1 2/3 . 4/# 5 6")
   expect_models_repeats(board_of(drawing), each(0..9))
 }

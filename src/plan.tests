@@ -18,7 +18,7 @@ test "a grouping fits a limit of its own size, but not one byte less" {
   }
 }
 
-test "it fails if even single tiles don't fit" {
+test "planning fails if even single tiles don't fit" {
   expect all_that_fit(board_of(square), 600) fails :needs_at_least(_)
 }
 
@@ -58,7 +58,7 @@ test "the tables really take about what was planned" {
   expect_planned_peak(board, for_size(board, size, 1 << 40).groups)
 }
 
-test "so they do when twins share a table, which saves all of its memory" {
+test "twins that share a table take about what was planned, and save all of its memory" {
   board = board_of(square)
   shared: Grouping = [[0, 1, 2, 4, 5, 6], [8, 9, 10, 12, 13, 14], [3, 7, 11]]
   apart: Grouping = [[0, 1, 2, 4, 5, 6], [7, 8, 9, 10, 12, 13], [3, 11, 14]]

@@ -19,7 +19,7 @@ fn drawn(
 type CellCount = Int where 1 <= it <= 7
 type Small = Int where 1 <= it <= 24
 
-test "it gives as many new scrambles of a par as are wanted, or else all of them" (
+test "a list gives as many new scrambles of a par as are wanted, or else all of them" (
   seed: Int,
   cells: CellCount,
   par: Small,
@@ -41,7 +41,7 @@ test "it gives as many new scrambles of a par as are wanted, or else all of them
     or (made.size < count and pars.all((position, own) => own != par or used.has(position)))
 }
 
-test "it covers just the pars that it has room for, and only keeps what they need" {
+test "a list covers just the pars that it has room for, and only keeps what they need" {
   board = grid(2, 3)
   (pars, room) = (true_pars(board), each(0, 1, 2, 3, 5, 6, 100, 359, 360))
   within = List.filled_by(24, par => pars.count((_, own) => own <= par))
@@ -80,7 +80,7 @@ test "no scramble is favored, even when most of those that are left are wanted" 
   expect counts.size == 10 - taken and counts.all((_, own) => (own - even_share).abs() <= 90)
 }
 
-test "it takes no more memory than it's given" {
+test "a list takes no more memory than it's given" {
   (board, memory) = (each(grid(3, 3), grid(17, 17)), each(10_000, 300_000))
   room = room_in(board, memory)
 

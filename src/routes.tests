@@ -33,13 +33,13 @@ test "each position keeps a shortest route" (seed: Int, cells: CellCount, effort
   for position, par in true_pars(board, max_par: 12) { expect reached[par].has(position) }
 }
 
-test "as far as it looked, each position keeps only one route" {
+test "as far as repeats were looked for, each position keeps only one route" {
   board = board_of("1 2 3/4 5 6/7 8 .")
   reached = positions_by_moves(board, Routes.new(board, 20_000), 11).flatten()
   expect reached.size == true_pars(board, max_par: 11).size
 }
 
-test "on a large board, it only bars taking a move back" {
+test "on a large board, the routes only bar taking a move back" {
   row = List.filled_by(39, at => "{at + 1} ").join("")
   board = board_of("{row}./40 41")
   routes = Routes.new(board)
@@ -47,7 +47,7 @@ test "on a large board, it only bars taking a move back" {
   expect routes.after_move(after_left, 2) is none and routes.after_move(after_left, 3) is not none
 }
 
-test "it bars fewer repeats if it would have too many moves" {
+test "the routes bar fewer repeats if they would have too many moves" {
   board = board_of("1 2 3/4 5 6/7 8 .")
   expect Routes.new(board, 20_000).state_count() > 300
   expect Routes.new(board, 20_000, max_moves: 300).state_count() is 100..300
@@ -153,7 +153,7 @@ test "with the program's own effort, a route of any length is only barred for a 
 
 type Roomy = Int where 1 <= it <= 36
 
-test "so it is on a board of any shape, and when the routes are cut down to fit" (
+test "a route is only barred for a repeat on any board, even when the routes are cut down to fit" (
   seed: Int,
   cells: Roomy,
   effort: u16,

@@ -26,7 +26,7 @@ fn expect_shortest(guide: Guide, pars: Map<Position, Int>) {
 
 type CellCount = Int where 1 <= it <= 8
 
-test "its solutions are as short as the model's" (seed: Int, cells: CellCount) {
+test "a search's solutions are as short as the model's" (seed: Int, cells: CellCount) {
   board = random_board(seed, cells)
   pars = true_pars(board)
   for width in Width.all {
@@ -34,14 +34,14 @@ test "its solutions are as short as the model's" (seed: Int, cells: CellCount) {
   }
 }
 
-test "they're still as short when entries are capped" {
+test "a search's solutions are as short as the model's when entries are capped" {
   board = board_of("1 2 3 4/5 # 6 7/8 9 . #")
   with_searcher(board, [[0, 1, 2, 3, 4, 5, 7], [6, 8]], each(Width.all), guide => {
     expect_shortest(guide, true_pars(board, max_par: 70))
   })
 }
 
-test "with any allowance, it finds the par or gives a true lower bound" {
+test "with any allowance, a search finds the par or gives a true lower bound" {
   with_searcher(board_of("1 2 3/4 5 ."), [[0, 1], [2], [3, 4]], each(Width.all), guide => {
     hardest: Position = [3, 4, 5, 0, 1, 2]
     full = shortest(guide, hardest, plenty)
@@ -134,7 +134,7 @@ test "a wide searcher visits just what a narrow one does" (seed: Int, cells: Roo
   expect_widths_agree(board, grouping, [scrambled(board, seed, 24)])
 }
 
-test "so it does in passes of many batches, and with a solution that's longer than a trail" {
+test "wide and narrow searchers agree over many batches, and on a solution longer than a trail" {
   board = board_of("# 1 2 3 #/4 5 6 7 8/9 10 # 11 12/13 14 15 16 .")
   grouping = each<tables.Grouping>(
     [[0, 1, 2, 5], [3, 4, 8, 9], [6, 7, 10], [11, 15], [12, 13, 14]],

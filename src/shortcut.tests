@@ -17,7 +17,7 @@ test "easy scrambles are settled before the large tables are built" {
   expect settled.answers.map(answer => answer.verdict) == [:solved([10, 11]), :solved([])]
 }
 
-test "one hard scramble is enough to need them" {
+test "one hard scramble is enough to need the large tables" {
   expect try_on(goal + easy + hard, 1_000_000_000) is none
 }
 

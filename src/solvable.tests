@@ -24,7 +24,7 @@ test "on a random board, exactly the solvable arrangements pass" (seed: Int, cel
   expect_exact_on_every_arrangement(random_board(seed, cells))
 }
 
-test "on a ring, and rooms with tails or one cell in common, it's exact too" {
+test "just the solvable arrangements pass on a ring, and on rooms with tails or a cell in common" {
   drawing =
     each("1 2 3/4 # 5/6 . 7", "1 2 3 #/4 5 6 ./# # 7", "1 2 #/3 4 5/# 6 .", "1 2 #/3 . 5/# 6 4")
   expect_exact_on_every_arrangement(board_of(drawing))
@@ -136,7 +136,11 @@ fn expect_exact_near_solvable(board: Board, seed: Int, count: Int) -> Int {
 
 type Large = Int where 7 <= it <= 40
 
-test "it's exact on a large board of any shape" (seed: Int, cells: Large, is_sparse: Bool) {
+test "just the solvable scrambles pass on a large board of any shape" (
+  seed: Int,
+  cells: Large,
+  is_sparse: Bool,
+) {
   _ = expect_exact_near_solvable(
     random_board(seed, cells, side: if is_sparse { 12 } else { 7 }),
     seed,
@@ -144,7 +148,7 @@ test "it's exact on a large board of any shape" (seed: Int, cells: Large, is_spa
   )
 }
 
-test "so it is on rings and halls that are joined by corridors, or only at a corner" {
+test "just the solvable scrambles pass on rings and halls joined by corridors, or at a corner" {
   board = board_of(
     each(
       "1 2 3 # 4 5 6 7/8 # 9 10 11 # # 12/13 14 15 # 16 17 18 19/# . # # # 20/21 22 23 # 24 25/26 27 28 # 29 30",
@@ -161,7 +165,7 @@ fn reason(drawing: Str, position: Position) -> Text? {
   find_obstacle(board, position).map(obstacle => obstacle.message(board))
 }
 
-test "it says what's in the way" {
+test "an obstacle says what's in the way" {
   expect reason("1 2 .", [1, 0, 2]) == "tile 2 can't get past the others"
   expect reason("1 2/3 .", [1, 0, 2, 3]) == "the tiles on tile 1's loop are out of order"
   expect reason("1 2 3/4 5 .", [1, 0, 2, 3, 4, 5])

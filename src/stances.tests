@@ -21,7 +21,7 @@ test "the check notices a field that's too small, or that overlaps another" {
   expect not fields.has_room(0, most_shapes)
 }
 
-test "it notices a shape's own field that's too small, and words that can't be numbered" {
+test "the check notices a shape's own field that's too small, and words that can't be numbered" {
   var fields = Form.four_split.arrange([Widths { order: 16, shape: 19 }]) else panic("it has room")
   fields.order_count[0] = 1 << 16
   expect fields.has_room(0, 1 << 19)
@@ -61,7 +61,7 @@ test "no limit up to 16 GiB leads to groups that can only be searched slowly" {
   expect slow_sizes(board, 16 << 30) == []
 }
 
-test "nor does it on a random board of any size that a wide searcher takes" {
+test "no limit up to 16 GiB leads to slow groups on a random board of up to 32 cells" {
   set_time_limit(120s)
   cell_count = each(2..=max_wide_cells)
   expect slow_sizes(random_board(cell_count, cell_count, side: 7), 16 << 30) == []

@@ -36,13 +36,13 @@ test "the estimate never exceeds the moves that are left" (seed: Int, cells: Cel
   _ = expect_sound(board, random_grouping(seed, board), true_pars(board))
 }
 
-test "nor does it when entries are capped" {
+test "the estimate never exceeds the moves that are left when entries are capped" {
   board = board_of("1 2 3 4/5 # 6 7/8 9 . #")
   pars = true_pars(board, max_par: 70)
   expect expect_sound(board, [[0, 1, 2, 3, 4, 5, 7], [6, 8]], pars) > 1000
 }
 
-test "nor does it with a capped twin" {
+test "the estimate never exceeds the moves that are left with a capped twin" {
   board = board_of("1 2 3 4 5/6 # . # 7/8 9 10 11 12")
   pars = true_pars(board, max_par: 52)
   expect expect_sound(board, [[0, 1, 2, 5, 8, 9], [3, 4, 7, 10, 11, 12]], pars) > 0

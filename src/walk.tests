@@ -34,7 +34,7 @@ test "a wide walk wastes no move that the tables can see" {
   })
 }
 
-test "it stops at a dead end" {
+test "a walk stops at a dead end" {
   board = board_of("1 2 .")
   with_guide(board, [[0], [1]], usual_effort, guide => {
     var rng = random.new(1)

@@ -148,7 +148,7 @@ const split_samples: List<Sample> = [
   Sample { height: 4, width: 4, sizes: [5, 4, 3], form: "four_split in 2 views" },
 ]
 
-test "so does the form for the largest groups" {
+test "the form for the largest groups visits just what a plain pass does" {
   set_time_limit(120s)
   sample = each(split_samples)
   board = grid(sample.height, sample.width)
@@ -169,11 +169,14 @@ fn expect_plain_on(board: Board, sizes: [Size], seed: Int) {
 type Large = Int where 18 <= it <= 32
 type Middling = Int where 18 <= it <= 21
 
-test "so it does with small groups on a large board of any shape" (seed: Int, cells: Large) {
+test "a wide pass matches a plain one with small groups on a large board of any shape" (
+  seed: Int,
+  cells: Large,
+) {
   expect_plain_on(random_board(seed, cells, side: 6), [4, 2], seed)
 }
 
-test "so it does with a large group" (seed: Int, cells: Middling) {
+test "a wide pass matches a plain one with a large group" (seed: Int, cells: Middling) {
   set_time_limit(120s)
   expect_plain_on(random_board(seed, cells, side: 5), [5, 3], seed)
 }
@@ -196,7 +199,7 @@ fn is_capped(guide: Guide, view: start.View, group: Size) -> Bool {
   standing.moves == floor + capping.max_over_floor
 }
 
-test "so it does where a twin's table is capped, in a mirror and with a runner-up" {
+test "a wide pass matches a plain one with a capped twin, in a mirror and with a runner-up" {
   board = board_of("1 2 3 4 5/6 # . # 7/8 9 10 11 12")
   with_guide(board, [[0, 1, 2, 5, 8, 9], [3, 4, 7, 10, 11, 12]], light_effort, usual => {
     guide = if each(false, true) { with_split_fields(usual) } else { usual }
@@ -213,7 +216,7 @@ test "so it does where a twin's table is capped, in a mirror and with a runner-u
   })
 }
 
-test "so it does when both estimates nearly fill their bytes" {
+test "a wide pass matches a plain one when both estimates nearly fill their bytes" {
   board =
     board_of("1 2 3 4 5 6 7 8 9 10 11/12 # # # # # # # # # 13/14 15 16 17 18 . 19 20 21 22 23")
   with_guide(board, dealt(board, [2], 1), light_effort, guide => {
