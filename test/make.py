@@ -1,35 +1,14 @@
 #!/usr/bin/env python3
 """Makes packs at their real size, checks them by rules of its own, and reads them back."""
 import itertools
-import os
 import re
-import subprocess
 
-
-def run(text, *options, cores=None):
-    env = os.environ | ({"STET_CORES": cores} if cores else {})
-    command = [os.environ["PROGRAM"], "-", *options]
-    return subprocess.run(command, input=text, stdout=subprocess.PIPE, text=True, env=env)
-
-
-def grid(height, width, is_wall=lambda row, column: False):
-    numbers = itertools.count(1)
-    rows = [["#" if is_wall(r, c) else str(next(numbers)) for c in range(width)] for r in range(height)]
-    rows[-1][-1] = "."
-    return "".join(" ".join(row) + "\n" for row in rows)
+from boards import drawing, grid, replayed, ring, run
 
 
 def cells_in(rows):
     words = {(r, c): word for r, row in enumerate(rows) for c, word in enumerate(row.split())}
     return {place: word for place, word in words.items() if word != "#"}
-
-
-def replayed(scramble, moves):
-    places = {tile: place for place, tile in scramble.items()}
-    for tile in moves:
-        assert sum(abs(a - b) for a, b in zip(places[tile], places["."])) == 1
-        places[tile], places["."] = places["."], places[tile]
-    return {place: tile for tile, place in places.items()}
 
 
 def images(goal, scramble):
@@ -71,8 +50,8 @@ def fewest_differences(scrambles):
 courtyard = "# 1 2 3 #\n4 5 6 7 8\n9 10 # 11 12\n13 14 15 16 .\n"
 pack, scrambles = make(courtyard, [20, 40, 60, 80], 20)
 assert fewest_differences(scrambles[20:]) >= 6
-assert fewest_differences(make(grid(4, 4), [50], 1000)[1]) >= 5
-assert fewest_differences(make(grid(5, 5), [60], 10)[1]) >= 12
+assert fewest_differences(make(drawing(grid(4, 4)), [50], 1000)[1]) >= 5
+assert fewest_differences(make(drawing(grid(5, 5)), [60], 10)[1]) >= 12
 
 # The pack doesn't depend on the number of cores.
 assert run(courtyard, "--make", "20,40,60,80", "--count", "20", cores="1").stdout == pack
@@ -89,7 +68,7 @@ for (low, high, moves), (par, noted) in zip(answers, notes):
 assert set(make(pack, [20, 40, 60, 80], 20)[1]).isdisjoint(scrambles)
 
 # The 2 by 5 board has 1,814,400 positions, of which two have par 55, and none has more.
-pack, scrambles = make(grid(2, 5), [1000, 55, 56], 3, exit_code=1)
+pack, scrambles = make(drawing(grid(2, 5)), [1000, 55, 56], 3, exit_code=1)
 assert re.findall(r"par (\d+): made (\d) of 3, and there are no more", pack) == [
     ("1000", "0"),
     ("55", "2"),
@@ -97,19 +76,18 @@ assert re.findall(r"par (\d+): made (\d) of 3, and there are no more", pack) == 
 ]
 
 # The 15-puzzle has 3,938 positions of par 11, and none with an odd par is its own image.
-assert len(make(grid(4, 4), [11], 10_000, exit_code=1)[1]) == 3938 // 2
+assert len(make(drawing(grid(4, 4)), [11], 10_000, exit_code=1)[1]) == 3938 // 2
 
-# The largest count, from a list and by climbing, on as many cells as the fast searcher takes.
-make(grid(4, 8), [16, 30], 10_000)
+# The largest count, from a list and by climbing, on as many cells as a wide searcher takes.
+make(drawing(grid(4, 8)), [16, 30], 10_000)
 
 # The largest par, and more cells than a byte can number.
-ring = grid(3, 250, lambda row, column: row == 1 and 0 < column < 249)
-pack, scrambles = make(ring, [1000], 3, exit_code=1)
+pack, scrambles = make(drawing(ring(250)), [1000], 3, exit_code=1)
 assert len(scrambles) == 2
 assert run(pack, "--allowance", "1").stdout.count("par 1000, after 1 position\n  slide") == 2
-make(grid(17, 17), [5, 40], 5)
+make(drawing(grid(17, 17)), [5, 40], 5)
 
 # No scramble of the 15-puzzle has a par of over 80, but there are too many to list.
-pack, _ = make(grid(4, 4), [1000, 1, 30], 2, "--allowance", "20000000", exit_code=3)
+pack, _ = make(drawing(grid(4, 4)), [1000, 1, 30], 2, "--allowance", "20000000", exit_code=3)
 assert "par 1000: made 0 of 2, then ran out of allowance" in pack
 assert "par 1: made 1 of 2, and there are no more" in pack and pack.count("par 30: slide") == 2
