@@ -71,16 +71,15 @@ fn tiles_by_number(board: Board) -> Map<Int, Tile> {
 }
 
 fn read_drawings(text: Str) -> List<Drawing> {
-  lines = read_lines(text)
-  lines.split_where(line => line.is_blank()).filter_map(paragraph => read_drawing(paragraph))
-}
-
-fn read_lines(text: Str) -> List<Line> {
   lines = split_lines(text.trim_prefix("\u{feff}"))
-  List.filled_by(lines.size, index => {
-    (content, comment) = lines[index].cut_text("//")
-    Line { number: index + 1, content, comment }
-  })
+  var drawings = List<Drawing>(), first_line = 1
+  for paragraph in lines.split_where(line => line.is_blank()) {
+    numbered = List.filled_by(paragraph.size, at => Line.new(first_line + at, paragraph[at]))
+    if read_drawing(numbered) is some(drawing) { drawings.push(drawing) }
+    first_line += paragraph.size + 1
+  }
+
+  drawings
 }
 
 // A line ends at a line feed, together with any carriage returns directly before it, or else at a
@@ -89,9 +88,12 @@ fn split_lines(text: Str) -> List<Str> {
   text.lines().flat_map(line => line.trim_end_chars("\r").split('\r').list())
 }
 
-fn Line.is_row(self) -> Bool { not @content.is_blank() }
+fn Line.new(number: Int, text: Str) -> Line {
+  (content, comment) = text.cut_text("//")
+  Line { number, content, comment }
+}
 
-fn Line.is_blank(self) -> Bool { not @is_row() and @comment is none }
+fn Line.is_row(self) -> Bool { not @content.is_blank() }
 
 // Reads the lines between two blank ones. Returns none if they're only comments.
 fn read_drawing(paragraph: [Line]) -> Drawing? {
