@@ -17,10 +17,14 @@
 
 ## Other rules
 - A move slides one tile by one cell. Pushing a row of three tiles is three moves.
-- Tiles have different whole numbers from 1 up, in any order. A row that's shorter than the others ends in walls. In judging whether a row is indented, any blank but a tab is one column wide.
+- Tiles have different whole numbers from 1 up, in any order.
+- A row is indented if a whole column of text lies between the end of another row's first cell and the start of its own, be that a tile, a wall or the gap. Each drawing is judged alone. A tab moves on to the next multiple of eight columns, any other blank is one column wide, and comments and a byte order mark don't count.
+- A line ends at a line feed, together with any carriage returns directly before it, or else at a single carriage return. One file may mix them.
 - A board whose walls cut a tile off from the gap is refused.
 - A file with any mistake is refused whole, with the line of the mistake. An indented row is named before any other mistake, except a word that isn't a cell in the same drawing or an earlier one.
 - A note's words are in lower case, its numbers are bare digits, and the colon is joined to the number before it, with a blank after it. Its numbers may have any number of digits. A comment of that form is a note even if a number isn't a tile's, so `// slide 0` can get a warning, and `// slide 4 .` can't.
+- Extra blanks in a note don't matter. A no-break space is a blank there, though it's refused between cells.
+- In a comparison, notes apply to the best search for each scramble, so there's only a warning if every grouping ran out. The rows count the searches alone.
 - A warning comes after the answers that its scramble is printed with. It's dropped if standard error can't be written.
 - Without `--groups`, it uses the largest groups that fit. But before it builds tables of 8 MiB or more, it gives the next smaller ones a brief trial, and keeps them if they settle every scramble. The trial starts with a sample of up to 32 scrambles, and ends there unless three quarters of those settle quickly. A trial that fails isn't shown, and doesn't use up any allowance. Notes play no part in a trial.
 - On a board of up to 32 cells, more memory never leads the automatic choice to groups that are searched one position at a time, up to a limit of 16G. So no size is passed over. Larger tables do take longer to build, which a pack of a few seconds may not win back.
@@ -32,6 +36,7 @@
 - `--memory` covers all that grows with the groups: the tables, the maps that index them, and the scratch space for building them. It leaves out the searches' own stacks, the few MiB for finding the routes that a search can skip, the pack itself, and in making about a MiB on each core for the walk in progress. It counts in powers of 1,024, and sizes that are printed are rounded up.
 - A group with more than about 500 million sets of cells and gap regions is refused under any limit, since they're numbered in 29 bits.
 - `--make` takes bare digits and commas, with no blanks or signs. A seed may have any number of digits, and zeros at its start don't count.
+- A pack's pars come in the order given, and each par's scrambles are sorted by their cells. The file's own scrambles aren't solved or printed, and their notes are ignored.
 - A pack in which nothing was made is the goal alone, so only `--make` reads it.
 - The list of positions stops at two million, at half of the allowance, or when it would take the memory that the smallest tables or `--groups` need. It needs about twice its size while it's made. Each par that it doesn't reach starts with those positions counted against its allowance. What's kept of the list can make the automatic groups smaller.
 - Without `--groups`, making starts with single tiles, and goes on to the largest groups that fit if that's slow. Unlike a trial in solving, those visits count against the allowance, and the scrambles are kept.
